@@ -1,0 +1,19 @@
+// Why a call was refused.
+
+pub table Reason    | wording: Str {
+  duplicate_name    | "is listed twice"
+  unknown_airport   | "isn't a known airport"
+  unknown_flight    | "isn't a known flight"
+  unknown_aircraft  | "isn't a known aircraft"
+  time_out_of_range | "has a time that doesn't fit in 32 bits"
+  span_out_of_range | "has a length of time that isn't from 0 to 65,535 minutes"
+  arrives_too_early | "would arrive before it departs"
+}
+
+// `subject` is the flight, aircraft or airport that's at fault.
+pub data Problem { reason: Reason, subject: Text }
+
+pub fn Problem.new(reason: Reason, subject: Str) -> Problem { Problem { reason, subject } }
+
+// Returns a sentence to show a controller.
+export fn Problem.message(self) -> Text { "{@subject} {@reason.wording}" }

@@ -1,0 +1,41 @@
+// What the console gives the library. A time is a count of minutes from any start that the console
+// chooses, on one clock for all airports. Nothing here has been checked yet.
+
+pub data Schedule {
+  airports: List<Airport>,
+  flights: List<Flight>,
+  aircraft: List<Aircraft>,
+  crew_connections: List<CrewConnection> = [],
+}
+
+pub data Airport {
+  code: Text,
+  // The fewest minutes between an aircraft's landing here and its next departure.
+  ground_time: Int,
+  // These replace `ground_time` for the fleets that they name.
+  fleet_ground_times: List<FleetGroundTime> = [],
+}
+
+pub data FleetGroundTime { fleet: Text, minutes: Int }
+
+// One flight, with its scheduled times. Only an aircraft of its fleet may fly it.
+pub data Flight {
+  id: Text,
+  origin: Text,
+  destination: Text,
+  departure: Int,
+  arrival: Int,
+  fleet: Text = "",
+}
+
+pub data Aircraft {
+  tail: Text,
+  // Where it stands before its first flight.
+  airport: Text,
+  // The ids of its flights, in the order that it flies them. A spare has none.
+  flights: List<Text>,
+  fleet: Text = "",
+}
+
+// A crew arrives on `inbound`, and needs `minutes` before it can leave on `outbound`.
+pub data CrewConnection { inbound: Text, outbound: Text, minutes: Int }
