@@ -8,6 +8,11 @@ pub table Reason    | wording: Str {
   time_out_of_range | "has a time that doesn't fit in 32 bits"
   span_out_of_range | "has a length of time that isn't from 0 to 65,535 minutes"
   arrives_too_early | "would arrive before it departs"
+  no_aircraft       | "has no aircraft"
+  assigned_twice    | "is assigned twice"
+  wrong_fleet       | "would be flown by an aircraft of another fleet"
+  wrong_airport     | "would depart from an airport where its aircraft isn't"
+  circular_wait     | "would wait for itself, through its aircraft and crews"
 }
 
 // `subject` is the flight, aircraft or airport that's at fault.
