@@ -13,6 +13,8 @@ pub table Reason    | wording: Str {
   wrong_fleet       | "would be flown by an aircraft of another fleet"
   wrong_airport     | "would depart from an airport where its aircraft isn't"
   circular_wait     | "would wait for itself, through its aircraft and crews"
+  already_recorded  | "already has a different actual time"
+  not_departed      | "has no recorded departure"
 }
 
 // `subject` is the flight, aircraft or airport that's at fault.

@@ -1,9 +1,14 @@
 // A small day that many tests share.
 
+import ./progress { Event, Report }
 import ./schedule { Aircraft, Airport, CrewConnection, Flight, Schedule }
 
 pub fn flight(id: Str, origin: Str, destination: Str, departure: Int, arrival: Int) -> Flight {
   Flight { id, origin, destination, departure, arrival }
+}
+
+pub fn report(subject: Str, event: Event, minute: Int) -> Report {
+  Report { subject, event, minute }
 }
 
 // Three aircraft start at HUB, and SPARE has nothing to fly. Every turnaround takes 30 minutes, and
