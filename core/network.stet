@@ -32,6 +32,9 @@ pub type Network {
   flights_by_id: Map<Text, FlightIndex>,
   aircraft_by_tail: Map<Text, AircraftIndex>,
 }
+  claim every leg in @legs {
+    every crew in leg.crews { crew.flight < @legs.size }
+  }
 
 pub fn Network.new(schedule: Schedule) -> Network fails Problem {
   airports_by_code = index_names(schedule.airports.map(airport => airport.code))
@@ -75,6 +78,10 @@ pub fn Network.find_aircraft(self, tail: Str) -> AircraftIndex fails Problem {
 }
 
 fn index_names(names: [Text]) -> Map<Text, Size> fails Problem {
+  claim if succeeds {
+    every _, index in result { index < names.size }
+  }
+
   var indexes = Map<Text, Size>()
   for index, name in names {
     if indexes.has(name) { fail Problem(:duplicate_name, name) }

@@ -1,0 +1,211 @@
+// Carries delays forward, to give every flight its times.
+
+import ./network { FlightIndex, Leg }
+import ./problem { Problem }
+import ./progress { Progress, Report, Status, keeps_actual_times }
+import ./routing { Routing, Slot }
+
+// A flight's actual times where they're recorded, and otherwise its estimates.
+pub data Times { departure: Int, arrival: Int }
+
+// The live plan and every draft are Plans, so these claims cover both.
+pub type Plan {
+  pub readonly routing: Routing,
+  pub readonly progress: Progress,
+  // One for each flight.
+  pub readonly times: List<Times>,
+}
+  claim fits(@routing, @progress, @times)
+  claim every flight in 0..@times.size {
+    are_right_times(@routing, @progress, @times, flight, @times[flight])
+  }
+
+pub spec fn fits(routing: Routing, progress: Progress, times: [Times]) -> Bool {
+  times.size == routing.slots.size
+    and progress.flights.size == routing.slots.size
+    and progress.aircraft_ready.size == routing.rotations.size
+}
+
+// An actual time is shown as it was recorded. An estimated departure is allowed, and the minute
+// before it isn't.
+pub spec fn are_right_times(
+  routing: Routing,
+  progress: Progress,
+  times: [Times],
+  flight: Int,
+  own: Times,
+) -> Bool {
+  require fits(routing, progress, times), 0 <= flight < times.size
+
+  status = progress.flights[flight]
+  departs_right = match status.departed {
+    some(actual) => own.departure == actual
+    none => may_depart(routing, progress, times, flight, own.departure)
+      and not may_depart(routing, progress, times, flight, own.departure - 1)
+  }
+
+  departs_right
+    and own.arrival == match (status.landed, status.expected) {
+      (some(actual), _) => Int(actual)
+      (none, some(expected)) => Int(expected)
+      (none, none) => own.departure + routing.network.legs[flight].block_time
+    }
+}
+
+// Whether the flight's schedule, aircraft and crews all allow it to depart at this minute.
+pub spec fn may_depart(
+  routing: Routing,
+  progress: Progress,
+  times: [Times],
+  flight: Int,
+  minute: Int,
+) -> Bool {
+  require fits(routing, progress, times), 0 <= flight < times.size
+
+  leg = routing.network.legs[flight]
+  slot = routing.slots[flight]
+  minute >= leg.departure
+    and (if progress.flights[flight].not_before is some(delay) { minute >= delay })
+    and (if progress.aircraft_ready[slot.aircraft] is some(ready) { minute >= ready })
+    and (if routing.inbound(slot) is some(inbound) {
+      minute >= times[inbound].arrival + leg.ground_time
+    })
+    and every crew in leg.crews { minute >= times[crew.flight].arrival + crew.minutes }
+}
+
+pub fn Plan.new(take routing: Routing, take progress: Progress) -> Plan {
+  require progress.flights.size == routing.slots.size
+  require progress.aircraft_ready.size == routing.rotations.size
+  claim identical(result.routing, routing) and identical(result.progress, progress)
+
+  count = routing.slots.size
+  var times = List.filled(count, Times { departure: 0, arrival: 0 })
+  var is_timed = List.filled(count, false)
+  for flight in routing.order {
+    invariant times.size == count and is_timed.size == count
+    invariant every done in 0..count {
+      if is_timed[done] { waits_only_for(routing, is_timed, done) }
+    }
+
+    invariant every done in 0..count {
+      if is_timed[done] { are_right_times(routing, progress, times, done, times[done]) }
+    }
+
+    if is_timed[flight] or not is_ready_to_time(routing, is_timed, flight) {
+      panic("a routing's order has each flight once, after those that it waits for")
+    }
+
+    spec before = times
+    times[flight] = times_in_slot(routing, progress, times, flight, routing.slots[flight])
+    prove every done in 0..count {
+      if is_timed[done] or done == flight {
+        are_right_times(routing, progress, times, done, times[done])
+      }
+    } by {
+      if is_timed[done] or done == flight {
+        only_inputs_matter(routing, progress, before, times, is_timed, done, times[done])
+      }
+    }
+
+    is_timed[flight] = true
+  }
+
+  if is_timed.has(false) { panic("a routing's order has every flight") }
+  Plan { routing, progress, times }
+}
+
+// Returns the plan as it is after these reports.
+pub fn Plan.after(self, reports: [Report]) -> Plan fails Problem {
+  claim if succeeds {
+    identical(result.routing, @routing) and keeps_recorded_times(self, result)
+  }
+
+  Plan(@routing, @progress.after(@routing.network, reports))
+}
+
+// Whatever was recorded in `before` is still recorded in `after`, and is shown at the same minute.
+pub spec fn keeps_recorded_times(before: Plan, after: Plan) -> Bool {
+  before.times.size == after.times.size and every flight in 0..before.times.size {
+    status = before.progress.flights[flight]
+    keeps_actual_times(status, after.progress.flights[flight])
+      and (status.departed is none
+        or after.times[flight].departure == before.times[flight].departure)
+      and (status.landed is none or after.times[flight].arrival == before.times[flight].arrival)
+  }
+}
+
+// Returns the times that a flight would have in this slot, given those of the flights before it.
+pub fn times_in_slot(
+  routing: Routing,
+  progress: Progress,
+  times: [Times],
+  flight: FlightIndex,
+  slot: Slot,
+) -> Times {
+  claim if fits(routing, progress, times)
+      and flight < times.size
+      and slot == routing.slots[flight] {
+    are_right_times(routing, progress, times, flight, result)
+  }
+
+  leg = routing.network.legs[flight]
+  status = progress.flights[flight]
+  if status.departed is some(actual) {
+    reported = status.landed else status.expected
+    return Times {
+      departure: actual,
+      arrival: reported.map(minute => Int(minute)) else (Int(actual) + leg.block_time),
+    }
+  }
+
+  var departure = Int(leg.departure)
+  if status.not_before is some(delay) { departure = max(departure, delay) }
+  if progress.aircraft_ready[slot.aircraft] is some(ready) { departure = max(departure, ready) }
+  if routing.inbound(slot) is some(inbound) {
+    departure = max(departure, times[inbound].arrival + leg.ground_time)
+  }
+
+  for crew in leg.crews {
+    departure = max(departure, times[crew.flight].arrival + crew.minutes)
+  }
+
+  Times { departure, arrival: departure + leg.block_time }
+}
+
+fn is_ready_to_time(routing: Routing, is_timed: [Bool], flight: FlightIndex) -> Bool {
+  require is_timed.size == routing.slots.size, flight < is_timed.size
+  claim result == waits_only_for(routing, is_timed, flight)
+
+  if routing.inbound(routing.slots[flight]) is some(inbound) and not is_timed[inbound] {
+    return false
+  }
+
+  routing.network.legs[flight].crews.all(crew => is_timed[crew.flight])
+}
+
+spec fn waits_only_for(routing: Routing, is_timed: [Bool], flight: Int) -> Bool {
+  require is_timed.size == routing.slots.size, 0 <= flight < is_timed.size
+
+  (if routing.inbound(routing.slots[flight]) is some(inbound) { is_timed[inbound] })
+    and every crew in routing.network.legs[flight].crews { is_timed[crew.flight] }
+}
+
+// A flight's times stay right while those that it waits for stay the same.
+proof fn only_inputs_matter(
+  routing: Routing,
+  progress: Progress,
+  before: [Times],
+  after: [Times],
+  is_timed: [Bool],
+  flight: Int,
+  own: Times,
+) {
+  require fits(routing, progress, before), after.size == before.size, is_timed.size == before.size
+  require 0 <= flight < before.size, waits_only_for(routing, is_timed, flight)
+  require every other in 0..before.size {
+    if is_timed[other] { after[other] == before[other] }
+  }
+
+  require are_right_times(routing, progress, before, flight, own)
+  claim are_right_times(routing, progress, after, flight, own)
+}
