@@ -1,2 +1,30 @@
 // An aircraft rotation board, which carries delays forward through turnarounds and crew
 // connections, and compares trial swaps with the live plan.
+
+import ./core/plan { Plan, keeps_recorded_times }
+import ./core/problem { Problem }
+import ./core/progress { Report }
+import ./core/schedule { Schedule }
+import ./core/timeline { TimelineRow, shows_plan, timeline_of }
+
+// The live plan. Use a board from one thread at a time.
+pub type Board { live: Plan }
+  // A recorded actual time never moves.
+  claim every method { keeps_recorded_times((old self).live, @live) }
+
+export fn Board.new(schedule: Schedule) -> Board fails Problem { Board { live: Plan.of(schedule) } }
+
+// Returns a row for each aircraft, in the schedule's order.
+export fn Board.timeline(self) -> List<TimelineRow> {
+  claim shows_plan(result, @live)
+
+  timeline_of(@live)
+}
+
+// Takes in reports from the feeds, in order. If one is refused, none of them is kept.
+export fn Board.report(edit self, reports: [Report]) fails Problem {
+  claim if fails { identical(self, old self) }
+  claim identical(@live.routing, (old self).live.routing)
+
+  @live = @live.after(reports)
+}

@@ -4,6 +4,7 @@ import ./network { FlightIndex, Leg }
 import ./problem { Problem }
 import ./progress { Progress, Report, Status, keeps_actual_times }
 import ./routing { Routing, Slot }
+import ./schedule { Schedule }
 
 // A flight's actual times where they're recorded, and otherwise its estimates.
 pub data Times { departure: Int, arrival: Int }
@@ -114,13 +115,19 @@ pub fn Plan.new(take routing: Routing, take progress: Progress) -> Plan {
   Plan { routing, progress, times }
 }
 
+// Returns a schedule's plan, before anything has been reported.
+pub fn Plan.of(schedule: Schedule) -> Plan fails Problem {
+  routing = Routing.of(schedule)
+  Plan(routing, Progress(routing.network))
+}
+
 // Returns the plan as it is after these reports.
 pub fn Plan.after(self, reports: [Report]) -> Plan fails Problem {
   claim if succeeds {
     identical(result.routing, @routing) and keeps_recorded_times(self, result)
   }
 
-  Plan(@routing, @progress.after(@routing.network, reports))
+  Plan(copy @routing, @progress.after(@routing.network, reports))
 }
 
 // Whatever was recorded in `before` is still recorded in `after`, and is shown at the same minute.

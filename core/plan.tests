@@ -1,14 +1,8 @@
 import ./sample { day, day_with, report }
-import ./schedule { Schedule }
-
-fn plan_of(schedule: Schedule) -> Plan {
-  routing = Routing.of(schedule)
-  Plan(routing, Progress(routing.network))
-}
 
 // The departures of A1, A2, A3, B1, B2 and B3.
 fn departures(reports: [Report]) -> List<Int> {
-  plan_of(day()).after(reports).times.map(times => times.departure)
+  Plan.of(day()).after(reports).times.map(times => times.departure)
 }
 
 test "a day with no delays runs to its schedule" {
@@ -50,7 +44,7 @@ test "an actual departure stays, even if its aircraft seems not to have arrived"
 }
 
 test "a turnaround that's scheduled too tight is late from the start" {
-  plan = plan_of(day_with((edit s) => { s.airports[2].ground_time = 55 }))
+  plan = Plan.of(day_with((edit s) => { s.airports[2].ground_time = 55 }))
   expect plan.times[4] == Times { departure: 205, arrival: 255 }
 }
 
