@@ -28,3 +28,6 @@ export fn Board.report(edit self, reports: [Report]) fails Problem {
 
   @live = @live.after(reports)
 }
+
+// A name that isn't UTF-8 stops the call that it's passed to, so test outside names with this.
+export fn is_valid_name(name: [u8]) -> Bool { name.utf8() is not none }

@@ -1,0 +1,203 @@
+// Converts between the types of rotation.hpp and those of the generated C header. None of the
+// board's rules are here.
+#include "rotation.hpp"
+
+namespace rotation {
+namespace {
+
+// ---- Arguments ----
+
+// Lends C++ values to one call. It keeps the arrays that their lists need, and the strings are read
+// where they lie.
+class Lender {
+ public:
+  rotation_Text lend(const std::string &name) {
+    if (!rotation_is_valid_name({reinterpret_cast<const uint8_t *>(name.data()), name.size()})) {
+      throw std::invalid_argument("a name isn't UTF-8");
+    }
+
+    return {name.data(), name.size(), 0};
+  }
+
+  rotation_FleetGroundTime lend(const FleetGroundTime &ground_time) {
+    return {.fleet = lend(ground_time.fleet), .minutes = ground_time.minutes};
+  }
+
+  rotation_Airport lend(const Airport &airport) {
+    return {
+        .code = lend(airport.code),
+        .ground_time = airport.ground_time,
+        .fleet_ground_times = list<rotation_FleetGroundTimeList>(airport.fleet_ground_times),
+    };
+  }
+
+  rotation_Flight lend(const Flight &flight) {
+    return {
+        .id = lend(flight.id),
+        .origin = lend(flight.origin),
+        .destination = lend(flight.destination),
+        .departure = flight.departure,
+        .arrival = flight.arrival,
+        .fleet = lend(flight.fleet),
+    };
+  }
+
+  rotation_Aircraft lend(const Aircraft &aircraft) {
+    return {
+        .tail = lend(aircraft.tail),
+        .airport = lend(aircraft.airport),
+        .flights = list<rotation_TextList>(aircraft.flights),
+        .fleet = lend(aircraft.fleet),
+    };
+  }
+
+  rotation_CrewConnection lend(const CrewConnection &crew) {
+    return {.inbound = lend(crew.inbound), .outbound = lend(crew.outbound), .minutes = crew.minutes};
+  }
+
+  rotation_Schedule lend(const Schedule &schedule) {
+    return {
+        .airports = list<rotation_AirportList>(schedule.airports),
+        .flights = list<rotation_FlightList>(schedule.flights),
+        .aircraft = list<rotation_AircraftList>(schedule.aircraft),
+        .crew_connections = list<rotation_CrewConnectionList>(schedule.crew_connections),
+    };
+  }
+
+  rotation_Report lend(const Report &report) {
+    return {
+        .subject = lend(report.subject),
+        .event = static_cast<rotation_Event>(report.event),
+        .minute = report.minute,
+    };
+  }
+
+  // The list's capacity is left at 0, which tells the library that it's only lent.
+  template <class List, class Item>
+  List list(const std::vector<Item> &items) {
+    auto array = std::make_shared<std::vector<decltype(lend(items[0]))>>();
+    for (const Item &item : items) array->push_back(lend(item));
+    arrays_.push_back(array);
+
+    List lent{};
+    lent.data = array->data();
+    lent.size = array->size();
+    return lent;
+  }
+
+ private:
+  std::vector<std::shared_ptr<void>> arrays_;
+};
+
+// ---- Results ----
+
+std::string copy(const rotation_Text &text) { return {text.data, text.size}; }
+
+FlightTimes copy(const rotation_FlightTimes &times) {
+  return {
+      .flight = copy(times.flight),
+      .aircraft = copy(times.aircraft),
+      .origin = copy(times.origin),
+      .destination = copy(times.destination),
+      .departure = times.departure,
+      .arrival = times.arrival,
+      .minutes_late = times.minutes_late,
+      .has_departed = times.has_departed,
+      .has_landed = times.has_landed,
+  };
+}
+
+TimelineRow copy(const rotation_TimelineRow &row);
+
+template <class List>
+auto copy_all(const List &list) {
+  std::vector<decltype(copy(*list.data))> items;
+  items.reserve(list.size);
+  for (size_t i = 0; i < list.size; i++) items.push_back(copy(list.data[i]));
+  return items;
+}
+
+TimelineRow copy(const rotation_TimelineRow &row) {
+  return {.aircraft = copy(row.aircraft), .flights = copy_all(row.flights)};
+}
+
+// Frees one of the library's values when it goes out of scope.
+template <class Value>
+using Owner = std::unique_ptr<Value, void (*)(Value *)>;
+
+template <class Value>
+auto take(Value &value, void (*drop)(Value *)) {
+  return copy(*Owner<Value>(&value, drop));
+}
+
+template <class List>
+auto take_all(List &list, void (*drop)(List *)) {
+  return copy_all(*Owner<List>(&list, drop));
+}
+
+// ---- How a call ends ----
+
+void check_returned(rotation_TryStatus status) {
+  if (status != rotation_RETURNED) throw Stopped(rotation_stopped());
+}
+
+// A handle can't be used or freed once a call that was changing it has stopped.
+template <class Handle>
+void check_returned(rotation_TryStatus status, Owner<Handle> &changed) {
+  if (status != rotation_RETURNED) delete changed.release();
+  check_returned(status);
+}
+
+// Every result that can fail numbers its cases in the same way.
+template <class Result>
+Result &check_accepted(Result &result) {
+  if (result.kind == rotation_BoardOrProblem_ok) return result;
+  throw Refused(*Owner<rotation_Problem>(&result.failed, rotation_drop_Problem));
+}
+
+template <class Handle>
+Handle *usable(const Owner<Handle> &handle) {
+  if (!handle) throw std::logic_error("this object was moved from, or lost by a call that stopped");
+  return handle.get();
+}
+
+template <class Handle, void (*drop)(Handle *)>
+void destroy(Handle *handle) {
+  drop(handle);
+  delete handle;
+}
+
+std::string message_of(const rotation_Problem &problem) {
+  rotation_Text message;
+  check_returned(rotation_try_Problem_message(nullptr, &problem, &message));
+  return take(message, rotation_drop_Text);
+}
+
+}  // namespace
+
+Refused::Refused(const rotation_Problem &problem)
+    : std::runtime_error(message_of(problem)), reason(problem.reason), subject(copy(problem.subject)) {}
+
+Board::Board(const Schedule &schedule) : handle_(nullptr, destroy<rotation_Board, rotation_drop_Board>) {
+  Lender lender;
+  rotation_Schedule lent = lender.lend(schedule);
+  rotation_BoardOrProblem result;
+  check_returned(rotation_try_Board_new(nullptr, &lent, &result));
+  handle_.reset(new rotation_Board(check_accepted(result).ok));
+}
+
+std::vector<TimelineRow> Board::timeline() const {
+  rotation_TimelineRowList rows;
+  check_returned(rotation_try_Board_timeline(nullptr, usable(handle_), &rows));
+  return take_all(rows, rotation_drop_TimelineRowList);
+}
+
+void Board::report(const std::vector<Report> &reports) {
+  Lender lender;
+  auto lent = lender.list<rotation_ReportSlice>(reports);
+  rotation_NothingOrProblem result;
+  check_returned(rotation_try_Board_report(nullptr, usable(handle_), lent, &result), handle_);
+  check_accepted(result);
+}
+
+}  // namespace rotation

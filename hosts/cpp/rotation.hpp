@@ -1,0 +1,115 @@
+// The rotation board, in C++20 types that free themselves.
+//
+// A time is a count of minutes from any start that you choose, on one clock for all airports. Use
+// each object from one thread at a time.
+#pragma once
+
+#include <cstdint>
+#include <memory>
+#include <optional>
+#include <stdexcept>
+#include <string>
+#include <vector>
+
+// Otherwise GCC warns about each class that holds one of the C header's hidden types.
+#define STET_HIDES_NOTHING
+#include "rotation.h"
+
+namespace rotation {
+
+using Minutes = std::int64_t;
+
+struct FleetGroundTime {
+  std::string fleet;
+  Minutes minutes;
+};
+
+struct Airport {
+  std::string code;
+  Minutes ground_time;  // The fewest minutes between an aircraft's landing and its next departure.
+  std::vector<FleetGroundTime> fleet_ground_times = {};  // These replace `ground_time`.
+};
+
+struct Flight {
+  std::string id, origin, destination;
+  Minutes departure, arrival;
+  std::string fleet = "";  // Only an aircraft of this fleet may fly it.
+};
+
+struct Aircraft {
+  std::string tail;
+  std::string airport;               // Where it stands before its first flight.
+  std::vector<std::string> flights;  // In the order that it flies them. A spare has none.
+  std::string fleet = "";
+};
+
+// A crew arrives on `inbound`, and needs `minutes` before it can leave on `outbound`.
+struct CrewConnection {
+  std::string inbound, outbound;
+  Minutes minutes;
+};
+
+struct Schedule {
+  std::vector<Airport> airports;
+  std::vector<Flight> flights;
+  std::vector<Aircraft> aircraft;
+  std::vector<CrewConnection> crew_connections;
+};
+
+enum class Event : rotation_Event {
+  flight_delayed = rotation_Event_flight_delayed,      // The flight can't leave before the minute.
+  aircraft_delayed = rotation_Event_aircraft_delayed,  // The aircraft can't leave before it.
+  departed = rotation_Event_departed,
+  arrival_expected = rotation_Event_arrival_expected,  // For a flight that has departed.
+  landed = rotation_Event_landed,
+};
+
+struct Report {
+  std::string subject;  // A tail for `aircraft_delayed`, and otherwise a flight's id.
+  Event event;
+  Minutes minute;
+};
+
+struct FlightTimes {
+  std::string flight, aircraft, origin, destination;
+  Minutes departure, arrival;
+  Minutes minutes_late;           // On arrival. It's 0 for a flight that's early.
+  bool has_departed, has_landed;  // Whether each time is an actual one, and not an estimate.
+};
+
+struct TimelineRow {
+  std::string aircraft;
+  std::vector<FlightTimes> flights;
+};
+
+// The call was refused, and changed nothing. Nor does one that throws std::invalid_argument, which
+// means that a name isn't UTF-8.
+struct Refused : std::runtime_error {
+  explicit Refused(const rotation_Problem &problem);
+
+  rotation_Reason reason;  // Such as rotation_Reason_unknown_flight.
+  std::string subject;     // The flight, aircraft or airport that's at fault.
+};
+
+// The library ran out of memory, or met a bug. An object that the call was changing is lost, and
+// throws std::logic_error from then on, as one does after it has been moved from.
+struct Stopped : std::runtime_error {
+  using std::runtime_error::runtime_error;
+};
+
+// The live plan.
+class Board {
+ public:
+  explicit Board(const Schedule &schedule);
+
+  // Returns a row for each aircraft, in the schedule's order.
+  std::vector<TimelineRow> timeline() const;
+
+  // Takes in reports from the feeds, in order. If one is refused, none of them is kept.
+  void report(const std::vector<Report> &reports);
+
+ private:
+  std::unique_ptr<rotation_Board, void (*)(rotation_Board *)> handle_;
+};
+
+}  // namespace rotation

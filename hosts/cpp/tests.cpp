@@ -1,0 +1,92 @@
+// Tests that every value and every kind of error gets across. The rules have their own tests.
+#include "check.hpp"
+#include "rotation.hpp"
+
+using namespace rotation;
+
+namespace {
+
+Schedule day() {
+  return {
+      .airports = {{"HUB", 50, {{"jet", 30}}}, {"ÖST", 30}, {"WEST", 30}},
+      .flights = {{"A1", "HUB", "ÖST", 100, 160, "jet"},
+                  {"A2", "ÖST", "HUB", 200, 260, "jet"},
+                  {"A3", "HUB", "ÖST", 300, 360, "jet"},
+                  {"B1", "HUB", "WEST", 400, 450, "jet"}},
+      .aircraft = {{"A", "HUB", {"A1", "A2", "A3"}, "jet"},
+                   {"B", "HUB", {"B1"}, "jet"},
+                   {"SPARE", "HUB", {}, "jet"}},
+      .crew_connections = {{"A2", "B1", 45}},
+  };
+}
+
+void a_delay_reaches_later_flights() {
+  Board board(day());
+  board.report({{"A1", Event::departed, 220}});
+
+  auto rows = board.timeline();
+  CHECK(rows.size() == 3 && rows[2].aircraft == "SPARE" && rows[2].flights.empty());
+  const FlightTimes &first = rows[0].flights[0];
+  CHECK(first.flight == "A1" && first.aircraft == "A");
+  CHECK(first.origin == "HUB" && first.destination == "ÖST");
+  CHECK(first.departure == 220 && first.arrival == 280 && first.minutes_late == 120);
+  CHECK(first.has_departed && !first.has_landed);
+  CHECK(rows[0].flights[2].departure == 400 && rows[1].flights[0].departure == 415);
+}
+
+void each_event_has_its_own_effect() {
+  Board board(day());
+  board.report({{"A1", Event::departed, 100},
+                {"A1", Event::landed, 165},
+                {"A2", Event::departed, 200},
+                {"A2", Event::arrival_expected, 265},
+                {"A3", Event::flight_delayed, 310},
+                {"B", Event::aircraft_delayed, 420}});
+
+  auto rows = board.timeline();
+  CHECK(rows[0].flights[0].arrival == 165 && rows[0].flights[0].has_landed);
+  CHECK(rows[0].flights[1].arrival == 265 && !rows[0].flights[1].has_landed);
+  CHECK(rows[0].flights[2].departure == 310 && rows[1].flights[0].departure == 420);
+}
+
+void a_refusal_says_why() {
+  Schedule schedule = day();
+  schedule.aircraft[1].airport = "WEST";
+
+  auto refused = thrown<Refused>([&] { Board board(schedule); });
+  CHECK(refused && refused->reason == rotation_Reason_wrong_airport && refused->subject == "B1");
+  CHECK(std::string(refused->what()) == "B1 would depart from an airport where its aircraft isn't");
+}
+
+void a_bad_report_leaves_the_board_as_it_was() {
+  Board board(day());
+  Report good{"A1", Event::departed, 220};
+  CHECK(thrown<Refused>([&] { board.report({good, {"A1", Event::landed, INT64_MAX}}); }));
+  CHECK(thrown<std::invalid_argument>([&] { board.report({good, {"\xff", Event::landed, 0}}); }));
+  CHECK(board.timeline()[0].flights[0].departure == 100);
+}
+
+void a_stopped_call_throws_and_loses_the_board() {
+  Board board(Schedule{});
+  CHECK(board.timeline().empty());
+  CHECK(thrown<Stopped>([&] { board.report({{"A1", static_cast<Event>(99), 0}}); }));
+  CHECK(thrown<std::logic_error>([&] { board.timeline(); }));
+}
+
+void a_board_can_be_moved() {
+  Board first(day());
+  Board second = std::move(first);
+  CHECK(second.timeline().size() == 3);
+  CHECK(thrown<std::logic_error>([&] { first.timeline(); }));
+}
+
+}  // namespace
+
+int main() {
+  a_delay_reaches_later_flights();
+  each_event_has_its_own_effect();
+  a_refusal_says_why();
+  a_bad_report_leaves_the_board_as_it_was();
+  a_stopped_call_throws_and_loses_the_board();
+  a_board_can_be_moved();
+}

@@ -1,0 +1,7 @@
+#!/bin/sh
+# Builds the library for C++, and runs the C++ programs against it.
+set -e
+
+stet build --lib c rotation.stet -o dist/c
+make -s -j4 -f hosts/cpp/Makefile dist/tests
+dist/tests
