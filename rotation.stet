@@ -1,6 +1,7 @@
 // An aircraft rotation board, which carries delays forward through turnarounds and crew
 // connections, and compares trial swaps with the live plan.
 
+import ./core/curfew { BrokenCurfew, lists_curfews_of }
 import ./core/plan { Plan, keeps_recorded_times }
 import ./core/problem { Problem }
 import ./core/progress { Report }
@@ -19,6 +20,13 @@ export fn Board.timeline(self) -> List<TimelineRow> {
   claim shows_plan(result, @live)
 
   timeline_of(@live)
+}
+
+// Returns every departure and arrival at a closed airport, in the schedule's order.
+export fn Board.broken_curfews(self) -> List<BrokenCurfew> {
+  claim every flight in 0..@live.times.size { lists_curfews_of(result, @live, flight) }
+
+  curfew.broken_curfews(@live)
 }
 
 // Takes in reports from the feeds, in order. If one is refused, none of them is kept.

@@ -1,8 +1,8 @@
 // The part of a schedule that no report or swap changes, checked and with its names looked up.
 
 import ./minutes { Minute, Span, checked_minute, checked_span }
-import ./problem { Problem }
-import ./schedule { Airport, Flight, Schedule }
+import ./problem { Problem, Reason }
+import ./schedule { Airport, Closure, Flight, Schedule }
 
 // Positions in the schedule's lists of flights and of aircraft.
 pub type FlightIndex = Size
@@ -26,9 +26,13 @@ pub data Leg {
 
 pub data Airframe { tail: Text, fleet: Text, airport: Text }
 
+pub data ClosedHours { from: Minute, until: Minute, is_daily: Bool }
+
 pub type Network {
   pub readonly legs: List<Leg>,
   pub readonly airframes: List<Airframe>,
+  // By airport.
+  pub readonly closed_hours: Map<Text, List<ClosedHours>>,
   flights_by_id: Map<Text, FlightIndex>,
   aircraft_by_tail: Map<Text, AircraftIndex>,
 }
@@ -40,7 +44,12 @@ pub fn Network.new(schedule: Schedule) -> Network fails Problem {
   airports_by_code = index_names(schedule.airports.map(airport => airport.code))
   flights_by_id = index_names(schedule.flights.map(flight => flight.id))
   aircraft_by_tail = index_names(schedule.aircraft.map(aircraft => aircraft.tail))
-  for airport in schedule.airports { check_ground_times(airport) }
+
+  var closed_hours = Map<Text, List<ClosedHours>>()
+  for airport in schedule.airports {
+    check_ground_times(airport)
+    closed_hours[airport.code] = airport.closures.map(closure => hours_of(closure, airport.code))
+  }
 
   var legs = List<Leg>()
   for flight in schedule.flights {
@@ -66,7 +75,7 @@ pub fn Network.new(schedule: Schedule) -> Network fails Problem {
     })
   }
 
-  Network { legs, airframes, flights_by_id, aircraft_by_tail }
+  Network { legs, airframes, closed_hours, flights_by_id, aircraft_by_tail }
 }
 
 pub fn Network.find_flight(self, id: Str) -> FlightIndex fails Problem {
@@ -91,7 +100,7 @@ fn index_names(names: [Text]) -> Map<Text, Size> fails Problem {
   indexes
 }
 
-fn look_up(indexes: Map<Text, Size>, name: Str, if_missing: problem.Reason) -> Size fails Problem {
+fn look_up(indexes: Map<Text, Size>, name: Str, if_missing: Reason) -> Size fails Problem {
   indexes.get(name) else fail Problem(if_missing, name)
 }
 
@@ -99,6 +108,13 @@ fn check_ground_times(airport: Airport) fails Problem {
   _ = checked_span(airport.ground_time, airport.code)
   for each in airport.fleet_ground_times { _ = checked_span(each.minutes, airport.code) }
   _ = index_names(airport.fleet_ground_times.map(each => "{each.fleet} at {airport.code}"))
+}
+
+fn hours_of(closure: Closure, airport: Str) -> ClosedHours fails Problem {
+  from = checked_minute(closure.from, airport)
+  until = checked_minute(closure.until, airport)
+  if until <= from { fail Problem(:empty_closure, airport) }
+  ClosedHours { from, until, is_daily: closure.is_daily }
 }
 
 fn leg_of(flight: Flight, origin: Airport) -> Leg fails Problem {

@@ -8,6 +8,7 @@ pub table Reason    | wording: Str {
   time_out_of_range | "has a time that doesn't fit in 32 bits"
   span_out_of_range | "has a length of time that isn't from 0 to 65,535 minutes"
   arrives_too_early | "would arrive before it departs"
+  empty_closure     | "has a closure that doesn't end after it begins"
   no_aircraft       | "has no aircraft"
   assigned_twice    | "is assigned twice"
   wrong_fleet       | "would be flown by an aircraft of another fleet"

@@ -14,7 +14,12 @@ pub data Airport {
   ground_time: Int,
   // These replace `ground_time` for the fleets that they name.
   fleet_ground_times: List<FleetGroundTime> = [],
+  closures: List<Closure> = [],
 }
+
+// The airport is closed at `from`, and open again at `until`. A daily closure repeats every 1,440
+// minutes, so if minute 0 is a midnight, 23:00 to 06:00 is from 1380 until 1800.
+pub data Closure { from: Int, until: Int, is_daily: Bool }
 
 pub data FleetGroundTime { fleet: Text, minutes: Int }
 

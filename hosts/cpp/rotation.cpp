@@ -23,11 +23,16 @@ class Lender {
     return {.fleet = lend(ground_time.fleet), .minutes = ground_time.minutes};
   }
 
+  rotation_Closure lend(const Closure &closure) {
+    return {.from = closure.from, .until = closure.until, .is_daily = closure.is_daily};
+  }
+
   rotation_Airport lend(const Airport &airport) {
     return {
         .code = lend(airport.code),
         .ground_time = airport.ground_time,
         .fleet_ground_times = list<rotation_FleetGroundTimeList>(airport.fleet_ground_times),
+        .closures = list<rotation_ClosureList>(airport.closures),
     };
   }
 
@@ -104,6 +109,15 @@ FlightTimes copy(const rotation_FlightTimes &times) {
       .minutes_late = times.minutes_late,
       .has_departed = times.has_departed,
       .has_landed = times.has_landed,
+  };
+}
+
+BrokenCurfew copy(const rotation_BrokenCurfew &broken) {
+  return {
+      .flight = copy(broken.flight),
+      .airport = copy(broken.airport),
+      .movement = static_cast<Movement>(broken.movement),
+      .minute = broken.minute,
   };
 }
 
@@ -190,6 +204,12 @@ std::vector<TimelineRow> Board::timeline() const {
   rotation_TimelineRowList rows;
   check_returned(rotation_try_Board_timeline(nullptr, usable(handle_), &rows));
   return take_all(rows, rotation_drop_TimelineRowList);
+}
+
+std::vector<BrokenCurfew> Board::broken_curfews() const {
+  rotation_BrokenCurfewList broken;
+  check_returned(rotation_try_Board_broken_curfews(nullptr, usable(handle_), &broken));
+  return take_all(broken, rotation_drop_BrokenCurfewList);
 }
 
 void Board::report(const std::vector<Report> &reports) {

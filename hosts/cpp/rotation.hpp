@@ -24,10 +24,18 @@ struct FleetGroundTime {
   Minutes minutes;
 };
 
+// The airport is closed at `from`, and open again at `until`. A daily closure repeats every 1,440
+// minutes, so if minute 0 is a midnight, 23:00 to 06:00 is from 1380 until 1800.
+struct Closure {
+  Minutes from, until;
+  bool is_daily;
+};
+
 struct Airport {
   std::string code;
   Minutes ground_time;  // The fewest minutes between an aircraft's landing and its next departure.
   std::vector<FleetGroundTime> fleet_ground_times = {};  // These replace `ground_time`.
+  std::vector<Closure> closures = {};
 };
 
 struct Flight {
@@ -82,6 +90,17 @@ struct TimelineRow {
   std::vector<FlightTimes> flights;
 };
 
+enum class Movement : rotation_Movement {
+  departure = rotation_Movement_departure,
+  arrival = rotation_Movement_arrival,
+};
+
+struct BrokenCurfew {
+  std::string flight, airport;
+  Movement movement;
+  Minutes minute;
+};
+
 // The call was refused, and changed nothing. Nor does one that throws std::invalid_argument, which
 // means that a name isn't UTF-8.
 struct Refused : std::runtime_error {
@@ -104,6 +123,9 @@ class Board {
 
   // Returns a row for each aircraft, in the schedule's order.
   std::vector<TimelineRow> timeline() const;
+
+  // Returns every departure and arrival at a closed airport, in the schedule's order.
+  std::vector<BrokenCurfew> broken_curfews() const;
 
   // Takes in reports from the feeds, in order. If one is refused, none of them is kept.
   void report(const std::vector<Report> &reports);

@@ -8,7 +8,7 @@ namespace {
 
 Schedule day() {
   return {
-      .airports = {{"HUB", 50, {{"jet", 30}}}, {"ÖST", 30}, {"WEST", 30}},
+      .airports = {{"HUB", 50, {{"jet", 30}}}, {"ÖST", 30, {}, {{1440 + 420, 1440 + 900, true}}}, {"WEST", 30}},
       .flights = {{"A1", "HUB", "ÖST", 100, 160, "jet"},
                   {"A2", "ÖST", "HUB", 200, 260, "jet"},
                   {"A3", "HUB", "ÖST", 300, 360, "jet"},
@@ -49,6 +49,16 @@ void each_event_has_its_own_effect() {
   CHECK(rows[0].flights[2].departure == 310 && rows[1].flights[0].departure == 420);
 }
 
+void a_delay_breaks_a_curfew() {
+  Board board(day());
+  CHECK(board.broken_curfews().empty());
+  board.report({{"A1", Event::departed, 220}});
+
+  auto broken = board.broken_curfews();
+  CHECK(broken.size() == 1 && broken[0].flight == "A3" && broken[0].airport == "ÖST");
+  CHECK(broken[0].movement == Movement::arrival && broken[0].minute == 460);
+}
+
 void a_refusal_says_why() {
   Schedule schedule = day();
   schedule.aircraft[1].airport = "WEST";
@@ -85,6 +95,7 @@ void a_board_can_be_moved() {
 int main() {
   a_delay_reaches_later_flights();
   each_event_has_its_own_effect();
+  a_delay_breaks_a_curfew();
   a_refusal_says_why();
   a_bad_report_leaves_the_board_as_it_was();
   a_stopped_call_throws_and_loses_the_board();

@@ -1,0 +1,97 @@
+// Finds the takeoffs and landings that fall in an airport's closing hours.
+
+import ./network { ClosedHours, FlightIndex, Network }
+import ./plan { Plan, Times }
+
+const minutes_per_day = 1440
+
+pub type Movement = departure | arrival
+
+pub data BrokenCurfew { flight: Text, airport: Text, movement: Movement, minute: Int }
+
+// Returns them in the schedule's order, whether their times are actual or estimated.
+pub fn broken_curfews(plan: Plan) -> List<BrokenCurfew> {
+  spec network = plan.routing.network
+
+  // None is missed.
+  claim every flight in 0..plan.times.size { lists_curfews_of(result, plan, flight) }
+
+  // None is made up.
+  claim every broken in result { is_closed(network, broken.airport, broken.minute) }
+
+  var found = List<BrokenCurfew>()
+  for flight, times in plan.times {
+    invariant every done in 0..flight { lists_curfews_of(found, plan, done) }
+
+    if broken_curfew(plan.routing.network, flight, times, :departure) is some(broken) {
+      found.push(broken)
+    }
+
+    if broken_curfew(plan.routing.network, flight, times, :arrival) is some(broken) {
+      found.push(broken)
+    }
+  }
+
+  found
+}
+
+pub spec fn lists_curfews_of(listed: [BrokenCurfew], plan: Plan, flight: Int) -> Bool {
+  require 0 <= flight < plan.times.size
+
+  network = plan.routing.network
+  leg = network.legs[flight]
+  times = plan.times[flight]
+  (if is_closed(network, leg.origin, times.departure) {
+    listed.has(BrokenCurfew {
+      flight: leg.id,
+      airport: leg.origin,
+      movement: :departure,
+      minute: times.departure,
+    })
+  })
+    and if is_closed(network, leg.destination, times.arrival) {
+      listed.has(BrokenCurfew {
+        flight: leg.id,
+        airport: leg.destination,
+        movement: :arrival,
+        minute: times.arrival,
+      })
+    }
+}
+
+// Returns the curfew that one end of a flight would break at these times.
+pub fn broken_curfew(
+  network: Network,
+  flight: FlightIndex,
+  times: Times,
+  movement: Movement,
+) -> BrokenCurfew? {
+  leg = network.legs[flight]
+  (airport, minute) = match movement {
+    :departure => (leg.origin[..], times.departure)
+    :arrival => (leg.destination[..], times.arrival)
+  }
+
+  if not is_closed(network, airport, minute) { return none }
+  BrokenCurfew { flight: leg.id, airport, movement, minute }
+}
+
+pub fn is_closed(network: Network, airport: Str, minute: Int) -> Bool {
+  network.closed_hours.get(airport) is some(all_hours)
+    and all_hours.any(hours => covers(hours, minute))
+}
+
+fn covers(hours: ClosedHours, minute: Int) -> Bool {
+  // Daily hours cover the same minutes on every day, before and after the one that they give.
+  claim every day: Int {
+    if (hours.is_daily or day == 0) and hours.from <= minute - day * 1440 < hours.until { result }
+  }
+
+  claim if result {
+    day = if hours.is_daily { (minute - hours.from).floor_div(1440) } else { 0 }
+    hours.from <= minute - day * 1440 < hours.until
+  }
+
+  if not hours.is_daily { return hours.from <= minute < hours.until }
+  (minute - hours.from).floor_mod(minutes_per_day) < Int(hours.until) - hours.from
+}
