@@ -1,6 +1,7 @@
 // An aircraft rotation board, which carries delays forward through turnarounds and crew
 // connections, and compares trial swaps with the live plan.
 
+import ./core/comparison { Comparison }
 import ./core/curfew { BrokenCurfew, lists_curfews_of }
 import ./core/plan { Plan, keeps_recorded_times }
 import ./core/problem { Problem }
@@ -29,12 +30,16 @@ export fn Board.broken_curfews(self) -> List<BrokenCurfew> {
   curfew.broken_curfews(@live)
 }
 
-// Takes in reports from the feeds, in order. If one is refused, none of them is kept.
-export fn Board.report(edit self, reports: [Report]) fails Problem {
+// Takes in reports from the feeds, in order, and returns what they changed. If one is refused, none
+// of them is kept.
+export fn Board.report(edit self, reports: [Report]) -> Comparison fails Problem {
   claim if fails { identical(self, old self) }
   claim identical(@live.routing, (old self).live.routing)
 
-  @live = @live.after(reports)
+  revised = @live.after(reports)
+  changed = comparison.compare(@live, revised)
+  @live = revised
+  changed
 }
 
 // A name that isn't UTF-8 stops the call that it's passed to, so test outside names with this.

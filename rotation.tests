@@ -16,7 +16,7 @@ test "the timeline has a row for each aircraft" {
 
 test "the timeline tells actual times from estimates" {
   var board = Board(day())
-  board.report([
+  _ = board.report([
     report("A1", :departed, 125),
     report("B1", :departed, 95),
     report("B1", :landed, 140),
@@ -37,6 +37,13 @@ test "the timeline tells actual times from estimates" {
   expect timeline[1].flights[0]
     is FlightTimes { arrival: 140, minutes_late: 0, has_landed: true, .. }
   expect timeline[0].flights[1] is FlightTimes { minutes_late: 15, has_departed: false, .. }
+}
+
+test "a report returns the times that it revised" {
+  var board = Board(day())
+  revised = board.report([report("B1", :departed, 115)])
+  expect revised.minutes_saved == -20
+  expect revised.changes.map(change => change.after) == board.timeline()[1].flights[..2]
 }
 
 test "one bad report refuses those that came with it" {

@@ -112,6 +112,10 @@ FlightTimes copy(const rotation_FlightTimes &times) {
   };
 }
 
+Change copy(const rotation_Change &change) {
+  return {.before = copy(change.before), .after = copy(change.after)};
+}
+
 BrokenCurfew copy(const rotation_BrokenCurfew &broken) {
   return {
       .flight = copy(broken.flight),
@@ -133,6 +137,18 @@ auto copy_all(const List &list) {
 
 TimelineRow copy(const rotation_TimelineRow &row) {
   return {.aircraft = copy(row.aircraft), .flights = copy_all(row.flights)};
+}
+
+CurfewChanges copy(const rotation_CurfewChanges &curfews) {
+  return {.broken = copy_all(curfews.broken), .cleared = copy_all(curfews.cleared)};
+}
+
+Comparison copy(const rotation_Comparison &comparison) {
+  return {
+      .minutes_saved = comparison.minutes_saved,
+      .changes = copy_all(comparison.changes),
+      .curfews = copy(comparison.curfews),
+  };
 }
 
 // Frees one of the library's values when it goes out of scope.
@@ -212,12 +228,12 @@ std::vector<BrokenCurfew> Board::broken_curfews() const {
   return take_all(broken, rotation_drop_BrokenCurfewList);
 }
 
-void Board::report(const std::vector<Report> &reports) {
+Comparison Board::report(const std::vector<Report> &reports) {
   Lender lender;
   auto lent = lender.list<rotation_ReportSlice>(reports);
-  rotation_NothingOrProblem result;
+  rotation_ComparisonOrProblem result;
   check_returned(rotation_try_Board_report(nullptr, usable(handle_), lent, &result), handle_);
-  check_accepted(result);
+  return take(check_accepted(result).ok, rotation_drop_Comparison);
 }
 
 }  // namespace rotation

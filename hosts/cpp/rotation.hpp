@@ -101,6 +101,21 @@ struct BrokenCurfew {
   Minutes minute;
 };
 
+struct Change {
+  FlightTimes before, after;
+};
+
+// A curfew that's broken both before and after, even at another minute, is in neither list.
+struct CurfewChanges {
+  std::vector<BrokenCurfew> broken, cleared;
+};
+
+struct Comparison {
+  Minutes minutes_saved;        // The fall in the total of `minutes_late`. A rise is negative.
+  std::vector<Change> changes;  // Each flight whose times or aircraft differ.
+  CurfewChanges curfews;
+};
+
 // The call was refused, and changed nothing. Nor does one that throws std::invalid_argument, which
 // means that a name isn't UTF-8.
 struct Refused : std::runtime_error {
@@ -127,8 +142,9 @@ class Board {
   // Returns every departure and arrival at a closed airport, in the schedule's order.
   std::vector<BrokenCurfew> broken_curfews() const;
 
-  // Takes in reports from the feeds, in order. If one is refused, none of them is kept.
-  void report(const std::vector<Report> &reports);
+  // Takes in reports from the feeds, in order, and returns what they changed. If one is refused,
+  // none of them is kept.
+  Comparison report(const std::vector<Report> &reports);
 
  private:
   std::unique_ptr<rotation_Board, void (*)(rotation_Board *)> handle_;

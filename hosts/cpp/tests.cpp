@@ -59,6 +59,15 @@ void a_delay_breaks_a_curfew() {
   CHECK(broken[0].movement == Movement::arrival && broken[0].minute == 460);
 }
 
+void a_report_returns_what_it_changed() {
+  Board board(day());
+  Comparison late = board.report({{"A1", Event::flight_delayed, 220}});
+  CHECK(late.minutes_saved == -(120 + 110 + 100 + 15) && late.changes.size() == 4);
+  CHECK(late.changes[3].before.departure == 400 && late.changes[3].after.departure == 415);
+  CHECK(late.curfews.broken.size() == 1 && late.curfews.cleared.empty());
+  CHECK(board.report({{"A1", Event::flight_delayed, 100}}).curfews.cleared.size() == 1);
+}
+
 void a_refusal_says_why() {
   Schedule schedule = day();
   schedule.aircraft[1].airport = "WEST";
@@ -96,6 +105,7 @@ int main() {
   a_delay_reaches_later_flights();
   each_event_has_its_own_effect();
   a_delay_breaks_a_curfew();
+  a_report_returns_what_it_changed();
   a_refusal_says_why();
   a_bad_report_leaves_the_board_as_it_was();
   a_stopped_call_throws_and_loses_the_board();
