@@ -1,13 +1,5 @@
-import ./core/sample { day, report }
+import ./core/sample { day, report, rows }
 import ./core/timeline { FlightTimes }
-
-// Each aircraft's flights and departures, as in "A: A1@100 A2@200".
-fn rows(timeline: [TimelineRow]) -> List<Text> {
-  timeline.map(row => {
-    flights = row.flights.map(each => " {each.flight}@{each.departure}")
-    "{row.aircraft}:{flights.join("")}"
-  })
-}
 
 test "the timeline has a row for each aircraft" {
   expect rows(Board(day()).timeline())

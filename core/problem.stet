@@ -16,6 +16,9 @@ pub table Reason    | wording: Str {
   circular_wait     | "would wait for itself, through its aircraft and crews"
   already_recorded  | "already has a different actual time"
   not_departed      | "has no recorded departure"
+  same_aircraft     | "can't swap with itself"
+  not_on_aircraft   | "isn't assigned to that aircraft"
+  already_departed  | "has already departed"
 }
 
 // `subject` is the flight, aircraft or airport that's at fault.

@@ -2,6 +2,8 @@
 
 import ./progress { Event, Report }
 import ./schedule { Aircraft, Airport, CrewConnection, Flight, Schedule }
+import ./swap { Swap }
+import ./timeline { TimelineRow }
 
 pub fn flight(id: Str, origin: Str, destination: Str, departure: Int, arrival: Int) -> Flight {
   Flight { id, origin, destination, departure, arrival }
@@ -9,6 +11,18 @@ pub fn flight(id: Str, origin: Str, destination: Str, departure: Int, arrival: I
 
 pub fn report(subject: Str, event: Event, minute: Int) -> Report {
   Report { subject, event, minute }
+}
+
+pub fn swap_of(aircraft: Str, flight: Str, other_aircraft: Str, other_flight: Str?) -> Swap {
+  Swap { aircraft, flight, other_aircraft, other_flight }
+}
+
+// Each aircraft's flights and departures, as in "A: A1@100 A2@200".
+pub fn rows(timeline: [TimelineRow]) -> List<Text> {
+  timeline.map(row => {
+    flights = row.flights.map(each => " {each.flight}@{each.departure}")
+    "{row.aircraft}:{flights.join("")}"
+  })
 }
 
 // Three aircraft start at HUB, and SPARE has nothing to fly. Every turnaround takes 30 minutes, and
