@@ -3,16 +3,20 @@
 
 import ./core/comparison { Comparison }
 import ./core/curfew { BrokenCurfew, lists_curfews_of }
+import ./core/draft { Draft }
 import ./core/plan { Plan, keeps_recorded_times }
 import ./core/problem { Problem }
 import ./core/progress { Report }
 import ./core/schedule { Schedule }
+import ./core/swap { Swap, keeps_history }
 import ./core/timeline { TimelineRow, shows_plan, timeline_of }
 
 // The live plan. Use a board from one thread at a time.
 pub type Board { live: Plan }
   // A recorded actual time never moves.
   claim every method { keeps_recorded_times((old self).live, @live) }
+  // Only accepting a draft changes an assignment. The calls that try one only read the board.
+  claim every method except [accept] { identical(@live.routing, (old self).live.routing) }
 
 export fn Board.new(schedule: Schedule) -> Board fails Problem { Board { live: Plan.of(schedule) } }
 
@@ -34,11 +38,42 @@ export fn Board.broken_curfews(self) -> List<BrokenCurfew> {
 // of them is kept.
 export fn Board.report(edit self, reports: [Report]) -> Comparison fails Problem {
   claim if fails { identical(self, old self) }
-  claim identical(@live.routing, (old self).live.routing)
 
   revised = @live.after(reports)
   changed = comparison.compare(@live, revised)
   @live = revised
+  changed
+}
+
+// Adds a swap to the draft, and compares the whole draft with the live plan.
+export fn Board.try_swap(self, edit draft: Draft, swap: Swap) -> Comparison fails Problem {
+  claim if fails { identical(draft, old draft) }
+
+  comparison.compare(@live, draft.add(@live, swap))
+}
+
+// Compares a draft with the live plan as it is now. This and the other calls that take a draft
+// refuse one whose swaps can no longer be made.
+export fn Board.compare(self, draft: Draft) -> Comparison fails Problem {
+  comparison.compare(@live, draft.applied_to(@live))
+}
+
+// Returns the timeline that accepting the draft now would give.
+export fn Board.preview(self, draft: Draft) -> List<TimelineRow> fails Problem {
+  claim if succeeds { shows_plan(result, draft.applied_to(@live)) }
+
+  timeline_of(draft.applied_to(@live))
+}
+
+// Makes all of a draft's swaps live, or none of them, and returns what they changed.
+export fn Board.accept(edit self, draft: Draft) -> Comparison fails Problem {
+  claim if fails { identical(self, old self) }
+  claim if succeeds { identical(@live, draft.applied_to((old self).live)) }
+  claim keeps_history((old self).live, @live)
+
+  accepted = draft.applied_to(@live)
+  changed = comparison.compare(@live, accepted)
+  @live = accepted
   changed
 }
 

@@ -1,4 +1,5 @@
-import ./core/sample { day, report, rows }
+import ./core/sample { day, day_with, report, rows, swap_of }
+import ./core/schedule { Aircraft }
 import ./core/timeline { FlightTimes }
 
 test "the timeline has a row for each aircraft" {
@@ -46,4 +47,88 @@ test "one bad report refuses those that came with it" {
   }
 
   expect board.timeline() == Board(day()).timeline()
+}
+
+// A1 is an hour late, which makes A2 50 minutes late, and A3 40.
+fn late_board() -> Board {
+  var board = Board(day())
+  _ = board.report([report("A1", :departed, 160)])
+  board
+}
+
+fn draft_of(board: Board, swaps: [Swap]) -> Draft {
+  var draft = Draft()
+  for swap in swaps { _ = board.try_swap(edit draft, swap) }
+  draft
+}
+
+test "a draft is compared with the live plan, and changes it only when it's accepted" {
+  var board = late_board(), draft = Draft()
+  tried = board.try_swap(edit draft, swap_of("A", "A3", "B", "B3"))
+  expect tried.minutes_saved == 40
+  expect tried.changes.map(change => (change.after.flight, change.after.aircraft))
+    == [("A3", "B"), ("B3", "A")]
+  expect board.compare(draft) == tried and board.timeline() == late_board().timeline()
+
+  preview = board.preview(draft)
+  expect rows(preview) == ["A: A1@160 A2@250 B3@400", "B: B1@100 B2@190 A3@300", "SPARE:"]
+  expect board.accept(draft) == tried and board.timeline() == preview
+}
+
+test "a draft's swaps build on each other, and can be undone" {
+  board = late_board()
+  swaps = [swap_of("A", "A3", "SPARE", none), swap_of("B", "B3", "A", none)]
+  var draft = draft_of(board, swaps)
+  expect draft.swaps() == swaps
+  expect rows(board.preview(draft))
+    == ["A: A1@160 A2@250 B3@400", "B: B1@100 B2@190", "SPARE: A3@300"]
+
+  expect draft.undo() and draft.swaps() == swaps[..1]
+  expect draft.undo() and not draft.undo() and board.preview(draft) == board.timeline()
+}
+
+test "a refused swap isn't added" {
+  var draft = Draft()
+  expect late_board().try_swap(edit draft, swap_of("A", "A1", "B", "B1")) fails Problem {
+    reason: :already_departed,
+    subject: "A1",
+  }
+
+  expect draft.swaps().is_empty()
+}
+
+test "a draft follows the reports that come in while it's open" {
+  var board = late_board()
+  draft = draft_of(board, [swap_of("A", "A3", "B", "B3")])
+  _ = board.report([report("B1", :departed, 155)])
+  expect board.accept(draft).minutes_saved == 340 - 315
+  expect rows(board.timeline())[1] == "B: B1@155 B2@235 A3@315"
+}
+
+test "no part of a draft is accepted once one of its flights has left" {
+  var board = late_board()
+  draft = draft_of(board, [swap_of("A", "A3", "SPARE", none), swap_of("B", "B3", "A", none)])
+  _ = board.report([report("B3", :departed, 400)])
+  before = board.timeline()
+  expect board.accept(draft) fails Problem { reason: :already_departed, subject: "B3" }
+  expect board.timeline() == before
+}
+
+test "two controllers can't both take the spare, and a draft can't be accepted twice" {
+  var board = Board(day_with((edit s) => { s.flights[2].destination = "HUB" }))
+  first = draft_of(board, [swap_of("A", "A3", "SPARE", none)])
+  second = draft_of(board, [swap_of("B", "B3", "SPARE", none)])
+  _ = board.accept(first)
+  expect board.accept(second) fails Problem { reason: :draft_out_of_date, subject: "SPARE" }
+  expect board.accept(first) fails Problem { reason: :draft_out_of_date, subject: "A" }
+}
+
+test "drafts on different aircraft can both be accepted" {
+  var board =
+    Board(day_with((edit s) => s.aircraft.push(Aircraft { ..s.aircraft[2], tail: "OTHER" })))
+  first = draft_of(board, [swap_of("A", "A3", "SPARE", none)])
+  second = draft_of(board, [swap_of("B", "B3", "OTHER", none)])
+  _ = board.accept(first)
+  _ = board.accept(second)
+  expect rows(board.timeline())[2..] == ["SPARE: A3@300", "OTHER: B3@400"]
 }

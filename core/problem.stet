@@ -19,6 +19,7 @@ pub table Reason    | wording: Str {
   same_aircraft     | "can't swap with itself"
   not_on_aircraft   | "isn't assigned to that aircraft"
   already_departed  | "has already departed"
+  draft_out_of_date | "has other flights than when the draft was made"
 }
 
 // `subject` is the flight, aircraft or airport that's at fault.
