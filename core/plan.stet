@@ -1,9 +1,9 @@
 // Carries delays forward, to give every flight its times.
 
-import ./network { FlightIndex, Leg }
+import ./network { AircraftIndex, FlightIndex }
 import ./problem { Problem }
 import ./progress { Progress, Report, Status, keeps_actual_times }
-import ./routing { Routing, Slot }
+import ./routing { Routing }
 import ./schedule { Schedule }
 
 // A flight's actual times where they're recorded, and otherwise its estimates.
@@ -97,7 +97,8 @@ pub fn Plan.new(take routing: Routing, take progress: Progress) -> Plan {
     }
 
     spec before = times
-    times[flight] = times_in_slot(routing, progress, times, flight, routing.slots[flight])
+    slot = routing.slots[flight]
+    times[flight] = times_on(routing, progress, times, flight, slot.aircraft, routing.inbound(slot))
     prove every done in 0..count {
       if is_timed[done] or done == flight {
         are_right_times(routing, progress, times, done, times[done])
@@ -141,17 +142,20 @@ pub spec fn keeps_recorded_times(before: Plan, after: Plan) -> Bool {
   }
 }
 
-// Returns the times that a flight would have in this slot, given those of the flights before it.
-pub fn times_in_slot(
+// Returns the times that a flight would have on this aircraft, if `inbound` brought it. `times` has
+// those of the flights that it waits for.
+pub fn times_on(
   routing: Routing,
   progress: Progress,
   times: [Times],
   flight: FlightIndex,
-  slot: Slot,
+  aircraft: AircraftIndex,
+  inbound: FlightIndex?,
 ) -> Times {
   claim if fits(routing, progress, times)
       and flight < times.size
-      and slot == routing.slots[flight] {
+      and aircraft == routing.slots[flight].aircraft
+      and inbound == routing.inbound(routing.slots[flight]) {
     are_right_times(routing, progress, times, flight, result)
   }
 
@@ -167,9 +171,9 @@ pub fn times_in_slot(
 
   var departure = Int(leg.departure)
   if status.not_before is some(delay) { departure = max(departure, delay) }
-  if progress.aircraft_ready[slot.aircraft] is some(ready) { departure = max(departure, ready) }
-  if routing.inbound(slot) is some(inbound) {
-    departure = max(departure, times[inbound].arrival + leg.ground_time)
+  if progress.aircraft_ready[aircraft] is some(ready) { departure = max(departure, ready) }
+  if inbound is some(previous) {
+    departure = max(departure, times[previous].arrival + leg.ground_time)
   }
 
   for crew in leg.crews {

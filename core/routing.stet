@@ -72,7 +72,7 @@ pub fn Routing.new(take network: Frozen<Network>, take rotations: List<Rotation>
   slots = find_slots(network, rotations)
   for aircraft, rotation in rotations { check_flyable(network, aircraft, rotation) }
 
-  order = waits_for(network, rotations, slots).reverse_toposort() catch cycle {
+  order = waiting_graph(network, rotations, slots).reverse_toposort() catch cycle {
     fail Problem(:circular_wait, network.legs[cycle.nodes[0]].id)
   }
 
@@ -90,6 +90,9 @@ pub fn Routing.of(schedule: Schedule) -> Routing fails Problem {
 pub fn Routing.inbound(self, slot: Slot) -> FlightIndex? {
   if slot.position == 0 { none } else { @rotations[slot.aircraft][slot.position - 1] }
 }
+
+// Links each flight to those that bring its aircraft and its crews.
+pub fn Routing.waits_for(self) -> Graph { waiting_graph(@network, @rotations, @slots) }
 
 fn find_slots(network: Network, rotations: [Rotation]) -> List<Slot> fails Problem {
   claim if succeeds {
@@ -153,8 +156,7 @@ fn check_flyable(network: Network, aircraft: AircraftIndex, rotation: [FlightInd
   }
 }
 
-// Links each flight to those that bring its aircraft and its crews.
-fn waits_for(network: Network, rotations: [Rotation], slots: [Slot]) -> Graph {
+fn waiting_graph(network: Network, rotations: [Rotation], slots: [Slot]) -> Graph {
   Graph.filled_by(slots.size, (edit edges, flight) => {
     slot = slots[flight]
     if slot.position > 0 { edges.add(rotations[slot.aircraft][slot.position - 1]) }

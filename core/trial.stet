@@ -1,0 +1,90 @@
+// Works out quickly how many minutes a swap would save, by timing only the flights that it reaches.
+// The ranking uses this to choose among many swaps, and makes those that it chooses in full.
+
+import graph { Graph }
+import ./network { AircraftIndex, FlightIndex }
+import ./plan { Plan, Times, times_on }
+import ./routing { Slot }
+import ./swap { Cut, flights_from }
+import ./timeline { minutes_late }
+
+pub type Trial {
+  plan: read Plan,
+  // Links each flight to those that wait for it.
+  followers: Graph,
+  // Each flight's position in the routing's order.
+  ranks: List<u32>,
+
+  // The rest is scratch space. Between swaps the times are the plan's, and nothing is queued.
+  times: List<Times>,
+  retimed: List<FlightIndex> = [],
+  queued_ranks: Heap<u32> = Heap(),
+  is_queued: List<Bool>,
+}
+
+pub fn Trial.new(plan: read Plan) -> Trial {
+  var ranks = List.filled(plan.times.size, u32(0))
+  for rank, flight in plan.routing.order { ranks[flight] = u32(rank) }
+
+  Trial {
+    plan,
+    followers: plan.routing.waits_for().reversed(),
+    ranks,
+    times: copy plan.times,
+    is_queued: List.filled(plan.times.size, false),
+  }
+}
+
+// The answer means nothing for a swap that would make flights wait in a circle.
+//
+// In any other swap, the two flights that bring the aircraft to the cut keep their times, or one of
+// them would be waiting for a flight that now waits for it. Those are the only links that change,
+// so the old order still serves for the flights that have to be timed again.
+pub fn Trial.minutes_saved(edit self, cut: Cut) -> Int {
+  plan = @plan
+  for slot in [cut.first, cut.second] {
+    if flights_from(plan, slot).first() is some(flight) { @enqueue(flight) }
+  }
+
+  while @queued_ranks.pop((a, b) => a < b) is some(rank) {
+    flight: FlightIndex = plan.routing.order[rank]
+    @is_queued[flight] = false
+
+    (aircraft, inbound) = aircraft_after(plan, cut, flight)
+    times = times_on(plan.routing, plan.progress, @times, flight, aircraft, inbound)
+    if times == @times[flight] { continue }
+
+    @times[flight] = times
+    @retimed.push(flight)
+    for edge in @followers.first_edge(flight)..@followers.first_edge(flight + 1) {
+      @enqueue(@followers.targets[edge])
+    }
+  }
+
+  var saved = 0
+  while @retimed.pop() is some(flight) {
+    leg = plan.routing.network.legs[flight]
+    saved += minutes_late(leg, plan.times[flight]) - minutes_late(leg, @times[flight])
+    @times[flight] = plan.times[flight]
+  }
+
+  saved
+}
+
+fn Trial.enqueue(edit self, flight: FlightIndex) {
+  if @is_queued[flight] { return }
+  @is_queued[flight] = true
+  @queued_ranks.push(@ranks[flight], (a, b) => a < b)
+}
+
+// Returns a flight's aircraft after the swap, and the flight that brings it.
+fn aircraft_after(plan: Plan, cut: Cut, flight: FlightIndex) -> (AircraftIndex, FlightIndex?) {
+  slot = plan.routing.slots[flight]
+  for (from, to) in [(cut.first, cut.second), (cut.second, cut.first)] {
+    if slot.aircraft == from.aircraft and slot.position >= from.position {
+      return (to.aircraft, plan.routing.inbound(if slot == from { to } else { slot }))
+    }
+  }
+
+  (slot.aircraft, plan.routing.inbound(slot))
+}
