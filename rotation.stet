@@ -7,6 +7,7 @@ import ./core/draft { Draft }
 import ./core/plan { Plan, keeps_recorded_times }
 import ./core/problem { Problem }
 import ./core/progress { Report }
+import ./core/ranking { RankedSwap, saves_what_it_says }
 import ./core/schedule { Schedule }
 import ./core/swap { Swap, keeps_history }
 import ./core/timeline { TimelineRow, shows_plan, timeline_of }
@@ -63,6 +64,27 @@ export fn Board.preview(self, draft: Draft) -> List<TimelineRow> fails Problem {
   claim if succeeds { shows_plan(result, draft.applied_to(@live)) }
 
   timeline_of(draft.applied_to(@live))
+}
+
+// Returns up to `limit` swaps that would save minutes if they were added to the draft, best first.
+// Each is measured by itself, against the draft. Pass an empty draft to start from the live plan.
+export fn Board.best_swaps(self, draft: Draft, limit: u32) -> List<RankedSwap> fails Problem {
+  claim if succeeds {
+    every each in result { saves_what_it_says(draft.applied_to(@live), each) }
+  }
+
+  ranking.best_swaps(draft.applied_to(@live), limit)
+}
+
+// Like `best_swaps`, for the swaps that begin at one flight. It includes those that save nothing or
+// cost minutes, since one of them may clear a curfew.
+export fn Board.swaps_for(self, draft: Draft, flight: Str, limit: u32) -> List<RankedSwap>
+    fails Problem {
+  claim if succeeds {
+    every each in result { saves_what_it_says(draft.applied_to(@live), each) }
+  }
+
+  ranking.swaps_for(draft.applied_to(@live), @live.routing.network.find_flight(flight), limit)
 }
 
 // Makes all of a draft's swaps live, or none of them, and returns what they changed.

@@ -132,3 +132,14 @@ test "drafts on different aircraft can both be accepted" {
   _ = board.accept(second)
   expect rows(board.timeline())[2..] == ["SPARE: A3@300", "OTHER: B3@400"]
 }
+
+test "swaps are ranked by what they add to the draft" {
+  board = late_board()
+  best = board.best_swaps(Draft(), 1)[0]
+  draft = draft_of(board, [best.swap])
+  expect best.minutes_saved == 40 and board.compare(draft).minutes_saved == 40
+  expect board.best_swaps(draft, 10).is_empty()
+  expect board.swaps_for(draft, "A3", 10)
+    .any(each => each.swap.other_aircraft == "A" and each.minutes_saved == -40)
+  expect board.swaps_for(draft, "X", 10) fails Problem { reason: :unknown_flight, .. }
+}

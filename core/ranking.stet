@@ -1,0 +1,139 @@
+// Finds the swaps that could be made, and ranks them by the minutes that they'd save.
+
+import ./comparison { CurfewChanges, compare, total_delay }
+import ./network { AircraftIndex, FlightIndex }
+import ./plan { Plan, times_on }
+import ./problem { Problem }
+import ./routing { Slot }
+import ./swap { Cut, Swap, find_cut, flights_from, swapped }
+import ./timeline { minutes_late }
+import ./trial { Trial }
+
+pub data RankedSwap { swap: Swap, minutes_saved: Int, curfews: CurfewChanges }
+
+data Candidate { cut: Cut, minutes_saved: Int }
+
+// An airport and a fleet. Two aircraft can only swap where both of these are the same.
+type Stand = (Str, Str)
+
+// Returns the best of all the swaps that save any minutes.
+pub fn best_swaps(plan: Plan, limit: Size) -> List<RankedSwap> {
+  claim every each in result { saves_what_it_says(plan, each) }
+
+  var trial = Trial(plan), candidates = List<Candidate>()
+  for _, slots in open_slots(plan) {
+    for first in slots {
+      flight = flights_from(plan, first).first() else continue
+      if minutes_late(plan.routing.network.legs[flight], plan.times[flight]) == 0 { continue }
+
+      for second in slots {
+        // A swap saves nothing unless one of the two flights at its cut leaves earlier. They can't
+        // both, so this also meets each pair just once.
+        if second.aircraft == first.aircraft or not leaves_earlier(plan, flight, second) {
+          continue
+        }
+
+        cut = Cut { first, second }
+        minutes_saved = trial.minutes_saved(cut)
+        if minutes_saved > 0 { candidates.push(Candidate { cut, minutes_saved }) }
+      }
+    }
+  }
+
+  ranked(plan, candidates, limit)
+}
+
+// Returns the best swaps that give this flight to another aircraft, even if they cost minutes.
+pub fn swaps_for(plan: Plan, flight: FlightIndex, limit: Size) -> List<RankedSwap> {
+  claim every each in result { saves_what_it_says(plan, each) }
+
+  first = plan.routing.slots[flight]
+  if first.position < first_open_position(plan, first.aircraft) { return [] }
+
+  var trial = Trial(plan), candidates = List<Candidate>()
+  for second in open_slots(plan)[stand_of(plan, first)] {
+    if second.aircraft == first.aircraft { continue }
+    cut = Cut { first, second }
+    candidates.push(Candidate { cut, minutes_saved: trial.minutes_saved(cut) })
+  }
+
+  ranked(plan, candidates, limit)
+}
+
+// The swap can be made, and then the day's total delay falls by just the minutes that it's listed
+// with.
+pub spec fn saves_what_it_says(plan: Plan, listed: RankedSwap) -> Bool {
+  after = swapped(plan, find_cut(plan, listed.swap)) catch _ { return false }
+  listed.minutes_saved == total_delay(plan, plan.times.size) - total_delay(after, after.times.size)
+}
+
+// Returns each place where a rotation could be cut, including its end.
+fn open_slots(plan: Plan) -> Map<Stand, List<Slot>> {
+  var slots = Map<Stand, List<Slot>>()
+  for aircraft, rotation in plan.routing.rotations {
+    for position in first_open_position(plan, aircraft)..=rotation.size {
+      slot = Slot { aircraft, position }
+      slots.get_or_insert(stand_of(plan, slot), []).push(slot)
+    }
+  }
+
+  slots
+}
+
+fn first_open_position(plan: Plan, aircraft: AircraftIndex) -> Size {
+  last_departed = plan.routing.rotations[aircraft].find_last_where(
+    flight => plan.progress.flights[flight].departed is not none
+  )
+  if last_departed is some(position) { position + 1 } else { 0 }
+}
+
+fn stand_of(plan: Plan, slot: Slot) -> Stand {
+  network = plan.routing.network
+  airframe = network.airframes[slot.aircraft]
+  inbound = plan.routing.inbound(slot) else return (airframe.airport, airframe.fleet)
+  (network.legs[inbound].destination, airframe.fleet)
+}
+
+fn leaves_earlier(plan: Plan, flight: FlightIndex, slot: Slot) -> Bool {
+  inbound = plan.routing.inbound(slot)
+  times = times_on(plan.routing, plan.progress, plan.times, flight, slot.aircraft, inbound)
+  times.departure < plan.times[flight].departure
+}
+
+// Of two swaps that save the same, the one that moves fewer flights comes first.
+fn ranked(plan: Plan, take candidates: List<Candidate>, limit: Size) -> List<RankedSwap> {
+  candidates.sort_by(each => (-each.minutes_saved, flights_moved(plan, each.cut)))
+
+  var best = List<RankedSwap>()
+  for candidate in candidates {
+    if best.size == limit { break }
+    if tried(plan, swap_at(plan, candidate.cut)) is some(swap) { best.push(swap) }
+  }
+
+  best
+}
+
+fn flights_moved(plan: Plan, cut: Cut) -> Int {
+  flights_from(plan, cut.first).size + flights_from(plan, cut.second).size
+}
+
+// Makes the swap just as a draft would, so that the two can't disagree.
+fn tried(plan: Plan, swap: Swap) -> RankedSwap? {
+  after = swapped(plan, find_cut(plan, swap)) catch problem {
+    if problem.reason is :circular_wait { return none }
+    panic("only a circular wait can rule out a swap between open slots at one stand")
+  }
+
+  comparison = compare(plan, after)
+  RankedSwap { swap, minutes_saved: comparison.minutes_saved, curfews: comparison.curfews }
+}
+
+fn swap_at(plan: Plan, cut: Cut) -> Swap {
+  network = plan.routing.network
+  Swap {
+    aircraft: network.airframes[cut.first.aircraft].tail,
+    flight: network.legs[flights_from(plan, cut.first)[0]].id,
+    other_aircraft: network.airframes[cut.second.aircraft].tail,
+    other_flight: flights_from(plan, cut.second).first().map(flight => network.legs[flight].id),
+  }
+}
