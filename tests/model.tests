@@ -1,0 +1,152 @@
+// A slow, plain board, written from SPEC.md and NOTES.md. It shares only data types with the
+// library.
+
+import /core/progress { Event, Report }
+import /core/schedule { Aircraft, Flight, Schedule }
+import /core/swap { Swap }
+
+pub data Model { schedule: Schedule, reports: List<Report> = [] }
+
+pub fn Model.flight(self, id: Str) -> Flight {
+  @schedule.flights.first_where(flight => flight.id == id) else panic("a known flight")
+}
+
+pub fn Model.aircraft_of(self, id: Str) -> Aircraft {
+  @schedule.aircraft.first_where(aircraft => aircraft.flights.has(id)) else panic("a known flight")
+}
+
+pub fn Model.latest(self, subject: Str, event: Event) -> Int? {
+  @reports.last_where(report => report.subject == subject and report.event == event)?.minute
+}
+
+pub fn Model.accepts(self, report: Report) -> Bool {
+  is_new_or_same = (@latest(report.subject, report.event) else report.minute) == report.minute
+  has_left = @latest(report.subject, :departed) is some(left) and left <= report.minute
+  match report.event {
+    :flight_delayed | :aircraft_delayed => true
+    :departed => is_new_or_same
+    :arrival_expected => has_left
+    :landed => has_left and is_new_or_same
+  }
+}
+
+// The flights that this one waits for, each with the minutes that it needs after that one's
+// arrival.
+fn Model.waits(self, id: Str) -> List<(Text, Int)> {
+  var waits = List<(Text, Int)>()
+  for crew in @schedule.crew_connections {
+    if crew.outbound == id { waits.push((crew.inbound, crew.minutes)) }
+  }
+
+  flight = @flight(id)
+  aircraft = @aircraft_of(id)
+  for i in 1..aircraft.flights.size {
+    if aircraft.flights[i] != id { continue }
+    airport = @schedule.airports.first_where(each => each.code == flight.origin) else panic("known")
+    own = airport.fleet_ground_times.first_where(each => each.fleet == aircraft.fleet)
+    waits.push((aircraft.flights[i - 1], own?.minutes else airport.ground_time))
+  }
+
+  waits
+}
+
+// Each flight's departure and arrival. Returns none if some flights wait for each other.
+pub fn Model.times(self) -> Map<Text, (Int, Int)>? {
+  var times = Map<Text, (Int, Int)>()
+  while times.size < @schedule.flights.size {
+    flight = try @schedule.flights.first_where(each => {
+      not times.has(each.id) and @waits(each.id).all(wait => times.has(wait.0))
+    })
+
+    var limits: List<Int> = [flight.departure]
+    if @latest(flight.id, :flight_delayed) is some(minute) { limits.push(minute) }
+    if @latest(@aircraft_of(flight.id).tail, :aircraft_delayed) is some(minute) {
+      limits.push(minute)
+    }
+
+    for (inbound, minutes) in @waits(flight.id) { limits.push(times[inbound].1 + minutes) }
+
+    departure = @latest(flight.id, :departed) else try limits.max()
+    reported = @latest(flight.id, :landed) else @latest(flight.id, :arrival_expected)
+    times[flight.id] = (departure, reported else (departure + flight.arrival - flight.departure))
+  }
+
+  times
+}
+
+pub fn Model.total_delay(self) -> Int {
+  times = @times() else panic("no circle")
+  @schedule.flights.sum(flight => max(times[flight.id].1 - flight.arrival, 0))
+}
+
+// As (flight, airport, minute).
+pub fn Model.broken_curfews(self) -> List<(Text, Text, Int)> {
+  times = @times() else panic("no circle")
+  var broken = List<(Text, Text, Int)>()
+  for flight in @schedule.flights {
+    (departure, arrival) = times[flight.id]
+    if @is_closed(flight.origin, departure) { broken.push((flight.id, flight.origin, departure)) }
+    if @is_closed(flight.destination, arrival) {
+      broken.push((flight.id, flight.destination, arrival))
+    }
+  }
+
+  broken
+}
+
+fn Model.is_closed(self, code: Str, minute: Int) -> Bool {
+  airport = @schedule.airports.first_where(each => each.code == code) else panic("a known airport")
+  for closure in airport.closures {
+    for day in -20..20 {
+      if day != 0 and not closure.is_daily { continue }
+      if closure.from + day * 1440 <= minute < closure.until + day * 1440 { return true }
+    }
+  }
+
+  false
+}
+
+// Every way to name a flight and a place in another aircraft's rotation, possible or not.
+pub fn Model.all_swaps(self) -> List<Swap> {
+  var swaps = List<Swap>()
+  for flight in @schedule.flights {
+    aircraft = @aircraft_of(flight.id).tail
+    for other in @schedule.aircraft.filter(each => each.tail != aircraft) {
+      for i in 0..=other.flights.size {
+        swaps.push(Swap {
+          aircraft,
+          flight: flight.id,
+          other_aircraft: other.tail,
+          other_flight: other.flights.get(i),
+        })
+      }
+    }
+  }
+
+  swaps
+}
+
+// Returns none if the swap isn't possible.
+pub fn Model.swapped(self, swap: Swap) -> Model? {
+  first = try @schedule.aircraft.find_where(each => each.tail == swap.aircraft)
+  second = try @schedule.aircraft.find_where(each => each.tail == swap.other_aircraft)
+  ours = @schedule.aircraft[first].flights
+  theirs = @schedule.aircraft[second].flights
+  i = try ours.find(swap.flight)
+  j = if swap.other_flight is some(id) { try theirs.find(id) } else { theirs.size }
+  if (ours[i..] + theirs[j..]).any(id => @latest(id, :departed) is not none) { return none }
+
+  var after = copy self
+  after.schedule.aircraft[first].flights = ours[..i] + theirs[j..]
+  after.schedule.aircraft[second].flights = theirs[..j] + ours[i..]
+  for aircraft in after.schedule.aircraft {
+    var airport = copy aircraft.airport
+    for flight in aircraft.flights.map(id => @flight(id)) {
+      if flight.origin != airport or flight.fleet != aircraft.fleet { return none }
+      airport = flight.destination
+    }
+  }
+
+  _ = try after.times()
+  after
+}

@@ -1,0 +1,194 @@
+// Runs random days through both the library and the model.
+
+import random { Rng }
+import /core/draft { Draft }
+import /core/problem { Problem }
+import /core/progress { Event, Report }
+import /core/ranking { RankedSwap }
+import /core/schedule {
+  Aircraft, Airport, Closure, CrewConnection, FleetGroundTime, Flight, Schedule,
+}
+import /core/swap { Swap }
+import /core/timeline { TimelineRow }
+import /rotation { Board }
+import ./model { Model }
+
+const codes: List<Text> = ["HUB", "HUB", "EAST", "WEST"]
+
+fn pick<T: Copy + Owned>(edit rng: Rng, items: [T]) -> T { items[rng.below(items.size)] }
+
+// Times are in tens, so that there are many ties, and a length of time may be 0.
+fn tens(edit rng: Rng, count: Size) -> Int { 10 * rng.below(count) }
+
+fn random_airport(edit rng: Rng, code: Str) -> Airport {
+  from = tens(edit rng, 200) - 1440
+  Airport {
+    code,
+    ground_time: tens(edit rng, 5),
+    fleet_ground_times: [FleetGroundTime { fleet: "wide", minutes: tens(edit rng, 7) }],
+    closures: [
+      Closure { from, until: from + 10 + tens(edit rng, 50), is_daily: true },
+      Closure { from: 200, until: 210 + tens(edit rng, 10), is_daily: false },
+    ],
+  }
+}
+
+fn random_day(edit rng: Rng) -> Model {
+  var schedule = Schedule {
+    airports: codes[1..].map(code => random_airport(edit rng, code)),
+    flights: [],
+    aircraft: [],
+  }
+
+  for number in 0..4 {
+    fleet = if rng.below(6) == 0 { "wide" } else { "" }
+    var aircraft = Aircraft {
+      tail: "T{number}",
+      airport: pick(edit rng, codes),
+      flights: [],
+      fleet,
+    }
+
+    var origin = copy aircraft.airport, departure = tens(edit rng, 10)
+    for _ in 0..rng.below(5) + Int(number == 0) {
+      id = "F{schedule.flights.size}"
+      destination = pick(edit rng, codes)
+      arrival = departure + tens(edit rng, 8)
+      schedule.flights.push(Flight { id, origin, destination, departure, arrival, fleet })
+      aircraft.flights.push(id)
+      (origin, departure) = (destination, arrival + tens(edit rng, 10))
+    }
+
+    schedule.aircraft.push(aircraft)
+  }
+
+  rng.shuffle(edit schedule.flights)
+  var model = Model { schedule }
+  for _ in 0..rng.below(8) {
+    inbound = pick(edit rng, model.schedule.flights).id
+    outbound = pick(edit rng, model.schedule.flights).id
+    model.schedule.crew_connections.push(CrewConnection {
+      inbound,
+      outbound,
+      minutes: tens(edit rng, 5),
+    })
+
+    if model.times() is none {
+      expect Board(model.schedule) fails Problem { reason: :circular_wait, .. }
+      _ = model.schedule.crew_connections.pop()
+    }
+  }
+
+  model
+}
+
+fn random_report(edit rng: Rng, model: Model) -> Report {
+  event = pick(edit rng, Event.all)
+  flight = pick(edit rng, model.schedule.flights)
+  subject = if event is :aircraft_delayed { model.aircraft_of(flight.id).tail } else { flight.id }
+  Report { subject, event, minute: flight.departure - 20 + tens(edit rng, 20) }
+}
+
+fn expect_timeline(timeline: [TimelineRow], model: Model) {
+  times = model.times() else panic("no circle")
+  expect timeline.map(row => row.flights.map(each => each.flight))
+    == model.schedule.aircraft.map(each => each.flights)
+  for row in timeline {
+    for each in row.flights { expect (each.departure, each.arrival) == times[each.flight] }
+  }
+}
+
+// Every possible swap, with the minutes that it saves.
+fn savings(model: Model) -> List<(Swap, Int)> {
+  delay = model.total_delay()
+  model.all_swaps()
+    .filter_map(swap => model.swapped(swap).map(after => (swap, delay - after.total_delay())))
+}
+
+// A swap of two flights can be named from either side.
+fn either_way(swap: Swap) -> (Text, Text) {
+  other = swap.other_flight else return (swap.flight, swap.other_aircraft)
+  if swap.flight < other { (swap.flight, other) } else { (other, swap.flight) }
+}
+
+fn expect_ranking(ranking: [RankedSwap], expected: [(Swap, Int)]) {
+  expect ranking.map(each => -each.minutes_saved).is_sorted()
+  expect ranking.map(each => (either_way(each.swap), each.minutes_saved)).sorted()
+    == Set.of(expected.map(((swap, saved)) => (either_way(swap), saved))).keys().sorted()
+}
+
+test "reports, drafts and curfews agree with the model" (seed: u64) {
+  var rng = random.new(seed)
+  var live = random_day(edit rng)
+  var board = Board(live.schedule), draft = Draft(), drafted = List<Swap>()
+  for _ in 0..25 {
+    match rng.below(4) {
+      0 => {
+        report = random_report(edit rng, live)
+        if live.accepts(report) {
+          delay = live.total_delay()
+          live.reports.push(report)
+          expect board.report([report]).minutes_saved == delay - live.total_delay()
+        } else {
+          expect board.report([report]) fails Problem { .. }
+        }
+      }
+      1 | 2 => if with_swaps(live, drafted) is some(model) {
+        mostly_possible =
+          model.all_swaps().filter(swap => rng.below(8) == 0 or model.swapped(swap) is not none)
+        swap = rng.choice(mostly_possible) else continue
+        if model.swapped(swap) is some(after) {
+          expect board.try_swap(edit draft, swap).minutes_saved
+            == live.total_delay() - after.total_delay()
+          expect_timeline(board.preview(draft), after)
+          drafted.push(swap)
+        } else {
+          expect board.try_swap(edit draft, swap) fails Problem { .. }
+        }
+      }
+      else => {
+        if with_swaps(live, drafted) is some(after) {
+          _ = board.accept(draft)
+          live = after
+        } else {
+          expect board.accept(draft) fails Problem { reason: :already_departed, .. }
+        }
+
+        (draft, drafted) = (Draft(), [])
+      }
+    }
+
+    expect_timeline(board.timeline(), live)
+    expect board.broken_curfews().map(each => (each.flight, each.airport, each.minute))
+      == live.broken_curfews()
+  }
+}
+
+fn with_swaps(live: Model, swaps: [Swap]) -> Model? {
+  var model = copy live
+  for swap in swaps { model = try model.swapped(swap) }
+  model
+}
+
+test "the ranking has just the swaps that trying them all would find" (seed: u64) {
+  var rng = random.new(seed)
+  var model = random_day(edit rng)
+  var board = Board(model.schedule)
+  for _ in 0..rng.below(10) {
+    report = random_report(edit rng, model)
+    if not model.accepts(report) { continue }
+    model.reports.push(report)
+    _ = board.report([report])
+  }
+
+  possible = savings(model)
+  best = board.best_swaps(Draft(), 1000)
+  expect_ranking(best, possible.filter(((_, saved)) => saved > 0))
+  expect board.best_swaps(Draft(), 2) == best.first_items(2)
+  for flight in model.schedule.flights {
+    expect_ranking(
+      board.swaps_for(Draft(), flight.id, 1000),
+      possible.filter(((swap, _)) => swap.flight == flight.id),
+    )
+  }
+}
