@@ -5,13 +5,13 @@
 #include <cstdlib>
 #include <optional>
 
-#define CHECK(...)                                                                 \
-  do {                                                                             \
-    if (!(__VA_ARGS__)) {                                                          \
-      std::fprintf(stderr, "%s:%d: failed: %s\n", __FILE__, __LINE__, #__VA_ARGS__); \
-      std::exit(1);                                                                \
-    }                                                                              \
-  } while (false)
+#define CHECK(...) check(static_cast<bool>(__VA_ARGS__), __FILE__, __LINE__, #__VA_ARGS__)
+
+inline void check(bool holds, const char *file, int line, const char *condition) {
+  if (holds) return;
+  std::fprintf(stderr, "%s:%d: failed: %s\n", file, line, condition);
+  std::exit(1);
+}
 
 // Returns the Error that the call throws, if it throws one.
 template <class Error, class Call>

@@ -57,7 +57,11 @@ class Lender {
   }
 
   rotation_CrewConnection lend(const CrewConnection &crew) {
-    return {.inbound = lend(crew.inbound), .outbound = lend(crew.outbound), .minutes = crew.minutes};
+    return {
+        .inbound = lend(crew.inbound),
+        .outbound = lend(crew.outbound),
+        .minutes = crew.minutes,
+    };
   }
 
   rotation_Schedule lend(const Schedule &schedule) {
@@ -74,6 +78,17 @@ class Lender {
         .subject = lend(report.subject),
         .event = static_cast<rotation_Event>(report.event),
         .minute = report.minute,
+    };
+  }
+
+  rotation_Swap lend(const Swap &swap) {
+    rotation_TextOrNone other_flight{};
+    if (swap.other_flight) other_flight = {.is_some = true, .value = lend(*swap.other_flight)};
+    return {
+        .aircraft = lend(swap.aircraft),
+        .flight = lend(swap.flight),
+        .other_aircraft = lend(swap.other_aircraft),
+        .other_flight = other_flight,
     };
   }
 
@@ -125,7 +140,19 @@ BrokenCurfew copy(const rotation_BrokenCurfew &broken) {
   };
 }
 
+Swap copy(const rotation_Swap &swap) {
+  std::optional<std::string> other_flight;
+  if (swap.other_flight.is_some) other_flight = copy(swap.other_flight.value);
+  return {
+      .aircraft = copy(swap.aircraft),
+      .flight = copy(swap.flight),
+      .other_aircraft = copy(swap.other_aircraft),
+      .other_flight = other_flight,
+  };
+}
+
 TimelineRow copy(const rotation_TimelineRow &row);
+RankedSwap copy(const rotation_RankedSwap &ranked);
 
 template <class List>
 auto copy_all(const List &list) {
@@ -148,6 +175,14 @@ Comparison copy(const rotation_Comparison &comparison) {
       .minutes_saved = comparison.minutes_saved,
       .changes = copy_all(comparison.changes),
       .curfews = copy(comparison.curfews),
+  };
+}
+
+RankedSwap copy(const rotation_RankedSwap &ranked) {
+  return {
+      .swap = copy(ranked.swap),
+      .minutes_saved = ranked.minutes_saved,
+      .curfews = copy(ranked.curfews),
   };
 }
 
@@ -206,9 +241,30 @@ std::string message_of(const rotation_Problem &problem) {
 }  // namespace
 
 Refused::Refused(const rotation_Problem &problem)
-    : std::runtime_error(message_of(problem)), reason(problem.reason), subject(copy(problem.subject)) {}
+    : std::runtime_error(message_of(problem)),
+      reason(problem.reason),
+      subject(copy(problem.subject)) {}
 
-Board::Board(const Schedule &schedule) : handle_(nullptr, destroy<rotation_Board, rotation_drop_Board>) {
+Draft::Draft() : handle_(nullptr, destroy<rotation_Draft, rotation_drop_Draft>) {
+  rotation_Draft draft;
+  check_returned(rotation_try_Draft_new(nullptr, &draft));
+  handle_.reset(new rotation_Draft(draft));
+}
+
+std::vector<Swap> Draft::swaps() const {
+  rotation_SwapList swaps;
+  check_returned(rotation_try_Draft_swaps(nullptr, usable(handle_), &swaps));
+  return take_all(swaps, rotation_drop_SwapList);
+}
+
+bool Draft::undo() {
+  bool was_undone;
+  check_returned(rotation_try_Draft_undo(nullptr, usable(handle_), &was_undone), handle_);
+  return was_undone;
+}
+
+Board::Board(const Schedule &schedule)
+    : handle_(nullptr, destroy<rotation_Board, rotation_drop_Board>) {
   Lender lender;
   rotation_Schedule lent = lender.lend(schedule);
   rotation_BoardOrProblem result;
@@ -233,6 +289,52 @@ Comparison Board::report(const std::vector<Report> &reports) {
   auto lent = lender.list<rotation_ReportSlice>(reports);
   rotation_ComparisonOrProblem result;
   check_returned(rotation_try_Board_report(nullptr, usable(handle_), lent, &result), handle_);
+  return take(check_accepted(result).ok, rotation_drop_Comparison);
+}
+
+Comparison Board::try_swap(Draft &draft, const Swap &swap) const {
+  rotation_Swap lent = Lender().lend(swap);
+  rotation_ComparisonOrProblem result;
+  check_returned(
+      rotation_try_Board_try_swap(nullptr, usable(handle_), usable(draft.handle_), &lent, &result),
+      draft.handle_);
+  return take(check_accepted(result).ok, rotation_drop_Comparison);
+}
+
+Comparison Board::compare(const Draft &draft) const {
+  rotation_ComparisonOrProblem result;
+  check_returned(
+      rotation_try_Board_compare(nullptr, usable(handle_), usable(draft.handle_), &result));
+  return take(check_accepted(result).ok, rotation_drop_Comparison);
+}
+
+std::vector<TimelineRow> Board::preview(const Draft &draft) const {
+  rotation_TimelineRowListOrProblem result;
+  check_returned(
+      rotation_try_Board_preview(nullptr, usable(handle_), usable(draft.handle_), &result));
+  return take_all(check_accepted(result).ok, rotation_drop_TimelineRowList);
+}
+
+std::vector<RankedSwap> Board::best_swaps(const Draft &draft, std::uint32_t limit) const {
+  rotation_RankedSwapListOrProblem result;
+  check_returned(rotation_try_Board_best_swaps(nullptr, usable(handle_), usable(draft.handle_),
+                                               limit, &result));
+  return take_all(check_accepted(result).ok, rotation_drop_RankedSwapList);
+}
+
+std::vector<RankedSwap> Board::swaps_for(const Draft &draft, const std::string &flight,
+                                         std::uint32_t limit) const {
+  rotation_Text id = Lender().lend(flight);
+  rotation_RankedSwapListOrProblem result;
+  check_returned(rotation_try_Board_swaps_for(nullptr, usable(handle_), usable(draft.handle_),
+                                              {id.data, id.size}, limit, &result));
+  return take_all(check_accepted(result).ok, rotation_drop_RankedSwapList);
+}
+
+Comparison Board::accept(const Draft &draft) {
+  rotation_ComparisonOrProblem result;
+  check_returned(
+      rotation_try_Board_accept(nullptr, usable(handle_), usable(draft.handle_), &result), handle_);
   return take(check_accepted(result).ok, rotation_drop_Comparison);
 }
 

@@ -116,6 +116,22 @@ struct Comparison {
   CurfewChanges curfews;
 };
 
+// `other_aircraft` takes over `flight` and all that `aircraft` had after it. In return, `aircraft`
+// takes over from `other_flight` on. Without one, it gets nothing, and `other_aircraft` flies all
+// of its own flights first, if it has any.
+struct Swap {
+  std::string aircraft, flight, other_aircraft;
+  std::optional<std::string> other_flight = std::nullopt;
+
+  bool operator==(const Swap &) const = default;
+};
+
+struct RankedSwap {
+  Swap swap;
+  Minutes minutes_saved;
+  CurfewChanges curfews;
+};
+
 // The call was refused, and changed nothing. Nor does one that throws std::invalid_argument, which
 // means that a name isn't UTF-8.
 struct Refused : std::runtime_error {
@@ -129,6 +145,22 @@ struct Refused : std::runtime_error {
 // throws std::logic_error from then on, as one does after it has been moved from.
 struct Stopped : std::runtime_error {
   using std::runtime_error::runtime_error;
+};
+
+// Swaps that a controller is trying. They're applied afresh to the live plan whenever the draft is
+// used, so it follows the feeds. It's refused once its swaps can no longer be made as they were.
+class Draft {
+ public:
+  Draft();
+
+  std::vector<Swap> swaps() const;
+
+  // Removes the latest swap. Returns false if there was none.
+  bool undo();
+
+ private:
+  friend class Board;
+  std::unique_ptr<rotation_Draft, void (*)(rotation_Draft *)> handle_;
 };
 
 // The live plan.
@@ -145,6 +177,26 @@ class Board {
   // Takes in reports from the feeds, in order, and returns what they changed. If one is refused,
   // none of them is kept.
   Comparison report(const std::vector<Report> &reports);
+
+  // Adds a swap to the draft, and compares the whole draft with the live plan.
+  Comparison try_swap(Draft &draft, const Swap &swap) const;
+
+  // Compares a draft with the live plan as it is now.
+  Comparison compare(const Draft &draft) const;
+
+  // Returns the timeline that accepting the draft now would give.
+  std::vector<TimelineRow> preview(const Draft &draft) const;
+
+  // Returns up to `limit` swaps that would save minutes if they were added to the draft, best
+  // first. Each is measured by itself, and takes about as long to list as a call of `try_swap`.
+  std::vector<RankedSwap> best_swaps(const Draft &draft, std::uint32_t limit) const;
+
+  // Like `best_swaps`, for the swaps that begin at one flight, even those that cost minutes.
+  std::vector<RankedSwap> swaps_for(const Draft &draft, const std::string &flight,
+                                    std::uint32_t limit) const;
+
+  // Makes all of a draft's swaps live, or none of them, and returns what they changed.
+  Comparison accept(const Draft &draft);
 
  private:
   std::unique_ptr<rotation_Board, void (*)(rotation_Board *)> handle_;

@@ -68,6 +68,52 @@ void a_report_returns_what_it_changed() {
   CHECK(board.report({{"A1", Event::flight_delayed, 100}}).curfews.cleared.size() == 1);
 }
 
+void the_best_swap_is_tried_and_accepted() {
+  Board board(day());
+  board.report({{"A1", Event::departed, 220}});
+
+  Draft draft;
+  auto best = board.best_swaps(draft, 5);
+  CHECK(best.size() == 2 && best[0].minutes_saved == 100 && best[0].curfews.cleared.size() == 1);
+  CHECK(best[0].swap == Swap{"A", "A3", "SPARE"} && best[1].swap == Swap{"A", "A3", "B", "B1"});
+  CHECK(board.best_swaps(draft, 1).size() == 1 && board.swaps_for(draft, "B1", 5).size() == 2);
+
+  CHECK(board.try_swap(draft, best[1].swap).changes.size() == 2);
+  CHECK(draft.swaps() == std::vector{best[1].swap} && draft.undo() && !draft.undo());
+
+  CHECK(board.try_swap(draft, best[0].swap).minutes_saved == 100);
+  CHECK(board.compare(draft).changes[0].after.aircraft == "SPARE");
+  CHECK(board.preview(draft)[2].flights.size() == 1 && board.timeline()[2].flights.empty());
+
+  CHECK(board.accept(draft).minutes_saved == 100);
+  CHECK(board.timeline()[2].flights[0].departure == 300 && board.broken_curfews().empty());
+}
+
+void every_call_refuses_a_draft_that_is_out_of_date() {
+  Board board(day());
+  Draft draft;
+  board.try_swap(draft, {"A", "A3", "SPARE"});
+  board.accept(draft);
+
+  CHECK(thrown<Refused>([&] { board.try_swap(draft, {"A", "A1", "B", "B1"}); }));
+  CHECK(thrown<Refused>([&] { board.compare(draft); }));
+  CHECK(thrown<Refused>([&] { board.preview(draft); }));
+  CHECK(thrown<Refused>([&] { board.best_swaps(draft, 1); }));
+  CHECK(thrown<Refused>([&] { board.swaps_for(draft, "B1", 1); }));
+  auto refused = thrown<Refused>([&] { board.accept(draft); });
+  CHECK(refused && refused->reason == rotation_Reason_draft_out_of_date);
+}
+
+void a_draft_outlives_its_board() {
+  Draft draft;
+  Board(day()).try_swap(draft, {"A", "A3", "SPARE"});
+
+  Schedule reordered = day();
+  std::swap(reordered.flights[0], reordered.flights[2]);
+  CHECK(Board(reordered).preview(draft)[2].flights[0].flight == "A3");
+  CHECK(thrown<Refused>([&] { Board(Schedule{}).accept(draft); }));
+}
+
 void a_refusal_says_why() {
   Schedule schedule = day();
   schedule.aircraft[1].airport = "WEST";
@@ -106,6 +152,9 @@ int main() {
   each_event_has_its_own_effect();
   a_delay_breaks_a_curfew();
   a_report_returns_what_it_changed();
+  the_best_swap_is_tried_and_accepted();
+  every_call_refuses_a_draft_that_is_out_of_date();
+  a_draft_outlives_its_board();
   a_refusal_says_why();
   a_bad_report_leaves_the_board_as_it_was();
   a_stopped_call_throws_and_loses_the_board();
