@@ -3,5 +3,6 @@
 set -e
 
 stet build --lib c rotation.stet -o dist/c
-make -s -j4 -f hosts/cpp/Makefile dist/tests
+make -s -j4 -f hosts/cpp/Makefile dist/tests dist/large_day
 dist/tests
+dist/large_day

@@ -1,0 +1,145 @@
+// Times each call on a large airline's bad day, and checks that the answers hang together.
+//
+//     dist/large_day [AIRCRAFT] [HUBS]
+#include <algorithm>
+#include <chrono>
+#include <map>
+#include <random>
+
+#include "check.hpp"
+#include "rotation.hpp"
+
+using namespace rotation;
+
+namespace {
+
+std::mt19937 generator(1);
+int below(int count) { return generator() % count; }
+
+// Each aircraft makes three round trips from its hub. All are of one fleet, which gives the most
+// swaps.
+Schedule large_day(int aircraft_count, int hub_count) {
+  const int outstation_count = 200;
+  auto code = [](int number) { return "P" + std::to_string(number); };
+
+  Schedule schedule;
+  for (int i = 0; i < hub_count + outstation_count; i++) {
+    schedule.airports.push_back({code(i), 35, {}, {{23 * 60, 29 * 60, true}}});
+  }
+
+  for (int i = 0; i < aircraft_count; i++) {
+    std::string hub = code(i % hub_count);
+    Aircraft aircraft{"T" + std::to_string(i), hub, {}};
+    Minutes minute = 5 * 60 + below(120);
+    for (int trip = 0; trip < 3 && i % 50 != 49; trip++) {  // One in 50 is a spare.
+      std::string away = code(hub_count + below(outstation_count));
+      Minutes block_time = 50 + below(90);
+      for (auto [from, to] : {std::pair{hub, away}, std::pair{away, hub}}) {
+        std::string id = "F" + std::to_string(schedule.flights.size());
+        aircraft.flights.push_back(id);
+        schedule.flights.push_back({id, from, to, minute, minute + block_time});
+        minute += block_time + 35 + below(40);
+      }
+    }
+
+    schedule.aircraft.push_back(aircraft);
+  }
+
+  return schedule;
+}
+
+// Gives each arrival's crew to one of the next few departures that it has time for.
+void connect_crews(Schedule &schedule) {
+  std::map<std::string, std::multimap<Minutes, std::string>> departures;
+  for (const Flight &flight : schedule.flights) {
+    departures[flight.origin].emplace(flight.departure, flight.id);
+  }
+
+  for (const Flight &flight : schedule.flights) {
+    auto &open = departures[flight.destination];
+    auto next = open.lower_bound(flight.arrival + 40 + below(60));
+    if (next == open.end()) continue;
+    schedule.crew_connections.push_back({flight.id, next->second, 40});
+    open.erase(next);
+  }
+}
+
+// A third of the aircraft start up to three hours late.
+std::vector<Report> bad_morning(const Schedule &schedule) {
+  std::vector<Report> reports;
+  for (const Aircraft &aircraft : schedule.aircraft) {
+    if (below(3) != 0) continue;
+    reports.push_back({aircraft.tail, Event::aircraft_delayed, 360 + below(180)});
+  }
+
+  return reports;
+}
+
+Minutes total_delay(const Board &board) {
+  Minutes total = 0;
+  for (const TimelineRow &row : board.timeline()) {
+    for (const FlightTimes &times : row.flights) total += times.minutes_late;
+  }
+
+  return total;
+}
+
+template <class Call>
+auto timed(const char *name, Call call) {
+  auto start = std::chrono::steady_clock::now();
+  auto result = call();
+  std::chrono::duration<double, std::milli> taken = std::chrono::steady_clock::now() - start;
+  std::printf("%-16s %9.1f ms\n", name, taken.count());
+  return result;
+}
+
+// One aircraft with the longest flights and turnarounds allowed, and all of them due at once.
+void check_long_chain() {
+  const Minutes count = 200'000, longest = 65'535;
+  Schedule schedule{{{"P", longest}}, {}, {{"T", "P", {}}}, {}};
+  for (int i = 0; i < count; i++) {
+    schedule.flights.push_back({std::to_string(i), "P", "P", INT32_MIN, INT32_MIN + longest});
+    schedule.aircraft[0].flights.push_back(std::to_string(i));
+  }
+
+  std::ranges::reverse(schedule.flights);
+  Comparison late = Board(schedule).report({{"0", Event::departed, INT32_MAX}});
+  CHECK(late.minutes_saved == -count * UINT32_MAX);
+  CHECK(late.changes[0].after.departure == INT32_MAX + (count - 1) * 2 * longest);
+}
+
+}  // namespace
+
+int main(int argc, char **argv) {
+  int aircraft_count = argc > 1 ? std::atoi(argv[1]) : 1000;
+  int hub_count = argc > 2 ? std::atoi(argv[2]) : 5;
+  CHECK(aircraft_count >= 100 && hub_count >= 1);
+
+  Schedule schedule = large_day(aircraft_count, hub_count);
+  connect_crews(schedule);
+  std::printf("%zu flights, %zu crew connections\n", schedule.flights.size(),
+              schedule.crew_connections.size());
+
+  Board board = timed("load", [&] { return Board(schedule); });
+  CHECK(total_delay(board) == 0);
+  timed("many reports", [&] { return board.report(bad_morning(schedule)); });
+  timed("one report", [&] { return board.report({{"F0", Event::departed, 600}}); });
+  Minutes delay = timed("timeline", [&] { return total_delay(board); });
+  CHECK(!timed("broken_curfews", [&] { return board.broken_curfews(); }).empty());
+
+  Draft draft;
+  auto best = timed("best_swaps", [&] { return board.best_swaps(draft, 20); });
+  CHECK(best.size() == 20);
+  CHECK(std::ranges::is_sorted(best, std::greater(), &RankedSwap::minutes_saved));
+
+  auto own = timed("swaps_for", [&] { return board.swaps_for(draft, best[0].swap.flight, 20); });
+  CHECK(own[0].minutes_saved == best[0].minutes_saved);
+
+  auto tried = timed("try_swap", [&] { return board.try_swap(draft, best[0].swap); });
+  CHECK(tried.minutes_saved == best[0].minutes_saved && total_delay(board) == delay);
+
+  timed("accept", [&] { return board.accept(draft); });
+  CHECK(total_delay(board) == delay - tried.minutes_saved);
+
+  check_long_chain();
+}
