@@ -1,12 +1,12 @@
 // An aircraft rotation board, which carries delays forward through turnarounds and crew
 // connections, and compares trial swaps with the live plan.
 
-import ./core/comparison { Comparison }
-import ./core/curfew { BrokenCurfew, lists_curfews_of }
+import ./core/comparison { Comparison, minutes_saved_by }
+import ./core/curfew { BrokenCurfew, is_real, lists_curfews_of }
 import ./core/draft { Draft }
 import ./core/plan { Plan, keeps_recorded_times }
 import ./core/problem { Problem }
-import ./core/progress { Report }
+import ./core/progress { Report, is_recorded }
 import ./core/ranking { RankedSwap, saves_what_it_says }
 import ./core/schedule { Schedule }
 import ./core/swap { Swap, keeps_history }
@@ -31,6 +31,7 @@ export fn Board.timeline(self) -> List<TimelineRow> {
 // Returns every departure and arrival at a closed airport, in the schedule's order.
 export fn Board.broken_curfews(self) -> List<BrokenCurfew> {
   claim every flight in 0..@live.times.size { lists_curfews_of(result, @live, flight) }
+  claim every broken in result { is_real(broken, @live) }
 
   curfew.broken_curfews(@live)
 }
@@ -39,6 +40,11 @@ export fn Board.broken_curfews(self) -> List<BrokenCurfew> {
 // of them is kept.
 export fn Board.report(edit self, reports: [Report]) -> Comparison fails Problem {
   claim if fails { identical(self, old self) }
+  claim if succeeds {
+    every report in reports {
+      is_recorded(@live.routing.network, @live.progress.flights, report)
+    }
+  }
 
   revised = @live.after(reports)
   changed = comparison.compare(@live, revised)
@@ -56,6 +62,10 @@ export fn Board.try_swap(self, edit draft: Draft, swap: Swap) -> Comparison fail
 // Compares a draft with the live plan as it is now. This and the other calls that take a draft
 // refuse one whose swaps can no longer be made.
 export fn Board.compare(self, draft: Draft) -> Comparison fails Problem {
+  claim if succeeds {
+    result.minutes_saved == minutes_saved_by(@live, draft.applied_to(@live))
+  }
+
   comparison.compare(@live, draft.applied_to(@live))
 }
 
@@ -91,6 +101,10 @@ export fn Board.swaps_for(self, draft: Draft, flight: Str, limit: u32) -> List<R
 export fn Board.accept(edit self, draft: Draft) -> Comparison fails Problem {
   claim if fails { identical(self, old self) }
   claim if succeeds { identical(@live, draft.applied_to((old self).live)) }
+  claim if succeeds {
+    result.minutes_saved == minutes_saved_by((old self).live, @live)
+  }
+
   claim keeps_history((old self).live, @live)
 
   accepted = draft.applied_to(@live)

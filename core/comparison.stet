@@ -20,8 +20,7 @@ pub data Comparison {
 
 pub fn compare(before: Plan, after: Plan) -> Comparison {
   require before.times.size == after.times.size
-  claim result.minutes_saved
-    == total_delay(before, before.times.size) - total_delay(after, after.times.size)
+  claim result.minutes_saved == minutes_saved_by(before, after)
 
   network = before.routing.network
   var minutes_saved = 0, changes = List<Change>(), curfews = CurfewChanges {}
@@ -44,8 +43,12 @@ pub fn compare(before: Plan, after: Plan) -> Comparison {
   Comparison { minutes_saved, changes, curfews }
 }
 
+pub spec fn minutes_saved_by(before: Plan, after: Plan) -> Int {
+  total_delay(before, before.times.size) - total_delay(after, after.times.size)
+}
+
 // The minutes by which the first `count` flights arrive late.
-pub spec fn total_delay(plan: Plan, count: Int) -> Int {
+spec fn total_delay(plan: Plan, count: Int) -> Int {
   if not 0 < count <= plan.times.size { return 0 }
 
   leg = plan.routing.network.legs[count - 1]

@@ -11,17 +11,16 @@ pub data BrokenCurfew { flight: Text, airport: Text, movement: Movement, minute:
 
 // Returns them in the schedule's order, whether their times are actual or estimated.
 pub fn broken_curfews(plan: Plan) -> List<BrokenCurfew> {
-  spec network = plan.routing.network
-
   // None is missed.
   claim every flight in 0..plan.times.size { lists_curfews_of(result, plan, flight) }
 
   // None is made up.
-  claim every broken in result { is_closed(network, broken.airport, broken.minute) }
+  claim every broken in result { is_real(broken, plan) }
 
   var found = List<BrokenCurfew>()
   for flight, times in plan.times {
     invariant every done in 0..flight { lists_curfews_of(found, plan, done) }
+    invariant every broken in found { is_real(broken, plan) }
 
     if broken_curfew(plan.routing.network, flight, times, :departure) is some(broken) {
       found.push(broken)
@@ -56,6 +55,19 @@ pub spec fn lists_curfews_of(listed: [BrokenCurfew], plan: Plan, flight: Int) ->
         movement: :arrival,
         minute: times.arrival,
       })
+    }
+}
+
+// The airport is closed at that minute, and the flight does leave it or reach it then.
+pub spec fn is_real(broken: BrokenCurfew, plan: Plan) -> Bool {
+  is_closed(plan.routing.network, broken.airport, broken.minute)
+    and any flight in 0..plan.times.size {
+      leg = plan.routing.network.legs[flight]
+      broken.flight == leg.id and match broken.movement {
+        :departure => broken.airport == leg.origin and broken.minute == plan.times[flight].departure
+        :arrival =>
+          broken.airport == leg.destination and broken.minute == plan.times[flight].arrival
+      }
     }
 }
 

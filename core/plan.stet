@@ -2,7 +2,7 @@
 
 import ./network { AircraftIndex, FlightIndex }
 import ./problem { Problem }
-import ./progress { Progress, Report, Status, keeps_actual_times }
+import ./progress { Progress, Report, is_recorded, keeps_actual_times }
 import ./routing { Routing }
 import ./schedule { Schedule }
 
@@ -126,6 +126,12 @@ pub fn Plan.of(schedule: Schedule) -> Plan fails Problem {
 pub fn Plan.after(self, reports: [Report]) -> Plan fails Problem {
   claim if succeeds {
     identical(result.routing, @routing) and keeps_recorded_times(self, result)
+  }
+
+  claim if succeeds {
+    every report in reports {
+      is_recorded(@routing.network, result.progress.flights, report)
+    }
   }
 
   Plan(copy @routing, @progress.after(@routing.network, reports))

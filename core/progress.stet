@@ -45,6 +45,17 @@ pub spec fn keeps_actual_times(before: Status, after: Status) -> Bool {
     and (before.landed is none or after.landed == before.landed)
 }
 
+// If the report gives an actual time, its flight has that time.
+pub spec fn is_recorded(network: Network, flights: [Status], report: Report) -> Bool {
+  if report.event is not :departed | :landed { return true }
+
+  flight = network.find_flight(report.subject) catch _ { return false }
+  flight < flights.size
+    and (if report.event is :departed { flights[flight].departed } else { flights[flight].landed })
+      is some(actual)
+    and actual == report.minute
+}
+
 pub fn Progress.new(network: Network) -> Progress {
   Progress {
     flights: List.filled(network.legs.size, Status {}),
@@ -62,8 +73,14 @@ pub fn Progress.after(self, network: Network, reports: [Report]) -> Progress fai
       }
   }
 
+  claim if succeeds {
+    every report in reports { is_recorded(network, result.flights, report) }
+  }
+
   var flights = copy @flights, aircraft_ready = copy @aircraft_ready
-  for report in reports {
+  for at, report in reports {
+    invariant every done in 0..at { is_recorded(network, flights, reports[done]) }
+
     minute = checked_minute(report.minute, report.subject)
     if report.event is :aircraft_delayed {
       aircraft_ready[network.find_aircraft(report.subject)] = minute

@@ -1,6 +1,6 @@
 // Finds the swaps that could be made, and ranks them by the minutes that they'd save.
 
-import ./comparison { CurfewChanges, compare, total_delay }
+import ./comparison { CurfewChanges, compare, minutes_saved_by }
 import ./network { AircraftIndex, FlightIndex }
 import ./plan { Plan, times_on }
 import ./problem { Problem }
@@ -64,7 +64,7 @@ pub fn swaps_for(plan: Plan, flight: FlightIndex, limit: Size) -> List<RankedSwa
 // with.
 pub spec fn saves_what_it_says(plan: Plan, listed: RankedSwap) -> Bool {
   after = swapped(plan, find_cut(plan, listed.swap)) catch _ { return false }
-  listed.minutes_saved == total_delay(plan, plan.times.size) - total_delay(after, after.times.size)
+  listed.minutes_saved == minutes_saved_by(plan, after)
 }
 
 // Returns each place where a rotation could be cut, including its end.
