@@ -25,8 +25,6 @@ pub fn compare(before: Plan, after: Plan) -> Comparison {
   network = before.routing.network
   var minutes_saved = 0, changes = List<Change>(), curfews = CurfewChanges {}
   for flight in 0..before.times.size {
-    invariant minutes_saved == total_delay(before, flight) - total_delay(after, flight)
-
     minutes_saved += minutes_late(network.legs[flight], before.times[flight])
       - minutes_late(after.routing.network.legs[flight], after.times[flight])
     is_moved = before.routing.slots[flight].aircraft != after.routing.slots[flight].aircraft

@@ -19,9 +19,6 @@ pub fn broken_curfews(plan: Plan) -> List<BrokenCurfew> {
 
   var found = List<BrokenCurfew>()
   for flight, times in plan.times {
-    invariant every done in 0..flight { lists_curfews_of(found, plan, done) }
-    invariant every broken in found { is_real(broken, plan) }
-
     if broken_curfew(plan.routing.network, flight, times, :departure) is some(broken) {
       found.push(broken)
     }

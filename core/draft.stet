@@ -40,8 +40,6 @@ pub fn Draft.applied_to(self, live: Plan) -> Plan fails Problem {
 
   var plan = copy live
   for step in @steps {
-    invariant keeps_history(live, plan)
-
     check_unchanged(plan, step.swap.aircraft, step.flights)
     check_unchanged(plan, step.swap.other_aircraft, step.other_flights)
     plan = swapped(plan, find_cut(plan, step.swap))

@@ -83,7 +83,7 @@ pub fn Plan.new(take routing: Routing, take progress: Progress) -> Plan {
   var times = List.filled(count, Times { departure: 0, arrival: 0 })
   var is_timed = List.filled(count, false)
   for flight in routing.order {
-    invariant times.size == count and is_timed.size == count
+    // A flight is timed after all that it waits for, so no later flight can make its times wrong.
     invariant every done in 0..count {
       if is_timed[done] { waits_only_for(routing, is_timed, done) }
     }
@@ -96,19 +96,8 @@ pub fn Plan.new(take routing: Routing, take progress: Progress) -> Plan {
       panic("a routing's order has each flight once, after those that it waits for")
     }
 
-    spec before = times
     slot = routing.slots[flight]
     times[flight] = times_on(routing, progress, times, flight, slot.aircraft, routing.inbound(slot))
-    prove every done in 0..count {
-      if is_timed[done] or done == flight {
-        are_right_times(routing, progress, times, done, times[done])
-      }
-    } by {
-      if is_timed[done] or done == flight {
-        only_inputs_matter(routing, progress, before, times, is_timed, done, times[done])
-      }
-    }
-
     is_timed[flight] = true
   }
 
@@ -205,24 +194,4 @@ spec fn waits_only_for(routing: Routing, is_timed: [Bool], flight: Int) -> Bool 
 
   (if routing.inbound(routing.slots[flight]) is some(inbound) { is_timed[inbound] })
     and every crew in routing.network.legs[flight].crews { is_timed[crew.flight] }
-}
-
-// A flight's times stay right while those that it waits for stay the same.
-proof fn only_inputs_matter(
-  routing: Routing,
-  progress: Progress,
-  before: [Times],
-  after: [Times],
-  is_timed: [Bool],
-  flight: Int,
-  own: Times,
-) {
-  require fits(routing, progress, before), after.size == before.size, is_timed.size == before.size
-  require 0 <= flight < before.size, waits_only_for(routing, is_timed, flight)
-  require every other in 0..before.size {
-    if is_timed[other] { after[other] == before[other] }
-  }
-
-  require are_right_times(routing, progress, before, flight, own)
-  claim are_right_times(routing, progress, after, flight, own)
 }

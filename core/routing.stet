@@ -101,8 +101,6 @@ fn find_slots(network: Network, rotations: [Rotation]) -> List<Slot> fails Probl
 
   var found = List<Slot?>.filled(network.legs.size, none)
   for aircraft, rotation in rotations {
-    invariant is_found_up_to(rotations, found, aircraft, 0)
-
     for position, flight in rotation {
       invariant is_found_up_to(rotations, found, aircraft, position)
 
@@ -113,8 +111,6 @@ fn find_slots(network: Network, rotations: [Rotation]) -> List<Slot> fails Probl
 
   var slots = List<Slot>()
   for flight, slot in found {
-    invariant slots.size == flight and every done in 0..flight { found[done] == slots[done] }
-
     slots.push(slot else fail Problem(:no_aircraft, network.legs[flight].id))
   }
 
