@@ -17,3 +17,20 @@ SPEC.md is silent on these. Each says what the library does for now.
 5. A draft changes nothing live until it's accepted, and whatever is refused changes nothing at all.
 6. Every takeoff or landing at a closed airport is listed, and no other.
 7. A swap saves the minutes that the ranking says, and no better swap is left out.
+
+## Other rules
+- A time has to fit in a signed 32-bit number. A flight's length, a ground time and a crew connection are each from 0 to 65,535 minutes. Estimates may run past the last such time.
+- The library has no clock. A flight that's overdue keeps its estimate until a report moves it.
+- A flight takes its scheduled length, unless an expected or actual arrival says otherwise. No estimate is earlier than the scheduled departure.
+- An aircraft needs no ground time before its first flight on the board. To hold it, report it as delayed.
+- A crew connection may join two airports, as when a crew travels by road. Its minutes have to cover that.
+- Crews stay with their flights in a swap.
+- A schedule or a swap is refused if flights would wait for each other in a circle, even if some have left.
+- An actual departure is accepted even if it's before the aircraft or the crew seems to have arrived, since a feed may have lost a message. It doesn't pull earlier flights' estimates back.
+- An expected or actual arrival is refused until the departure is recorded, or if it's before that. The same actual time may be reported again.
+- A delay for a flight that has left, or an expected arrival for one that has landed, is accepted and changes no time.
+- A flight that has left breaks a curfew as an estimated one does. A flight that leaves and arrives in closing hours is listed twice.
+- A swap is refused if any flight that it would move has left.
+- A draft is refused once one of its aircraft has other flights than when its swap was tried, so it can't be accepted twice. Reports of delays don't make it out of date, and `accept` returns what it saved in the end, which may be less than when it was tried.
+- A draft holds only names, so it can be used with a board that was loaded again.
+- Of two swaps that save the same, the one that moves fewer flights ranks first.
