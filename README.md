@@ -3,7 +3,7 @@
 A library for an airline's C++ console. It carries delays forward through turnarounds and crew connections, and returns revised times, broken curfews and aircraft swaps ranked by minutes saved. Controllers try swaps in a draft, which changes nothing live until it's accepted.
 
 ## Build it, and run the demo
-You need Stet, make, and a C++20 compiler (GCC or Clang).
+You need Stet, make, and a C++20 compiler. It has been tried with GCC 12.
 
 ```sh
 stet release rotation.stet --lib c -o dist/c
@@ -62,7 +62,7 @@ These hold for the live plan and for every draft, on calls that return.
 - Each estimated departure is the earliest minute that its schedule, reported delays, aircraft and crews allow. The order that flights are timed in is checked on every call.
 - An actual time that's accepted is recorded and shown, and no later report or swap moves it.
 - Every flight has exactly one aircraft, of its own fleet, which departs from where it last landed. The library checks each schedule and swap for this, and it's proved that the check lets nothing else through.
-- A swap exchanges just the flights after its cut, and never moves one that has left.
+- A swap exchanges just the rest of its two aircraft's flights, and never moves one that has left.
 - Only accepting a draft changes a live assignment, and the plan that it gives is the one that `preview` shows at that moment. Trying a draft can't change the board, since those calls only read it. A refused report or draft leaves the board as it was.
 - `broken_curfews` lists every departure and arrival in closing hours, and no other.
 - `compare` and `accept` give the true fall in minutes of late arrival. Each ranked swap saves just the minutes that it says, because it's made in full before it's listed.
@@ -70,7 +70,8 @@ These hold for the live plan and for every draft, on calls that return.
 ## What's only tested
 - That the ranking is in order, and leaves out no better swap.
 - That schedules, reports and swaps that should be accepted are, and that a draft that's out of date isn't.
-- Reading a schedule's names, times, ground times and closing hours, keeping reported delays and expected arrivals, and finding a swap's cut by its names.
+- Reading a schedule's names, times, ground times and closing hours, keeping reported delays and expected arrivals, and finding where a swap begins from its names.
+- Two lookups that the proofs share with the code: an aircraft's previous flight, and an airport's list of closing hours.
 - The lists of changed flights and curfews in a comparison or a ranked swap.
 - That no call panics, and the C++ wrapper.
 
