@@ -29,3 +29,23 @@ test "a curfew is listed when it's first broken, and when it's cleared" {
   expect compare(delayed_until(150), delayed_until(160)).curfews == CurfewChanges {}
   expect compare(delayed_until(150), plan_after([])).curfews == CurfewChanges { cleared: [broken] }
 }
+
+test "a departure breaks and clears a curfew as an arrival does" {
+  held = plan_after([report("A2", :flight_delayed, 380)])
+  broken: List<BrokenCurfew> = [
+    BrokenCurfew { flight: "A2", airport: "EAST", movement: :departure, minute: 380 },
+    BrokenCurfew { flight: "A3", airport: "EAST", movement: :arrival, minute: 530 },
+  ]
+
+  expect compare(plan_after([]), held).curfews == CurfewChanges { broken }
+  expect compare(held, plan_after([])).curfews == CurfewChanges { cleared: broken }
+}
+
+test "a flight that leaves late and makes up the time is listed, with its curfew" {
+  before = plan_after([report("A2", :flight_delayed, 370)])
+  after = plan_after([report("A2", :departed, 385), report("A2", :arrival_expected, 430)])
+  comparison = compare(before, after)
+  expect comparison.changes.map(each => (each.before.departure, each.after.departure))
+    == [(370, 385)]
+  expect comparison.curfews.broken.map(each => (each.flight, each.minute)) == [("A2", 385)]
+}

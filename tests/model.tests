@@ -1,9 +1,12 @@
 // A slow, plain board, written from SPEC.md and NOTES.md. It shares only data types with the
 // library.
 
+import /core/comparison { Change, Comparison, CurfewChanges }
+import /core/curfew { BrokenCurfew }
 import /core/progress { Event, Report }
 import /core/schedule { Aircraft, Flight, Schedule }
 import /core/swap { Swap }
+import /core/timeline { FlightTimes, TimelineRow }
 
 pub data Model { schedule: Schedule, reports: List<Report> = [] }
 
@@ -74,24 +77,72 @@ pub fn Model.times(self) -> Map<Text, (Int, Int)>? {
   times
 }
 
-pub fn Model.total_delay(self) -> Int {
+// Every flight as the console should show it, in the schedule's order.
+fn Model.shown(self) -> List<FlightTimes> {
   times = @times() else panic("no circle")
-  @schedule.flights.sum(flight => max(times[flight.id].1 - flight.arrival, 0))
+  @schedule.flights.map(flight => FlightTimes {
+    flight: flight.id,
+    aircraft: @aircraft_of(flight.id).tail,
+    origin: flight.origin,
+    destination: flight.destination,
+    departure: times[flight.id].0,
+    arrival: times[flight.id].1,
+    minutes_late: max(times[flight.id].1 - flight.arrival, 0),
+    has_departed: @latest(flight.id, :departed) is not none,
+    has_landed: @latest(flight.id, :landed) is not none,
+  })
 }
 
-// As (flight, airport, minute).
-pub fn Model.broken_curfews(self) -> List<(Text, Text, Int)> {
-  times = @times() else panic("no circle")
-  var broken = List<(Text, Text, Int)>()
-  for flight in @schedule.flights {
-    (departure, arrival) = times[flight.id]
-    if @is_closed(flight.origin, departure) { broken.push((flight.id, flight.origin, departure)) }
-    if @is_closed(flight.destination, arrival) {
-      broken.push((flight.id, flight.destination, arrival))
+pub fn Model.timeline(self) -> List<TimelineRow> {
+  shown = Map.of(@shown(), each => (each.flight, each))
+  @schedule.aircraft.map(aircraft => TimelineRow {
+    aircraft: aircraft.tail,
+    flights: aircraft.flights.map(id => shown[id]),
+  })
+}
+
+pub fn Model.broken_curfews(self) -> List<BrokenCurfew> { @curfews_in(@shown()) }
+
+pub fn Model.compared_with(self, other: Model) -> Comparison {
+  (ours, theirs) = (@shown(), other.shown())
+  var changes = List<Change>()
+  for i, before in ours {
+    after = theirs[i]
+    if (before.aircraft, before.departure, before.arrival)
+        != (after.aircraft, after.departure, after.arrival) {
+      changes.push(Change { before, after })
     }
   }
 
-  broken
+  (our_curfews, their_curfews) = (@curfews_in(ours), @curfews_in(theirs))
+  Comparison {
+    minutes_saved: ours.sum(each => each.minutes_late) - theirs.sum(each => each.minutes_late),
+    changes,
+    curfews: CurfewChanges {
+      broken: not_in(our_curfews, their_curfews),
+      cleared: not_in(their_curfews, our_curfews),
+    },
+  }
+}
+
+// The curfews that `known` doesn't have, at any minute.
+fn not_in(known: [BrokenCurfew], curfews: [BrokenCurfew]) -> List<BrokenCurfew> {
+  curfews.filter(
+    each => not known.any(k => k.flight == each.flight and k.movement == each.movement)
+  )
+}
+
+fn Model.curfews_in(self, shown: [FlightTimes]) -> List<BrokenCurfew> {
+  var all = List<BrokenCurfew>()
+  for each in shown {
+    flight = each.flight
+    all.extend([
+      BrokenCurfew { flight, airport: each.origin, movement: :departure, minute: each.departure },
+      BrokenCurfew { flight, airport: each.destination, movement: :arrival, minute: each.arrival },
+    ])
+  }
+
+  all.filter(each => @is_closed(each.airport, each.minute))
 }
 
 fn Model.is_closed(self, code: Str, minute: Int) -> Bool {

@@ -9,7 +9,6 @@ import /core/schedule {
   Aircraft, Airport, Closure, CrewConnection, FleetGroundTime, Flight, Schedule,
 }
 import /core/swap { Swap }
-import /core/timeline { TimelineRow }
 import /rotation { Board }
 import ./model { Model }
 
@@ -89,20 +88,11 @@ fn random_report(edit rng: Rng, model: Model) -> Report {
   Report { subject, event, minute: flight.departure - 20 + tens(edit rng, 20) }
 }
 
-fn expect_timeline(timeline: [TimelineRow], model: Model) {
-  times = model.times() else panic("no circle")
-  expect timeline.map(row => row.flights.map(each => each.flight))
-    == model.schedule.aircraft.map(each => each.flights)
-  for row in timeline {
-    for each in row.flights { expect (each.departure, each.arrival) == times[each.flight] }
-  }
-}
-
 // Every possible swap, with the minutes that it saves.
 fn savings(model: Model) -> List<(Swap, Int)> {
-  delay = model.total_delay()
-  model.all_swaps()
-    .filter_map(swap => model.swapped(swap).map(after => (swap, delay - after.total_delay())))
+  model.all_swaps().filter_map(swap => {
+    (swap, model.compared_with(try model.swapped(swap)).minutes_saved)
+  })
 }
 
 // A swap of two flights can be named from either side.
@@ -126,9 +116,9 @@ test "reports, drafts and curfews agree with the model" (seed: u64) {
       0 => {
         report = random_report(edit rng, live)
         if live.accepts(report) {
-          delay = live.total_delay()
+          before = live
           live.reports.push(report)
-          expect board.report([report]).minutes_saved == delay - live.total_delay()
+          expect board.report([report]) == before.compared_with(live)
         } else {
           expect board.report([report]) fails Problem { .. }
         }
@@ -138,9 +128,9 @@ test "reports, drafts and curfews agree with the model" (seed: u64) {
           model.all_swaps().filter(swap => rng.below(8) == 0 or model.swapped(swap) is not none)
         swap = rng.choice(mostly_possible) else continue
         if model.swapped(swap) is some(after) {
-          expect board.try_swap(edit draft, swap).minutes_saved
-            == live.total_delay() - after.total_delay()
-          expect_timeline(board.preview(draft), after)
+          expect board.try_swap(edit draft, swap) == live.compared_with(after)
+          expect board.compare(draft) == live.compared_with(after)
+          expect board.preview(draft) == after.timeline()
           drafted.push(swap)
         } else {
           expect board.try_swap(edit draft, swap) fails Problem { .. }
@@ -148,7 +138,7 @@ test "reports, drafts and curfews agree with the model" (seed: u64) {
       }
       else => {
         if with_swaps(live, drafted) is some(after) {
-          _ = board.accept(draft)
+          expect board.accept(draft) == live.compared_with(after)
           live = after
         } else {
           expect board.accept(draft) fails Problem { reason: :already_departed, .. }
@@ -158,9 +148,8 @@ test "reports, drafts and curfews agree with the model" (seed: u64) {
       }
     }
 
-    expect_timeline(board.timeline(), live)
-    expect board.broken_curfews().map(each => (each.flight, each.airport, each.minute))
-      == live.broken_curfews()
+    expect board.timeline() == live.timeline()
+    expect board.broken_curfews() == live.broken_curfews()
   }
 }
 
