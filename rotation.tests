@@ -123,6 +123,24 @@ test "two controllers can't both take the spare, and a draft can't be accepted t
   expect board.accept(first) fails Problem { reason: :draft_out_of_date, subject: "A" }
 }
 
+test "a draft is out of date when either aircraft has as many flights as before, but others" {
+  var board =
+    Board(day_with((edit s) => s.aircraft.push(Aircraft { ..s.aircraft[2], tail: "OTHER" })))
+  _ = board.accept(draft_of(board, [swap_of("B", "B3", "SPARE", none)]))
+  swap = each(
+    swap_of("A", "A1", "B", "B1"),
+    swap_of("B", "B1", "A", "A1"),
+    swap_of("A", "A1", "OTHER", none),
+  )
+
+  draft = draft_of(board, [swap])
+
+  // A gives up A3 for B3. The draft's swap could still be made, but it would move B3.
+  _ = board.accept(draft_of(board, [swap_of("A", "A3", "SPARE", "B3")]))
+  expect board.compare(draft_of(board, [swap])) succeeds
+  expect board.accept(draft) fails Problem { reason: :draft_out_of_date, subject: "A" }
+}
+
 test "drafts on different aircraft can both be accepted" {
   var board =
     Board(day_with((edit s) => s.aircraft.push(Aircraft { ..s.aircraft[2], tail: "OTHER" })))

@@ -3,6 +3,7 @@
 
 import /core/comparison { Change, Comparison, CurfewChanges }
 import /core/curfew { BrokenCurfew }
+import /core/problem { Reason }
 import /core/progress { Event, Report }
 import /core/schedule { Aircraft, Flight, Schedule }
 import /core/swap { Swap }
@@ -177,6 +178,22 @@ pub fn Model.all_swaps(self) -> List<Swap> {
   swaps
 }
 
+// The flights that a swap takes from each of its aircraft.
+pub fn Model.moved_by(self, swap: Swap) -> List<Text> {
+  var moved = List<Text>()
+  for aircraft in @schedule.aircraft {
+    if aircraft.flights.find_where(id => id == swap.flight or id == swap.other_flight) is some(i) {
+      moved.extend(aircraft.flights[i..])
+    }
+  }
+
+  moved
+}
+
+fn Model.moves_departed(self, swap: Swap) -> Bool {
+  @moved_by(swap).any(id => @latest(id, :departed) is not none)
+}
+
 // Returns none if the swap isn't possible.
 pub fn Model.swapped(self, swap: Swap) -> Model? {
   first = try @schedule.aircraft.find_where(each => each.tail == swap.aircraft)
@@ -185,7 +202,7 @@ pub fn Model.swapped(self, swap: Swap) -> Model? {
   theirs = @schedule.aircraft[second].flights
   i = try ours.find(swap.flight)
   j = if swap.other_flight is some(id) { try theirs.find(id) } else { theirs.size }
-  if (ours[i..] + theirs[j..]).any(id => @latest(id, :departed) is not none) { return none }
+  if @moves_departed(swap) { return none }
 
   var after = copy self
   after.schedule.aircraft[first].flights = ours[..i] + theirs[j..]
@@ -200,4 +217,23 @@ pub fn Model.swapped(self, swap: Swap) -> Model? {
 
   _ = try after.times()
   after
+}
+
+// A swap in a draft, and all the aircraft as the controller saw them when trying it.
+pub data Tried { swap: Swap, seen: List<Aircraft> }
+
+pub fn Model.with_draft(self, draft: [Tried]) -> Model fails Reason {
+  var model = copy self
+  for tried in draft {
+    for i, aircraft in model.schedule.aircraft {
+      is_in_swap =
+        aircraft.tail == tried.swap.aircraft or aircraft.tail == tried.swap.other_aircraft
+      if is_in_swap and aircraft != tried.seen[i] { fail :draft_out_of_date }
+    }
+
+    model = model.swapped(tried.swap)
+      else fail if model.moves_departed(tried.swap) { :already_departed } else { :circular_wait }
+  }
+
+  model
 }

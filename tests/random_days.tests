@@ -2,7 +2,7 @@
 
 import random { Rng }
 import /core/draft { Draft }
-import /core/problem { Problem }
+import /core/problem { Problem, Reason }
 import /core/progress { Event, Report }
 import /core/ranking { RankedSwap }
 import /core/schedule {
@@ -10,7 +10,7 @@ import /core/schedule {
 }
 import /core/swap { Swap }
 import /rotation { Board }
-import ./model { Model }
+import ./model { Model, Tried }
 
 const codes: List<Text> = ["HUB", "HUB", "EAST", "WEST"]
 
@@ -88,6 +88,17 @@ fn random_report(edit rng: Rng, model: Model) -> Report {
   Report { subject, event, minute: flight.departure - 20 + tens(edit rng, 20) }
 }
 
+// Draws this many reports, and sends those that should be accepted in one call.
+fn send_reports(edit rng: Rng, edit board: Board, edit model: Model, count: Size) {
+  before = model
+  for _ in 0..count {
+    report = random_report(edit rng, model)
+    if model.accepts(report) { model.reports.push(report) }
+  }
+
+  expect board.report(model.reports[before.reports.size..]) == before.compared_with(model)
+}
+
 // Every possible swap, with the minutes that it saves.
 fn savings(model: Model) -> List<(Swap, Int)> {
   model.all_swaps().filter_map(swap => {
@@ -159,16 +170,53 @@ fn with_swaps(live: Model, swaps: [Swap]) -> Model? {
   model
 }
 
+// One controller's draft, and the model's.
+data Desk { draft: Draft = Draft(), tried: List<Tried> = [] }
+
+fn expect_refused(edit board: Board, edit draft: Draft, swap: Swap, reason: Reason) {
+  expect board.try_swap(edit draft, swap) fails problem and problem.reason == reason
+  expect board.compare(draft) fails problem and problem.reason == reason
+  expect board.preview(draft) fails problem and problem.reason == reason
+  expect board.best_swaps(draft, 1) fails problem and problem.reason == reason
+  expect board.swaps_for(draft, swap.flight, 1) fails problem and problem.reason == reason
+  expect board.accept(draft) fails problem and problem.reason == reason
+}
+
+test "three controllers' drafts agree with the model while all are open" (seed: u64) {
+  var rng = random.new(seed)
+  var live = random_day(edit rng)
+  var board = Board(live.schedule), desks = List.filled(3, Desk {})
+  for _ in 0..40 {
+    if rng.below(8) == 0 { send_reports(edit rng, edit board, edit live, 1) }
+
+    edit desk = desks[rng.below(desks.size)]
+    drafted = live.with_draft(desk.tried) catch reason {
+      expect_refused(edit board, edit desk.draft, desk.tried[0].swap, reason)
+      expect desk.draft.undo() and desk.tried.pop() is not none
+      continue
+    }
+
+    expect board.timeline() == live.timeline() and board.preview(desk.draft) == drafted.timeline()
+    expect desk.draft.swaps() == desk.tried.map(each => each.swap)
+    if rng.below(3) == 0 {
+      // The draft stays open, so it may be offered again.
+      expect board.accept(desk.draft) == live.compared_with(drafted)
+      live = drafted
+    } else if rng.choice(savings(drafted)) is some((swap, _)) {
+      _ = board.try_swap(edit desk.draft, swap)
+      desk.tried.push(Tried { swap, seen: drafted.schedule.aircraft })
+    }
+  }
+
+  expect board.timeline() == live.timeline()
+}
+
 test "the ranking has just the swaps that trying them all would find" (seed: u64) {
   var rng = random.new(seed)
   var model = random_day(edit rng)
   var board = Board(model.schedule)
-  for _ in 0..rng.below(10) {
-    report = random_report(edit rng, model)
-    if not model.accepts(report) { continue }
-    model.reports.push(report)
-    _ = board.report([report])
-  }
+  count = rng.below(10)
+  send_reports(edit rng, edit board, edit model, count)
 
   possible = savings(model)
   best = board.best_swaps(Draft(), 1000)
