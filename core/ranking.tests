@@ -1,3 +1,4 @@
+import ./curfew { BrokenCurfew }
 import ./progress { Report }
 import ./sample { day, day_with, report, swap_of }
 import ./schedule { Closure, CrewConnection }
@@ -25,6 +26,18 @@ test "of two swaps that save the same, the one that moves fewer flights comes fi
     == [(swap_of("A", "A3", "SPARE", none), 40), (swap_of("A", "A3", "B", "B3"), 40)]
 }
 
+test "a tie counts the flights that the late aircraft gives up" {
+  // A is ten minutes late for its three flights, and B for its only one.
+  plan = Plan.of(day_with((edit s) => {
+    s.flights.truncate(4)
+    s.aircraft[1].flights.truncate(1)
+    s.crew_connections = []
+  })).after([report("A", :aircraft_delayed, 110), report("B", :aircraft_delayed, 110)])
+
+  expect summary(best_swaps(plan, 10))
+    == [(swap_of("B", "B1", "SPARE", none), 10), (swap_of("A", "A1", "SPARE", none), 10)]
+}
+
 test "a saving counts the flights that wait for a crew" {
   plan = Plan.of(day()).after([report("A", :aircraft_delayed, 220)])
   expect summary(best_swaps(plan, 1)) == [(swap_of("A", "A1", "SPARE", none), 120 + 110 + 100 + 15)]
@@ -35,6 +48,14 @@ test "a swap is listed with the curfews that it clears" {
   plan = Plan.of(day_with((edit s) => s.airports[1].closures.push(night))).after(late_start)
   curfews = best_swaps(plan, 1)[0].curfews
   expect curfews.broken.is_empty() and curfews.cleared.map(each => each.flight) == ["A3"]
+}
+
+test "a swap that saves minutes is listed with the curfew that it breaks" {
+  works = Closure { from: 290, until: 310, is_daily: false }
+  plan = Plan.of(day_with((edit s) => s.airports[0].closures.push(works))).after(late_start)
+  broken = BrokenCurfew { flight: "A3", airport: "HUB", movement: :departure, minute: 300 }
+  expect best_swaps(plan, 10).map(each => each.curfews)
+    == [CurfewChanges { broken: [broken] }, CurfewChanges {}]
 }
 
 test "another fleet's aircraft isn't offered" {

@@ -112,8 +112,13 @@ fn either_way(swap: Swap) -> (Text, Text) {
   if swap.flight < other { (swap.flight, other) } else { (other, swap.flight) }
 }
 
-fn expect_ranking(ranking: [RankedSwap], expected: [(Swap, Int)]) {
-  expect ranking.map(each => -each.minutes_saved).is_sorted()
+fn expect_ranking(ranking: [RankedSwap], model: Model, expected: [(Swap, Int)]) {
+  expect ranking.map(each => (-each.minutes_saved, model.moved_by(each.swap).size)).is_sorted()
+  for each in ranking {
+    expect model.swapped(each.swap) is some(after)
+      and each.curfews == model.compared_with(after).curfews
+  }
+
   expect ranking.map(each => (either_way(each.swap), each.minutes_saved)).sorted()
     == Set.of(expected.map(((swap, saved)) => (either_way(swap), saved))).keys().sorted()
 }
@@ -218,14 +223,20 @@ test "the ranking has just the swaps that trying them all would find" (seed: u64
   count = rng.below(10)
   send_reports(edit rng, edit board, edit model, count)
 
+  var draft = Draft()
+  for _ in 0..rng.below(3) {
+    (swap, _) = rng.choice(savings(model)) else break
+    _ = board.try_swap(edit draft, swap)
+    model = model.swapped(swap) else panic("a possible swap")
+  }
+
   possible = savings(model)
-  best = board.best_swaps(Draft(), 1000)
-  expect_ranking(best, possible.filter(((_, saved)) => saved > 0))
-  expect board.best_swaps(Draft(), 2) == best.first_items(2)
+  best = board.best_swaps(draft, 1000)
+  expect_ranking(best, model, possible.filter(((_, saved)) => saved > 0))
+  expect board.best_swaps(draft, 2) == best.first_items(2)
   for flight in model.schedule.flights {
-    expect_ranking(
-      board.swaps_for(Draft(), flight.id, 1000),
-      possible.filter(((swap, _)) => swap.flight == flight.id),
-    )
+    own = board.swaps_for(draft, flight.id, 1000)
+    expect_ranking(own, model, possible.filter(((swap, _)) => swap.flight == flight.id))
+    expect board.swaps_for(draft, flight.id, 2) == own.first_items(2)
   }
 }
