@@ -52,16 +52,25 @@ pub spec fn shows_flight(shown: FlightTimes, plan: Plan, flight: Int) -> Bool {
   if not 0 <= flight < plan.times.size { return false }
 
   network = plan.routing.network
-  shown.flight == network.legs[flight].id
+  leg = network.legs[flight]
+  scheduled_arrival = leg.departure + leg.block_time
+  status = plan.progress.flights[flight]
+  shown.flight == leg.id
     and shown.aircraft == network.airframes[plan.routing.slots[flight].aircraft].tail
-    and shown.origin == network.legs[flight].origin
-    and shown.destination == network.legs[flight].destination
+    and shown.origin == leg.origin
+    and shown.destination == leg.destination
     and shown.departure == plan.times[flight].departure
     and shown.arrival == plan.times[flight].arrival
+    and shown.minutes_late == max(shown.arrival - scheduled_arrival, 0)
+    and shown.has_departed == (status.departed is not none)
+    and shown.has_landed == (status.landed is not none)
 }
 
 pub fn flight_times(plan: Plan, flight: FlightIndex) -> FlightTimes {
   claim shows_flight(result, plan, flight)
+
+  // No flight is shown as landed without having left, or as arriving before it leaves.
+  claim (result.has_departed or not result.has_landed) and result.departure <= result.arrival
 
   network = plan.routing.network
   leg = network.legs[flight]
