@@ -1,13 +1,13 @@
 // An aircraft rotation board, which carries delays forward through turnarounds and crew
 // connections, and compares trial swaps with the live plan.
 
-import ./core/comparison { Comparison, minutes_saved_by }
+import ./core/comparison { Comparison, is_comparison }
 import ./core/curfew { BrokenCurfew, is_real, lists_curfews_of }
 import ./core/draft { Draft }
 import ./core/plan { Plan, keeps_recorded_times }
 import ./core/problem { Problem }
 import ./core/progress { Report, is_recorded }
-import ./core/ranking { RankedSwap, saves_what_it_says }
+import ./core/ranking { RankedSwap, does_what_it_says }
 import ./core/schedule { Schedule }
 import ./core/swap { Swap, keeps_history }
 import ./core/timeline { TimelineRow, shows_plan, timeline_of }
@@ -40,6 +40,7 @@ export fn Board.broken_curfews(self) -> List<BrokenCurfew> {
 // of them is kept.
 export fn Board.report(edit self, reports: [Report]) -> Comparison fails Problem {
   claim if fails { identical(self, old self) }
+  claim if succeeds { is_comparison(result, (old self).live, @live) }
   claim if succeeds {
     every report in reports {
       is_recorded(@live.routing.network, @live.progress.flights, report)
@@ -62,9 +63,7 @@ export fn Board.try_swap(self, edit draft: Draft, swap: Swap) -> Comparison fail
 // Compares a draft with the live plan as it is now. This and the other calls that take a draft
 // refuse one whose swaps can no longer be made.
 export fn Board.compare(self, draft: Draft) -> Comparison fails Problem {
-  claim if succeeds {
-    result.minutes_saved == minutes_saved_by(@live, draft.applied_to(@live))
-  }
+  claim if succeeds { is_comparison(result, @live, draft.applied_to(@live)) }
 
   comparison.compare(@live, draft.applied_to(@live))
 }
@@ -80,7 +79,7 @@ export fn Board.preview(self, draft: Draft) -> List<TimelineRow> fails Problem {
 // Each is measured by itself, against the draft. Pass an empty draft to start from the live plan.
 export fn Board.best_swaps(self, draft: Draft, limit: u32) -> List<RankedSwap> fails Problem {
   claim if succeeds {
-    every each in result { saves_what_it_says(draft.applied_to(@live), each) }
+    every each in result { does_what_it_says(draft.applied_to(@live), each) }
   }
 
   ranking.best_swaps(draft.applied_to(@live), limit)
@@ -91,7 +90,7 @@ export fn Board.best_swaps(self, draft: Draft, limit: u32) -> List<RankedSwap> f
 export fn Board.swaps_for(self, draft: Draft, flight: Str, limit: u32) -> List<RankedSwap>
     fails Problem {
   claim if succeeds {
-    every each in result { saves_what_it_says(draft.applied_to(@live), each) }
+    every each in result { does_what_it_says(draft.applied_to(@live), each) }
   }
 
   ranking.swaps_for(draft.applied_to(@live), @live.routing.network.find_flight(flight), limit)
@@ -101,10 +100,7 @@ export fn Board.swaps_for(self, draft: Draft, flight: Str, limit: u32) -> List<R
 export fn Board.accept(edit self, draft: Draft) -> Comparison fails Problem {
   claim if fails { identical(self, old self) }
   claim if succeeds { identical(@live, draft.applied_to((old self).live)) }
-  claim if succeeds {
-    result.minutes_saved == minutes_saved_by((old self).live, @live)
-  }
-
+  claim if succeeds { is_comparison(result, (old self).live, @live) }
   claim keeps_history((old self).live, @live)
 
   accepted = draft.applied_to(@live)

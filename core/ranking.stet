@@ -1,6 +1,6 @@
 // Finds the swaps that could be made, and ranks them by the minutes that they'd save.
 
-import ./comparison { CurfewChanges, compare, minutes_saved_by }
+import ./comparison { CurfewChanges, are_curfew_changes, compare, minutes_saved_by }
 import ./network { AircraftIndex, FlightIndex }
 import ./plan { Plan, times_on }
 import ./problem { Problem }
@@ -18,7 +18,7 @@ type Stand = (Str, Str)
 
 // Returns the best of all the swaps that save any minutes.
 pub fn best_swaps(plan: Plan, limit: Size) -> List<RankedSwap> {
-  claim every each in result { saves_what_it_says(plan, each) }
+  claim every each in result { does_what_it_says(plan, each) }
 
   var trial = Trial(plan), candidates = List<Candidate>()
   for _, slots in open_slots(plan) {
@@ -45,7 +45,7 @@ pub fn best_swaps(plan: Plan, limit: Size) -> List<RankedSwap> {
 
 // Returns the best swaps that give this flight to another aircraft, even if they cost minutes.
 pub fn swaps_for(plan: Plan, flight: FlightIndex, limit: Size) -> List<RankedSwap> {
-  claim every each in result { saves_what_it_says(plan, each) }
+  claim every each in result { does_what_it_says(plan, each) }
 
   first = plan.routing.slots[flight]
   if first.position < first_open_position(plan, first.aircraft) { return [] }
@@ -61,10 +61,11 @@ pub fn swaps_for(plan: Plan, flight: FlightIndex, limit: Size) -> List<RankedSwa
 }
 
 // The swap can be made, and then the day's total delay falls by just the minutes that it's listed
-// with.
-pub spec fn saves_what_it_says(plan: Plan, listed: RankedSwap) -> Bool {
+// with. It breaks and clears just the curfews that it's listed with.
+pub spec fn does_what_it_says(plan: Plan, listed: RankedSwap) -> Bool {
   after = swapped(plan, find_cut(plan, listed.swap)) catch _ { return false }
   listed.minutes_saved == minutes_saved_by(plan, after)
+    and are_curfew_changes(listed.curfews, plan, after)
 }
 
 // Returns each place where a rotation could be cut, including its end.
