@@ -8,6 +8,7 @@ import ./core/plan { Plan, keeps_recorded_times }
 import ./core/problem { Problem }
 import ./core/progress { Report, is_recorded }
 import ./core/ranking { RankedSwap, does_what_it_says }
+import ./core/routing { is_routing_of }
 import ./core/schedule { Schedule }
 import ./core/swap { Swap, keeps_history }
 import ./core/timeline { TimelineRow, shows_plan, timeline_of }
@@ -19,7 +20,11 @@ pub type Board { live: Plan }
   // Only accepting a draft changes an assignment. The calls that try one only read the board.
   claim every method except [accept] { identical(@live.routing, (old self).live.routing) }
 
-export fn Board.new(schedule: Schedule) -> Board fails Problem { Board { live: Plan.of(schedule) } }
+export fn Board.new(schedule: Schedule) -> Board fails Problem {
+  claim if succeeds { is_routing_of(result.live.routing, schedule) }
+
+  Board { live: Plan.of(schedule) }
+}
 
 // Returns a row for each aircraft, in the schedule's order.
 export fn Board.timeline(self) -> List<TimelineRow> {

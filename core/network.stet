@@ -2,7 +2,7 @@
 
 import ./minutes { Minute, Span, checked_minute, checked_span }
 import ./problem { Problem, Reason }
-import ./schedule { Airport, Closure, Flight, Schedule }
+import ./schedule { Airport, Closure, CrewConnection, Flight, Schedule, ground_time_before }
 
 // Positions in the schedule's lists of flights and of aircraft.
 pub type FlightIndex = Size
@@ -40,25 +40,43 @@ pub type Network {
     every crew in leg.crews { crew.flight < @legs.size }
   }
 
+  // A name leads to its own flight or aircraft, so no two share one.
+  claim every flight, leg in @legs { @flights_by_id.get(leg.id) == flight }
+  claim every id, flight in @flights_by_id { flight < @legs.size and @legs[flight].id == id }
+  claim every aircraft, airframe in @airframes { @aircraft_by_tail.get(airframe.tail) == aircraft }
+  claim every tail, aircraft in @aircraft_by_tail {
+    aircraft < @airframes.size and @airframes[aircraft].tail == tail
+  }
+
 pub fn Network.new(schedule: Schedule) -> Network fails Problem {
+  claim if succeeds { is_network_of(result, schedule) }
+
   airports_by_code = index_names(schedule.airports.map(airport => airport.code))
   flights_by_id = index_names(schedule.flights.map(flight => flight.id))
   aircraft_by_tail = index_names(schedule.aircraft.map(aircraft => aircraft.tail))
 
   var closed_hours = Map<Text, List<ClosedHours>>()
-  for airport in schedule.airports {
+  for at, airport in schedule.airports {
+    invariant has_closures(closed_hours, schedule.airports[..at])
+
     check_ground_times(airport)
     closed_hours[airport.code] = airport.closures.map(closure => hours_of(closure, airport.code))
   }
 
   var legs = List<Leg>()
-  for flight in schedule.flights {
+  for at, flight in schedule.flights {
+    invariant are_legs_of(legs, schedule.flights[..at], schedule.airports)
+    invariant every leg in legs { leg.crews.is_empty() }
+
     origin = look_up(airports_by_code, flight.origin, :unknown_airport)
     _ = look_up(airports_by_code, flight.destination, :unknown_airport)
     legs.push(leg_of(flight, schedule.airports[origin]))
   }
 
-  for connection in schedule.crew_connections {
+  for at, connection in schedule.crew_connections {
+    invariant are_legs_of(legs, schedule.flights, schedule.airports)
+    invariant has_crews(legs, schedule.crew_connections[..at])
+
     inbound = look_up(flights_by_id, connection.inbound, :unknown_flight)
     outbound = look_up(flights_by_id, connection.outbound, :unknown_flight)
     minutes = checked_span(connection.minutes, connection.outbound)
@@ -78,17 +96,94 @@ pub fn Network.new(schedule: Schedule) -> Network fails Problem {
   Network { legs, airframes, closed_hours, flights_by_id, aircraft_by_tail }
 }
 
+// The network has all that the schedule says, apart from its assignments, and nothing else.
+pub spec fn is_network_of(network: Network, schedule: Schedule) -> Bool {
+  are_legs_of(network.legs, schedule.flights, schedule.airports)
+    and has_crews(network.legs, schedule.crew_connections)
+    and has_closures(network.closed_hours, schedule.airports)
+    and network.airframes.size == schedule.aircraft.size
+    and every i, airframe in network.airframes {
+      aircraft = schedule.aircraft[i]
+      airframe.tail == aircraft.tail
+        and airframe.fleet == aircraft.fleet
+        and airframe.airport == aircraft.airport
+    }
+}
+
+spec fn are_legs_of(legs: [Leg], flights: [Flight], airports: [Airport]) -> Bool {
+  legs.size == flights.size and every i, leg in legs {
+    flight = flights[i]
+    leg.id == flight.id
+      and leg.fleet == flight.fleet
+      and leg.origin == flight.origin
+      and leg.destination == flight.destination
+      and leg.departure == flight.departure
+      and leg.block_time == flight.arrival - flight.departure
+      and leg.ground_time == ground_time_before(flight, airports)
+  }
+}
+
+spec fn has_crews(legs: [Leg], connections: [CrewConnection]) -> Bool {
+  (every connection in connections {
+    every leg in legs {
+      if leg.id == connection.outbound {
+        any crew in leg.crews { is_crew(legs, crew, connection) }
+      }
+    }
+  })
+    and every leg in legs {
+      every crew in leg.crews {
+        any connection in connections {
+          leg.id == connection.outbound and is_crew(legs, crew, connection)
+        }
+      }
+    }
+}
+
+spec fn is_crew(legs: [Leg], crew: InboundCrew, connection: CrewConnection) -> Bool {
+  crew.flight < legs.size
+    and legs[crew.flight].id == connection.inbound
+    and crew.minutes == connection.minutes
+}
+
+spec fn has_closures(closed_hours: Map<Text, List<ClosedHours>>, airports: [Airport]) -> Bool {
+  (every code, _ in closed_hours {
+    any airport in airports { airport.code == code }
+  })
+    and every airport in airports {
+      closed_hours.get(airport.code) is some(all_hours)
+        and all_hours.size == airport.closures.size
+        and every i, hours in all_hours {
+          closure = airport.closures[i]
+          hours.from == closure.from
+            and hours.until == closure.until
+            and hours.is_daily == closure.is_daily
+        }
+    }
+}
+
 pub fn Network.find_flight(self, id: Str) -> FlightIndex fails Problem {
+  claim if succeeds { result < @legs.size and @legs[result].id == id }
+  claim every flight, leg in @legs {
+    if leg.id == id { succeeds and result == flight }
+  }
+
   look_up(@flights_by_id, id, :unknown_flight)
 }
 
 pub fn Network.find_aircraft(self, tail: Str) -> AircraftIndex fails Problem {
+  claim if succeeds { result < @airframes.size and @airframes[result].tail == tail }
+  claim every aircraft, airframe in @airframes {
+    if airframe.tail == tail { succeeds and result == aircraft }
+  }
+
   look_up(@aircraft_by_tail, tail, :unknown_aircraft)
 }
 
 fn index_names(names: [Text]) -> Map<Text, Size> fails Problem {
   claim if succeeds {
-    every _, index in result { index < names.size }
+    (every name, index in result { index < names.size and names[index] == name })
+      and every index, name in names { result.get(name) == index }
   }
 
   var indexes = Map<Text, Size>()

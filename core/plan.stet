@@ -3,7 +3,7 @@
 import ./network { AircraftIndex, FlightIndex }
 import ./problem { Problem }
 import ./progress { Progress, Report, is_recorded, keeps_actual_times }
-import ./routing { Routing }
+import ./routing { Routing, is_routing_of }
 import ./schedule { Schedule }
 
 // A flight's actual times where they're recorded, and otherwise its estimates.
@@ -107,6 +107,8 @@ pub fn Plan.new(take routing: Routing, take progress: Progress) -> Plan {
 
 // Returns a schedule's plan, before anything has been reported.
 pub fn Plan.of(schedule: Schedule) -> Plan fails Problem {
+  claim if succeeds { is_routing_of(result.routing, schedule) }
+
   routing = Routing.of(schedule)
   Plan(routing, Progress(routing.network))
 }

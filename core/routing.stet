@@ -1,7 +1,7 @@
 // Which aircraft flies which flights, and in what order. A Routing can always be flown.
 
 import graph { Graph }
-import ./network { AircraftIndex, FlightIndex, Network }
+import ./network { AircraftIndex, FlightIndex, Network, is_network_of }
 import ./problem { Problem }
 import ./schedule { Schedule }
 
@@ -81,9 +81,25 @@ pub fn Routing.new(take network: Frozen<Network>, take rotations: List<Rotation>
 
 // Returns the routing that a schedule's aircraft are given.
 pub fn Routing.of(schedule: Schedule) -> Routing fails Problem {
+  claim if succeeds { is_routing_of(result, schedule) }
+
   network = Network(schedule)
   rotations = schedule.aircraft.map(aircraft => aircraft.flights.map(id => network.find_flight(id)))
   Routing(Frozen.of(network), rotations)
+}
+
+pub spec fn is_routing_of(routing: Routing, schedule: Schedule) -> Bool {
+  is_network_of(routing.network, schedule)
+    and every aircraft, given in schedule.aircraft { has_flights(routing, aircraft, given.flights) }
+}
+
+// The aircraft flies just the flights with these ids, in this order.
+pub spec fn has_flights(routing: Routing, aircraft: Int, ids: [Text]) -> Bool {
+  0 <= aircraft < routing.rotations.size
+    and routing.rotations[aircraft].size == ids.size
+    and every position, flight in routing.rotations[aircraft] {
+      routing.network.legs[flight].id == ids[position]
+    }
 }
 
 // Returns the flight that brings the aircraft to this slot, or none if it's the aircraft's first.

@@ -44,3 +44,12 @@ pub data Aircraft {
 
 // A crew arrives on `inbound`, and needs `minutes` before it can leave on `outbound`.
 pub data CrewConnection { inbound: Text, outbound: Text, minutes: Int }
+
+// The minutes that a flight's aircraft needs on the ground, once it has landed at the flight's
+// origin. It's 0 for an unknown airport, which no board accepts.
+pub spec fn ground_time_before(flight: Flight, airports: [Airport]) -> Int {
+  at = airports.find_where(airport => airport.code == flight.origin) else return 0
+  by_fleet = airports[at].fleet_ground_times
+  own = by_fleet.find_where(each => each.fleet == flight.fleet) else return airports[at].ground_time
+  by_fleet[own].minutes
+}
