@@ -4,9 +4,10 @@
 import ./core/comparison { Comparison, is_comparison }
 import ./core/curfew { BrokenCurfew, is_real, lists_curfews_of }
 import ./core/draft { Draft }
+import ./core/network { is_network_of }
 import ./core/plan { Plan, keeps_recorded_times }
 import ./core/problem { Problem }
-import ./core/progress { Report, is_recorded }
+import ./core/progress { Report, is_progress_of, is_recorded }
 import ./core/ranking { RankedSwap, does_what_it_says }
 import ./core/routing { is_routing_of }
 import ./core/schedule { Schedule }
@@ -14,16 +15,31 @@ import ./core/swap { Swap, keeps_history }
 import ./core/timeline { TimelineRow, shows_plan, timeline_of }
 
 // The live plan. Use a board from one thread at a time.
-pub type Board { live: Plan }
+pub type Board {
+  live: Plan,
+
+  // What the console gave: its schedule, and every report that was accepted, in order. Only proofs
+  // read these, and they take no memory.
+  schedule: ProofOnly<Schedule>,
+  reports: ProofOnly<List<Report>>,
+}
+  claim is_network_of(@live.routing.network, @schedule)
+  claim is_progress_of(@live.progress, @live.routing.network, @reports)
+  claim every method { identical(@schedule, (old self).schedule) }
+  claim every method except [report] { identical(@reports, (old self).reports) }
   // A recorded actual time never moves.
   claim every method { keeps_recorded_times((old self).live, @live) }
   // Only accepting a draft changes an assignment. The calls that try one only read the board.
   claim every method except [accept] { identical(@live.routing, (old self).live.routing) }
 
 export fn Board.new(schedule: Schedule) -> Board fails Problem {
+  claim if succeeds {
+    identical(result.schedule, schedule) and result.reports.is_empty()
+  }
+
   claim if succeeds { is_routing_of(result.live.routing, schedule) }
 
-  Board { live: Plan.of(schedule) }
+  Board { live: Plan.of(schedule), schedule: proof_only(schedule), reports: proof_only([]) }
 }
 
 // Returns a row for each aircraft, in the schedule's order.
@@ -46,6 +62,7 @@ export fn Board.broken_curfews(self) -> List<BrokenCurfew> {
 export fn Board.report(edit self, reports: [Report]) -> Comparison fails Problem {
   claim if fails { identical(self, old self) }
   claim if succeeds { is_comparison(result, (old self).live, @live) }
+  claim if succeeds { @reports == (old self).reports + reports }
   claim if succeeds {
     every report in reports {
       is_recorded(@live.routing.network, @live.progress.flights, report)
@@ -55,6 +72,7 @@ export fn Board.report(edit self, reports: [Report]) -> Comparison fails Problem
   revised = @live.after(reports)
   changed = comparison.compare(@live, revised)
   @live = revised
+  @reports = proof_only(@reports + reports)
   changed
 }
 

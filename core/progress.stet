@@ -56,7 +56,65 @@ pub spec fn is_recorded(network: Network, flights: [Status], report: Report) -> 
     and actual == report.minute
 }
 
+// The minute in the last of these reports that has this subject and event.
+pub spec fn latest(reports: [Report], subject: Str, event: Event) -> Int? {
+  last = reports.last() else return none
+  if last.subject == subject and last.event == event { return last.minute }
+  latest(reports[..reports.size - 1], subject, event)
+}
+
+// For each flight and aircraft, it has the latest report of each kind, and nothing else.
+pub spec fn is_progress_of(progress: Progress, network: Network, reports: [Report]) -> Bool {
+  progress.flights.size == network.legs.size
+    and progress.aircraft_ready.size == network.airframes.size
+    and (every flight, status in progress.flights {
+      is_updated_status(Status {}, status, reports, network.legs[flight].id)
+    })
+    and every aircraft, ready in progress.aircraft_ready {
+      is_updated(none, ready, latest(reports, network.airframes[aircraft].tail, :aircraft_delayed))
+    }
+}
+
+// Each report has replaced what `before` had for its subject and event, and the rest is as it was.
+pub spec fn adds_reports(
+  before: Progress,
+  flights: [Status],
+  aircraft_ready: [Minute?],
+  network: Network,
+  reports: [Report],
+) -> Bool {
+  flights.size == before.flights.size
+    and aircraft_ready.size == before.aircraft_ready.size
+    and (every flight in 0..min(flights.size, network.legs.size) {
+      is_updated_status(before.flights[flight], flights[flight], reports, network.legs[flight].id)
+    })
+    and every aircraft in 0..min(aircraft_ready.size, network.airframes.size) {
+      delay = latest(reports, network.airframes[aircraft].tail, :aircraft_delayed)
+      is_updated(before.aircraft_ready[aircraft], aircraft_ready[aircraft], delay)
+    }
+}
+
+spec fn is_updated_status(before: Status, after: Status, reports: [Report], id: Str) -> Bool {
+  is_updated(before.not_before, after.not_before, latest(reports, id, :flight_delayed))
+    and is_updated(before.departed, after.departed, latest(reports, id, :departed))
+    and is_updated(before.expected, after.expected, latest(reports, id, :arrival_expected))
+    and is_updated(before.landed, after.landed, latest(reports, id, :landed))
+}
+
+spec fn is_updated(before: Minute?, after: Minute?, reported: Int?) -> Bool {
+  minute = reported else return after == before
+  after is some(kept) and kept == minute
+}
+
+proof fn latest_of_both(earlier: [Report], later: [Report], subject: Str, event: Event) {
+  about latest(earlier + later, subject, event)
+  claim latest(earlier + later, subject, event)
+    == (latest(later, subject, event) else latest(earlier, subject, event))
+}
+
 pub fn Progress.new(network: Network) -> Progress {
+  claim is_progress_of(result, network, [])
+
   Progress {
     flights: List.filled(network.legs.size, Status {}),
     aircraft_ready: List<Minute?>.filled(network.airframes.size, none),
@@ -65,6 +123,10 @@ pub fn Progress.new(network: Network) -> Progress {
 
 // Returns the progress after these reports, which are taken in order.
 pub fn Progress.after(self, network: Network, reports: [Report]) -> Progress fails Problem {
+  claim if succeeds {
+    adds_reports(self, result.flights, result.aircraft_ready, network, reports)
+  }
+
   claim if succeeds {
     result.flights.size == @flights.size
       and result.aircraft_ready.size == @aircraft_ready.size
@@ -80,6 +142,7 @@ pub fn Progress.after(self, network: Network, reports: [Report]) -> Progress fai
   var flights = copy @flights, aircraft_ready = copy @aircraft_ready
   for at, report in reports {
     invariant every done in 0..at { is_recorded(network, flights, reports[done]) }
+    invariant adds_reports(self, flights, aircraft_ready, network, reports[..at])
 
     minute = checked_minute(report.minute, report.subject)
     if report.event is :aircraft_delayed {
