@@ -90,15 +90,22 @@ pub fn is_closed(network: Network, airport: Str, minute: Int) -> Bool {
     and all_hours.any(hours => covers(hours, minute))
 }
 
-fn covers(hours: ClosedHours, minute: Int) -> Bool {
-  // Daily hours cover the same minutes on every day, before and after the one that they give.
-  claim every day: Int {
-    if (hours.is_daily or day == 0) and hours.from <= minute - day * 1440 < hours.until { result }
+// Daily hours cover the same minutes on every day, before and after the one that they give.
+pub spec fn is_during(from: Int, until: Int, is_daily: Bool, minute: Int) -> Bool {
+  any day: Int {
+    (is_daily or day == 0) and is_during_on(day, from, until, minute)
   }
+}
 
-  claim if result {
+spec fn is_during_on(day: Int, from: Int, until: Int, minute: Int) -> Bool {
+  opaque
+  from <= minute - day * 1440 < until
+}
+
+fn covers(hours: ClosedHours, minute: Int) -> Bool {
+  claim result == is_during(hours.from, hours.until, hours.is_daily, minute) by {
     day = if hours.is_daily { (minute - hours.from).floor_div(1440) } else { 0 }
-    hours.from <= minute - day * 1440 < hours.until
+    prove result == is_during_on(day, hours.from, hours.until, minute)
   }
 
   if not hours.is_daily { return hours.from <= minute < hours.until }

@@ -1,0 +1,153 @@
+// The rules, in terms of only what the console gives and what it gets back. They use none of the
+// library's indexes or lookups, so a slip in one of those can't hide behind them. No code is here.
+
+part proofs/rules
+
+import ./curfew { is_closed, is_during }
+import ./network { Network, is_network_of }
+import ./plan { Plan, may_depart }
+import ./progress { Report, is_progress_of, latest }
+import ./schedule { Aircraft, Flight, Schedule, ground_time_before }
+import ./timeline { FlightTimes, TimelineRow, shows_plan }
+
+// The timeline is right for this schedule and these reports, given the aircraft that it shows.
+pub spec fn obeys_rules(rows: [TimelineRow], schedule: Schedule, reports: [Report]) -> Bool {
+  has_each_flight_once(rows, schedule)
+    and rows.size == schedule.aircraft.size
+    and every aircraft, row in rows {
+      row.aircraft == schedule.aircraft[aircraft].tail and every position, shown in row.flights {
+        every flight in schedule.flights {
+          if flight.id == shown.flight {
+            can_fly(schedule.aircraft[aircraft], row, position, flight)
+              and departs_right(rows, schedule, reports, row, position, flight)
+              and arrives_right(shown, reports, flight)
+          }
+        }
+      }
+    }
+}
+
+spec fn has_each_flight_once(rows: [TimelineRow], schedule: Schedule) -> Bool {
+  (every flight in schedule.flights {
+    any row in rows {
+      any shown in row.flights { shown.flight == flight.id }
+    }
+  })
+    and every a, row in rows {
+      every p, shown in row.flights {
+        (any flight in schedule.flights { flight.id == shown.flight })
+          and every b, other_row in rows {
+            every q, other in other_row.flights {
+              if other.flight == shown.flight { a == b and p == q }
+            }
+          }
+      }
+    }
+}
+
+// An aircraft departs from the airport where it last landed, on a flight of its own fleet.
+spec fn can_fly(aircraft: Aircraft, row: TimelineRow, position: Int, flight: Flight) -> Bool {
+  require 0 <= position < row.flights.size
+
+  shown = row.flights[position]
+  shown.aircraft == aircraft.tail
+    and flight.fleet == aircraft.fleet
+    and shown.origin == flight.origin
+    and shown.destination == flight.destination
+    and if position == 0 {
+      shown.origin == aircraft.airport
+    } else {
+      shown.origin == row.flights[position - 1].destination
+    }
+}
+
+// A departure is the actual one, or else the earliest minute that's allowed.
+spec fn departs_right(
+  rows: [TimelineRow],
+  schedule: Schedule,
+  reports: [Report],
+  row: TimelineRow,
+  position: Int,
+  flight: Flight,
+) -> Bool {
+  require 0 <= position < row.flights.size
+
+  shown = row.flights[position]
+  match latest(reports, flight.id, :departed) {
+    some(actual) => shown.has_departed and shown.departure == actual
+    none => not shown.has_departed
+      and is_allowed(rows, schedule, reports, row, position, flight, shown.departure)
+      and not is_allowed(rows, schedule, reports, row, position, flight, shown.departure - 1)
+  }
+}
+
+spec fn is_allowed(
+  rows: [TimelineRow],
+  schedule: Schedule,
+  reports: [Report],
+  row: TimelineRow,
+  position: Int,
+  flight: Flight,
+  minute: Int,
+) -> Bool {
+  require 0 <= position < row.flights.size
+
+  minute >= flight.departure
+    and (if latest(reports, flight.id, :flight_delayed) is some(delay) { minute >= delay })
+    and (if latest(reports, row.aircraft, :aircraft_delayed) is some(ready) { minute >= ready })
+    and (if position > 0 {
+      minute >= row.flights[position - 1].arrival + ground_time_before(flight, schedule.airports)
+    })
+    and every crew in schedule.crew_connections {
+      if crew.outbound == flight.id { has_arrived(rows, crew.inbound, minute - crew.minutes) }
+    }
+}
+
+spec fn has_arrived(rows: [TimelineRow], id: Str, minute: Int) -> Bool {
+  every row in rows {
+    every shown in row.flights {
+      if shown.flight == id { shown.arrival <= minute }
+    }
+  }
+}
+
+// An arrival is the actual one, or the expected one, or else the flight takes its scheduled length.
+spec fn arrives_right(shown: FlightTimes, reports: [Report], flight: Flight) -> Bool {
+  actual = latest(reports, flight.id, :landed)
+  reported = actual else latest(reports, flight.id, :arrival_expected)
+  shown.arrival == (reported else (shown.departure + flight.arrival - flight.departure))
+    and shown.has_landed == (actual is not none)
+    and shown.minutes_late == max(shown.arrival - flight.arrival, 0)
+}
+
+pub proof fn timeline_obeys_rules(
+  rows: [TimelineRow],
+  plan: Plan,
+  schedule: Schedule,
+  reports: [Report],
+) {
+  require is_network_of(plan.routing.network, schedule)
+  require is_progress_of(plan.progress, plan.routing.network, reports)
+  require shows_plan(rows, plan)
+  claim obeys_rules(rows, schedule, reports)
+
+  shows_each_flight_once(rows, plan, schedule)
+  prove every aircraft, row in rows {
+    every position in 0..row.flights.size {
+      flight = schedule.flights[plan.routing.rotations[aircraft][position]]
+      departs_right(rows, schedule, reports, row, position, flight)
+    }
+  } by {
+    shows_right_departure(rows, plan, schedule, reports, aircraft, position)
+  }
+}
+
+// The curfew claims ask `is_closed`, and it gives just the closing hours that the console did.
+pub proof fn closed_as_scheduled(network: Network, schedule: Schedule, code: Str, minute: Int) {
+  require is_network_of(network, schedule)
+  claim is_closed(network, code, minute) == any airport in schedule.airports {
+    airport.code == code and any closure in airport.closures {
+      is_during(closure.from, closure.until, closure.is_daily, minute)
+    }
+  }
+}
