@@ -3,7 +3,7 @@
 
 import ./plan { Plan }
 import ./problem { Problem }
-import ./swap { Swap, find_cut, keeps_history, swapped }
+import ./swap { Swap, keeps_history, with_swap }
 
 // A swap, and the flights that its two aircraft had when it was tried.
 type Step { swap: Swap, flights: List<Text>, other_flights: List<Text> }
@@ -24,7 +24,7 @@ pub fn Draft.add(edit self, live: Plan, swap: Swap) -> Plan fails Problem {
   claim if succeeds { keeps_history(live, result) }
 
   before = @applied_to(live)
-  after = swapped(before, find_cut(before, swap))
+  after = with_swap(before, swap)
   @steps.push(Step {
     swap,
     flights: flights_of(before, swap.aircraft),
@@ -42,7 +42,7 @@ pub fn Draft.applied_to(self, live: Plan) -> Plan fails Problem {
   for step in @steps {
     check_unchanged(plan, step.swap.aircraft, step.flights)
     check_unchanged(plan, step.swap.other_aircraft, step.other_flights)
-    plan = swapped(plan, find_cut(plan, step.swap))
+    plan = with_swap(plan, step.swap)
   }
 
   plan

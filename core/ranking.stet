@@ -5,7 +5,7 @@ import ./network { AircraftIndex, FlightIndex }
 import ./plan { Plan, times_on }
 import ./problem { Problem }
 import ./routing { Slot }
-import ./swap { Cut, Swap, find_cut, flights_from, swapped }
+import ./swap { Cut, Swap, flights_from, with_swap }
 import ./timeline { minutes_late }
 import ./trial { Trial }
 
@@ -63,7 +63,7 @@ pub fn swaps_for(plan: Plan, flight: FlightIndex, limit: Size) -> List<RankedSwa
 // The swap can be made, and then the day's total delay falls by just the minutes that it's listed
 // with. It breaks and clears just the curfews that it's listed with.
 pub spec fn does_what_it_says(plan: Plan, listed: RankedSwap) -> Bool {
-  after = swapped(plan, find_cut(plan, listed.swap)) catch _ { return false }
+  after = with_swap(plan, listed.swap) catch _ { return false }
   listed.minutes_saved == minutes_saved_by(plan, after)
     and are_curfew_changes(listed.curfews, plan, after)
 }
@@ -120,7 +120,7 @@ fn flights_moved(plan: Plan, cut: Cut) -> Int {
 
 // Makes the swap just as a draft would, so that the two can't disagree.
 fn tried(plan: Plan, swap: Swap) -> RankedSwap? {
-  after = swapped(plan, find_cut(plan, swap)) catch problem {
+  after = with_swap(plan, swap) catch problem {
     if problem.reason is :circular_wait { return none }
     panic("only a circular wait can rule out a swap between open slots at one stand")
   }

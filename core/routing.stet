@@ -89,17 +89,16 @@ pub fn Routing.of(schedule: Schedule) -> Routing fails Problem {
 }
 
 pub spec fn is_routing_of(routing: Routing, schedule: Schedule) -> Bool {
-  is_network_of(routing.network, schedule)
-    and every aircraft, given in schedule.aircraft { has_flights(routing, aircraft, given.flights) }
+  is_network_of(routing.network, schedule) and every aircraft in schedule.aircraft {
+    assigned_to(routing, aircraft.tail) == aircraft.flights
+  }
 }
 
-// The aircraft flies just the flights with these ids, in this order.
-pub spec fn has_flights(routing: Routing, aircraft: Int, ids: [Text]) -> Bool {
-  0 <= aircraft < routing.rotations.size
-    and routing.rotations[aircraft].size == ids.size
-    and every position, flight in routing.rotations[aircraft] {
-      routing.network.legs[flight].id == ids[position]
-    }
+// The ids of an aircraft's flights, in the order that it flies them.
+pub spec fn assigned_to(routing: Routing, tail: Str) -> [Text] {
+  network = routing.network
+  aircraft = network.airframes.find_where(airframe => airframe.tail == tail) else return []
+  routing.rotations[aircraft].map(flight => network.legs[flight].id)
 }
 
 // Returns the flight that brings the aircraft to this slot, or none if it's the aircraft's first.

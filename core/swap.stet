@@ -1,9 +1,11 @@
 // Two aircraft exchange the rest of their flights.
 
+part proofs/swap
+
 import ./network { FlightIndex }
 import ./plan { Plan, keeps_recorded_times }
 import ./problem { Problem }
-import ./routing { Rotation, Routing, Slot }
+import ./routing { Rotation, Routing, Slot, assigned_to }
 
 // `other_aircraft` takes over `flight` and all that `aircraft` had after it. In return, `aircraft`
 // takes over from `other_flight` on. If that's none, it gets nothing, and `other_aircraft` flies
@@ -13,7 +15,48 @@ pub data Swap { aircraft: Text, flight: Text, other_aircraft: Text, other_flight
 // Where a swap cuts the two rotations. `second` may be just past its aircraft's last flight.
 pub data Cut { first: Slot, second: Slot }
 
-pub fn find_cut(plan: Plan, swap: Swap) -> Cut fails Problem {
+// What an aircraft flies after a swap, given what it flew before, and what the swap's two did.
+pub spec fn after_swap(
+  swap: Swap,
+  tail: Str,
+  own: [Text],
+  first: [Text],
+  second: [Text],
+) -> [Text] {
+  i = position_of(swap.flight, first)
+  j = if swap.other_flight is some(id) { position_of(id, second) } else { second.size }
+  if tail == swap.aircraft { return first[..i] + second[j..] }
+  if tail == swap.other_aircraft { return second[..j] + first[i..] }
+  own
+}
+
+spec fn position_of(id: Str, ids: [Text]) -> Int {
+  ids.find_where(each => each == id) else ids.size
+}
+
+// Returns the plan as it would be after the swap.
+pub fn with_swap(plan: Plan, swap: Swap) -> Plan fails Problem {
+  claim if succeeds {
+    keeps_history(plan, result) and makes_swap(plan.routing, swap, result.routing)
+  }
+
+  cut = find_cut(plan, swap)
+  after = swapped(plan, cut)
+  proof exchange_makes_swap(plan.routing, swap, cut, after.routing)
+  after
+}
+
+pub spec fn makes_swap(before: Routing, swap: Swap, after: Routing) -> Bool {
+  first = assigned_to(before, swap.aircraft)
+  second = assigned_to(before, swap.other_aircraft)
+  every tail: Text {
+    assigned_to(after, tail) == after_swap(swap, tail, assigned_to(before, tail), first, second)
+  }
+}
+
+fn find_cut(plan: Plan, swap: Swap) -> Cut fails Problem {
+  claim if succeeds { is_cut_of(plan.routing, swap, result) }
+
   first = find_slot(plan, swap.aircraft, swap.flight)
   if swap.other_flight is some(flight) {
     return Cut { first, second: find_slot(plan, swap.other_aircraft, flight) }
@@ -21,6 +64,21 @@ pub fn find_cut(plan: Plan, swap: Swap) -> Cut fails Problem {
 
   other = plan.routing.network.find_aircraft(swap.other_aircraft)
   Cut { first, second: Slot { aircraft: other, position: plan.routing.rotations[other].size } }
+}
+
+spec fn is_cut_of(routing: Routing, swap: Swap, cut: Cut) -> Bool {
+  is_slot_of(routing, swap.aircraft, swap.flight, cut.first)
+    and is_slot_of(routing, swap.other_aircraft, swap.other_flight, cut.second)
+}
+
+// The slot is this aircraft's, and has this flight. Without one, it's just past the last flight.
+spec fn is_slot_of(routing: Routing, tail: Str, flight: Text?, slot: Slot) -> Bool {
+  rotation = routing.rotations.get(slot.aircraft) else return false
+  routing.network.airframes[slot.aircraft].tail == tail and match flight {
+    some(id) =>
+      slot.position < rotation.size and routing.network.legs[rotation[slot.position]].id == id
+    none => slot.position == rotation.size
+  }
 }
 
 fn find_slot(plan: Plan, tail: Str, flight: Str) -> Slot fails Problem {
@@ -35,24 +93,10 @@ pub fn flights_from(plan: Plan, slot: Slot) -> [FlightIndex] {
   plan.routing.rotations[slot.aircraft][slot.position..]
 }
 
-// Returns the plan as it would be after the swap.
+// Returns the plan as it would be if the rotations were exchanged at this cut.
 pub fn swapped(plan: Plan, cut: Cut) -> Plan fails Problem {
   claim if succeeds { keeps_history(plan, result) }
-
-  // Each aircraft keeps its flights before the cut, and gets the other's from there on.
-  claim if succeeds {
-    every aircraft in 0..plan.routing.rotations.size {
-      rotation = plan.routing.rotations[aircraft]
-      result.routing.rotations[aircraft]
-        == if aircraft == cut.first.aircraft {
-          rotation[..cut.first.position] + flights_from(plan, cut.second)
-        } else if aircraft == cut.second.aircraft {
-          rotation[..cut.second.position] + flights_from(plan, cut.first)
-        } else {
-          rotation
-        }
-    }
-  }
+  claim if succeeds { exchanges_at(plan.routing, cut, result.routing) }
 
   routing = plan.routing
   if cut.first.aircraft == cut.second.aircraft {
@@ -66,6 +110,27 @@ pub fn swapped(plan: Plan, cut: Cut) -> Plan fails Problem {
   rotations[cut.first.aircraft] = spliced(plan, cut.first, cut.second)
   rotations[cut.second.aircraft] = spliced(plan, cut.second, cut.first)
   Plan(Routing(routing.network, rotations), copy plan.progress)
+}
+
+// Each aircraft keeps its flights before the cut, and gets the other's from there on.
+spec fn exchanges_at(before: Routing, cut: Cut, after: Routing) -> Bool {
+  first = before.rotations.get(cut.first.aircraft) else return false
+  second = before.rotations.get(cut.second.aircraft) else return false
+  (i, j) = (cut.first.position, cut.second.position)
+  cut.first.aircraft != cut.second.aircraft
+    and i <= first.size
+    and j <= second.size
+    and after.rotations.size == before.rotations.size
+    and every aircraft, rotation in after.rotations {
+      rotation
+        == if aircraft == cut.first.aircraft {
+          first[..i] + second[j..]
+        } else if aircraft == cut.second.aircraft {
+          second[..j] + first[i..]
+        } else {
+          before.rotations[aircraft]
+        }
+    }
 }
 
 // Nothing that has already happened differs: not a report, an actual time, or the aircraft of a

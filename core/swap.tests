@@ -5,7 +5,7 @@ import ./timeline { timeline_of }
 
 fn after(swap: Swap, reports: [Report] = [], schedule: Schedule = day()) -> List<Text> {
   plan = Plan.of(schedule).after(reports)
-  rows(timeline_of(swapped(plan, find_cut(plan, swap))))
+  rows(timeline_of(with_swap(plan, swap)))
 }
 
 test "two aircraft exchange all the flights from the cut on" {

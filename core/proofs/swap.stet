@@ -1,0 +1,40 @@
+// The steps from a cut, which uses indexes, to a swap, which uses names.
+
+part of swap
+
+proof fn exchange_makes_swap(before: Routing, swap: Swap, cut: Cut, after: Routing) {
+  require identical(after.network, before.network)
+  require is_cut_of(before, swap, cut), exchanges_at(before, cut, after)
+  claim makes_swap(before, swap, after)
+
+  first = assigned_to(before, swap.aircraft)
+  second = assigned_to(before, swap.other_aircraft)
+  (i, j) = (cut.first.position, cut.second.position)
+  is_found_by_name(before, swap.aircraft, swap.flight, cut.first)
+  is_found_by_name(before, swap.other_aircraft, swap.other_flight, cut.second)
+  is_found_by_tail(after, cut.first.aircraft)
+  is_found_by_tail(after, cut.second.aircraft)
+  prove assigned_to(after, swap.aircraft) == first[..i] + second[j..]
+  prove assigned_to(after, swap.other_aircraft) == second[..j] + first[i..]
+  prove every tail: Text {
+    if tail != swap.aircraft and tail != swap.other_aircraft {
+      assigned_to(after, tail) == assigned_to(before, tail)
+    }
+  }
+}
+
+proof fn is_found_by_name(routing: Routing, tail: Str, flight: Text?, slot: Slot) {
+  require is_slot_of(routing, tail, flight, slot)
+
+  spec ids = assigned_to(routing, tail)
+  claim ids == routing.rotations[slot.aircraft].map(each => routing.network.legs[each].id)
+  claim slot.position == if flight is some(id) { position_of(id, ids) } else { ids.size }
+
+  is_found_by_tail(routing, slot.aircraft)
+}
+
+proof fn is_found_by_tail(routing: Routing, aircraft: Int) {
+  require 0 <= aircraft < routing.rotations.size
+  claim assigned_to(routing, routing.network.airframes[aircraft].tail)
+    == routing.rotations[aircraft].map(each => routing.network.legs[each].id)
+}
