@@ -83,6 +83,11 @@ export fn Board.report(edit self, reports: [Report]) -> Comparison fails Problem
 // Adds a swap to the draft, and compares the whole draft with the live plan.
 export fn Board.try_swap(self, edit draft: Draft, swap: Swap) -> Comparison fails Problem {
   claim if fails { identical(draft, old draft) }
+  claim if succeeds { draft.swaps() == (old draft).swaps() + [swap] }
+
+  // Until the board changes, `compare` takes the new draft, and gives the same answer.
+  claim if succeeds { draft.replayed_on(@live) is not none }
+  claim if succeeds and @compare(draft) returns compared { result == compared }
 
   comparison.compare(@live, draft.add(@live, swap))
 }
@@ -90,6 +95,7 @@ export fn Board.try_swap(self, edit draft: Draft, swap: Swap) -> Comparison fail
 // Compares a draft with the live plan as it is now. This and the other calls that take a draft
 // refuse one whose swaps can no longer be made.
 export fn Board.compare(self, draft: Draft) -> Comparison fails Problem {
+  claim succeeds == (draft.replayed_on(@live) is not none)
   claim if succeeds { is_comparison(result, @live, draft.applied_to(@live)) }
 
   comparison.compare(@live, draft.applied_to(@live))
@@ -129,7 +135,10 @@ export fn Board.swaps_for(self, draft: Draft, flight: Str, limit: u32) -> List<R
 // Makes all of a draft's swaps live, or none of them, and returns what they changed.
 export fn Board.accept(edit self, draft: Draft) -> Comparison fails Problem {
   claim if fails { identical(self, old self) }
+  claim succeeds == (draft.replayed_on((old self).live) is not none)
   claim if succeeds { identical(@live, draft.applied_to((old self).live)) }
+  claim if succeeds { draft.leads_to((old self).live.routing, @live.routing) }
+  claim if not draft.is_up_to_date((old self).live.routing) { fails }
   claim if succeeds { is_comparison(result, (old self).live, @live) }
   claim keeps_history((old self).live, @live)
 
