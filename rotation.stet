@@ -8,7 +8,7 @@ import ./core/network { is_network_of }
 import ./core/plan { Plan, keeps_recorded_times }
 import ./core/problem { Problem }
 import ./core/progress { Report, is_progress_of, is_recorded }
-import ./core/ranking { RankedSwap, does_what_it_says }
+import ./core/ranking { RankedSwap, does_what_it_says, is_best_first }
 import ./core/routing { is_routing_of }
 import ./core/rules { obeys_rules, timeline_obeys_rules }
 import ./core/schedule { Schedule }
@@ -115,7 +115,10 @@ export fn Board.preview(self, draft: Draft) -> List<TimelineRow> fails Problem {
 // Each is measured by itself, against the draft. Pass an empty draft to start from the live plan.
 export fn Board.best_swaps(self, draft: Draft, limit: u32) -> List<RankedSwap> fails Problem {
   claim if succeeds {
-    every each in result { does_what_it_says(draft.applied_to(@live), each) }
+    drafted = draft.applied_to(@live)
+    result.size <= limit
+      and is_best_first(drafted, result)
+      and every each in result { does_what_it_says(drafted, each) and each.minutes_saved > 0 }
   }
 
   ranking.best_swaps(draft.applied_to(@live), limit)
@@ -126,7 +129,10 @@ export fn Board.best_swaps(self, draft: Draft, limit: u32) -> List<RankedSwap> f
 export fn Board.swaps_for(self, draft: Draft, flight: Str, limit: u32) -> List<RankedSwap>
     fails Problem {
   claim if succeeds {
-    every each in result { does_what_it_says(draft.applied_to(@live), each) }
+    drafted = draft.applied_to(@live)
+    result.size <= limit and is_best_first(drafted, result) and every each in result {
+      does_what_it_says(drafted, each) and each.swap.flight == flight
+    }
   }
 
   ranking.swaps_for(draft.applied_to(@live), @live.routing.network.find_flight(flight), limit)

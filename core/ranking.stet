@@ -5,7 +5,7 @@ import ./network { AircraftIndex, FlightIndex }
 import ./plan { Plan, times_on }
 import ./problem { Problem }
 import ./routing { Slot }
-import ./swap { Cut, Swap, flights_from, with_swap }
+import ./swap { Cut, Swap, count_moved, flights_from, is_cut_of, moves_flights_from_cut, with_swap }
 import ./timeline { minutes_late }
 import ./trial { Trial }
 
@@ -18,7 +18,8 @@ type Stand = (Str, Str)
 
 // Returns the best of all the swaps that save any minutes.
 pub fn best_swaps(plan: Plan, limit: Size) -> List<RankedSwap> {
-  claim every each in result { does_what_it_says(plan, each) }
+  claim every each in result { does_what_it_says(plan, each) and each.minutes_saved > 0 }
+  claim result.size <= limit and is_best_first(plan, result)
 
   var trial = Trial(plan), candidates = List<Candidate>()
   for _, slots in open_slots(plan) {
@@ -46,12 +47,16 @@ pub fn best_swaps(plan: Plan, limit: Size) -> List<RankedSwap> {
 // Returns the best swaps that give this flight to another aircraft, even if they cost minutes.
 pub fn swaps_for(plan: Plan, flight: FlightIndex, limit: Size) -> List<RankedSwap> {
   claim every each in result { does_what_it_says(plan, each) }
+  claim every each in result { each.swap.flight == plan.routing.network.legs[flight].id }
+  claim result.size <= limit and is_best_first(plan, result)
 
   first = plan.routing.slots[flight]
   if first.position < first_open_position(plan, first.aircraft) { return [] }
 
   var trial = Trial(plan), candidates = List<Candidate>()
   for second in open_slots(plan)[stand_of(plan, first)] {
+    invariant every each in candidates { each.cut.first == first }
+
     if second.aircraft == first.aircraft { continue }
     cut = Cut { first, second }
     candidates.push(Candidate { cut, minutes_saved: trial.minutes_saved(cut) })
@@ -66,6 +71,16 @@ pub spec fn does_what_it_says(plan: Plan, listed: RankedSwap) -> Bool {
   after = with_swap(plan, listed.swap) catch _ { return false }
   listed.minutes_saved == minutes_saved_by(plan, after)
     and are_curfew_changes(listed.curfews, plan, after)
+}
+
+// Of two swaps that save the same, the one that moves fewer flights comes first.
+pub spec fn is_best_first(plan: Plan, ranking: [RankedSwap]) -> Bool {
+  every i in 1..ranking.size {
+    (earlier, later) = (ranking[i - 1], ranking[i])
+    earlier.minutes_saved > later.minutes_saved
+      or (earlier.minutes_saved == later.minutes_saved
+        and count_moved(plan.routing, earlier.swap) <= count_moved(plan.routing, later.swap))
+  }
 }
 
 // Returns each place where a rotation could be cut, including its end.
@@ -101,17 +116,39 @@ fn leaves_earlier(plan: Plan, flight: FlightIndex, slot: Slot) -> Bool {
   times.departure < plan.times[flight].departure
 }
 
-// Of two swaps that save the same, the one that moves fewer flights comes first.
 fn ranked(plan: Plan, take candidates: List<Candidate>, limit: Size) -> List<RankedSwap> {
+  claim result.size <= limit and is_best_first(plan, result)
+  claim every each in result {
+    does_what_it_says(plan, each)
+      and any candidate in old candidates { is_listed_as(plan, candidate, each) }
+  }
+
   candidates.sort_by(each => (-each.minutes_saved, flights_moved(plan, each.cut)))
 
   var best = List<RankedSwap>()
-  for candidate in candidates {
+  for at, candidate in candidates {
+    invariant is_best_first(plan, best)
+    invariant every each in best {
+      any i in 0..at { is_listed_as(plan, candidates[i], each) }
+    }
+
     if best.size == limit { break }
-    if tried(plan, swap_at(plan, candidate.cut)) is some(swap) { best.push(swap) }
+    listed = tried(plan, swap_at(plan, candidate.cut)) else continue
+    if listed.minutes_saved != candidate.minutes_saved {
+      panic("a trial saves what the full swap does, or the ranking would be out of order")
+    }
+
+    proof moves_flights_from_cut(plan.routing, listed.swap, candidate.cut)
+    best.push(listed)
   }
 
   best
+}
+
+spec fn is_listed_as(plan: Plan, candidate: Candidate, listed: RankedSwap) -> Bool {
+  is_cut_of(plan.routing, listed.swap, candidate.cut)
+    and listed.minutes_saved == candidate.minutes_saved
+    and count_moved(plan.routing, listed.swap) == flights_moved(plan, candidate.cut)
 }
 
 fn flights_moved(plan: Plan, cut: Cut) -> Int {
@@ -130,6 +167,8 @@ fn tried(plan: Plan, swap: Swap) -> RankedSwap? {
 }
 
 fn swap_at(plan: Plan, cut: Cut) -> Swap {
+  claim is_cut_of(plan.routing, result, cut)
+
   network = plan.routing.network
   Swap {
     aircraft: network.airframes[cut.first.aircraft].tail,

@@ -30,6 +30,15 @@ pub spec fn after_swap(
   own
 }
 
+// How many flights get another aircraft.
+pub spec fn count_moved(routing: Routing, swap: Swap) -> Int {
+  first = assigned_to(routing, swap.aircraft)
+  second = assigned_to(routing, swap.other_aircraft)
+  first.size
+    - position_of(swap.flight, first)
+    + if swap.other_flight is some(id) { second.size - position_of(id, second) } else { 0 }
+}
+
 spec fn position_of(id: Str, ids: [Text]) -> Int {
   ids.find_where(each => each == id) else ids.size
 }
@@ -66,7 +75,7 @@ fn find_cut(plan: Plan, swap: Swap) -> Cut fails Problem {
   Cut { first, second: Slot { aircraft: other, position: plan.routing.rotations[other].size } }
 }
 
-spec fn is_cut_of(routing: Routing, swap: Swap, cut: Cut) -> Bool {
+pub spec fn is_cut_of(routing: Routing, swap: Swap, cut: Cut) -> Bool {
   is_slot_of(routing, swap.aircraft, swap.flight, cut.first)
     and is_slot_of(routing, swap.other_aircraft, swap.other_flight, cut.second)
 }

@@ -38,3 +38,15 @@ proof fn is_found_by_tail(routing: Routing, aircraft: Int) {
   claim assigned_to(routing, routing.network.airframes[aircraft].tail)
     == routing.rotations[aircraft].map(each => routing.network.legs[each].id)
 }
+
+pub proof fn moves_flights_from_cut(routing: Routing, swap: Swap, cut: Cut) {
+  require is_cut_of(routing, swap, cut)
+  claim count_moved(routing, swap)
+    == routing.rotations[cut.first.aircraft].size
+      - cut.first.position
+      + routing.rotations[cut.second.aircraft].size
+      - cut.second.position
+
+  is_found_by_name(routing, swap.aircraft, swap.flight, cut.first)
+  is_found_by_name(routing, swap.other_aircraft, swap.other_flight, cut.second)
+}
