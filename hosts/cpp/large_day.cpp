@@ -93,6 +93,49 @@ auto timed(const char *name, Call call) {
   return result;
 }
 
+// Returns what each swap that helps would save, most first, by trying every one in a draft.
+std::vector<Minutes> savings_by_trying_all(const Board &board) {
+  std::vector<Minutes> savings;
+  auto try_one = [&](const Swap &swap) {
+    Draft draft;
+    thrown<Refused>([&] {
+      Minutes saved = board.try_swap(draft, swap).minutes_saved;
+      if (saved > 0) savings.push_back(saved);
+    });
+  };
+
+  auto rows = board.timeline();
+  for (const TimelineRow &row : rows) {
+    for (const TimelineRow &other : rows) {
+      for (const FlightTimes &own : row.flights) {
+        try_one({row.aircraft, own.flight, other.aircraft});
+        for (const FlightTimes &theirs : other.flights) {
+          // A swap of two flights can be named from either side, and counts once.
+          if (own.origin != theirs.origin || own.flight > theirs.flight) continue;
+          try_one({row.aircraft, own.flight, other.aircraft, theirs.flight});
+        }
+      }
+    }
+  }
+
+  std::ranges::sort(savings, std::greater());
+  return savings;
+}
+
+// The model's random days have four aircraft, so they'd miss a search that gives up at a busy hub.
+void check_busy_hub() {
+  Schedule schedule = large_day(100, 1);
+  connect_crews(schedule);
+  Board board(schedule);
+  board.report(bad_morning(schedule));
+
+  auto expected = savings_by_trying_all(board);
+  auto ranking = board.best_swaps(Draft(), UINT32_MAX);
+  std::printf("%zu swaps save minutes at a busy hub\n", expected.size());
+  CHECK(expected.size() > 1000);
+  CHECK(std::ranges::equal(ranking, expected, {}, &RankedSwap::minutes_saved));
+}
+
 // One aircraft with the longest flights and turnarounds allowed, and all of them due at once.
 void check_long_chain() {
   const Minutes count = 200'000, longest = 65'535;
@@ -141,5 +184,6 @@ int main(int argc, char **argv) {
   timed("accept", [&] { return board.accept(draft); });
   CHECK(total_delay(board) == delay - tried.minutes_saved);
 
+  check_busy_hub();
   check_long_chain();
 }
