@@ -89,6 +89,23 @@ void the_best_swap_is_tried_and_accepted() {
   CHECK(board.timeline()[2].flights[0].departure == 300 && board.broken_curfews().empty());
 }
 
+void a_swap_warns_of_a_departure_in_closing_hours() {
+  Schedule schedule = day();
+  // If the second closure were taken as daily, A1 would leave during it.
+  schedule.airports[0].closures = {{290, 310, false}, {1440 + 210, 1440 + 230, false}};
+  Board board(schedule);
+  board.report({{"A1", Event::departed, 220}});
+  CHECK(board.broken_curfews().size() == 1 && board.broken_curfews()[0].airport == "ÖST");
+
+  Draft draft;
+  RankedSwap best = board.best_swaps(draft, 1).at(0);
+  auto tried = board.try_swap(draft, best.swap).curfews;
+  for (const CurfewChanges &curfews : {best.curfews, tried, board.accept(draft).curfews}) {
+    CHECK(curfews.broken.size() == 1 && curfews.broken[0].movement == Movement::departure);
+    CHECK(curfews.broken[0].airport == "HUB" && curfews.broken[0].minute == 300);
+  }
+}
+
 void every_call_refuses_a_draft_that_is_out_of_date() {
   Board board(day());
   Draft draft;
@@ -153,6 +170,7 @@ int main() {
   a_delay_breaks_a_curfew();
   a_report_returns_what_it_changed();
   the_best_swap_is_tried_and_accepted();
+  a_swap_warns_of_a_departure_in_closing_hours();
   every_call_refuses_a_draft_that_is_out_of_date();
   a_draft_outlives_its_board();
   a_refusal_says_why();
