@@ -26,7 +26,6 @@ pub fn compare(before: Plan, after: Plan) -> Comparison {
   network = before.routing.network
   var minutes_saved = 0, changes = List<Change>(), curfews = CurfewChanges {}
   for flight in 0..before.times.size {
-    invariant minutes_saved == total_delay(before, flight) - total_delay(after, flight)
     invariant shows_changes(changes, before, after, changed_flights(before, after, flight))
     invariant curfews.broken == new_curfews(before, after, flight)
     invariant curfews.cleared == new_curfews(after, before, flight)

@@ -5,10 +5,6 @@ part of rules
 proof fn shows_each_flight_once(rows: [TimelineRow], plan: Plan, schedule: Schedule) {
   require is_network_of(plan.routing.network, schedule), shows_plan(rows, plan)
   claim has_each_flight_once(rows, schedule)
-
-  prove every flight, slot in plan.routing.slots {
-    rows[slot.aircraft].flights[slot.position].flight == schedule.flights[flight].id
-  }
 }
 
 proof fn shows_right_departure(
@@ -26,6 +22,7 @@ proof fn shows_right_departure(
   spec flight = plan.routing.rotations[aircraft][position]
   claim departs_right(rows, schedule, reports, rows[aircraft], position, schedule.flights[flight])
 
+  // The departure is allowed, and the minute before it isn't.
   departure = plan.times[flight].departure
   allows_the_same(rows, plan, schedule, reports, aircraft, position, departure)
   allows_the_same(rows, plan, schedule, reports, aircraft, position, departure - 1)

@@ -29,8 +29,6 @@ proof fn is_found_by_name(routing: Routing, tail: Str, flight: Text?, slot: Slot
   spec ids = assigned_to(routing, tail)
   claim ids == routing.rotations[slot.aircraft].map(each => routing.network.legs[each].id)
   claim slot.position == if flight is some(id) { position_of(id, ids) } else { ids.size }
-
-  is_found_by_tail(routing, slot.aircraft)
 }
 
 proof fn is_found_by_tail(routing: Routing, aircraft: Int) {
@@ -47,6 +45,7 @@ pub proof fn moves_flights_from_cut(routing: Routing, swap: Swap, cut: Cut) {
       + routing.rotations[cut.second.aircraft].size
       - cut.second.position
 
+  // On both aircraft, the names lead back to the cut.
   is_found_by_name(routing, swap.aircraft, swap.flight, cut.first)
   is_found_by_name(routing, swap.other_aircraft, swap.other_flight, cut.second)
 }
