@@ -31,6 +31,6 @@ SPEC.md is silent on these. Each says what the library does for now.
 - A delay for a flight that has left, or an expected arrival for one that has landed, is accepted and changes no time.
 - A flight that has left breaks a curfew as an estimated one does. A flight that leaves and arrives in closing hours is listed twice.
 - A swap is refused if any flight that it would move has left.
-- A draft is refused once one of its aircraft has other flights than when its swap was tried, so it can't be accepted twice. Reports of delays don't make it out of date, and `accept` returns what it saved in the end, which may be less than when it was tried.
+- A draft is refused once one of its aircraft has other flights than when its swap was tried. So it can't be accepted twice in a row, unless its swaps cancel out and change nothing. Reports of delays don't make it out of date, and `accept` returns what it saved in the end, which may be less than when it was tried.
 - A draft holds only names, so it can be used with a board that was loaded again.
 - Of two swaps that save the same, the one that moves fewer flights ranks first.

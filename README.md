@@ -57,22 +57,34 @@ It prints that 101 is 60 minutes late, that 102 is 50, and that PH-BOB saves 50.
 On a bad day with 5,880 flights and five hubs, a report or a tried swap takes under a millisecond, and `best_swaps` about 0.3 s. That search grows with the square of a hub's flights for one fleet, and takes 1.6 s if all those flights share one hub. hosts/cpp/large_day.cpp measures this.
 
 ## What's proved
-These hold for the live plan and for every draft, on calls that return.
+These hold on calls that return. The first four hold for every timeline and preview. They're stated in core/rules.stet, against the schedule and the reports that the console gave.
 
-- Each estimated departure is the earliest minute that its schedule, reported delays, aircraft and crews allow. The order that flights are timed in is checked on every call.
-- An actual time that's accepted is recorded and shown, and no later report or swap moves it.
-- Every flight has exactly one aircraft, of its own fleet, which departs from where it last landed. The library checks each schedule and swap for this, and it's proved that the check lets nothing else through.
-- A swap exchanges just the rest of its two aircraft's flights, and never moves one that has left.
-- Only accepting a draft changes a live assignment, and the plan that it gives is the one that `preview` shows at that moment. Trying a draft can't change the board, since those calls only read it. A refused report or draft leaves the board as it was.
-- `broken_curfews` lists every departure and arrival in closing hours, and no other.
-- `compare` and `accept` give the true fall in minutes of late arrival. Each ranked swap saves just the minutes that it says, because it's made in full before it's listed.
+- Each estimated departure is the earliest minute that its schedule, latest reported delays, aircraft and crews allow.
+- An actual time that's accepted is shown, and marked as actual. No other time is.
+- Any other arrival is the latest one expected, or else the flight takes its scheduled length. Minutes late count from the scheduled arrival.
+- Every flight is shown once, on an aircraft of its own fleet, which departs from where it last landed.
+- No report or swap moves an actual time.
+- `broken_curfews` lists every departure and arrival in the schedule's closing hours, and no other.
+- A new board has the schedule's assignments, and only accepting a draft changes one. Trying a draft can't change the board. A refused report or draft leaves the board as it was, and a refused swap leaves the draft as it was.
+- Accepting a draft makes each of its swaps, in order, and gives the plan that `preview` shows at that moment. A swap exchanges just the rest of its two aircraft's flights, from those that it names, and never moves one that has left.
+- A draft is refused if either aircraft of a swap has other flights than when that swap was tried.
+- The comparison from `report`, `try_swap`, `compare` or `accept` has the true fall in minutes of late arrival. It lists just the flights whose times or aircraft differ, and just the curfews that are newly broken or cleared.
+- Until the board changes, `compare` and `accept` take a draft that `try_swap` has just added to, and give the same comparison.
+- Each ranked swap can be made, saves just the minutes that it says, and breaks and clears just the curfews that it lists. Those from `best_swaps` all save minutes, and those from `swaps_for` all begin at its flight.
+- A ranking keeps to its limit, and is in order of minutes saved, and then of fewest flights moved.
+
+## What's checked on every call
+Some of those proofs rest on a check that the library makes as it runs.
+
+- Each schedule and swap is checked for one aircraft a flight, fleets and airports, and refused if it fails. It's proved that this lets nothing else through.
+- Flights are timed in an order that comes from a graph library. If that order were wrong, the call would throw `rotation::Stopped`.
+- Swaps are sorted by a quick trial, and those that are listed are then made in full. If the two savings differed, the call would throw `rotation::Stopped`.
 
 ## What's only tested
-- That the ranking is in order, and leaves out no better swap.
-- That schedules, reports and swaps that should be accepted are, and that a draft that's out of date isn't.
-- Reading a schedule's names, times, ground times and closing hours, keeping reported delays and expected arrivals, and finding where a swap begins from its names.
-- Two lookups that the proofs share with the code: an aircraft's previous flight, and an airport's list of closing hours.
-- The lists of changed flights and curfews in a comparison or a ranked swap.
+- That a ranking leaves out no better swap, and has none twice. The proofs would allow an empty one.
+- That schedules, reports and swaps that should be accepted are, and that reports don't put a draft out of date.
+- That a schedule or a swap is refused if flights would wait in a circle, and the reason that each refusal gives.
+- That `broken_curfews` is in the schedule's order, and has none twice.
 - That no call panics, and the C++ wrapper.
 
-Beside the examples, tests/ compares the board with a slow, plain model on random days, where it tries every possible swap. test/hosts.sh runs the C++ tests, the demo and the large day.
+Beside the examples, tests/ compares the board with a slow, plain model on random days, where it tries every possible swap, and where three controllers have drafts open at once. test/hosts.sh runs the C++ tests, the demo and the large day, and compares a busy hub's ranking with trying every swap.
