@@ -49,6 +49,13 @@ test "one bad report refuses those that came with it" {
   expect board.timeline() == Board(day()).timeline()
 }
 
+test "an aircraft can't be recorded as leaving an airport before it landed there" {
+  var board = Board(day())
+  _ = board.report([report("A1", :departed, 100), report("A1", :landed, 250)])
+  expect board.report([report("A2", :departed, 249)]) fails Problem { subject: "A2", .. }
+  expect board.report([report("A2", :departed, 250)]) succeeds
+}
+
 // A1 is an hour late, which makes A2 50 minutes late, and A3 40.
 fn late_board() -> Board {
   var board = Board(day())
