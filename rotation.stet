@@ -10,7 +10,7 @@ import ./core/problem { Problem }
 import ./core/progress { Report, is_progress_of, is_recorded }
 import ./core/ranking { RankedSwap, does_what_it_says, is_best_first }
 import ./core/routing { is_routing_of }
-import ./core/rules { obeys_rules, timeline_obeys_rules }
+import ./core/rules { obeys_rules, shows_possible_history, timeline_obeys_rules }
 import ./core/schedule { Schedule }
 import ./core/swap { Swap, keeps_history }
 import ./core/timeline { TimelineRow, shows_plan, timeline_of }
@@ -46,6 +46,7 @@ export fn Board.new(schedule: Schedule) -> Board fails Problem {
 // Returns a row for each aircraft, in the schedule's order.
 export fn Board.timeline(self) -> List<TimelineRow> {
   claim shows_plan(result, @live)
+  claim shows_possible_history(result)
   claim obeys_rules(result, @schedule, @reports) by {
     timeline_obeys_rules(result, @live, @schedule, @reports)
   }
@@ -104,6 +105,7 @@ export fn Board.compare(self, draft: Draft) -> Comparison fails Problem {
 // Returns the timeline that accepting the draft now would give.
 export fn Board.preview(self, draft: Draft) -> List<TimelineRow> fails Problem {
   claim if succeeds { shows_plan(result, draft.applied_to(@live)) }
+  claim if succeeds { shows_possible_history(result) }
   claim if succeeds { obeys_rules(result, @schedule, @reports) } by {
     timeline_obeys_rules(result, draft.applied_to(@live), @schedule, @reports)
   }

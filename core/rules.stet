@@ -61,6 +61,21 @@ spec fn can_fly(aircraft: Aircraft, row: TimelineRow, position: Int, flight: Fli
     }
 }
 
+// `can_fly` goes by the order of a row, and this says that the clock agrees. No aircraft is
+// recorded as leaving on a flight before an actual time of one that it had to fly first.
+pub spec fn shows_possible_history(rows: [TimelineRow]) -> Bool {
+  every row in rows {
+    every j, later in row.flights {
+      every i, earlier in row.flights {
+        if i < j and later.has_departed {
+          (if earlier.has_departed { earlier.departure <= later.departure })
+            and if earlier.has_landed { earlier.arrival <= later.departure }
+        }
+      }
+    }
+  }
+}
+
 // A departure is the actual one, or else the earliest minute that's allowed.
 spec fn departs_right(
   rows: [TimelineRow],
