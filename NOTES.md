@@ -26,7 +26,8 @@ SPEC.md is silent on these. Each says what the library does for now.
 - A crew connection may join two airports, as when a crew travels by road. Its minutes have to cover that.
 - Crews stay with their flights in a swap.
 - A schedule or a swap is refused if flights would wait for each other in a circle, even if some have left.
-- An actual departure is accepted even if it's before the aircraft or the crew seems to have arrived, since a feed may have lost a message. It doesn't pull earlier flights' estimates back.
+- An actual time is refused if it would put its aircraft's actual times out of the order of its flights. Of two that conflict, the one that's already recorded stays.
+- Otherwise an actual departure is accepted even if it's before the aircraft or the crew seems to have arrived, since a feed may have lost a message. It doesn't pull earlier flights' estimates back.
 - An expected or actual arrival is refused until the departure is recorded, or if it's before that. The same actual time may be reported again.
 - A delay for a flight that has left, or an expected arrival for one that has landed, is accepted and changes no time.
 - A flight that has left breaks a curfew as an estimated one does. A flight that leaves and arrives in closing hours is listed twice.

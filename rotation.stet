@@ -4,13 +4,16 @@
 import ./core/comparison { Comparison, is_comparison }
 import ./core/curfew { BrokenCurfew, is_real, lists_curfews_of }
 import ./core/draft { Draft }
+import ./core/history { is_possible_history }
 import ./core/network { is_network_of }
 import ./core/plan { Plan, keeps_recorded_times }
 import ./core/problem { Problem }
 import ./core/progress { Report, is_progress_of, is_recorded }
 import ./core/ranking { RankedSwap, does_what_it_says, is_best_first }
 import ./core/routing { is_routing_of }
-import ./core/rules { obeys_rules, shows_possible_history, timeline_obeys_rules }
+import ./core/rules {
+  obeys_rules, shows_possible_history, timeline_obeys_rules, timeline_shows_history,
+}
 import ./core/schedule { Schedule }
 import ./core/swap { Swap, keeps_history }
 import ./core/timeline { TimelineRow, shows_plan, timeline_of }
@@ -26,6 +29,7 @@ pub type Board {
 }
   claim is_network_of(@live.routing.network, @schedule)
   claim is_progress_of(@live.progress, @live.routing.network, @reports)
+  claim is_possible_history(@live.routing, @live.progress)
   claim every method { identical(@schedule, (old self).schedule) }
   claim every method except [report] { identical(@reports, (old self).reports) }
   // A recorded actual time never moves.
@@ -46,7 +50,7 @@ export fn Board.new(schedule: Schedule) -> Board fails Problem {
 // Returns a row for each aircraft, in the schedule's order.
 export fn Board.timeline(self) -> List<TimelineRow> {
   claim shows_plan(result, @live)
-  claim shows_possible_history(result)
+  claim shows_possible_history(result) by { timeline_shows_history(result, @live) }
   claim obeys_rules(result, @schedule, @reports) by {
     timeline_obeys_rules(result, @live, @schedule, @reports)
   }
@@ -105,7 +109,10 @@ export fn Board.compare(self, draft: Draft) -> Comparison fails Problem {
 // Returns the timeline that accepting the draft now would give.
 export fn Board.preview(self, draft: Draft) -> List<TimelineRow> fails Problem {
   claim if succeeds { shows_plan(result, draft.applied_to(@live)) }
-  claim if succeeds { shows_possible_history(result) }
+  claim if succeeds { shows_possible_history(result) } by {
+    timeline_shows_history(result, draft.applied_to(@live))
+  }
+
   claim if succeeds { obeys_rules(result, @schedule, @reports) } by {
     timeline_obeys_rules(result, draft.applied_to(@live), @schedule, @reports)
   }

@@ -1,5 +1,6 @@
 // Carries delays forward, to give every flight its times.
 
+import ./history { check_history, is_possible_history }
 import ./network { AircraftIndex, FlightIndex }
 import ./problem { Problem }
 import ./progress { Progress, Report, is_recorded, keeps_actual_times }
@@ -125,7 +126,11 @@ pub fn Plan.after(self, reports: [Report]) -> Plan fails Problem {
     }
   }
 
-  Plan(copy @routing, @progress.after(@routing.network, reports))
+  claim if succeeds { is_possible_history(result.routing, result.progress) }
+
+  revised = @progress.after(@routing.network, reports)
+  check_history(@routing, @progress, revised)
+  Plan(copy @routing, revised)
 }
 
 // Whatever was recorded in `before` is still recorded in `after`, and is shown at the same minute.

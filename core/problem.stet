@@ -20,6 +20,7 @@ pub table Reason    | wording: Str {
   not_on_aircraft   | "isn't assigned to that aircraft"
   already_departed  | "has already departed"
   draft_out_of_date | "has other flights than when the draft was made"
+  out_of_order      | "has an actual time that conflicts with another flight of its aircraft"
 }
 
 // `subject` is the flight, aircraft or airport that's at fault.

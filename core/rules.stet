@@ -4,6 +4,7 @@
 part proofs/rules
 
 import ./curfew { is_closed, is_during }
+import ./history { is_possible_history }
 import ./network { Network, is_network_of }
 import ./plan { Plan, may_depart }
 import ./progress { Report, is_progress_of, latest }
@@ -155,6 +156,11 @@ pub proof fn timeline_obeys_rules(
   } by {
     shows_right_departure(rows, plan, schedule, reports, aircraft, position)
   }
+}
+
+pub proof fn timeline_shows_history(rows: [TimelineRow], plan: Plan) {
+  require shows_plan(rows, plan), is_possible_history(plan.routing, plan.progress)
+  claim shows_possible_history(rows)
 }
 
 // The curfew claims ask `is_closed`, and it gives just the closing hours that the console did.

@@ -142,7 +142,7 @@ spec fn exchanges_at(before: Routing, cut: Cut, after: Routing) -> Bool {
     }
 }
 
-// Nothing that has already happened differs: not a report, an actual time, or the aircraft of a
+// Nothing that has already happened differs: not a report, an actual time, or the slot of a
 // flight that has left.
 pub spec fn keeps_history(before: Plan, after: Plan) -> Bool {
   identical(after.routing.network, before.routing.network)
@@ -150,7 +150,7 @@ pub spec fn keeps_history(before: Plan, after: Plan) -> Bool {
     and keeps_recorded_times(before, after)
     and every flight in 0..before.times.size {
       before.progress.flights[flight].departed is none
-        or after.routing.slots[flight].aircraft == before.routing.slots[flight].aircraft
+        or after.routing.slots[flight] == before.routing.slots[flight]
     }
 }
 

@@ -28,10 +28,18 @@ pub fn Model.accepts(self, report: Report) -> Bool {
   has_left = @latest(report.subject, :departed) is some(left) and left <= report.minute
   match report.event {
     :flight_delayed | :aircraft_delayed => true
-    :departed => is_new_or_same
+    :departed => is_new_or_same and @stays_in_order(report)
     :arrival_expected => has_left
-    :landed => has_left and is_new_or_same
+    :landed => has_left and is_new_or_same and @stays_in_order(report)
   }
+}
+
+// Whether the aircraft's actual times would be in the order of its flights, with this one.
+fn Model.stays_in_order(self, report: Report) -> Bool {
+  after = Model { ..self, reports: @reports + [report] }
+  @aircraft_of(report.subject).flights
+    .flat_map(id => [Event.departed, Event.landed].filter_map(event => after.latest(id, event)))
+    .is_sorted()
 }
 
 // The flights that this one waits for, each with the minutes that it needs after that one's

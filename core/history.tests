@@ -1,0 +1,29 @@
+import ./plan { Plan }
+import ./progress { Report }
+import ./sample { day, report }
+
+fn after_both(first: Report, second: Report) -> Plan {
+  Plan.of(day()).after([report("A1", :departed, 100), first]).after([second])
+}
+
+test "of two actual times that conflict, the one that comes second is refused" {
+  (a, b) = each(
+    (report("A1", :landed, 250), report("A2", :departed, 249)),
+    (report("A1", :landed, 250), report("A3", :departed, 249)),
+    (report("A2", :departed, 250), report("A3", :departed, 249)),
+  )
+
+  (first, second) = each((a, b), (b, a))
+  expect after_both(first, second) fails problem
+    and problem == Problem(:out_of_order, second.subject)
+}
+
+test "an actual time doesn't conflict with an equal one, an estimate, or another aircraft's" {
+  other = each(
+    report("A1", :landed, 249),
+    report("A1", :arrival_expected, 250),
+    report("B1", :departed, 250),
+  )
+
+  expect after_both(other, report("A2", :departed, 249)) succeeds
+}
