@@ -28,6 +28,12 @@ test "an aircraft's delay holds the flights that haven't left" {
   expect departures(reports) == [100, 200, 300, 100, 350, 430]
 }
 
+test "an aircraft's delay doesn't hold a flight that it had already flown" {
+  // The feed lost the messages about A1 and A2, but A3 has left, so they were flown.
+  reports = [report("A3", :departed, 300), report("A", :aircraft_delayed, 900)]
+  expect departures(reports) == [100, 200, 300, 100, 190, 400]
+}
+
 test "an arrival is as expected until the flight lands" {
   late: List<Report> = [report("A1", :departed, 100), report("A1", :arrival_expected, 190)]
   expect departures(late)[1] == 220
