@@ -240,3 +240,20 @@ test "the ranking has just the swaps that trying them all would find" (seed: u64
     expect board.swaps_for(draft, flight.id, 2) == own.first_items(2)
   }
 }
+
+test "a breakdown makes none of the flights that the aircraft has behind it later" (seed: u64) {
+  var rng = random.new(seed)
+  var model = random_day(edit rng)
+  var board = Board(model.schedule)
+  send_reports(edit rng, edit board, edit model, 15)
+
+  for aircraft in 0..model.schedule.aircraft.size {
+    row = board.timeline()[aircraft]
+    last = row.flights.find_last_where(each => each.has_departed) else continue
+    minute = row.flights[last].departure + 1 + tens(edit rng, 30)
+    _ = board.report([Report { subject: row.aircraft, event: :aircraft_delayed, minute }])
+    for i, after in board.timeline()[aircraft].flights[..last] {
+      expect after.departure <= row.flights[i].departure
+    }
+  }
+}
