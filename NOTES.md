@@ -23,6 +23,7 @@ SPEC.md is silent on these. Each says what the library does for now.
 - The library has no clock. A flight that's overdue keeps its estimate until a report moves it.
 - A flight takes its scheduled length, unless an expected or actual arrival says otherwise. No estimate is earlier than the scheduled departure.
 - An aircraft needs no ground time before its first flight on the board. To hold it, report it as delayed.
+- An aircraft's delay holds each of its flights that has no recorded departure, unless a later one of them left before the delay's minute. Such a flight was flown, and the feed lost its message.
 - A crew connection may join two airports, as when a crew travels by road. Its minutes have to cover that.
 - Crews stay with their flights in a swap.
 - A schedule or a swap is refused if flights would wait for each other in a circle, even if some have left.

@@ -68,7 +68,9 @@ pub spec fn may_depart(
   slot = routing.slots[flight]
   minute >= leg.departure
     and (if progress.flights[flight].not_before is some(delay) { minute >= delay })
-    and (if progress.aircraft_ready[slot.aircraft] is some(ready) { minute >= ready })
+    and (if progress.aircraft_ready[slot.aircraft] is some(ready) {
+      minute >= ready or was_flown_before(routing, progress, flight, ready)
+    })
     and (if routing.inbound(slot) is some(inbound) {
       minute >= times[inbound].arrival + leg.ground_time
     })
@@ -173,7 +175,6 @@ pub fn times_on(
 
   var departure = Int(leg.departure)
   if status.not_before is some(delay) { departure = max(departure, delay) }
-  if progress.aircraft_ready[aircraft] is some(ready) { departure = max(departure, ready) }
   if inbound is some(previous) {
     departure = max(departure, times[previous].arrival + leg.ground_time)
   }
@@ -182,7 +183,30 @@ pub fn times_on(
     departure = max(departure, times[crew.flight].arrival + crew.minutes)
   }
 
+  // This comes last, so that the rotation is only searched for a flight that the delay would move.
+  if progress.aircraft_ready[aircraft] is some(ready)
+      and ready > departure
+      and not was_flown_before(routing, progress, flight, ready) {
+    departure = ready
+  }
+
   Times { departure, arrival: departure + leg.block_time }
+}
+
+// Whether its aircraft had left on a later flight before this minute. If so, the flight was flown,
+// even if the feed lost its departure.
+fn was_flown_before(
+  routing: Routing,
+  progress: Progress,
+  flight: FlightIndex,
+  minute: Int,
+) -> Bool {
+  require progress.flights.size == routing.slots.size, flight < routing.slots.size
+
+  slot = routing.slots[flight]
+  routing.rotations[slot.aircraft][slot.position + 1..].any(
+    later => progress.flights[later].departed is some(left) and left < minute
+  )
 }
 
 fn is_ready_to_time(routing: Routing, is_timed: [Bool], flight: FlightIndex) -> Bool {

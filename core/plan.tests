@@ -34,6 +34,11 @@ test "an aircraft's delay doesn't hold a flight that it had already flown" {
   expect departures(reports) == [100, 200, 300, 100, 190, 400]
 }
 
+test "a delay from before an aircraft's next recorded departure still holds the flights between" {
+  reports = [report("A", :aircraft_delayed, 150), report("A3", :departed, 330)]
+  expect departures(reports)[..3] == [150, 240, 330]
+}
+
 test "an arrival is as expected until the flight lands" {
   late: List<Report> = [report("A1", :departed, 100), report("A1", :arrival_expected, 190)]
   expect departures(late)[1] == 220

@@ -110,13 +110,22 @@ spec fn is_allowed(
 
   minute >= flight.departure
     and (if latest(reports, flight.id, :flight_delayed) is some(delay) { minute >= delay })
-    and (if latest(reports, row.aircraft, :aircraft_delayed) is some(ready) { minute >= ready })
+    and (if latest(reports, row.aircraft, :aircraft_delayed) is some(ready) {
+      minute >= ready or had_moved_on(row, position, ready)
+    })
     and (if position > 0 {
       minute >= row.flights[position - 1].arrival + ground_time_before(flight, schedule.airports)
     })
     and every crew in schedule.crew_connections {
       if crew.outbound == flight.id { has_arrived(rows, crew.inbound, minute - crew.minutes) }
     }
+}
+
+// Before this minute, the aircraft had already left on a later flight.
+spec fn had_moved_on(row: TimelineRow, position: Int, minute: Int) -> Bool {
+  any j, later in row.flights {
+    j > position and later.has_departed and later.departure < minute
+  }
 }
 
 spec fn has_arrived(rows: [TimelineRow], id: Str, minute: Int) -> Bool {

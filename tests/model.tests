@@ -62,6 +62,18 @@ fn Model.waits(self, id: Str) -> List<(Text, Int)> {
   waits
 }
 
+// The delay of this flight's aircraft, unless that had already gone on to a later flight by then.
+fn Model.aircraft_delay(self, id: Str) -> Int? {
+  aircraft = @aircraft_of(id)
+  ready = try @latest(aircraft.tail, :aircraft_delayed)
+  for later in reverse aircraft.flights {
+    if later == id { break }
+    if @latest(later, :departed) is some(left) and left < ready { return none }
+  }
+
+  ready
+}
+
 // Each flight's departure and arrival. Returns none if some flights wait for each other.
 pub fn Model.times(self) -> Map<Text, (Int, Int)>? {
   var times = Map<Text, (Int, Int)>()
@@ -72,10 +84,7 @@ pub fn Model.times(self) -> Map<Text, (Int, Int)>? {
 
     var limits: List<Int> = [flight.departure]
     if @latest(flight.id, :flight_delayed) is some(minute) { limits.push(minute) }
-    if @latest(@aircraft_of(flight.id).tail, :aircraft_delayed) is some(minute) {
-      limits.push(minute)
-    }
-
+    if @aircraft_delay(flight.id) is some(minute) { limits.push(minute) }
     for (inbound, minutes) in @waits(flight.id) { limits.push(times[inbound].1 + minutes) }
 
     departure = @latest(flight.id, :departed) else try limits.max()
