@@ -6,6 +6,15 @@ using namespace rotation;
 
 namespace {
 
+bool is_out_of_memory = false;
+
+const rotation_Allocator allocator{
+    .allocate = [](size_t size) { return is_out_of_memory ? nullptr : std::malloc(size); },
+    .allocate_zeros = [](size_t size) { return std::calloc(size, 1); },
+    .resize = std::realloc,
+    .release = std::free,
+};
+
 Schedule day() {
   return {
       .airports = {{"HUB", 50, {{"jet", 30}}}, {"ÖST", 30, {}, {{1440 + 420, 1440 + 900, true}}}, {"WEST", 30}},
@@ -149,9 +158,13 @@ void a_bad_report_leaves_the_board_as_it_was() {
 }
 
 void a_stopped_call_throws_and_loses_the_board() {
-  Board board(Schedule{});
-  CHECK(board.timeline().empty());
-  CHECK(thrown<Stopped>([&] { board.report({{"A1", static_cast<Event>(99), 0}}); }));
+  CHECK(Board(Schedule{}).timeline().empty());
+
+  Board board(day());
+  is_out_of_memory = true;
+  CHECK(thrown<Stopped>([&] { board.timeline(); }));  // This only reads, so the board is kept.
+  CHECK(thrown<Stopped>([&] { board.report({{"A1", Event::departed, 100}}); }));
+  is_out_of_memory = false;
   CHECK(thrown<std::logic_error>([&] { board.timeline(); }));
 }
 
@@ -165,6 +178,8 @@ void a_board_can_be_moved() {
 }  // namespace
 
 int main() {
+  rotation_use_allocator(&allocator);
+
   a_delay_reaches_later_flights();
   each_event_has_its_own_effect();
   a_delay_breaks_a_curfew();
