@@ -154,6 +154,7 @@ void a_bad_report_leaves_the_board_as_it_was() {
   Report good{"A1", Event::departed, 220};
   CHECK(thrown<Refused>([&] { board.report({good, {"A1", Event::landed, INT64_MAX}}); }));
   CHECK(thrown<std::invalid_argument>([&] { board.report({good, {"\xff", Event::landed, 0}}); }));
+  CHECK(thrown<std::invalid_argument>([&] { board.report({good, {"A1", Event(5), 280}}); }));
   CHECK(board.timeline()[0].flights[0].departure == 100);
 }
 
