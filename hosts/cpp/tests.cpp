@@ -158,6 +158,32 @@ void a_bad_report_leaves_the_board_as_it_was() {
   CHECK(board.timeline()[0].flights[0].departure == 100);
 }
 
+// Whatever the C++ types can hold is either taken or turned away.
+void no_argument_loses_a_board_or_a_draft() {
+  Board board(day());
+  Draft draft;
+  auto survives = [&](auto call) {
+    thrown<std::exception>(call);
+    return !thrown<std::logic_error>([&] {
+      board.timeline();
+      draft.undo();
+    });
+  };
+
+  for (std::string name : {"A1", "A", "", "\xff", "\xed\xa0\x80"}) {
+    for (const Swap &swap : {Swap{name, "A3", "B", "B1"}, Swap{"A", name, "B", "B1"},
+                             Swap{"A", "A3", name, "B1"}, Swap{"A", "A3", "B", name}}) {
+      CHECK(survives([&] { board.try_swap(draft, swap); }));
+    }
+
+    for (int event = 0; event <= UINT8_MAX; event++) {
+      for (Minutes minute : {INT64_MIN, Minutes{INT32_MIN}, Minutes{INT32_MAX}, INT64_MAX}) {
+        CHECK(survives([&] { board.report({{name, Event(event), minute}}); }));
+      }
+    }
+  }
+}
+
 void a_stopped_call_throws_and_loses_the_board() {
   CHECK(Board(Schedule{}).timeline().empty());
 
@@ -191,6 +217,7 @@ int main() {
   a_draft_outlives_its_board();
   a_refusal_says_why();
   a_bad_report_leaves_the_board_as_it_was();
+  no_argument_loses_a_board_or_a_draft();
   a_stopped_call_throws_and_loses_the_board();
   a_board_can_be_moved();
 }
