@@ -73,10 +73,24 @@ class Lender {
     };
   }
 
+  // The library would stop at any other number, and that would lose the board.
+  rotation_Event lend(Event event) {
+    switch (event) {
+      case Event::flight_delayed:
+      case Event::aircraft_delayed:
+      case Event::departed:
+      case Event::arrival_expected:
+      case Event::landed:
+        return static_cast<rotation_Event>(event);
+    }
+
+    throw std::invalid_argument("a report's event isn't an Event");
+  }
+
   rotation_Report lend(const Report &report) {
     return {
         .subject = lend(report.subject),
-        .event = static_cast<rotation_Event>(report.event),
+        .event = lend(report.event),
         .minute = report.minute,
     };
   }

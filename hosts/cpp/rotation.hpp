@@ -133,7 +133,7 @@ struct RankedSwap {
 };
 
 // The call was refused, and changed nothing. Nor does one that throws std::invalid_argument, which
-// means that a name isn't UTF-8.
+// means that a name isn't UTF-8, or that an event isn't one of Event's.
 struct Refused : std::runtime_error {
   explicit Refused(const rotation_Problem &problem);
 
