@@ -108,6 +108,7 @@ export fn Board.compare(self, draft: Draft) -> Comparison fails Problem {
 
 // Returns the timeline that accepting the draft now would give.
 export fn Board.preview(self, draft: Draft) -> List<TimelineRow> fails Problem {
+  claim succeeds == (draft.replayed_on(@live) is not none)
   claim if succeeds { shows_plan(result, draft.applied_to(@live)) }
   claim if succeeds { shows_possible_history(result) } by {
     timeline_shows_history(result, draft.applied_to(@live))
@@ -123,6 +124,7 @@ export fn Board.preview(self, draft: Draft) -> List<TimelineRow> fails Problem {
 // Returns up to `limit` swaps that would save minutes if they were added to the draft, best first.
 // Each is measured by itself, against the draft. Pass an empty draft to start from the live plan.
 export fn Board.best_swaps(self, draft: Draft, limit: u32) -> List<RankedSwap> fails Problem {
+  claim succeeds == (draft.replayed_on(@live) is not none)
   claim if succeeds {
     drafted = draft.applied_to(@live)
     result.size <= limit
@@ -137,6 +139,8 @@ export fn Board.best_swaps(self, draft: Draft, limit: u32) -> List<RankedSwap> f
 // cost minutes, since one of them may clear a curfew.
 export fn Board.swaps_for(self, draft: Draft, flight: Str, limit: u32) -> List<RankedSwap>
     fails Problem {
+  claim succeeds
+    == (draft.replayed_on(@live) is not none and @schedule.flights.any(each => each.id == flight))
   claim if succeeds {
     drafted = draft.applied_to(@live)
     result.size <= limit and is_best_first(drafted, result) and every each in result {
