@@ -206,6 +206,8 @@ fn check_ground_times(airport: Airport) fails Problem {
 }
 
 fn hours_of(closure: Closure, airport: Str) -> ClosedHours fails Problem {
+  claim succeeds == (i32.min_value() <= closure.from < closure.until <= i32.max_value())
+
   from = checked_minute(closure.from, airport)
   until = checked_minute(closure.until, airport)
   if until <= from { fail Problem(:empty_closure, airport) }

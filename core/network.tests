@@ -27,6 +27,20 @@ test "a fleet's own ground time replaces the airport's, there alone" {
   expect network.legs.map(leg => Int(leg.ground_time)) == [20, 30, 20, 30, 30, 30]
 }
 
+test "an airport may have ground times for several fleets" {
+  network = Network(day_with((edit s) => {
+    s.airports[0].fleet_ground_times = [
+      FleetGroundTime { fleet: "small", minutes: 20 },
+      FleetGroundTime { fleet: "wide", minutes: 90 },
+    ]
+
+    s.flights[0].fleet = "small"
+    s.flights[2].fleet = "wide"
+  }))
+
+  expect network.legs.map(leg => Int(leg.ground_time)) == [20, 30, 90, 30, 30, 30]
+}
+
 test "a name can't be used twice" {
   expect refusal((edit s) => { s.flights[1].id = "A1" }) == "A1 is listed twice"
   expect refusal((edit s) => { s.aircraft[1].tail = "A" }) == "A is listed twice"

@@ -45,6 +45,12 @@ test "an arrival is as expected until the flight lands" {
   expect departures(late + [report("A1", :landed, 180)])[1] == 210
 }
 
+test "a late message about a flight that has landed is accepted, and changes no time" {
+  landed = Plan.of(day()).after([report("A1", :departed, 100), report("A1", :landed, 180)])
+  expect landed.after([report("A1", each(:flight_delayed, :arrival_expected), 500)]).times
+    == landed.times
+}
+
 test "an early arrival doesn't make the next flight leave before its schedule" {
   expect departures([report("A1", :departed, 80), report("A1", :landed, 120)])[..2] == [80, 200]
 }
