@@ -51,23 +51,26 @@ It prints that 101 is 60 minutes late, that 102 is 50, and that PH-BOB saves 50.
 - [hosts/cpp/rotation.hpp](hosts/cpp/rotation.hpp) documents every call, and [NOTES.md](NOTES.md) has the finer rules.
 - A *swap* has two aircraft at one airport exchange the rest of their flights. To exchange just a round trip, add a second swap that changes them back.
 - A call that's refused throws `rotation::Refused`, and changes nothing.
-- To add, cancel or reschedule a flight, load a new board and send it the reports again.
+- To add, cancel or reschedule a flight, load a new board and send it the reports again. Take its assignments from `timeline`, or the swaps that were accepted are lost.
+- `changes` leaves out a flight that leaves or lands just when it was estimated to. `timeline` shows which times are actual.
 - Use each board and draft from one thread at a time.
 
-On a bad day with 5,880 flights and five hubs, a report or a tried swap takes under a millisecond, and `best_swaps` about 0.3 s. That search grows with the square of a hub's flights for one fleet, and takes 1.6 s if all those flights share one hub. hosts/cpp/large_day.cpp measures this.
+On a bad day with 5,880 flights and five hubs, a report takes under a millisecond, a draft about as long for each of its swaps, and `best_swaps` about 0.3 s, or 2 s if all those flights share one hub. hosts/cpp/large_day.cpp measures this.
+
+Keep a board of that size to one day. `best_swaps` pairs each late flight with its airport's others, and follows each pair's delays to the end of the board, so it can grow with the cube of the flights. With three such days and one aircraft grounded overnight, it takes nearly three minutes.
 
 ## What's proved
 These hold on calls that return. The first four hold for every timeline and preview. They're stated in core/rules.stet, against the schedule and the reports that the console gave.
 
-- Each estimated departure is the earliest minute that its schedule, latest reported delays, aircraft and crews allow.
+- Each estimated departure is the earliest minute that its schedule, latest reported delays, aircraft and crews allow. NOTES.md says which flights an aircraft's delay holds.
 - An actual time that's accepted is shown, and marked as actual. No other time is.
 - Any other arrival is the latest one expected, or else the flight takes its scheduled length. Minutes late count from the scheduled arrival.
-- Every flight is shown once, on an aircraft of its own fleet, which departs from where it last landed.
+- Every flight is shown once, on an aircraft of its own fleet, and departs from where that aircraft's previous flight arrives. An aircraft's actual times are in the order of its flights. But if a flight's landing isn't recorded, its estimates may be later than its aircraft's next actual departure.
 - No report or swap moves an actual time.
 - `broken_curfews` lists every departure and arrival in the schedule's closing hours, and no other.
 - A new board has the schedule's assignments, and only accepting a draft changes one. Trying a draft can't change the board. A refused report or draft leaves the board as it was, and a refused swap leaves the draft as it was.
 - Accepting a draft makes each of its swaps, in order, and gives the plan that `preview` shows at that moment. A swap exchanges just the rest of its two aircraft's flights, from those that it names, and never moves one that has left.
-- A draft is refused if either aircraft of a swap has other flights than when that swap was tried.
+- A draft is refused if either aircraft of a swap has other flights than when that swap was tried. `compare`, `preview`, `accept` and the rankings all refuse the same drafts.
 - The comparison from `report`, `try_swap`, `compare` or `accept` has the true fall in minutes of late arrival. It lists just the flights whose times or aircraft differ, and just the curfews that are newly broken or cleared.
 - Until the board changes, `compare` and `accept` take a draft that `try_swap` has just added to, and give the same comparison.
 - Each ranked swap can be made, saves just the minutes that it says, and breaks and clears just the curfews that it lists. Those from `best_swaps` all save minutes, and those from `swaps_for` all begin at its flight.
@@ -77,6 +80,7 @@ These hold on calls that return. The first four hold for every timeline and prev
 Some of those proofs rest on a check that the library makes as it runs.
 
 - Each schedule and swap is checked for one aircraft a flight, fleets and airports, and refused if it fails. It's proved that this lets nothing else through.
+- Reports are checked for actual times that are out of their aircraft's order. It's proved that this check refuses all of those, and nothing else.
 - Flights are timed in an order that comes from a graph library. If that order were wrong, the call would throw `rotation::Stopped`.
 - Swaps are sorted by a quick trial, and those that are listed are then made in full. If the two savings differed, the call would throw `rotation::Stopped`.
 

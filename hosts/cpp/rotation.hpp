@@ -72,6 +72,9 @@ enum class Event : rotation_Event {
   landed = rotation_Event_landed,
 };
 
+// A delay or an expected arrival replaces the last one, so an earlier minute takes a delay back.
+// Nothing else ends an aircraft's delay, not even its departure. An actual time is refused if it
+// conflicts with one that's recorded, for its own flight or for another of its aircraft's.
 struct Report {
   std::string subject;  // A tail for `aircraft_delayed`, and otherwise a flight's id.
   Event event;
