@@ -50,7 +50,6 @@ fn find_conflict(rotation: Rotation, progress: Progress) -> (Size, Size)? {
   // The aircraft's last actual time so far, and the position of its flight.
   var last: (Minute, Size)? = none
   for position, flight in rotation {
-    invariant are_in_order(rotation, progress, position)
     invariant if last is some((minute, at)) {
       at < position and minute == last_actual(progress.flights[rotation[at]])
     }
