@@ -81,3 +81,26 @@ spec fn are_in_order(rotation: Rotation, progress: Progress, count: Int) -> Bool
     }
   }
 }
+
+// Returns, for each aircraft, the position just past its last recorded departure.
+pub fn first_open_positions(routing: Routing, progress: Progress) -> List<Size> {
+  require progress.flights.size == routing.slots.size
+  claim are_first_open(routing, progress, result)
+
+  routing.rotations.map(rotation => {
+    last = rotation.find_last_where(flight => progress.flights[flight].departed is not none)
+    if last is some(position) { position + 1 } else { 0 }
+  })
+}
+
+// The flight before each aircraft's position has left, and none has from there on.
+pub spec fn are_first_open(routing: Routing, progress: Progress, positions: [Size]) -> Bool {
+  require progress.flights.size == routing.slots.size
+
+  positions.size == routing.rotations.size and every aircraft, rotation in routing.rotations {
+    open = positions[aircraft]
+    open <= rotation.size
+      and (open == 0 or progress.flights[rotation[open - 1]].departed is not none)
+      and every i in open..rotation.size { progress.flights[rotation[i]].departed is none }
+  }
+}

@@ -1,6 +1,6 @@
 // Carries delays forward, to give every flight its times.
 
-import ./history { check_history, is_possible_history }
+import ./history { are_first_open, check_history, first_open_positions, is_possible_history }
 import ./network { AircraftIndex, FlightIndex }
 import ./problem { Problem }
 import ./progress { Progress, Report, is_recorded, keeps_actual_times }
@@ -16,8 +16,11 @@ pub type Plan {
   pub readonly progress: Progress,
   // One for each flight.
   pub readonly times: List<Times>,
+  // For each aircraft, the position just past its last recorded departure, or 0 if it has none.
+  pub readonly first_open: List<Size>,
 }
   claim fits(@routing, @progress, @times)
+  claim are_first_open(@routing, @progress, @first_open)
   claim every flight in 0..@times.size {
     are_right_times(@routing, @progress, @times, flight, @times[flight])
   }
@@ -83,6 +86,7 @@ pub fn Plan.new(take routing: Routing, take progress: Progress) -> Plan {
   claim identical(result.routing, routing) and identical(result.progress, progress)
 
   count = routing.slots.size
+  first_open = first_open_positions(routing, progress)
   var times = List.filled(count, Times { departure: 0, arrival: 0 })
   var is_timed = List.filled(count, false)
   for flight in routing.order {
@@ -105,7 +109,7 @@ pub fn Plan.new(take routing: Routing, take progress: Progress) -> Plan {
   }
 
   if is_timed.has(false) { panic("a routing's order has every flight") }
-  Plan { routing, progress, times }
+  Plan { routing, progress, times, first_open }
 }
 
 // Returns a schedule's plan, before anything has been reported.

@@ -51,7 +51,7 @@ pub fn swaps_for(plan: Plan, flight: FlightIndex, limit: Size) -> List<RankedSwa
   claim result.size <= limit and is_best_first(plan, result)
 
   first = plan.routing.slots[flight]
-  if first.position < first_open_position(plan, first.aircraft) { return [] }
+  if first.position < plan.first_open[first.aircraft] { return [] }
 
   var trial = Trial(plan), candidates = List<Candidate>()
   for second in open_slots(plan)[stand_of(plan, first)] {
@@ -87,20 +87,13 @@ pub spec fn is_best_first(plan: Plan, ranking: [RankedSwap]) -> Bool {
 fn open_slots(plan: Plan) -> Map<Stand, List<Slot>> {
   var slots = Map<Stand, List<Slot>>()
   for aircraft, rotation in plan.routing.rotations {
-    for position in first_open_position(plan, aircraft)..=rotation.size {
+    for position in plan.first_open[aircraft]..=rotation.size {
       slot = Slot { aircraft, position }
       slots.get_or_insert(stand_of(plan, slot), []).push(slot)
     }
   }
 
   slots
-}
-
-fn first_open_position(plan: Plan, aircraft: AircraftIndex) -> Size {
-  last_departed = plan.routing.rotations[aircraft].find_last_where(
-    flight => plan.progress.flights[flight].departed is not none
-  )
-  if last_departed is some(position) { position + 1 } else { 0 }
 }
 
 fn stand_of(plan: Plan, slot: Slot) -> Stand {
