@@ -82,6 +82,16 @@ spec fn are_in_order(rotation: Rotation, progress: Progress, count: Int) -> Bool
   }
 }
 
+// Its aircraft has left on a later flight, so this one was flown, even if its messages were lost.
+pub spec fn has_later_departure(routing: Routing, progress: Progress, flight: Int) -> Bool {
+  require progress.flights.size == routing.slots.size, 0 <= flight < routing.slots.size
+
+  slot = routing.slots[flight]
+  any position, later in routing.rotations[slot.aircraft] {
+    position > slot.position and progress.flights[later].departed is not none
+  }
+}
+
 // Returns, for each aircraft, the position just past its last recorded departure.
 pub fn first_open_positions(routing: Routing, progress: Progress) -> List<Size> {
   require progress.flights.size == routing.slots.size

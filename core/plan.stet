@@ -1,6 +1,8 @@
 // Carries delays forward, to give every flight its times.
 
-import ./history { are_first_open, check_history, first_open_positions, is_possible_history }
+import ./history {
+  are_first_open, check_history, first_open_positions, has_later_departure, is_possible_history,
+}
 import ./network { AircraftIndex, FlightIndex }
 import ./problem { Problem }
 import ./progress { Progress, Report, is_recorded, keeps_actual_times }
@@ -32,7 +34,7 @@ pub spec fn fits(routing: Routing, progress: Progress, times: [Times]) -> Bool {
 }
 
 // An actual time is shown as it was recorded. An estimated departure is allowed, and the minute
-// before it isn't.
+// before it isn't. An estimated arrival that's overdue is at the current minute.
 pub spec fn are_right_times(
   routing: Routing,
   progress: Progress,
@@ -49,15 +51,22 @@ pub spec fn are_right_times(
       and not may_depart(routing, progress, times, flight, own.departure - 1)
   }
 
+  due = match status.expected {
+    some(expected) => Int(expected)
+    none => own.departure + routing.network.legs[flight].block_time
+  }
+
   departs_right
-    and own.arrival == match (status.landed, status.expected) {
+    and own.arrival == match (status.landed, progress.now) {
       (some(actual), _) => Int(actual)
-      (none, some(expected)) => Int(expected)
-      (none, none) => own.departure + routing.network.legs[flight].block_time
+      (none, some(now)) if due < now and not has_later_departure(routing, progress, flight) =>
+        Int(now)
+      else => due
     }
 }
 
-// Whether the flight's schedule, aircraft and crews all allow it to depart at this minute.
+// Whether the flight's schedule, aircraft and crews, and the current minute, all allow it to depart
+// at this minute.
 pub spec fn may_depart(
   routing: Routing,
   progress: Progress,
@@ -70,6 +79,9 @@ pub spec fn may_depart(
   leg = routing.network.legs[flight]
   slot = routing.slots[flight]
   minute >= leg.departure
+    and (if progress.now is some(now) {
+      minute >= now or has_later_departure(routing, progress, flight)
+    })
     and (if progress.flights[flight].not_before is some(delay) { minute >= delay })
     and (if progress.aircraft_ready[slot.aircraft] is some(ready) {
       minute >= ready or was_flown_before(routing, progress, flight, ready)
@@ -104,7 +116,8 @@ pub fn Plan.new(take routing: Routing, take progress: Progress) -> Plan {
     }
 
     slot = routing.slots[flight]
-    times[flight] = times_on(routing, progress, times, flight, slot.aircraft, routing.inbound(slot))
+    inbound = routing.inbound(slot)
+    times[flight] = times_on(routing, progress, first_open, times, flight, slot.aircraft, inbound)
     is_timed[flight] = true
   }
 
@@ -155,12 +168,14 @@ pub spec fn keeps_recorded_times(before: Plan, after: Plan) -> Bool {
 pub fn times_on(
   routing: Routing,
   progress: Progress,
+  first_open: [Size],
   times: [Times],
   flight: FlightIndex,
   aircraft: AircraftIndex,
   inbound: FlightIndex?,
 ) -> Times {
   claim if fits(routing, progress, times)
+      and are_first_open(routing, progress, first_open)
       and flight < times.size
       and aircraft == routing.slots[flight].aircraft
       and inbound == routing.inbound(routing.slots[flight]) {
@@ -170,14 +185,16 @@ pub fn times_on(
   leg = routing.network.legs[flight]
   status = progress.flights[flight]
   if status.departed is some(actual) {
-    reported = status.landed else status.expected
+    if status.landed is some(landed) { return Times { departure: actual, arrival: landed } }
+
+    due = status.expected.map(minute => Int(minute)) else (Int(actual) + leg.block_time)
     return Times {
       departure: actual,
-      arrival: reported.map(minute => Int(minute)) else (Int(actual) + leg.block_time),
+      arrival: held_until_now(routing, progress, first_open, flight, due),
     }
   }
 
-  var departure = Int(leg.departure)
+  var departure = held_until_now(routing, progress, first_open, flight, leg.departure)
   if status.not_before is some(delay) { departure = max(departure, delay) }
   if inbound is some(previous) {
     departure = max(departure, times[previous].arrival + leg.ground_time)
@@ -195,6 +212,23 @@ pub fn times_on(
   }
 
   Times { departure, arrival: departure + leg.block_time }
+}
+
+// Moves an overdue estimate to the current minute, unless the flight's aircraft has left on a later
+// one. That's the same after any swap, since a swap only moves flights from `first_open` on.
+fn held_until_now(
+  routing: Routing,
+  progress: Progress,
+  first_open: [Size],
+  flight: FlightIndex,
+  estimate: Int,
+) -> Int {
+  now = progress.now else return estimate
+  if estimate >= now { return estimate }
+
+  slot = routing.slots[flight]
+  was_flown = slot.position + 1 < first_open[slot.aircraft]
+  if was_flown { estimate } else { now }
 }
 
 // Whether its aircraft had left on a later flight before this minute. If so, the flight was flown,

@@ -15,9 +15,12 @@ pub type Event =
   | arrival_expected
   // The flight's actual arrival.
   | landed
+  // What time it is.
+  | current_minute
 
-// `subject` is a tail for `aircraft_delayed`, and otherwise a flight's id. A delay or an expected
-// arrival replaces the last one, so an earlier minute takes a delay back.
+// `subject` is a tail for `aircraft_delayed`, ignored for `current_minute`, and otherwise a
+// flight's id. A delay, an expected arrival or a current minute replaces the last one, so an
+// earlier minute takes it back.
 pub data Report { subject: Text, event: Event, minute: Int }
 
 pub data Status {
@@ -32,6 +35,8 @@ pub type Progress {
   pub readonly flights: List<Status>,
   // For each aircraft, the minute that it's delayed until.
   pub readonly aircraft_ready: List<Minute?>,
+  // The current minute, once one has been reported.
+  pub readonly now: Minute? = none,
 }
   claim every status in @flights { arrives_after_departing(status) }
 
@@ -63,10 +68,19 @@ pub spec fn latest(reports: [Report], subject: Str, event: Event) -> Int? {
   latest(reports[..reports.size - 1], subject, event)
 }
 
-// For each flight and aircraft, it has the latest report of each kind, and nothing else.
+// The last current minute in these reports, whatever its subject.
+pub spec fn current_minute(reports: [Report]) -> Int? {
+  last = reports.last() else return none
+  if last.event is :current_minute { return last.minute }
+  current_minute(reports[..reports.size - 1])
+}
+
+// It has the latest current minute, each flight's and aircraft's latest report of each kind, and
+// nothing else.
 pub spec fn is_progress_of(progress: Progress, network: Network, reports: [Report]) -> Bool {
   progress.flights.size == network.legs.size
     and progress.aircraft_ready.size == network.airframes.size
+    and is_updated(none, progress.now, current_minute(reports))
     and (every flight, status in progress.flights {
       is_updated_status(Status {}, status, reports, network.legs[flight].id)
     })
@@ -80,11 +94,13 @@ pub spec fn adds_reports(
   before: Progress,
   flights: [Status],
   aircraft_ready: [Minute?],
+  now: Minute?,
   network: Network,
   reports: [Report],
 ) -> Bool {
   flights.size == before.flights.size
     and aircraft_ready.size == before.aircraft_ready.size
+    and is_updated(before.now, now, current_minute(reports))
     and (every flight in 0..min(flights.size, network.legs.size) {
       is_updated_status(before.flights[flight], flights[flight], reports, network.legs[flight].id)
     })
@@ -112,6 +128,11 @@ proof fn latest_of_both(earlier: [Report], later: [Report], subject: Str, event:
     == (latest(later, subject, event) else latest(earlier, subject, event))
 }
 
+proof fn current_minute_of_both(earlier: [Report], later: [Report]) {
+  about current_minute(earlier + later)
+  claim current_minute(earlier + later) == (current_minute(later) else current_minute(earlier))
+}
+
 pub fn Progress.new(network: Network) -> Progress {
   claim is_progress_of(result, network, [])
 
@@ -124,7 +145,7 @@ pub fn Progress.new(network: Network) -> Progress {
 // Returns the progress after these reports, which are taken in order.
 pub fn Progress.after(self, network: Network, reports: [Report]) -> Progress fails Problem {
   claim if succeeds {
-    adds_reports(self, result.flights, result.aircraft_ready, network, reports)
+    adds_reports(self, result.flights, result.aircraft_ready, result.now, network, reports)
   }
 
   claim if succeeds {
@@ -139,10 +160,15 @@ pub fn Progress.after(self, network: Network, reports: [Report]) -> Progress fai
     every report in reports { is_recorded(network, result.flights, report) }
   }
 
-  var flights = copy @flights, aircraft_ready = copy @aircraft_ready
+  var flights = copy @flights, aircraft_ready = copy @aircraft_ready, now = @now
   for at, report in reports {
     invariant every done in 0..at { is_recorded(network, flights, reports[done]) }
-    invariant adds_reports(self, flights, aircraft_ready, network, reports[..at])
+    invariant adds_reports(self, flights, aircraft_ready, now, network, reports[..at])
+
+    if report.event is :current_minute {
+      now = checked_minute(report.minute, "the clock")
+      continue
+    }
 
     minute = checked_minute(report.minute, report.subject)
     if report.event is :aircraft_delayed {
@@ -155,14 +181,14 @@ pub fn Progress.after(self, network: Network, reports: [Report]) -> Progress fai
     }
   }
 
-  Progress { flights, aircraft_ready }
+  Progress { flights, aircraft_ready, now }
 }
 
 // A feed may repeat itself, so the same actual time is accepted again.
 fn Status.after(self, event: Event, minute: Minute) -> Status fails Reason {
   match event {
     :flight_delayed => Status { ..self, not_before: minute }
-    :aircraft_delayed => panic("an aircraft's delay is no part of a flight's status")
+    :aircraft_delayed | :current_minute => panic("only a flight's own events reach its status")
     :departed => Status { ..self, departed: recorded_once(@departed, minute) }
     :arrival_expected => Status { ..self, expected: @checked_arrival(minute) }
     :landed => Status { ..self, landed: recorded_once(@landed, @checked_arrival(minute)) }

@@ -105,7 +105,9 @@ fn stand_of(plan: Plan, slot: Slot) -> Stand {
 
 fn leaves_earlier(plan: Plan, flight: FlightIndex, slot: Slot) -> Bool {
   inbound = plan.routing.inbound(slot)
-  times = times_on(plan.routing, plan.progress, plan.times, flight, slot.aircraft, inbound)
+  times = times_on(
+    plan.routing, plan.progress, plan.first_open, plan.times, flight, slot.aircraft, inbound,
+  )
   times.departure < plan.times[flight].departure
 }
 

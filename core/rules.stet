@@ -7,9 +7,9 @@ import ./curfew { is_closed, is_during }
 import ./history { is_possible_history }
 import ./network { Network, is_network_of }
 import ./plan { Plan, may_depart }
-import ./progress { Report, is_progress_of, latest }
+import ./progress { Report, current_minute, is_progress_of, latest }
 import ./schedule { Aircraft, Flight, Schedule, ground_time_before }
-import ./timeline { FlightTimes, TimelineRow, shows_plan }
+import ./timeline { TimelineRow, shows_plan }
 
 // The timeline is right for this schedule and these reports, given the aircraft that it shows.
 pub spec fn obeys_rules(rows: [TimelineRow], schedule: Schedule, reports: [Report]) -> Bool {
@@ -21,7 +21,7 @@ pub spec fn obeys_rules(rows: [TimelineRow], schedule: Schedule, reports: [Repor
           if flight.id == shown.flight {
             can_fly(schedule.aircraft[aircraft], row, position, flight)
               and departs_right(rows, schedule, reports, row, position, flight)
-              and arrives_right(shown, reports, flight)
+              and arrives_right(reports, row, position, flight)
           }
         }
       }
@@ -109,6 +109,7 @@ spec fn is_allowed(
   require 0 <= position < row.flights.size
 
   minute >= flight.departure
+    and (if current_minute(reports) is some(now) { minute >= now or has_moved_on(row, position) })
     and (if latest(reports, flight.id, :flight_delayed) is some(delay) { minute >= delay })
     and (if latest(reports, row.aircraft, :aircraft_delayed) is some(ready) {
       minute >= ready or had_moved_on(row, position, ready)
@@ -119,6 +120,11 @@ spec fn is_allowed(
     and every crew in schedule.crew_connections {
       if crew.outbound == flight.id { has_arrived(rows, crew.inbound, minute - crew.minutes) }
     }
+}
+
+// The aircraft has left on a later flight, whether before the current minute or after it.
+spec fn has_moved_on(row: TimelineRow, position: Int) -> Bool {
+  any j, later in row.flights { j > position and later.has_departed }
 }
 
 // Before this minute, the aircraft had already left on a later flight.
@@ -137,10 +143,17 @@ spec fn has_arrived(rows: [TimelineRow], id: Str, minute: Int) -> Bool {
 }
 
 // An arrival is the actual one, or the expected one, or else the flight takes its scheduled length.
-spec fn arrives_right(shown: FlightTimes, reports: [Report], flight: Flight) -> Bool {
+// But a flight that's still in the air after that arrives at the current minute.
+spec fn arrives_right(reports: [Report], row: TimelineRow, position: Int, flight: Flight) -> Bool {
+  require 0 <= position < row.flights.size
+
+  shown = row.flights[position]
   actual = latest(reports, flight.id, :landed)
   reported = actual else latest(reports, flight.id, :arrival_expected)
-  shown.arrival == (reported else (shown.departure + flight.arrival - flight.departure))
+  due = reported else (shown.departure + flight.arrival - flight.departure)
+  is_in_the_air = shown.has_departed and not shown.has_landed and not has_moved_on(row, position)
+  arrival = if is_in_the_air and current_minute(reports) is some(now) { max(due, now) } else { due }
+  shown.arrival == arrival
     and shown.has_landed == (actual is not none)
     and shown.minutes_late == max(shown.arrival - flight.arrival, 0)
 }

@@ -51,7 +51,8 @@ pub fn Trial.minutes_saved(edit self, cut: Cut) -> Int {
     @is_queued[flight] = false
 
     (aircraft, inbound) = aircraft_after(plan, cut, flight)
-    times = times_on(plan.routing, plan.progress, @times, flight, aircraft, inbound)
+    times =
+      times_on(plan.routing, plan.progress, plan.first_open, @times, flight, aircraft, inbound)
     if times == @times[flight] { continue }
 
     @times[flight] = times

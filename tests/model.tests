@@ -27,7 +27,7 @@ pub fn Model.accepts(self, report: Report) -> Bool {
   is_new_or_same = (@latest(report.subject, report.event) else report.minute) == report.minute
   has_left = @latest(report.subject, :departed) is some(left) and left <= report.minute
   match report.event {
-    :flight_delayed | :aircraft_delayed => true
+    :flight_delayed | :aircraft_delayed | :current_minute => true
     :departed => is_new_or_same and @stays_in_order(report)
     :arrival_expected => has_left
     :landed => has_left and is_new_or_same and @stays_in_order(report)
@@ -74,6 +74,17 @@ fn Model.aircraft_delay(self, id: Str) -> Int? {
   ready
 }
 
+// The current minute, unless a later flight of this one's aircraft has a recorded departure.
+fn Model.now_for(self, id: Str) -> Int? {
+  clock = try @reports.last_where(report => report.event is :current_minute)
+  for later in reverse @aircraft_of(id).flights {
+    if later == id { break }
+    if @latest(later, :departed) is not none { return none }
+  }
+
+  clock.minute
+}
+
 // Each flight's departure and arrival. Returns none if some flights wait for each other.
 pub fn Model.times(self) -> Map<Text, (Int, Int)>? {
   var times = Map<Text, (Int, Int)>()
@@ -82,14 +93,18 @@ pub fn Model.times(self) -> Map<Text, (Int, Int)>? {
       not times.has(each.id) and @waits(each.id).all(wait => times.has(wait.0))
     })
 
+    now = @now_for(flight.id)
     var limits: List<Int> = [flight.departure]
+    if now is some(minute) { limits.push(minute) }
     if @latest(flight.id, :flight_delayed) is some(minute) { limits.push(minute) }
     if @aircraft_delay(flight.id) is some(minute) { limits.push(minute) }
     for (inbound, minutes) in @waits(flight.id) { limits.push(times[inbound].1 + minutes) }
 
     departure = @latest(flight.id, :departed) else try limits.max()
-    reported = @latest(flight.id, :landed) else @latest(flight.id, :arrival_expected)
-    times[flight.id] = (departure, reported else (departure + flight.arrival - flight.departure))
+    length = flight.arrival - flight.departure
+    var estimate = @latest(flight.id, :arrival_expected) else (departure + length)
+    if now is some(minute) and estimate < minute { estimate = minute }
+    times[flight.id] = (departure, @latest(flight.id, :landed) else estimate)
   }
 
   times
