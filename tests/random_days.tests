@@ -230,6 +230,10 @@ test "the ranking has just the swaps that trying them all would find" (seed: u64
     model = model.swapped(swap) else panic("a possible swap")
   }
 
+  expect_rankings(board, draft, model)
+}
+
+fn expect_rankings(board: Board, draft: Draft, model: Model) {
   possible = savings(model)
   best = board.best_swaps(draft, 1000)
   expect_ranking(best, model, possible.filter(((_, saved)) => saved > 0))
@@ -256,4 +260,40 @@ test "a breakdown makes none of the flights that the aircraft has behind it late
       expect after.departure <= row.flights[i].departure
     }
   }
+}
+
+// Reports the time, with the takeoffs and landings that were due by then. A third of those are
+// lost.
+fn pass_time(edit rng: Rng, edit board: Board, edit model: Model, now: Int) {
+  before = model
+  for shown in before.timeline().flat_map(row => row.flights) {
+    for (event, minute) in [(Event.departed, shown.departure), (Event.landed, shown.arrival)] {
+      report = Report { subject: shown.flight, event, minute }
+      is_due = minute <= now and model.latest(shown.flight, event) is none
+      if is_due and rng.below(3) != 0 and model.accepts(report) { model.reports.push(report) }
+    }
+  }
+
+  model.reports.push(Report { subject: "", event: :current_minute, minute: now })
+  expect board.report(model.reports[before.reports.size..]) == before.compared_with(model)
+}
+
+test "times and rankings agree with the model as a day goes by with lost messages" (seed: u64) {
+  var rng = random.new(seed)
+  var model = random_day(edit rng)
+  var board = Board(model.schedule), now = 0
+  for _ in 0..4 {
+    now += tens(edit rng, 15)
+    send_reports(edit rng, edit board, edit model, 1)
+    pass_time(edit rng, edit board, edit model, now)
+
+    var draft = Draft()
+    expect_rankings(board, draft, model)
+    best = board.best_swaps(draft, 1).first() else continue
+    _ = board.try_swap(edit draft, best.swap)
+    expect board.accept(draft).minutes_saved == best.minutes_saved
+    model = model.swapped(best.swap) else panic("a possible swap")
+  }
+
+  expect board.timeline() == model.timeline()
 }
