@@ -81,6 +81,7 @@ class Lender {
       case Event::departed:
       case Event::arrival_expected:
       case Event::landed:
+      case Event::current_minute:
         return static_cast<rotation_Event>(event);
     }
 
@@ -88,8 +89,10 @@ class Lender {
   }
 
   rotation_Report lend(const Report &report) {
+    // A subject that's ignored needn't be UTF-8.
+    bool has_subject = report.event != Event::current_minute;
     return {
-        .subject = lend(report.subject),
+        .subject = has_subject ? lend(report.subject) : rotation_Text{"", 0, 0},
         .event = lend(report.event),
         .minute = report.minute,
     };

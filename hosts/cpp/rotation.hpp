@@ -70,13 +70,18 @@ enum class Event : rotation_Event {
   departed = rotation_Event_departed,
   arrival_expected = rotation_Event_arrival_expected,  // For a flight that has departed.
   landed = rotation_Event_landed,
+  current_minute = rotation_Event_current_minute,  // What time it is. Send it every minute.
 };
 
 // A delay or an expected arrival replaces the last one, so an earlier minute takes a delay back.
 // Nothing else ends an aircraft's delay, not even its departure. An actual time is refused if it
 // conflicts with one that's recorded, for its own flight or for another of its aircraft's.
+//
+// A current minute also replaces the last one, even if it's earlier. No estimate, live or in a
+// draft, is before it, except on a flight whose aircraft has left on a later one.
 struct Report {
-  std::string subject;  // A tail for `aircraft_delayed`, and otherwise a flight's id.
+  // A tail for `aircraft_delayed`, ignored for `current_minute`, and otherwise a flight's id.
+  std::string subject;
   Event event;
   Minutes minute;
 };
@@ -198,7 +203,8 @@ class Board {
   std::vector<RankedSwap> swaps_for(const Draft &draft, const std::string &flight,
                                     std::uint32_t limit) const;
 
-  // Makes all of a draft's swaps live, or none of them, and returns what they changed.
+  // Makes all of a draft's swaps live, or none of them, and returns what they changed. It takes a
+  // draft that has got worse since it was tried, so call `compare` just before.
   Comparison accept(const Draft &draft);
 
  private:

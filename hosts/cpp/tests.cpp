@@ -58,6 +58,20 @@ void each_event_has_its_own_effect() {
   CHECK(rows[0].flights[2].departure == 310 && rows[1].flights[0].departure == 420);
 }
 
+void the_current_minute_holds_overdue_flights_whatever_its_subject() {
+  for (std::string subject : {"", "B1", "unknown", "\xff"}) {
+    Board board(day());
+    CHECK(board.report({{subject, Event::current_minute, 115}}).minutes_saved == -(15 + 5));
+
+    auto refused = thrown<Refused>([&] {
+      board.report({{subject, Event::current_minute, Minutes{INT32_MAX} + 1}});
+    });
+
+    CHECK(refused && refused->reason == rotation_Reason_time_out_of_range);
+    CHECK(refused->subject == "the clock" && board.timeline()[0].flights[0].departure == 115);
+  }
+}
+
 void a_delay_breaks_a_curfew() {
   Board board(day());
   CHECK(board.broken_curfews().empty());
@@ -154,7 +168,7 @@ void a_bad_report_leaves_the_board_as_it_was() {
   Report good{"A1", Event::departed, 220};
   CHECK(thrown<Refused>([&] { board.report({good, {"A1", Event::landed, INT64_MAX}}); }));
   CHECK(thrown<std::invalid_argument>([&] { board.report({good, {"\xff", Event::landed, 0}}); }));
-  CHECK(thrown<std::invalid_argument>([&] { board.report({good, {"A1", Event(5), 280}}); }));
+  CHECK(thrown<std::invalid_argument>([&] { board.report({good, {"A1", Event(6), 280}}); }));
   CHECK(board.timeline()[0].flights[0].departure == 100);
 }
 
@@ -209,6 +223,7 @@ int main() {
 
   a_delay_reaches_later_flights();
   each_event_has_its_own_effect();
+  the_current_minute_holds_overdue_flights_whatever_its_subject();
   a_delay_breaks_a_curfew();
   a_report_returns_what_it_changed();
   the_best_swap_is_tried_and_accepted();
