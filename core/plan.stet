@@ -164,8 +164,8 @@ pub spec fn keeps_recorded_times(before: Plan, after: Plan) -> Bool {
 }
 
 // Returns the times that a flight would have on this aircraft, if `inbound` brought it. `times` has
-// those of the flights that it waits for.
-pub fn times_on(
+// those of the flights that it waits for. It's inline because a ranking spends its time here.
+pub inline fn times_on(
   routing: Routing,
   progress: Progress,
   first_open: [Size],
