@@ -81,8 +81,16 @@ int main() try {
   Board board(todays_schedule());
   show("The plan", board);
 
-  board.report({{"101", Event::departed, at(8, 45)}});
+  // A real console sends the time every minute, with whatever its feeds have brought.
+  board.report({{"201", Event::departed, at(8, 0)},
+                {"101", Event::departed, at(8, 45)},
+                {"", Event::current_minute, at(8, 45)}});
   show("After 101 leaves at 08:45", board);
+
+  board.report({{"201", Event::landed, at(10, 15)},
+                {"202", Event::departed, at(11, 0)},
+                {"", Event::current_minute, at(11, 55)}});
+  show("At 11:55, with 101 ten minutes overdue", board);
 
   Draft draft;
   std::vector<RankedSwap> best = board.best_swaps(draft, 3);
