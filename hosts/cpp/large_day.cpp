@@ -75,6 +75,21 @@ std::vector<Report> bad_morning(const Schedule &schedule) {
   return reports;
 }
 
+// The time, and the takeoffs and landings that were due by then. One in ten of those is lost.
+std::vector<Report> feed_until(const Board &board, Minutes now) {
+  std::vector<Report> reports{{"", Event::current_minute, now}};
+  for (const TimelineRow &row : board.timeline()) {
+    for (const FlightTimes &times : row.flights) {
+      if (times.departure > now || below(10) == 0) continue;
+      reports.push_back({times.flight, Event::departed, times.departure});
+      if (times.arrival > now || below(10) == 0) continue;
+      reports.push_back({times.flight, Event::landed, times.arrival});
+    }
+  }
+
+  return reports;
+}
+
 Minutes total_delay(const Board &board) {
   Minutes total = 0;
   for (const TimelineRow &row : board.timeline()) {
@@ -122,18 +137,24 @@ std::vector<Minutes> savings_by_trying_all(const Board &board) {
   return savings;
 }
 
+void check_ranking(const Board &board) {
+  auto expected = savings_by_trying_all(board);
+  auto ranking = board.best_swaps(Draft(), UINT32_MAX);
+  std::printf("%zu swaps save minutes at a busy hub\n", expected.size());
+  CHECK(expected.size() > 1000);
+  CHECK(std::ranges::equal(ranking, expected, {}, &RankedSwap::minutes_saved));
+}
+
 // The model's random days have four aircraft, so they'd miss a search that gives up at a busy hub.
 void check_busy_hub() {
   Schedule schedule = large_day(100, 1);
   connect_crews(schedule);
   Board board(schedule);
   board.report(bad_morning(schedule));
+  check_ranking(board);
 
-  auto expected = savings_by_trying_all(board);
-  auto ranking = board.best_swaps(Draft(), UINT32_MAX);
-  std::printf("%zu swaps save minutes at a busy hub\n", expected.size());
-  CHECK(expected.size() > 1000);
-  CHECK(std::ranges::equal(ranking, expected, {}, &RankedSwap::minutes_saved));
+  board.report(feed_until(board, 9 * 60));
+  check_ranking(board);
 }
 
 // One aircraft with the longest flights and turnarounds allowed, and all of them due at once.
@@ -149,6 +170,17 @@ void check_long_chain() {
   Comparison late = Board(schedule).report({{"0", Event::departed, INT32_MAX}});
   CHECK(late.minutes_saved == -count * UINT32_MAX);
   CHECK(late.changes[0].after.departure == INT32_MAX + (count - 1) * 2 * longest);
+
+  // The first half lost their messages. Searching on from each for a departure would be quadratic.
+  const Minutes middle = count / 2;
+  Schedule instant = schedule;
+  instant.airports[0].ground_time = 0;
+  for (Flight &flight : instant.flights) flight.arrival = flight.departure;
+  Board board(instant);
+  board.report({{std::to_string(middle), Event::departed, INT32_MIN}});
+  Report last_minute{"", Event::current_minute, INT32_MAX};
+  Comparison slipped = timed("a chain's minute", [&] { return board.report({last_minute}); });
+  CHECK(slipped.minutes_saved == -(count - middle) * UINT32_MAX);
 }
 
 }  // namespace
@@ -185,5 +217,11 @@ int main(int argc, char **argv) {
   CHECK(total_delay(board) == delay - tried.minutes_saved);
 
   check_busy_hub();
+
+  board.report(feed_until(board, 9 * 60));
+  auto tick = timed("one minute", [&] { return board.report({{"", Event::current_minute, 541}}); });
+  CHECK(tick.minutes_saved < 0 && tick.minutes_saved == -std::ssize(tick.changes));
+  CHECK(timed("best_swaps then", [&] { return board.best_swaps(Draft(), 20); }).size() == 20);
+
   check_long_chain();
 }
