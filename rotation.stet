@@ -12,7 +12,8 @@ import ./core/progress { Report, is_progress_of, is_recorded }
 import ./core/ranking { RankedSwap, does_what_it_says, is_best_first }
 import ./core/routing { is_routing_of }
 import ./core/rules {
-  obeys_rules, shows_possible_history, timeline_obeys_rules, timeline_shows_history,
+  obeys_rules, shows_no_past_estimate, shows_possible_history, timeline_obeys_rules,
+  timeline_shows_history, timeline_shows_no_past,
 }
 import ./core/schedule { Schedule }
 import ./core/swap { Swap, keeps_history }
@@ -55,6 +56,10 @@ export fn Board.timeline(self) -> List<TimelineRow> {
     timeline_obeys_rules(result, @live, @schedule, @reports)
   }
 
+  claim shows_no_past_estimate(result, @reports) by {
+    timeline_shows_no_past(result, @live, @reports)
+  }
+
   timeline_of(@live)
 }
 
@@ -76,6 +81,11 @@ export fn Board.report(edit self, reports: [Report]) -> Comparison fails Problem
     every report in reports {
       is_recorded(@live.routing.network, @live.progress.flights, report)
     }
+  }
+
+  // Whatever the board holds, the time is refused only if it's out of range.
+  claim if reports is [only] and only.event is :current_minute {
+    succeeds == (-2_147_483_648 <= only.minute <= 2_147_483_647)
   }
 
   revised = @live.after(reports)
@@ -116,6 +126,10 @@ export fn Board.preview(self, draft: Draft) -> List<TimelineRow> fails Problem {
 
   claim if succeeds { obeys_rules(result, @schedule, @reports) } by {
     timeline_obeys_rules(result, draft.applied_to(@live), @schedule, @reports)
+  }
+
+  claim if succeeds { shows_no_past_estimate(result, @reports) } by {
+    timeline_shows_no_past(result, draft.applied_to(@live), @reports)
   }
 
   timeline_of(draft.applied_to(@live))

@@ -77,6 +77,18 @@ pub spec fn shows_possible_history(rows: [TimelineRow]) -> Bool {
   }
 }
 
+// Nothing that's still to happen is shown in the past, where no controller could bring it about.
+pub spec fn shows_no_past_estimate(rows: [TimelineRow], reports: [Report]) -> Bool {
+  now = current_minute(reports) else return true
+  every row in rows {
+    every position, shown in row.flights {
+      has_moved_on(row, position)
+        or ((shown.has_departed or shown.departure >= now)
+          and (shown.has_landed or shown.arrival >= now))
+    }
+  }
+}
+
 // A departure is the actual one, or else the earliest minute that's allowed.
 spec fn departs_right(
   rows: [TimelineRow],
@@ -183,6 +195,11 @@ pub proof fn timeline_obeys_rules(
 pub proof fn timeline_shows_history(rows: [TimelineRow], plan: Plan) {
   require shows_plan(rows, plan), is_possible_history(plan.routing, plan.progress)
   claim shows_possible_history(rows)
+}
+
+pub proof fn timeline_shows_no_past(rows: [TimelineRow], plan: Plan, reports: [Report]) {
+  require shows_plan(rows, plan), is_progress_of(plan.progress, plan.routing.network, reports)
+  claim shows_no_past_estimate(rows, reports)
 }
 
 // The curfew claims ask `is_closed`, and it gives just the closing hours that the console did.
