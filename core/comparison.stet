@@ -1,6 +1,6 @@
 // What differs between two plans for the same flights.
 
-import ./curfew { BrokenCurfew, Movement, broken_curfew, broken_curfews, is_closed }
+import ./curfew { BrokenCurfew, Movement, broken_curfew, broken_curfews, is_closed, is_real }
 import ./network { FlightIndex, Network }
 import ./plan { Plan, Times }
 import ./timeline { FlightTimes, flight_times, minutes_late, shows_flight }
@@ -137,6 +137,21 @@ pub proof fn no_curfew_comes_unannounced(curfews: CurfewChanges, before: Plan, a
   claim if broken_curfews(before).is_empty() and curfews.broken.is_empty() {
     broken_curfews(after).is_empty()
   }
+
+  if curfews.broken.is_empty() { no_flight_has_new_curfews(before, after, before.times.size) }
+  if broken_curfews(after).first() is some(broken) { prove is_real(broken, after) }
+}
+
+proof fn no_flight_has_new_curfews(before: Plan, after: Plan, count: Int) {
+  require 0 <= count <= min(before.times.size, after.times.size)
+  require new_curfews(before, after, count).is_empty()
+  decreases count
+  claim every flight in 0..count {
+    new_curfews_of(after.routing.network, flight, before.times[flight], after.times[flight])
+      .is_empty()
+  }
+
+  if count > 0 { no_flight_has_new_curfews(before, after, count - 1) }
 }
 
 // Adds the curfews that a flight breaks or clears when its times change.
