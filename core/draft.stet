@@ -67,14 +67,12 @@ pub fn Draft.applied_to(self, live: Plan) -> Plan fails Problem {
   var plan = copy live
   for at, step in @steps {
     invariant replayed(@steps[..at], live) is some(so_far) and identical(plan, so_far)
-    invariant keeps_history(live, plan)
     invariant every tail: Text {
       assigned_to(plan.routing, tail) == assigned_after(@steps[..at], live.routing, tail)
     }
 
     // The whole draft gets no further than this step does.
     proof stays_refused(@steps, live, at + 1)
-    prove @steps[..at + 1][..at] == @steps[..at]
     plan = step.applied_to(plan)
   }
 

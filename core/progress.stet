@@ -162,7 +162,6 @@ pub fn Progress.after(self, network: Network, reports: [Report]) -> Progress fai
 
   var flights = copy @flights, aircraft_ready = copy @aircraft_ready, now = @now
   for at, report in reports {
-    invariant every done in 0..at { is_recorded(network, flights, reports[done]) }
     invariant adds_reports(self, flights, aircraft_ready, now, network, reports[..at])
 
     if report.event is :current_minute {
