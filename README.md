@@ -26,7 +26,9 @@ int main() {
       .crew_connections = {},
   });
 
-  for (const auto &change : board.report({{"101", rotation::Event::departed, 480}}).changes) {
+  auto revised = board.report({{"101", rotation::Event::departed, 480},
+                               {"", rotation::Event::current_minute, 485}});
+  for (const auto &change : revised.changes) {
     std::cout << change.after.flight << " is " << change.after.minutes_late << " minutes late\n";
   }
 
@@ -49,24 +51,29 @@ dist/example
 It prints that 101 is 60 minutes late, that 102 is 50, and that PH-BOB saves 50.
 
 - [hosts/cpp/rotation.hpp](hosts/cpp/rotation.hpp) documents every call, and [NOTES.md](NOTES.md) has the finer rules.
+- **Send `current_minute` every minute,** alone or with other reports. The board has no clock of its own, so without it a swap's saving can count on a departure that's already past. To take back a wrong one, send the right one.
+- A flight whose message is lost slips with the clock until it's reported, or a later flight of its aircraft leaves. Meanwhile it delays the flights that wait for it, and can break a curfew.
+- Call `compare` just before `accept`. Reports and the passing of time can make a draft worse than when it was tried, and it's still accepted.
 - A *swap* has two aircraft at one airport exchange the rest of their flights. To exchange just a round trip, add a second swap that changes them back.
 - A call that's refused throws `rotation::Refused`, and changes nothing.
-- To add, cancel or reschedule a flight, load a new board and send it the reports again. Take its assignments from `timeline`, or the swaps that were accepted are lost.
+- To add, cancel or reschedule a flight, load a new board and send it the reports again, with the latest current minute. Take its assignments from `timeline`, or the swaps that were accepted are lost.
 - `changes` leaves out a flight that leaves or lands just when it was estimated to. `timeline` shows which times are actual.
 - Use each board and draft from one thread at a time.
 
-On a bad day with 5,880 flights and five hubs, a report takes under a millisecond, a draft about as long for each of its swaps, and `best_swaps` about 0.3 s, or 2 s if all those flights share one hub. hosts/cpp/large_day.cpp measures this.
+On a bad day with 5,880 flights and five hubs, a report takes under a millisecond, even of the current minute, a draft about as long for each of its swaps, and `best_swaps` about 0.3 s, or 2 s if all those flights share one hub. hosts/cpp/large_day.cpp measures this.
 
 Keep a board of that size to one day. `best_swaps` pairs each late flight with its airport's others, and follows each pair's delays to the end of the board, so it can grow with the cube of the flights. With three such days and one aircraft grounded overnight, it takes nearly three minutes.
 
 ## What's proved
-These hold on calls that return. The first four hold for every timeline and preview. They're stated in core/rules.stet, against the schedule and the reports that the console gave.
+These hold on calls that return. The first five hold for every timeline and preview. They're stated in core/rules.stet, against the schedule and the reports that the console gave.
 
-- Each estimated departure is the earliest minute that its schedule, latest reported delays, aircraft and crews allow. NOTES.md says which flights an aircraft's delay holds.
+- Each estimated departure is the earliest minute that its schedule, latest reported delays, aircraft, crews and the current minute allow. NOTES.md says which flights an aircraft's delay and the current minute hold.
+- No estimate is before the latest current minute, except on a flight whose aircraft has left on a later one.
 - An actual time that's accepted is shown, and marked as actual. No other time is.
-- Any other arrival is the latest one expected, or else the flight takes its scheduled length. Minutes late count from the scheduled arrival.
+- Any other arrival is the latest one expected, or else the flight takes its scheduled length. If that's already past, it arrives at the current minute, unless its aircraft has left on a later flight. Minutes late count from the scheduled arrival.
 - Every flight is shown once, on an aircraft of its own fleet, and departs from where that aircraft's previous flight arrives. An aircraft's actual times are in the order of its flights. But if a flight's landing isn't recorded, its estimates may be later than its aircraft's next actual departure.
 - No report or swap moves an actual time.
+- A current minute that's sent alone is accepted if it fits in a signed 32-bit number, and refused if not.
 - `broken_curfews` lists every departure and arrival in the schedule's closing hours, and no other.
 - A new board has the schedule's assignments, and only accepting a draft changes one. Trying a draft can't change the board. A refused report or draft leaves the board as it was, and a refused swap leaves the draft as it was.
 - Accepting a draft makes each of its swaps, in order, and gives the plan that `preview` shows at that moment. A swap exchanges just the rest of its two aircraft's flights, from those that it names, and never moves one that has left.
@@ -86,9 +93,9 @@ Some of those proofs rest on a check that the library makes as it runs.
 
 ## What's only tested
 - That a ranking leaves out no better swap, and has none twice. The proofs would allow an empty one.
-- That schedules, reports and swaps that should be accepted are, and that reports don't put a draft out of date.
+- That schedules, swaps and other reports that should be accepted are, and that reports and the passing of time don't put a draft out of date.
 - That a schedule or a swap is refused if flights would wait in a circle, and the reason that each refusal gives.
 - That `broken_curfews` is in the schedule's order, and has none twice.
 - That no call panics, and the C++ wrapper.
 
-Beside the examples, tests/ compares the board with a slow, plain model on random days, where it tries every possible swap, and where three controllers have drafts open at once. test/hosts.sh runs the C++ tests, the demo and the large day, and compares a busy hub's ranking with trying every swap.
+Beside the examples, tests/ compares the board with a slow, plain model on random days, where it tries every possible swap, where time passes and messages are lost, and where three controllers have drafts open at once. test/hosts.sh runs the C++ tests, the demo and the large day, and compares a busy hub's ranking with trying every swap, before and after the board knows the time.
