@@ -60,7 +60,7 @@ It prints that 101 is 60 minutes late, that 102 is 50, and that PH-BOB saves 50.
 - `changes` leaves out a flight that leaves or lands just when it was estimated to. `timeline` shows which times are actual.
 - Use each board and draft from one thread at a time.
 
-On a bad day with 5,880 flights and five hubs, a report takes under a millisecond, even of the current minute, a draft about as long for each of its swaps, and `best_swaps` about 0.3 s, or 2 s if all those flights share one hub. hosts/cpp/large_day.cpp measures this.
+On a bad day with 5,880 flights and five hubs, a report takes under a millisecond, a draft about as long for each of its swaps, and `best_swaps` about 0.3 s, or 2 s if all those flights share one hub. hosts/cpp/large_day.cpp measures this. A current minute costs what any report does that moves as many flights. If the feeds fall silent and every flight slips, it takes about 5 ms, and `best_swaps` about twice as long as usual.
 
 Keep a board of that size to one day. `best_swaps` pairs each late flight with its airport's others, and follows each pair's delays to the end of the board, so it can grow with the cube of the flights. With three such days and one aircraft grounded overnight, it takes nearly three minutes.
 
