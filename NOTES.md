@@ -1,16 +1,16 @@
 # Notes
 
 ## Open questions
-None.
+1. Should a comparison warn again of a crew that it has warned of before? Say a crew connects from 101 to 102 to 103, and 102 was cancelled earlier, so 103 was listed then, and now waits for 101. Cancelling 101 doesn't list 103 again, since the list goes by the schedule's own connections.
 
 ## Rules that always hold
 1. An aircraft always departs from the airport where it last landed.
-2. Every flight has exactly one aircraft. No swap loses a flight, doubles one, or moves one that has left.
-3. Each estimated departure is the earliest minute that its schedule, aircraft, crew and the current minute allow.
+2. Every flight is either cancelled or on exactly one aircraft. No flight that has left is cancelled. No swap loses a flight, doubles one, or moves one that has left.
+3. Each estimated departure is the earliest minute that its schedule, aircraft, crew and the current minute allow. A cancelled flight holds nothing by its own times, and never frees a crew that's still on an earlier flight.
 4. A recorded actual time never moves.
 5. A draft changes nothing live until it's accepted, and whatever is refused changes nothing at all.
 6. Every takeoff or landing at a closed airport is listed, and no other.
-7. A swap saves the minutes that the ranking says, and no better swap is left out.
+7. A swap or a cancellation saves the minutes that its ranking says, and no better one is left out.
 8. No estimate, live or in a draft, is before the current minute, except on a flight whose aircraft has left on a later one.
 
 ## The current minute
@@ -20,6 +20,18 @@ None.
 - The current minute doesn't hold a flight once a later flight of its aircraft has a recorded departure, at whatever minute. Such a flight still waits for its crews, whose flights may be slipping.
 - An actual time may be before or after the current minute, and doesn't set it. The passing of time never makes an estimate actual.
 - Every call that takes a draft uses the board's current minute as it is at that call. The passing of time doesn't put a draft out of date, and an overdue flight can still be swapped.
+
+## Cancelling
+- A cancellation names an aircraft, and the first and last of a run of its flights, which may be the same. The whole run is cancelled.
+- It's refused if either flight isn't that aircraft's, if the last comes before the first, if the aircraft has left on the first or any later flight, or if its next flight would leave from an airport where it isn't. A run that ends its day may leave it anywhere.
+- A draft's swaps and cancellations mix in any order, and each applies to what the earlier ones left. Undo removes the latest of either kind.
+- A cancelled flight has no aircraft or times, isn't in the timeline, and breaks no curfew. It counts as its cost in minutes late, in place of its delay. That's 180, unless the schedule gives it one from 0 to 65,535.
+- A flight whose crew was to arrive on a cancelled one waits instead for every flight that was to bring that one a crew, and so on back through other cancelled flights. It uses its own connection's minutes. If there's no such flight, that connection holds nothing. These waits count towards a circle, whose refusal names a flight that isn't cancelled.
+- A delay for a cancelled flight is accepted and changes nothing. A departure, expected arrival or landing is refused as cancelled, as is a swap, cancellation or ranking that names it. But a draft that already named it is refused as out of date.
+- A flight that's only cancelled in a draft still takes reports. Once it or a later flight of its aircraft has left, the draft is refused.
+- A comparison lists newly cancelled flights apart from changed ones, and the curfews that they broke as cleared. It also lists each uncancelled flight with a crew connection from a newly cancelled one, even if it has left. Both lists are in the schedule's order, with no flight twice.
+- The ranking of cancellations has those that save minutes or clear a curfew, even at a cost. Most minutes saved comes first, then fewest flights cancelled, then the one whose first flight the schedule lists first.
+- Once a cancellation is accepted, taking it back needs a new board. A schedule can't have a flight that's already cancelled.
 
 ## Other rules
 - A time has to fit in a signed 32-bit number. A flight's length, a ground time and a crew connection are each from 0 to 65,535 minutes. Estimates may run past the last such time.
@@ -40,9 +52,9 @@ None.
 - A delay for a flight that has left, or an expected arrival for one that has landed, is accepted and changes no time.
 - A flight that has left breaks a curfew as an estimated one does. A flight that leaves and arrives in closing hours is listed twice.
 - A swap is refused if any flight that it would move has left.
-- A draft is refused once one of its aircraft has other flights than when its swap was tried. So it can't be accepted twice in a row, unless its swaps cancel out and change nothing. Reports of delays don't make it out of date.
+- A draft is refused once one of its aircraft has other flights than when its swap or cancellation was tried. So it can't be accepted twice in a row, unless it only has swaps that undo each other. Reports of delays don't make it out of date.
 - A draft that has got worse may be accepted. `accept` returns what it saved or cost in the end.
 - A draft holds only names, so it can be used with a board that was loaded again, even if its flights have other times or airports there.
-- Minutes saved are minutes of late arrival, with every flight counting the same. A broken curfew is shown beside the minutes, and doesn't change the rank.
-- A large board is for one day, and rankings look at every swap.
+- Minutes saved are minutes of late arrival, with every flight counting the same, and the costs of cancelled flights. A broken curfew is shown beside the minutes, and doesn't change the rank.
+- A large board is for one day, and rankings look at every swap or cancellation.
 - Of two swaps that save the same, the one that moves fewer flights ranks first.
