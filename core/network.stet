@@ -4,6 +4,8 @@ import ./minutes { Minute, Span, checked_minute, checked_span }
 import ./problem { Problem, Reason }
 import ./schedule { Airport, Closure, CrewConnection, Flight, Schedule, ground_time_before }
 
+const default_cancellation_cost = 180
+
 // Positions in the schedule's lists of flights and of aircraft.
 pub type FlightIndex = Size
 pub type AircraftIndex = Size
@@ -21,6 +23,7 @@ pub data Leg {
   block_time: Span,
   // The minutes that its fleet needs on the ground at its origin.
   ground_time: Span,
+  cancellation_cost: Span,
   crews: List<InboundCrew> = [],
 }
 
@@ -120,6 +123,7 @@ spec fn are_legs_of(legs: [Leg], flights: [Flight], airports: [Airport]) -> Bool
       and leg.departure == flight.departure
       and leg.block_time == flight.arrival - flight.departure
       and leg.ground_time == ground_time_before(flight, airports)
+      and leg.cancellation_cost == (flight.cancellation_cost else 180)
   }
 }
 
@@ -220,6 +224,7 @@ fn leg_of(flight: Flight, origin: Airport) -> Leg fails Problem {
   if arrival < departure { fail Problem(:arrives_too_early, flight.id) }
 
   for_fleet = origin.fleet_ground_times.first_where(each => each.fleet == flight.fleet)
+  cost = flight.cancellation_cost else default_cancellation_cost
   Leg {
     id: flight.id,
     fleet: flight.fleet,
@@ -228,5 +233,6 @@ fn leg_of(flight: Flight, origin: Airport) -> Leg fails Problem {
     departure,
     block_time: checked_span(Int(arrival) - departure, flight.id),
     ground_time: checked_span(for_fleet?.minutes else origin.ground_time, origin.code),
+    cancellation_cost: checked_span(cost, flight.id),
   }
 }

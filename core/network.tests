@@ -70,3 +70,15 @@ test "times are checked as they come in" {
   expect refusal((edit s) => { s.airports[1].ground_time = -1 }) == "EAST {bad_span}"
   expect refusal((edit s) => { s.crew_connections[0].minutes = -1 }) == "B3 {bad_span}"
 }
+
+test "cancelling a flight costs 180 minutes, unless the schedule gives from 0 to 65,535" {
+  network = Network(day_with((edit s) => {
+    s.flights[0].cancellation_cost = 0
+    s.flights[1].cancellation_cost = 65_535
+  }))
+
+  expect network.legs[..3].map(leg => Int(leg.cancellation_cost)) == [0, 65_535, 180]
+  cost = each(-1, 65_536)
+  expect Network(day_with((edit s) => { s.flights[1].cancellation_cost = cost })) fails problem
+    and problem == Problem(:span_out_of_range, "A2")
+}

@@ -31,6 +31,8 @@ pub data Flight {
   departure: Int,
   arrival: Int,
   fleet: Text = "",
+  // The minutes late that it counts as if it's cancelled. Without one, that's 180.
+  cancellation_cost: Int? = none,
 }
 
 pub data Aircraft {

@@ -44,6 +44,8 @@ class Lender {
         .departure = flight.departure,
         .arrival = flight.arrival,
         .fleet = lend(flight.fleet),
+        .cancellation_cost = {.is_some = flight.cancellation_cost.has_value(),
+                              .value = flight.cancellation_cost.value_or(0)},
     };
   }
 

@@ -42,6 +42,8 @@ struct Flight {
   std::string id, origin, destination;
   Minutes departure, arrival;
   std::string fleet = "";  // Only an aircraft of this fleet may fly it.
+  // The minutes late that it counts as if it's cancelled, from 0 to 65,535. Without one, it's 180.
+  std::optional<Minutes> cancellation_cost = std::nullopt;
 };
 
 struct Aircraft {
