@@ -32,7 +32,7 @@ pub fn compare(before: Plan, after: Plan) -> Comparison {
 
     minutes_saved += minutes_late(network.legs[flight], before.times[flight])
       - minutes_late(after.routing.network.legs[flight], after.times[flight])
-    is_moved = before.routing.slots[flight].aircraft != after.routing.slots[flight].aircraft
+    is_moved = before.routing.slots[flight]?.aircraft != after.routing.slots[flight]?.aircraft
     if is_moved or before.times[flight] != after.times[flight] {
       changes.push(Change {
         before: flight_times(before, flight),
@@ -73,7 +73,7 @@ spec fn changed_flights(before: Plan, after: Plan, count: Int) -> [Int] {
 
   flight = count - 1
   earlier = changed_flights(before, after, flight)
-  is_same = before.routing.slots[flight].aircraft == after.routing.slots[flight].aircraft
+  is_same = before.routing.slots[flight]?.aircraft == after.routing.slots[flight]?.aircraft
     and before.times[flight].departure == after.times[flight].departure
     and before.times[flight].arrival == after.times[flight].arrival
   if is_same { earlier } else { earlier + [flight] }

@@ -9,9 +9,12 @@ import ./routing { Rotation, Routing }
 pub spec fn is_possible_history(routing: Routing, progress: Progress) -> Bool {
   require progress.flights.size == routing.slots.size
 
-  every earlier, first in routing.slots {
-    every later, second in routing.slots {
-      if first.aircraft == second.aircraft and first.position < second.position {
+  every earlier in 0..routing.slots.size {
+    every later in 0..routing.slots.size {
+      if routing.slots[earlier] is some(first)
+          and routing.slots[later] is some(second)
+          and first.aircraft == second.aircraft
+          and first.position < second.position {
         can_follow(progress.flights[earlier], progress.flights[later])
       }
     }
@@ -86,7 +89,7 @@ spec fn are_in_order(rotation: Rotation, progress: Progress, count: Int) -> Bool
 pub spec fn has_later_departure(routing: Routing, progress: Progress, flight: Int) -> Bool {
   require progress.flights.size == routing.slots.size, 0 <= flight < routing.slots.size
 
-  slot = routing.slots[flight]
+  slot = routing.slots[flight] else return false
   any position, later in routing.rotations[slot.aircraft] {
     position > slot.position and progress.flights[later].departed is not none
   }

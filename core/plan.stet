@@ -12,11 +12,15 @@ import ./schedule { Schedule }
 // A flight's actual times where they're recorded, and otherwise its estimates.
 pub data Times { departure: Int, arrival: Int }
 
+// This is so early that even the longest crew connection from it holds no flight.
+pub const long_ago = -2_147_483_648 - 65_535
+
 // The live plan and every draft are Plans, so these claims cover both.
 pub type Plan {
   pub readonly routing: Routing,
   pub readonly progress: Progress,
-  // One for each flight.
+  // One for each flight. A cancelled flight has no times of its own, so its entry only passes its
+  // crews on (see `crews_passed_on`). To show or count a flight's times, use `times_of`.
   pub readonly times: List<Times>,
   // For each aircraft, the position just past its last recorded departure, or 0 if it has none.
   pub readonly first_open: List<Size>,
@@ -44,6 +48,8 @@ pub spec fn are_right_times(
 ) -> Bool {
   require fits(routing, progress, times), 0 <= flight < times.size
 
+  if routing.slots[flight] is none { return is_last_crew(routing, times, flight, own.arrival) }
+
   status = progress.flights[flight]
   departs_right = match status.departed {
     some(actual) => own.departure == actual
@@ -65,6 +71,16 @@ pub spec fn are_right_times(
     }
 }
 
+// The last of the flight's crews arrives at this minute, or it's `long_ago` if none is coming.
+spec fn is_last_crew(routing: Routing, times: [Times], flight: Int, minute: Int) -> Bool {
+  require times.size == routing.slots.size, 0 <= flight < times.size
+
+  crews = routing.network.legs[flight].crews
+  minute >= long_ago
+    and (every crew in crews { times[crew.flight].arrival <= minute })
+    and (minute == long_ago or any crew in crews { times[crew.flight].arrival == minute })
+}
+
 // Whether the flight's schedule, aircraft and crews, and the current minute, all allow it to depart
 // at this minute.
 pub spec fn may_depart(
@@ -77,7 +93,7 @@ pub spec fn may_depart(
   require fits(routing, progress, times), 0 <= flight < times.size
 
   leg = routing.network.legs[flight]
-  slot = routing.slots[flight]
+  slot = routing.slots[flight] else return false
   minute >= leg.departure
     and (if progress.now is some(now) {
       minute >= now or has_later_departure(routing, progress, flight)
@@ -115,9 +131,12 @@ pub fn Plan.new(take routing: Routing, take progress: Progress) -> Plan {
       panic("a routing's order has each flight once, after those that it waits for")
     }
 
-    slot = routing.slots[flight]
-    inbound = routing.inbound(slot)
-    times[flight] = times_on(routing, progress, first_open, times, flight, slot.aircraft, inbound)
+    times[flight] = match routing.slots[flight] {
+      some(slot) =>
+        times_on(routing, progress, first_open, times, flight, slot.aircraft, routing.inbound(slot))
+      none => crews_passed_on(routing, times, flight)
+    }
+
     is_timed[flight] = true
   }
 
@@ -131,6 +150,11 @@ pub fn Plan.of(schedule: Schedule) -> Plan fails Problem {
 
   routing = Routing.of(schedule)
   Plan(routing, Progress(routing.network))
+}
+
+// Returns none if the flight is cancelled.
+pub fn Plan.times_of(self, flight: FlightIndex) -> Times? {
+  if @routing.is_cancelled(flight) { none } else { @times[flight] }
 }
 
 // Returns the plan as it is after these reports.
@@ -177,8 +201,9 @@ pub inline fn times_on(
   claim if fits(routing, progress, times)
       and are_first_open(routing, progress, first_open)
       and flight < times.size
-      and aircraft == routing.slots[flight].aircraft
-      and inbound == routing.inbound(routing.slots[flight]) {
+      and routing.slots[flight] is some(slot)
+      and aircraft == slot.aircraft
+      and inbound == routing.inbound(slot) {
     are_right_times(routing, progress, times, flight, result)
   }
 
@@ -214,8 +239,18 @@ pub inline fn times_on(
   Times { departure, arrival: departure + leg.block_time }
 }
 
+// Returns a cancelled flight's entry in `times`. It "arrives" with the last flight that was to
+// bring it a crew, so a connection from it waits for all of those, by its own minutes.
+pub fn crews_passed_on(routing: Routing, times: [Times], flight: FlightIndex) -> Times {
+  claim if times.size == routing.slots.size { is_last_crew(routing, times, flight, result.arrival) }
+
+  var last: Int = long_ago
+  for crew in routing.network.legs[flight].crews { last = max(last, times[crew.flight].arrival) }
+  Times { departure: last, arrival: last }
+}
+
 // Moves an overdue estimate to the current minute, unless the flight's aircraft has left on a later
-// one. That's the same after any swap, since a swap only moves flights from `first_open` on.
+// one. That's the same after any draft, which only touches flights from `first_open` on.
 fn held_until_now(
   routing: Routing,
   progress: Progress,
@@ -226,8 +261,7 @@ fn held_until_now(
   now = progress.now else return estimate
   if estimate >= now { return estimate }
 
-  slot = routing.slots[flight]
-  was_flown = slot.position + 1 < first_open[slot.aircraft]
+  was_flown = routing.slots[flight] is some(slot) and slot.position + 1 < first_open[slot.aircraft]
   if was_flown { estimate } else { now }
 }
 
@@ -241,7 +275,7 @@ fn was_flown_before(
 ) -> Bool {
   require progress.flights.size == routing.slots.size, flight < routing.slots.size
 
-  slot = routing.slots[flight]
+  slot = routing.slots[flight] else return false
   routing.rotations[slot.aircraft][slot.position + 1..].any(
     later => progress.flights[later].departed is some(left) and left < minute
   )
@@ -251,7 +285,9 @@ fn is_ready_to_time(routing: Routing, is_timed: [Bool], flight: FlightIndex) -> 
   require is_timed.size == routing.slots.size, flight < is_timed.size
   claim result == waits_only_for(routing, is_timed, flight)
 
-  if routing.inbound(routing.slots[flight]) is some(inbound) and not is_timed[inbound] {
+  if routing.slots[flight] is some(slot)
+      and routing.inbound(slot) is some(inbound)
+      and not is_timed[inbound] {
     return false
   }
 
@@ -261,6 +297,7 @@ fn is_ready_to_time(routing: Routing, is_timed: [Bool], flight: FlightIndex) -> 
 spec fn waits_only_for(routing: Routing, is_timed: [Bool], flight: Int) -> Bool {
   require is_timed.size == routing.slots.size, 0 <= flight < is_timed.size
 
-  (if routing.inbound(routing.slots[flight]) is some(inbound) { is_timed[inbound] })
-    and every crew in routing.network.legs[flight].crews { is_timed[crew.flight] }
+  (if routing.slots[flight] is some(slot) and routing.inbound(slot) is some(inbound) {
+    is_timed[inbound]
+  }) and every crew in routing.network.legs[flight].crews { is_timed[crew.flight] }
 }

@@ -21,6 +21,8 @@ pub table Reason    | wording: Str {
   already_departed  | "has already departed"
   draft_out_of_date | "has other flights than when the draft was made"
   out_of_order      | "has an actual time that conflicts with another flight of its aircraft"
+  cancelled         | "is cancelled"
+  last_before_first | "comes before the first flight to cancel"
 }
 
 // `subject` is the flight, aircraft or airport that's at fault.

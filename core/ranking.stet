@@ -45,12 +45,16 @@ pub fn best_swaps(plan: Plan, limit: Size) -> List<RankedSwap> {
 }
 
 // Returns the best swaps that give this flight to another aircraft, even if they cost minutes.
-pub fn swaps_for(plan: Plan, flight: FlightIndex, limit: Size) -> List<RankedSwap> {
-  claim every each in result { does_what_it_says(plan, each) }
-  claim every each in result { each.swap.flight == plan.routing.network.legs[flight].id }
-  claim result.size <= limit and is_best_first(plan, result)
+pub fn swaps_for(plan: Plan, flight: FlightIndex, limit: Size) -> List<RankedSwap> fails Problem {
+  claim fails == plan.routing.is_cancelled(flight)
+  claim if succeeds {
+    result.size <= limit and is_best_first(plan, result) and every each in result {
+      does_what_it_says(plan, each) and each.swap.flight == plan.routing.network.legs[flight].id
+    }
+  }
 
-  first = plan.routing.slots[flight]
+  first =
+    plan.routing.slots[flight] else fail Problem(:cancelled, plan.routing.network.legs[flight].id)
   if first.position < plan.first_open[first.aircraft] { return [] }
 
   var trial = Trial(plan), candidates = List<Candidate>()

@@ -15,13 +15,13 @@ pub type Routing {
   pub readonly network: Frozen<Network>,
   // One for each aircraft.
   pub readonly rotations: List<Rotation>,
-  // One for each flight.
-  pub readonly slots: List<Slot>,
+  // One for each flight. A cancelled flight has none.
+  pub readonly slots: List<Slot?>,
   // Every flight, after all those that it waits for.
   pub readonly order: List<u32>,
 }
   claim @rotations.size == @network.airframes.size and @slots.size == @network.legs.size
-  // Every flight has exactly one aircraft.
+  // Every flight is either cancelled or on exactly one aircraft.
   claim is_each_flown_once(@rotations, @slots)
   // An aircraft always departs from the airport where it last landed.
   claim every aircraft in 0..@rotations.size {
@@ -29,14 +29,17 @@ pub type Routing {
   }
 
 // Each flight is in the slot that `slots` gives it, and in no other.
-pub spec fn is_each_flown_once(rotations: [Rotation], slots: [Slot]) -> Bool {
-  (every flight in 0..slots.size { is_in_slot(rotations, slots[flight], flight) })
+pub spec fn is_each_flown_once(rotations: [Rotation], slots: [Slot?]) -> Bool {
+  (every flight in 0..slots.size {
+    if slots[flight] is some(slot) { is_in_slot(rotations, slot, flight) }
+  })
     and every aircraft in 0..rotations.size {
       every position in 0..rotations[aircraft].size {
         flight = rotations[aircraft][position]
         flight < slots.size
-          and slots[flight].aircraft == aircraft
-          and slots[flight].position == position
+          and slots[flight] is some(slot)
+          and slot.aircraft == aircraft
+          and slot.position == position
       }
     }
 }
@@ -62,6 +65,7 @@ pub spec fn is_flyable(network: Network, aircraft: Int, rotation: [FlightIndex])
     }
 }
 
+// A flight that's in no rotation is cancelled.
 pub fn Routing.new(take network: Frozen<Network>, take rotations: List<Rotation>) -> Routing
     fails Problem {
   require rotations.size == network.airframes.size
@@ -73,7 +77,9 @@ pub fn Routing.new(take network: Frozen<Network>, take rotations: List<Rotation>
   for aircraft, rotation in rotations { check_flyable(network, aircraft, rotation) }
 
   order = waiting_graph(network, rotations, slots).reverse_toposort() catch cycle {
-    fail Problem(:circular_wait, network.legs[cycle.nodes[0]].id)
+    flown = cycle.nodes.first_where(flight => slots[flight] is not none)
+      else panic("a schedule is refused if its crews alone wait in a circle")
+    fail Problem(:circular_wait, network.legs[flown].id)
   }
 
   Routing { network, rotations, slots, order }
@@ -85,13 +91,19 @@ pub fn Routing.of(schedule: Schedule) -> Routing fails Problem {
 
   network = Network(schedule)
   rotations = schedule.aircraft.map(aircraft => aircraft.flights.map(id => network.find_flight(id)))
+  if find_slots(network, rotations).find_where(slot => slot is none) is some(flight) {
+    fail Problem(:no_aircraft, network.legs[flight].id)
+  }
+
   Routing(Frozen.of(network), rotations)
 }
 
 pub spec fn is_routing_of(routing: Routing, schedule: Schedule) -> Bool {
-  is_network_of(routing.network, schedule) and every aircraft in schedule.aircraft {
-    assigned_to(routing, aircraft.tail) == aircraft.flights
-  }
+  is_network_of(routing.network, schedule)
+    and (every slot in routing.slots { slot is not none })
+    and every aircraft in schedule.aircraft {
+      assigned_to(routing, aircraft.tail) == aircraft.flights
+    }
 }
 
 // The ids of an aircraft's flights, in the order that it flies them.
@@ -101,15 +113,24 @@ pub spec fn assigned_to(routing: Routing, tail: Str) -> [Text] {
   routing.rotations[aircraft].map(flight => network.legs[flight].id)
 }
 
+pub fn Routing.is_cancelled(self, flight: FlightIndex) -> Bool { @slots[flight] is none }
+
+// An unknown id passes, so that this can come before a call's other checks.
+pub fn Routing.check_not_cancelled(self, id: Str) fails Problem {
+  flight = @network.find_flight(id) catch _ { return }
+  if @is_cancelled(flight) { fail Problem(:cancelled, id) }
+}
+
 // Returns the flight that brings the aircraft to this slot, or none if it's the aircraft's first.
 pub fn Routing.inbound(self, slot: Slot) -> FlightIndex? {
   if slot.position == 0 { none } else { @rotations[slot.aircraft][slot.position - 1] }
 }
 
-// Links each flight to those that bring its aircraft and its crews.
+// Links each flight to those that bring its aircraft and its crews. A cancelled flight keeps the
+// links to its crews, so whatever waits for it goes on to wait for them.
 pub fn Routing.waits_for(self) -> Graph { waiting_graph(@network, @rotations, @slots) }
 
-fn find_slots(network: Network, rotations: [Rotation]) -> List<Slot> fails Problem {
+fn find_slots(network: Network, rotations: [Rotation]) -> List<Slot?> fails Problem {
   claim if succeeds {
     result.size == network.legs.size and is_each_flown_once(rotations, result)
   }
@@ -124,12 +145,7 @@ fn find_slots(network: Network, rotations: [Rotation]) -> List<Slot> fails Probl
     }
   }
 
-  var slots = List<Slot>()
-  for flight, slot in found {
-    slots.push(slot else fail Problem(:no_aircraft, network.legs[flight].id))
-  }
-
-  slots
+  found
 }
 
 // `found` has the flights of all the slots before this one, and is right about all that it has.
@@ -167,10 +183,12 @@ fn check_flyable(network: Network, aircraft: AircraftIndex, rotation: [FlightInd
   }
 }
 
-fn waiting_graph(network: Network, rotations: [Rotation], slots: [Slot]) -> Graph {
+fn waiting_graph(network: Network, rotations: [Rotation], slots: [Slot?]) -> Graph {
   Graph.filled_by(slots.size, (edit edges, flight) => {
-    slot = slots[flight]
-    if slot.position > 0 { edges.add(rotations[slot.aircraft][slot.position - 1]) }
+    if slots[flight] is some(slot) and slot.position > 0 {
+      edges.add(rotations[slot.aircraft][slot.position - 1])
+    }
+
     for crew in network.legs[flight].crews { edges.add(crew.flight) }
   })
 }

@@ -9,7 +9,8 @@ fn refusal(change: fn(edit Schedule)) -> Problem? {
 test "each flight knows its slot, and the flight that brings its aircraft" {
   routing = Routing.of(day())
   expect routing.slots[4] == Slot { aircraft: 1, position: 1 }
-  expect routing.inbound(routing.slots[4]) == 3 and routing.inbound(routing.slots[3]) is none
+  expect routing.slots[4] is some(second) and routing.inbound(second) == 3
+  expect routing.slots[3] is some(first) and routing.inbound(first) is none
 }
 
 test "a flight is ordered after those that it waits for, however the schedule lists them" {

@@ -1,5 +1,6 @@
 // A small day that many tests share.
 
+import ./cancellation { Cancellation }
 import ./progress { Event, Report }
 import ./schedule { Aircraft, Airport, CrewConnection, Flight, Schedule }
 import ./swap { Swap }
@@ -15,6 +16,10 @@ pub fn report(subject: Str, event: Event, minute: Int) -> Report {
 
 pub fn swap_of(aircraft: Str, flight: Str, other_aircraft: Str, other_flight: Str?) -> Swap {
   Swap { aircraft, flight, other_aircraft, other_flight }
+}
+
+pub fn cancellation_of(aircraft: Str, first_flight: Str, last_flight: Str) -> Cancellation {
+  Cancellation { aircraft, first_flight, last_flight }
 }
 
 // Each aircraft's flights and departures, as in "A: A1@100 A2@200".

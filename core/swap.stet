@@ -66,6 +66,9 @@ pub spec fn makes_swap(before: Routing, swap: Swap, after: Routing) -> Bool {
 fn find_cut(plan: Plan, swap: Swap) -> Cut fails Problem {
   claim if succeeds { is_cut_of(plan.routing, swap, result) }
 
+  plan.routing.check_not_cancelled(swap.flight)
+  if swap.other_flight is some(flight) { plan.routing.check_not_cancelled(flight) }
+
   first = find_slot(plan, swap.aircraft, swap.flight)
   if swap.other_flight is some(flight) {
     return Cut { first, second: find_slot(plan, swap.other_aircraft, flight) }
@@ -90,11 +93,11 @@ spec fn is_slot_of(routing: Routing, tail: Str, flight: Text?, slot: Slot) -> Bo
   }
 }
 
-fn find_slot(plan: Plan, tail: Str, flight: Str) -> Slot fails Problem {
+pub fn find_slot(plan: Plan, tail: Str, flight: Str) -> Slot fails Problem {
   aircraft = plan.routing.network.find_aircraft(tail)
-  slot = plan.routing.slots[plan.routing.network.find_flight(flight)]
-  if slot.aircraft != aircraft { fail Problem(:not_on_aircraft, flight) }
-  slot
+  found = plan.routing.slots[plan.routing.network.find_flight(flight)]
+  if found is some(slot) and slot.aircraft == aircraft { return slot }
+  fail Problem(:not_on_aircraft, flight)
 }
 
 // Returns the flights in this slot and all those after it.
@@ -154,7 +157,7 @@ pub spec fn keeps_history(before: Plan, after: Plan) -> Bool {
     }
 }
 
-fn check_none_departed(plan: Plan, from: Slot) fails Problem {
+pub fn check_none_departed(plan: Plan, from: Slot) fails Problem {
   for flight in flights_from(plan, from) {
     if plan.progress.flights[flight].departed is not none {
       fail Problem(:already_departed, plan.routing.network.legs[flight].id)

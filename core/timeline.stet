@@ -51,12 +51,13 @@ pub spec fn shows_plan(rows: [TimelineRow], plan: Plan) -> Bool {
 pub spec fn shows_flight(shown: FlightTimes, plan: Plan, flight: Int) -> Bool {
   if not 0 <= flight < plan.times.size { return false }
 
+  slot = plan.routing.slots[flight] else return false
   network = plan.routing.network
   leg = network.legs[flight]
   scheduled_arrival = leg.departure + leg.block_time
   status = plan.progress.flights[flight]
   shown.flight == leg.id
-    and shown.aircraft == network.airframes[plan.routing.slots[flight].aircraft].tail
+    and shown.aircraft == network.airframes[slot.aircraft].tail
     and shown.origin == leg.origin
     and shown.destination == leg.destination
     and shown.departure == plan.times[flight].departure
@@ -74,11 +75,12 @@ pub fn flight_times(plan: Plan, flight: FlightIndex) -> FlightTimes {
 
   network = plan.routing.network
   leg = network.legs[flight]
+  slot = plan.routing.slots[flight] else panic("a cancelled flight is never shown")
   times = plan.times[flight]
   status = plan.progress.flights[flight]
   FlightTimes {
     flight: leg.id,
-    aircraft: network.airframes[plan.routing.slots[flight].aircraft].tail,
+    aircraft: network.airframes[slot.aircraft].tail,
     origin: leg.origin,
     destination: leg.destination,
     departure: times.departure,

@@ -3,7 +3,7 @@
 
 import graph { Graph }
 import ./network { AircraftIndex, FlightIndex }
-import ./plan { Plan, Times, times_on }
+import ./plan { Plan, Times, crews_passed_on, times_on }
 import ./routing { Slot }
 import ./swap { Cut, flights_from }
 import ./timeline { minutes_late }
@@ -50,9 +50,12 @@ pub fn Trial.minutes_saved(edit self, cut: Cut) -> Int {
     flight: FlightIndex = plan.routing.order[rank]
     @is_queued[flight] = false
 
-    (aircraft, inbound) = aircraft_after(plan, cut, flight)
-    times =
-      times_on(plan.routing, plan.progress, plan.first_open, @times, flight, aircraft, inbound)
+    times = match aircraft_after(plan, cut, flight) {
+      some((aircraft, inbound)) =>
+        times_on(plan.routing, plan.progress, plan.first_open, @times, flight, aircraft, inbound)
+      none => crews_passed_on(plan.routing, @times, flight)
+    }
+
     if times == @times[flight] { continue }
 
     @times[flight] = times
@@ -65,7 +68,10 @@ pub fn Trial.minutes_saved(edit self, cut: Cut) -> Int {
   var saved = 0
   while @retimed.pop() is some(flight) {
     leg = plan.routing.network.legs[flight]
-    saved += minutes_late(leg, plan.times[flight]) - minutes_late(leg, @times[flight])
+    if not plan.routing.is_cancelled(flight) {
+      saved += minutes_late(leg, plan.times[flight]) - minutes_late(leg, @times[flight])
+    }
+
     @times[flight] = plan.times[flight]
   }
 
@@ -78,9 +84,10 @@ fn Trial.enqueue(edit self, flight: FlightIndex) {
   @queued_ranks.push(@ranks[flight], (a, b) => a < b)
 }
 
-// Returns a flight's aircraft after the swap, and the flight that brings it.
-fn aircraft_after(plan: Plan, cut: Cut, flight: FlightIndex) -> (AircraftIndex, FlightIndex?) {
-  slot = plan.routing.slots[flight]
+// Returns a flight's aircraft after the swap, and the flight that brings it, or none if it's
+// cancelled.
+fn aircraft_after(plan: Plan, cut: Cut, flight: FlightIndex) -> (AircraftIndex, FlightIndex?)? {
+  slot = try plan.routing.slots[flight]
   for (from, to) in [(cut.first, cut.second), (cut.second, cut.first)] {
     if slot.aircraft == from.aircraft and slot.position >= from.position {
       return (to.aircraft, plan.routing.inbound(if slot == from { to } else { slot }))

@@ -85,6 +85,7 @@ proof fn shows_arrival(rows: [TimelineRow], plan: Plan, flight: Int, minute: Int
   spec id = plan.routing.network.legs[flight].id
   claim has_arrived(rows, id, minute) == (plan.times[flight].arrival <= minute)
 
-  slot = plan.routing.slots[flight]
-  prove rows[slot.aircraft].flights[slot.position].flight == id
+  if plan.routing.slots[flight] is some(slot) {
+    prove rows[slot.aircraft].flights[slot.position].flight == id
+  }
 }

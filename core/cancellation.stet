@@ -1,0 +1,35 @@
+// An aircraft gives up a run of its flights, and nothing flies them.
+
+import ./network { AircraftIndex }
+import ./plan { Plan }
+import ./problem { Problem }
+import ./routing { Routing, Slot }
+import ./swap { check_none_departed, find_slot, keeps_history }
+
+// The aircraft's flights from `first_flight` to `last_flight`, which may be the same.
+pub data Cancellation { aircraft: Text, first_flight: Text, last_flight: Text }
+
+// The positions of those two flights in the aircraft's rotation.
+pub data Run { aircraft: AircraftIndex, first: Size, last: Size }
+
+// Returns the plan as it would be after the cancellation.
+pub fn with_cancellation(plan: Plan, cancellation: Cancellation) -> Plan fails Problem {
+  claim if succeeds { keeps_history(plan, result) }
+
+  run = find_run(plan, cancellation)
+  check_none_departed(plan, Slot { aircraft: run.aircraft, position: run.first })
+
+  var rotations = copy plan.routing.rotations
+  rotations[run.aircraft].remove_range(run.first, run.last + 1)
+  Plan(Routing(plan.routing.network, rotations), copy plan.progress)
+}
+
+fn find_run(plan: Plan, cancellation: Cancellation) -> Run fails Problem {
+  plan.routing.check_not_cancelled(cancellation.first_flight)
+  plan.routing.check_not_cancelled(cancellation.last_flight)
+
+  first = find_slot(plan, cancellation.aircraft, cancellation.first_flight)
+  last = find_slot(plan, cancellation.aircraft, cancellation.last_flight)
+  if last.position < first.position { fail Problem(:last_before_first, cancellation.last_flight) }
+  Run { aircraft: first.aircraft, first: first.position, last: last.position }
+}
