@@ -3,7 +3,7 @@
 import ./curfew { BrokenCurfew, Movement, broken_curfew, broken_curfews, is_closed, is_real }
 import ./network { FlightIndex, Network }
 import ./plan { Plan, Times }
-import ./timeline { FlightTimes, flight_times, minutes_late, shows_flight }
+import ./timeline { FlightTimes, flight_times, minutes_counted, shows_flight }
 
 pub data Change { before: FlightTimes, after: FlightTimes }
 
@@ -11,11 +11,16 @@ pub data Change { before: FlightTimes, after: FlightTimes }
 pub data CurfewChanges { broken: List<BrokenCurfew> = [], cleared: List<BrokenCurfew> = [] }
 
 pub data Comparison {
-  // How far the total of all flights' `minutes_late` falls. It's negative if that rises.
+  // How far the total of all flights' `minutes_late` falls, with a cancelled flight's cost in place
+  // of its own. It's negative if that rises.
   minutes_saved: Int,
-  // Each flight whose times or aircraft differ, in the schedule's order.
+  // Each flight whose times or aircraft differ, in the schedule's order. None is cancelled.
   changes: List<Change>,
   curfews: CurfewChanges,
+  // The ids of the newly cancelled flights, in the schedule's order.
+  cancelled: List<Text> = [],
+  // Those of the uncancelled flights whose crew was to arrive on one of them, in the same order.
+  may_lack_crew: List<Text> = [],
 }
 
 pub fn compare(before: Plan, after: Plan) -> Comparison {
@@ -25,25 +30,50 @@ pub fn compare(before: Plan, after: Plan) -> Comparison {
 
   network = before.routing.network
   var minutes_saved = 0, changes = List<Change>(), curfews = CurfewChanges {}
+  var cancelled = List<Text>()
   for flight in 0..before.times.size {
     invariant shows_changes(changes, before, after, changed_flights(before, after, flight))
+    invariant cancelled == newly_cancelled(before, after, flight)
     invariant curfews.broken == new_curfews(before, after, flight)
     invariant curfews.cleared == new_curfews(after, before, flight)
 
-    minutes_saved += minutes_late(network.legs[flight], before.times[flight])
-      - minutes_late(after.routing.network.legs[flight], after.times[flight])
+    leg = network.legs[flight]
+    (old_times, new_times) = (before.times_of(flight), after.times_of(flight))
+    minutes_saved += minutes_counted(leg, old_times) - minutes_counted(leg, new_times)
     is_moved = before.routing.slots[flight]?.aircraft != after.routing.slots[flight]?.aircraft
-    if is_moved or before.times[flight] != after.times[flight] {
+    if not is_moved and old_times == new_times { continue }
+
+    curfews.add(network, flight, old_times, new_times)
+    if new_times is none {
+      cancelled.push(leg.id)
+    } else {
       changes.push(Change {
         before: flight_times(before, flight),
         after: flight_times(after, flight),
       })
-
-      curfews.add(network, flight, before.times[flight], after.times[flight])
     }
   }
 
-  Comparison { minutes_saved, changes, curfews }
+  may_lack_crew = if cancelled.is_empty() { [] } else { find_crews_at_risk(before, after) }
+  Comparison { minutes_saved, changes, curfews, cancelled, may_lack_crew }
+}
+
+fn find_crews_at_risk(before: Plan, after: Plan) -> List<Text> {
+  require before.times.size == after.times.size
+  claim result == crews_at_risk(before, after, before.times.size)
+
+  var ids = List<Text>()
+  for flight, leg in after.routing.network.legs {
+    invariant ids == crews_at_risk(before, after, flight)
+
+    loses_inbound = leg.crews.any(crew => {
+      after.routing.is_cancelled(crew.flight) and not before.routing.is_cancelled(crew.flight)
+    })
+
+    if loses_inbound and not after.routing.is_cancelled(flight) { ids.push(leg.id) }
+  }
+
+  ids
 }
 
 // The comparison has all that differs between the plans, once each, and nothing else.
@@ -52,22 +82,27 @@ pub spec fn is_comparison(comparison: Comparison, before: Plan, after: Plan) -> 
   comparison.minutes_saved == minutes_saved_by(before, after)
     and shows_changes(comparison.changes, before, after, changed)
     and are_curfew_changes(comparison.curfews, before, after)
+    and comparison.cancelled == newly_cancelled(before, after, before.times.size)
+    and comparison.may_lack_crew == crews_at_risk(before, after, before.times.size)
 }
 
 pub spec fn minutes_saved_by(before: Plan, after: Plan) -> Int {
   total_delay(before, before.times.size) - total_delay(after, after.times.size)
 }
 
-// The minutes by which the first `count` flights arrive late.
+// The minutes by which the first `count` flights arrive late, or cost if they're cancelled.
 spec fn total_delay(plan: Plan, count: Int) -> Int {
   if not 0 < count <= plan.times.size { return 0 }
 
   leg = plan.routing.network.legs[count - 1]
   scheduled_arrival = leg.departure + leg.block_time
-  total_delay(plan, count - 1) + max(plan.times[count - 1].arrival - scheduled_arrival, 0)
+  total_delay(plan, count - 1) + match plan.routing.slots[count - 1] {
+    some(_) => max(plan.times[count - 1].arrival - scheduled_arrival, 0)
+    none => Int(leg.cancellation_cost)
+  }
 }
 
-// Those of the first `count` flights that have another aircraft, departure or arrival.
+// Those of the first `count` flights that still fly, with another aircraft, departure or arrival.
 spec fn changed_flights(before: Plan, after: Plan, count: Int) -> [Int] {
   if not 0 < count <= min(before.times.size, after.times.size) { return [] }
 
@@ -76,7 +111,33 @@ spec fn changed_flights(before: Plan, after: Plan, count: Int) -> [Int] {
   is_same = before.routing.slots[flight]?.aircraft == after.routing.slots[flight]?.aircraft
     and before.times[flight].departure == after.times[flight].departure
     and before.times[flight].arrival == after.times[flight].arrival
-  if is_same { earlier } else { earlier + [flight] }
+  if is_same or after.routing.slots[flight] is none { earlier } else { earlier + [flight] }
+}
+
+spec fn is_newly_cancelled(before: Plan, after: Plan, flight: Int) -> Bool {
+  0 <= flight < min(before.times.size, after.times.size)
+    and before.routing.slots[flight] is not none
+    and after.routing.slots[flight] is none
+}
+
+// The ids of those of the first `count` flights that only `after` cancels.
+spec fn newly_cancelled(before: Plan, after: Plan, count: Int) -> [Text] {
+  if not 0 < count <= after.times.size { return [] }
+
+  earlier = newly_cancelled(before, after, count - 1)
+  id = after.routing.network.legs[count - 1].id
+  if is_newly_cancelled(before, after, count - 1) { earlier + [id] } else { earlier }
+}
+
+// The ids of those of the first `count` flights that still fly, with a crew from one of those.
+spec fn crews_at_risk(before: Plan, after: Plan, count: Int) -> [Text] {
+  if not 0 < count <= after.times.size { return [] }
+
+  earlier = crews_at_risk(before, after, count - 1)
+  leg = after.routing.network.legs[count - 1]
+  is_at_risk = after.routing.slots[count - 1] is not none
+    and any crew in leg.crews { is_newly_cancelled(before, after, crew.flight) }
+  if is_at_risk { earlier + [leg.id] } else { earlier }
 }
 
 spec fn shows_changes(changes: [Change], before: Plan, after: Plan, flights: [Int]) -> Bool {
@@ -98,15 +159,16 @@ spec fn new_curfews(before: Plan, after: Plan, count: Int) -> [BrokenCurfew] {
 
   flight = count - 1
   new_curfews(before, after, flight)
-    + new_curfews_of(after.routing.network, flight, before.times[flight], after.times[flight])
+    + new_curfews_of(after.routing.network, flight, before.times_of(flight), after.times_of(flight))
 }
 
 spec fn new_curfews_of(
   network: Network,
   flight: Int,
-  before: Times,
-  after: Times,
+  before: Times?,
+  flown: Times?,
 ) -> [BrokenCurfew] {
+  after = flown else return []
   leg = network.legs.get(flight) else return []
   takeoff = BrokenCurfew {
     flight: leg.id,
@@ -122,11 +184,11 @@ spec fn new_curfews_of(
     minute: after.arrival,
   }
 
-  if_new(network, takeoff, before.departure) + if_new(network, landing, before.arrival)
+  if_new(network, takeoff, before?.departure) + if_new(network, landing, before?.arrival)
 }
 
-spec fn if_new(network: Network, curfew: BrokenCurfew, old_minute: Int) -> [BrokenCurfew] {
-  was_open = not is_closed(network, curfew.airport, old_minute)
+spec fn if_new(network: Network, curfew: BrokenCurfew, old_minute: Int?) -> [BrokenCurfew] {
+  was_open = not (old_minute is some(minute) and is_closed(network, curfew.airport, minute))
   if was_open and is_closed(network, curfew.airport, curfew.minute) { [curfew] } else { [] }
 }
 
@@ -147,20 +209,20 @@ proof fn no_flight_has_new_curfews(before: Plan, after: Plan, count: Int) {
   require new_curfews(before, after, count).is_empty()
   decreases count
   claim every flight in 0..count {
-    new_curfews_of(after.routing.network, flight, before.times[flight], after.times[flight])
+    new_curfews_of(after.routing.network, flight, before.times_of(flight), after.times_of(flight))
       .is_empty()
   }
 
   if count > 0 { no_flight_has_new_curfews(before, after, count - 1) }
 }
 
-// Adds the curfews that a flight breaks or clears when its times change.
+// Adds the curfews that a flight breaks or clears when its times change, or it's cancelled.
 pub fn CurfewChanges.add(
   edit self,
   network: Network,
   flight: FlightIndex,
-  before: Times,
-  after: Times,
+  before: Times?,
+  after: Times?,
 ) {
   claim @broken == old @broken + new_curfews_of(network, flight, before, after)
   claim @cleared == old @cleared + new_curfews_of(network, flight, after, before)

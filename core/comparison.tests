@@ -1,6 +1,7 @@
+import ./cancellation { with_cancellation }
 import ./progress { Report }
-import ./sample { day_with, report }
-import ./schedule { Closure }
+import ./sample { cancellation_of, day_with, report }
+import ./schedule { Closure, CrewConnection }
 
 fn plan_after(reports: [Report]) -> Plan {
   night = Closure { from: 380, until: 900, is_daily: true }
@@ -48,4 +49,41 @@ test "a flight that leaves late and makes up the time is listed, with its curfew
   expect comparison.changes.map(each => (each.before.departure, each.after.departure))
     == [(370, 385)]
   expect comparison.curfews.broken.map(each => (each.flight, each.minute)) == [("A2", 385)]
+}
+
+test "a cancelled flight counts its cost in place of its delay, and its curfew is cleared" {
+  before = delayed_until(150)
+  after = with_cancellation(before, cancellation_of("A", "A3", "A3"))
+  cleared = BrokenCurfew { flight: "A3", airport: "EAST", movement: :arrival, minute: 390 }
+  expect broken_curfews(after).is_empty()
+    and compare(before, after) == Comparison {
+      minutes_saved: 30 - 180,
+      changes: [],
+      curfews: CurfewChanges { cleared: [cleared] },
+      cancelled: ["A3"],
+    }
+}
+
+test "a flight that's already cancelled isn't listed or counted, whatever its crew does" {
+  before = with_cancellation(plan_after([]), cancellation_of("B", "B3", "B3"))
+  after = before.after([report("A2", :flight_delayed, 500)])
+  comparison = compare(before, after)
+  expect comparison.minutes_saved == -(300 + 290) and comparison.cancelled.is_empty()
+  expect comparison.changes.map(each => each.after.flight) == ["A2", "A3"]
+}
+
+test "cancelled flights and those that may lack a crew are listed once, in the schedule's order" {
+  before = Plan.of(day_with((edit s) => {
+    s.flights.reverse()
+    for (inbound, outbound) in [("A1", "A2"), ("A1", "A3"), ("A1", "B3")] {
+      s.crew_connections.push(CrewConnection { inbound, outbound, minutes: 0 })
+    }
+  }))
+
+  after = with_cancellation(before, cancellation_of("A", "A1", "A2"))
+  expect compare(before, after).cancelled == ["A2", "A1"]
+  expect compare(before, after).may_lack_crew == ["B3", "A3"]
+
+  later = with_cancellation(after, cancellation_of("A", "A3", "A3"))
+  expect compare(after, later).may_lack_crew.is_empty()
 }

@@ -18,7 +18,8 @@ pub fn broken_curfews(plan: Plan) -> List<BrokenCurfew> {
   claim every broken in result { is_real(broken, plan) }
 
   var found = List<BrokenCurfew>()
-  for flight, times in plan.times {
+  for flight in 0..plan.times.size {
+    times = plan.times_of(flight)
     if broken_curfew(plan.routing.network, flight, times, :departure) is some(broken) {
       found.push(broken)
     }
@@ -36,7 +37,7 @@ pub spec fn lists_curfews_of(listed: [BrokenCurfew], plan: Plan, flight: Int) ->
 
   network = plan.routing.network
   leg = network.legs[flight]
-  times = plan.times[flight]
+  times = plan.times_of(flight) else return true
   (if is_closed(network, leg.origin, times.departure) {
     listed.has(BrokenCurfew {
       flight: leg.id,
@@ -60,7 +61,7 @@ pub spec fn is_real(broken: BrokenCurfew, plan: Plan) -> Bool {
   is_closed(plan.routing.network, broken.airport, broken.minute)
     and any flight in 0..plan.times.size {
       leg = plan.routing.network.legs[flight]
-      broken.flight == leg.id and match broken.movement {
+      broken.flight == leg.id and plan.routing.slots[flight] is not none and match broken.movement {
         :departure => broken.airport == leg.origin and broken.minute == plan.times[flight].departure
         :arrival =>
           broken.airport == leg.destination and broken.minute == plan.times[flight].arrival
@@ -68,13 +69,15 @@ pub spec fn is_real(broken: BrokenCurfew, plan: Plan) -> Bool {
     }
 }
 
-// Returns the curfew that one end of a flight would break at these times.
+// Returns the curfew that one end of a flight would break at these times. A cancelled flight has
+// no times, and breaks none.
 pub fn broken_curfew(
   network: Network,
   flight: FlightIndex,
-  times: Times,
+  flown: Times?,
   movement: Movement,
 ) -> BrokenCurfew? {
+  times = try flown
   leg = network.legs[flight]
   (airport, minute) = match movement {
     :departure => (leg.origin[..], times.departure)

@@ -94,3 +94,8 @@ pub fn flight_times(plan: Plan, flight: FlightIndex) -> FlightTimes {
 pub fn minutes_late(leg: Leg, times: Times) -> Int {
   max(times.arrival - leg.departure - leg.block_time, 0)
 }
+
+// What a flight adds to the day's total. If it's cancelled, it has no times, and adds its cost.
+pub fn minutes_counted(leg: Leg, flown: Times?) -> Int {
+  if flown is some(times) { minutes_late(leg, times) } else { leg.cancellation_cost }
+}
