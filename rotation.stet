@@ -8,7 +8,7 @@ import ./core/history { is_possible_history }
 import ./core/network { is_network_of }
 import ./core/plan { Plan, keeps_recorded_times }
 import ./core/problem { Problem }
-import ./core/progress { Report, is_progress_of, is_recorded }
+import ./core/progress { Report, is_progress_of, is_recorded, no_cancelled_flight_left }
 import ./core/ranking { RankedSwap, does_what_it_says, is_best_first }
 import ./core/routing { is_routing_of }
 import ./core/rules {
@@ -31,6 +31,7 @@ pub type Board {
   claim is_network_of(@live.routing.network, @schedule)
   claim is_progress_of(@live.progress, @live.routing.network, @reports)
   claim is_possible_history(@live.routing, @live.progress)
+  claim no_cancelled_flight_left(@live.routing, @live.progress.flights)
   claim every method { identical(@schedule, (old self).schedule) }
   claim every method except [report] { identical(@reports, (old self).reports) }
   // A recorded actual time never moves.

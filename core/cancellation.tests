@@ -100,3 +100,10 @@ test "a wait for a crew through a cancelled flight counts towards a circle, and 
     expect with_swap(plan, behind_b2) succeeds
   }
 }
+
+test "a cancelled flight's delay changes nothing, and its other reports are refused" {
+  plan = without_round_trip([crew("A2", "B3", 45)])
+  expect plan.after([report("A2", :flight_delayed, 2000)]).times == plan.times
+  expect plan.after([report("A2", each(:departed, :arrival_expected, :landed), 200)]) fails problem
+    and problem.message() == "A2 is cancelled"
+}

@@ -171,7 +171,7 @@ pub fn Plan.after(self, reports: [Report]) -> Plan fails Problem {
 
   claim if succeeds { is_possible_history(result.routing, result.progress) }
 
-  revised = @progress.after(@routing.network, reports)
+  revised = @progress.after(@routing, reports)
   check_history(@routing, @progress, revised)
   Plan(copy @routing, revised)
 }

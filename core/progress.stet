@@ -3,6 +3,7 @@
 import ./minutes { Minute, checked_minute }
 import ./network { Network }
 import ./problem { Problem, Reason }
+import ./routing { Routing }
 
 pub type Event =
   // The flight can't leave before the minute, whichever aircraft flies it.
@@ -48,6 +49,12 @@ pub spec fn arrives_after_departing(status: Status) -> Bool {
 pub spec fn keeps_actual_times(before: Status, after: Status) -> Bool {
   (before.departed is none or after.departed == before.departed)
     and (before.landed is none or after.landed == before.landed)
+}
+
+pub spec fn no_cancelled_flight_left(routing: Routing, flights: [Status]) -> Bool {
+  flights.size == routing.slots.size and every flight, status in flights {
+    if routing.slots[flight] is none { status.departed is none }
+  }
 }
 
 // If the report gives an actual time, its flight has that time.
@@ -143,9 +150,13 @@ pub fn Progress.new(network: Network) -> Progress {
 }
 
 // Returns the progress after these reports, which are taken in order.
-pub fn Progress.after(self, network: Network, reports: [Report]) -> Progress fails Problem {
+pub fn Progress.after(self, routing: Routing, reports: [Report]) -> Progress fails Problem {
   claim if succeeds {
-    adds_reports(self, result.flights, result.aircraft_ready, result.now, network, reports)
+    adds_reports(self, result.flights, result.aircraft_ready, result.now, routing.network, reports)
+  }
+
+  claim if succeeds and no_cancelled_flight_left(routing, @flights) {
+    no_cancelled_flight_left(routing, result.flights)
   }
 
   claim if succeeds {
@@ -157,9 +168,10 @@ pub fn Progress.after(self, network: Network, reports: [Report]) -> Progress fai
   }
 
   claim if succeeds {
-    every report in reports { is_recorded(network, result.flights, report) }
+    every report in reports { is_recorded(routing.network, result.flights, report) }
   }
 
+  network = routing.network
   var flights = copy @flights, aircraft_ready = copy @aircraft_ready, now = @now
   for at, report in reports {
     invariant adds_reports(self, flights, aircraft_ready, now, network, reports[..at])
@@ -174,6 +186,10 @@ pub fn Progress.after(self, network: Network, reports: [Report]) -> Progress fai
       aircraft_ready[network.find_aircraft(report.subject)] = minute
     } else {
       flight = network.find_flight(report.subject)
+      if routing.is_cancelled(flight) and report.event is not :flight_delayed {
+        fail Problem(:cancelled, report.subject)
+      }
+
       flights[flight] = flights[flight].after(report.event, minute) catch reason {
         fail Problem(reason, report.subject)
       }

@@ -1,8 +1,8 @@
 import ./sample { day, report }
 
 fn after(reports: [Report]) -> Progress {
-  network = Network(day())
-  Progress(network).after(network, reports)
+  routing = Routing.of(day())
+  Progress(routing.network).after(routing, reports)
 }
 
 test "each report is kept for its own flight or aircraft" {
