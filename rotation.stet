@@ -1,6 +1,7 @@
 // An aircraft rotation board, which carries delays forward through turnarounds and crew
-// connections, and compares trial swaps with the live plan.
+// connections, and compares trial swaps and cancellations with the live plan.
 
+import ./core/cancellation { Cancellation }
 import ./core/comparison { Comparison, is_comparison }
 import ./core/curfew { BrokenCurfew, is_real, lists_curfews_of }
 import ./core/draft { Draft }
@@ -10,7 +11,7 @@ import ./core/plan { Plan, keeps_recorded_times }
 import ./core/problem { Problem }
 import ./core/progress { Report, is_progress_of, is_recorded, no_cancelled_flight_left }
 import ./core/ranking { RankedSwap, does_what_it_says, is_best_first }
-import ./core/routing { is_routing_of }
+import ./core/routing { cancelled_in, is_routing_of }
 import ./core/rules {
   obeys_rules, shows_no_past_estimate, shows_possible_history, timeline_obeys_rules,
   timeline_shows_history, timeline_shows_no_past,
@@ -100,16 +101,32 @@ export fn Board.report(edit self, reports: [Report]) -> Comparison fails Problem
 export fn Board.try_swap(self, edit draft: Draft, swap: Swap) -> Comparison fails Problem {
   claim if fails { identical(draft, old draft) }
   claim if succeeds { draft.swaps() == (old draft).swaps() + [swap] }
+  claim if succeeds { draft.steps() == (old draft).steps() + [:swap(swap)] }
 
   // Until the board changes, `compare` takes the new draft, and gives the same answer.
   claim if succeeds { draft.replayed_on(@live) is not none }
   claim if succeeds and @compare(draft) returns compared { result == compared }
 
-  comparison.compare(@live, draft.add(@live, swap))
+  comparison.compare(@live, draft.add(@live, :swap(swap)))
+}
+
+// Adds a cancellation to the draft, and compares the whole draft with the live plan.
+export fn Board.try_cancellation(self, edit draft: Draft, cancellation: Cancellation) -> Comparison
+    fails Problem {
+  claim if fails { identical(draft, old draft) }
+  claim if succeeds {
+    draft.steps() == (old draft).steps() + [:cancellation(cancellation)]
+  }
+
+  // Until the board changes, `compare` takes the new draft, and gives the same answer.
+  claim if succeeds { draft.replayed_on(@live) is not none }
+  claim if succeeds and @compare(draft) returns compared { result == compared }
+
+  comparison.compare(@live, draft.add(@live, :cancellation(cancellation)))
 }
 
 // Compares a draft with the live plan as it is now. This and the other calls that take a draft
-// refuse one whose swaps can no longer be made.
+// refuse one whose steps can no longer be made.
 export fn Board.compare(self, draft: Draft) -> Comparison fails Problem {
   claim succeeds == (draft.replayed_on(@live) is not none)
   claim if succeeds { is_comparison(result, @live, draft.applied_to(@live)) }
@@ -136,6 +153,15 @@ export fn Board.preview(self, draft: Draft) -> List<TimelineRow> fails Problem {
   timeline_of(draft.applied_to(@live))
 }
 
+// Returns the ids of the flights that would be cancelled with this draft, in the schedule's order.
+// Pass an empty draft for those of the live plan.
+export fn Board.cancelled_flights(self, draft: Draft) -> List<Text> fails Problem {
+  claim succeeds == (draft.replayed_on(@live) is not none)
+  claim if succeeds { result == cancelled_in(draft.applied_to(@live).routing) }
+
+  draft.applied_to(@live).routing.cancelled_flights()
+}
+
 // Returns up to `limit` swaps that would save minutes if they were added to the draft, best first.
 // Each is measured by itself, against the draft. Pass an empty draft to start from the live plan.
 export fn Board.best_swaps(self, draft: Draft, limit: u32) -> List<RankedSwap> fails Problem {
@@ -155,7 +181,9 @@ export fn Board.best_swaps(self, draft: Draft, limit: u32) -> List<RankedSwap> f
 export fn Board.swaps_for(self, draft: Draft, flight: Str, limit: u32) -> List<RankedSwap>
     fails Problem {
   claim succeeds
-    == (draft.replayed_on(@live) is not none and @schedule.flights.any(each => each.id == flight))
+    == (draft.replayed_on(@live) is some(plan)
+      and @schedule.flights.any(each => each.id == flight)
+      and not cancelled_in(plan.routing).has(flight))
   claim if succeeds {
     drafted = draft.applied_to(@live)
     result.size <= limit and is_best_first(drafted, result) and every each in result {
@@ -166,7 +194,7 @@ export fn Board.swaps_for(self, draft: Draft, flight: Str, limit: u32) -> List<R
   ranking.swaps_for(draft.applied_to(@live), @live.routing.network.find_flight(flight), limit)
 }
 
-// Makes all of a draft's swaps live, or none of them, and returns what they changed.
+// Makes all of a draft's steps live, or none of them, and returns what they changed.
 export fn Board.accept(edit self, draft: Draft) -> Comparison fails Problem {
   claim if fails { identical(self, old self) }
   claim succeeds == (draft.replayed_on((old self).live) is not none)

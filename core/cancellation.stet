@@ -3,8 +3,8 @@
 import ./network { AircraftIndex }
 import ./plan { Plan }
 import ./problem { Problem }
-import ./routing { Routing, Slot }
-import ./swap { check_none_departed, find_slot, keeps_history }
+import ./routing { Routing, Slot, assigned_to }
+import ./swap { check_none_departed, find_slot, keeps_history, position_of }
 
 // The aircraft's flights from `first_flight` to `last_flight`, which may be the same.
 pub data Cancellation { aircraft: Text, first_flight: Text, last_flight: Text }
@@ -12,9 +12,35 @@ pub data Cancellation { aircraft: Text, first_flight: Text, last_flight: Text }
 // The positions of those two flights in the aircraft's rotation.
 pub data Run { aircraft: AircraftIndex, first: Size, last: Size }
 
+// What an aircraft flies after a cancellation, given what it flew before.
+pub spec fn after_cancellation(cancellation: Cancellation, tail: Str, own: [Text]) -> [Text] {
+  if tail != cancellation.aircraft { return own }
+
+  first = position_of(cancellation.first_flight, own)
+  last = position_of(cancellation.last_flight, own)
+  own[..first] + own[min(last + 1, own.size)..]
+}
+
+// The aircraft has both flights, in this order, and loses just the run from one to the other.
+pub spec fn makes_cancellation(
+  before: Routing,
+  cancellation: Cancellation,
+  after: Routing,
+) -> Bool {
+  own = assigned_to(before, cancellation.aircraft)
+  position_of(cancellation.first_flight, own)
+      <= position_of(cancellation.last_flight, own)
+      < own.size
+    and every tail: Text {
+      assigned_to(after, tail) == after_cancellation(cancellation, tail, assigned_to(before, tail))
+    }
+}
+
 // Returns the plan as it would be after the cancellation.
 pub fn with_cancellation(plan: Plan, cancellation: Cancellation) -> Plan fails Problem {
-  claim if succeeds { keeps_history(plan, result) }
+  claim if succeeds {
+    keeps_history(plan, result) and makes_cancellation(plan.routing, cancellation, result.routing)
+  }
 
   run = find_run(plan, cancellation)
   check_none_departed(plan, Slot { aircraft: run.aircraft, position: run.first })

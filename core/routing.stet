@@ -115,6 +115,36 @@ pub spec fn assigned_to(routing: Routing, tail: Str) -> [Text] {
 
 pub fn Routing.is_cancelled(self, flight: FlightIndex) -> Bool { @slots[flight] is none }
 
+// Returns their ids, in the schedule's order.
+pub fn Routing.cancelled_flights(self) -> List<Text> {
+  claim result == cancelled_in(self)
+
+  var ids = List<Text>()
+  for flight, leg in @network.legs {
+    invariant ids == cancelled_among(self, flight)
+
+    if @is_cancelled(flight) { ids.push(leg.id) }
+  }
+
+  ids
+}
+
+pub spec fn cancelled_in(routing: Routing) -> [Text] {
+  cancelled_among(routing, routing.slots.size)
+}
+
+// The ids of those of the first `count` flights that are cancelled.
+spec fn cancelled_among(routing: Routing, count: Int) -> [Text] {
+  if not 0 < count <= routing.slots.size { return [] }
+
+  earlier = cancelled_among(routing, count - 1)
+  if routing.slots[count - 1] is none {
+    earlier + [routing.network.legs[count - 1].id]
+  } else {
+    earlier
+  }
+}
+
 // An unknown id passes, so that this can come before a call's other checks.
 pub fn Routing.check_not_cancelled(self, id: Str) fails Problem {
   flight = @network.find_flight(id) catch _ { return }

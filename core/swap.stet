@@ -39,7 +39,7 @@ pub spec fn count_moved(routing: Routing, swap: Swap) -> Int {
     + if swap.other_flight is some(id) { second.size - position_of(id, second) } else { 0 }
 }
 
-spec fn position_of(id: Str, ids: [Text]) -> Int {
+pub spec fn position_of(id: Str, ids: [Text]) -> Int {
   ids.find_where(each => each == id) else ids.size
 }
 
