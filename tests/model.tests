@@ -1,18 +1,29 @@
 // A slow, plain board, written from SPEC.md and NOTES.md. It shares only data types with the
 // library.
 
+import /core/cancellation { Cancellation }
 import /core/comparison { Change, Comparison, CurfewChanges }
 import /core/curfew { BrokenCurfew }
+import /core/draft { DraftStep }
 import /core/problem { Reason }
 import /core/progress { Event, Report }
 import /core/schedule { Aircraft, Flight, Schedule }
 import /core/swap { Swap }
 import /core/timeline { FlightTimes, TimelineRow }
 
-pub data Model { schedule: Schedule, reports: List<Report> = [] }
+pub data Model { schedule: Schedule, reports: List<Report> = [], cancelled: List<Text> = [] }
 
 pub fn Model.flight(self, id: Str) -> Flight {
   @schedule.flights.first_where(flight => flight.id == id) else panic("a known flight")
+}
+
+// The flights that aren't cancelled.
+fn Model.flown(self) -> List<Flight> {
+  @schedule.flights.filter(each => not @cancelled.has(each.id))
+}
+
+pub fn Model.cancelled_flights(self) -> List<Text> {
+  @schedule.flights.map(each => each.id).filter(id => @cancelled.has(id))
 }
 
 pub fn Model.aircraft_of(self, id: Str) -> Aircraft {
@@ -28,6 +39,7 @@ pub fn Model.accepts(self, report: Report) -> Bool {
   has_left = @latest(report.subject, :departed) is some(left) and left <= report.minute
   match report.event {
     :flight_delayed | :aircraft_delayed | :current_minute => true
+    _ if @cancelled.has(report.subject) => false
     :departed => is_new_or_same and @stays_in_order(report)
     :arrival_expected => has_left
     :landed => has_left and is_new_or_same and @stays_in_order(report)
@@ -42,12 +54,21 @@ fn Model.stays_in_order(self, report: Report) -> Bool {
     .is_sorted()
 }
 
+// The flights that a crew may still be on, if it was to arrive on this one.
+fn Model.carriers(self, id: Str) -> List<Text> {
+  if not @cancelled.has(id) { return [id] }
+  @schedule.crew_connections
+    .filter(crew => crew.outbound == id)
+    .flat_map(crew => @carriers(crew.inbound))
+}
+
 // The flights that this one waits for, each with the minutes that it needs after that one's
 // arrival.
 fn Model.waits(self, id: Str) -> List<(Text, Int)> {
   var waits = List<(Text, Int)>()
   for crew in @schedule.crew_connections {
-    if crew.outbound == id { waits.push((crew.inbound, crew.minutes)) }
+    if crew.outbound != id { continue }
+    for inbound in @carriers(crew.inbound) { waits.push((inbound, crew.minutes)) }
   }
 
   flight = @flight(id)
@@ -88,8 +109,9 @@ fn Model.now_for(self, id: Str) -> Int? {
 // Each flight's departure and arrival. Returns none if some flights wait for each other.
 pub fn Model.times(self) -> Map<Text, (Int, Int)>? {
   var times = Map<Text, (Int, Int)>()
-  while times.size < @schedule.flights.size {
-    flight = try @schedule.flights.first_where(each => {
+  flown = @flown()
+  while times.size < flown.size {
+    flight = try flown.first_where(each => {
       not times.has(each.id) and @waits(each.id).all(wait => times.has(wait.0))
     })
 
@@ -113,7 +135,7 @@ pub fn Model.times(self) -> Map<Text, (Int, Int)>? {
 // Every flight as the console should show it, in the schedule's order.
 fn Model.shown(self) -> List<FlightTimes> {
   times = @times() else panic("no circle")
-  @schedule.flights.map(flight => FlightTimes {
+  @flown().map(flight => FlightTimes {
     flight: flight.id,
     aircraft: @aircraft_of(flight.id).tail,
     origin: flight.origin,
@@ -139,8 +161,8 @@ pub fn Model.broken_curfews(self) -> List<BrokenCurfew> { @curfews_in(@shown()) 
 pub fn Model.compared_with(self, other: Model) -> Comparison {
   (ours, theirs) = (@shown(), other.shown())
   var changes = List<Change>()
-  for i, before in ours {
-    after = theirs[i]
+  for before in ours {
+    after = theirs.first_where(each => each.flight == before.flight) else continue
     if (before.aircraft, before.departure, before.arrival)
         != (after.aircraft, after.departure, after.arrival) {
       changes.push(Change { before, after })
@@ -148,14 +170,25 @@ pub fn Model.compared_with(self, other: Model) -> Comparison {
   }
 
   (our_curfews, their_curfews) = (@curfews_in(ours), @curfews_in(theirs))
+  cancelled = other.cancelled_flights().filter(id => not @cancelled.has(id))
+  lost_crews = @schedule.crew_connections.filter(crew => cancelled.has(crew.inbound))
   Comparison {
-    minutes_saved: ours.sum(each => each.minutes_late) - theirs.sum(each => each.minutes_late),
+    minutes_saved: @total_with(ours) - other.total_with(theirs),
     changes,
     curfews: CurfewChanges {
       broken: not_in(our_curfews, their_curfews),
       cleared: not_in(their_curfews, our_curfews),
     },
+    cancelled,
+    may_lack_crew: theirs
+      .map(each => each.flight)
+      .filter(id => lost_crews.any(crew => crew.outbound == id)),
   }
+}
+
+fn Model.total_with(self, shown: [FlightTimes]) -> Int {
+  shown.sum(each => each.minutes_late)
+    + @cancelled.sum(id => @flight(id).cancellation_cost else 180)
 }
 
 // The curfews that `known` doesn't have, at any minute.
@@ -193,7 +226,7 @@ fn Model.is_closed(self, code: Str, minute: Int) -> Bool {
 // Every way to name a flight and a place in another aircraft's rotation, possible or not.
 pub fn Model.all_swaps(self) -> List<Swap> {
   var swaps = List<Swap>()
-  for flight in @schedule.flights {
+  for flight in @flown() {
     aircraft = @aircraft_of(flight.id).tail
     for other in @schedule.aircraft.filter(each => each.tail != aircraft) {
       for i in 0..=other.flights.size {
@@ -239,32 +272,71 @@ pub fn Model.swapped(self, swap: Swap) -> Model? {
   var after = copy self
   after.schedule.aircraft[first].flights = ours[..i] + theirs[j..]
   after.schedule.aircraft[second].flights = theirs[..j] + ours[i..]
-  for aircraft in after.schedule.aircraft {
+  if after.can_be_flown() { after } else { none }
+}
+
+fn Model.can_be_flown(self) -> Bool {
+  for aircraft in @schedule.aircraft {
     var airport = copy aircraft.airport
     for flight in aircraft.flights.map(id => @flight(id)) {
-      if flight.origin != airport or flight.fleet != aircraft.fleet { return none }
+      if flight.origin != airport or flight.fleet != aircraft.fleet { return false }
       airport = flight.destination
     }
   }
 
-  _ = try after.times()
-  after
+  @times() is not none
 }
 
-// A swap in a draft, and all the aircraft as the controller saw them when trying it.
-pub data Tried { swap: Swap, seen: List<Aircraft> }
+// Every way to name two flights of one aircraft, possible or not.
+pub fn Model.all_cancellations(self) -> List<Cancellation> {
+  @schedule.aircraft.flat_map(aircraft => aircraft.flights.flat_map(first_flight => {
+    aircraft.flights.map(last_flight => Cancellation {
+      aircraft: aircraft.tail,
+      first_flight,
+      last_flight,
+    })
+  }))
+}
+
+// Returns none if the cancellation isn't possible.
+pub fn Model.without(self, cancellation: Cancellation) -> Model? {
+  aircraft = try @schedule.aircraft.find_where(each => each.tail == cancellation.aircraft)
+  own = @schedule.aircraft[aircraft].flights
+  first = try own.find(cancellation.first_flight)
+  last = try own.find(cancellation.last_flight)
+  if last < first or own[first..].any(id => @latest(id, :departed) is not none) { return none }
+
+  var after = copy self
+  after.cancelled.extend(own[first..last + 1])
+  after.schedule.aircraft[aircraft].flights = own.filter(id => not after.cancelled.has(id))
+  if after.can_be_flown() { after } else { none }
+}
+
+pub fn Model.after(self, step: DraftStep) -> Model? {
+  match step {
+    :swap(swap) => @swapped(swap)
+    :cancellation(cancellation) => @without(cancellation)
+  }
+}
+
+// A step in a draft, and all the aircraft as the controller saw them when trying it.
+pub data Tried { step: DraftStep, seen: List<Aircraft> }
 
 pub fn Model.with_draft(self, draft: [Tried]) -> Model fails Reason {
   var model = copy self
   for tried in draft {
     for i, aircraft in model.schedule.aircraft {
-      is_in_swap =
-        aircraft.tail == tried.swap.aircraft or aircraft.tail == tried.swap.other_aircraft
-      if is_in_swap and aircraft != tried.seen[i] { fail :draft_out_of_date }
+      is_named = match tried.step {
+        :swap(swap) => aircraft.tail == swap.aircraft or aircraft.tail == swap.other_aircraft
+        :cancellation(cancellation) => aircraft.tail == cancellation.aircraft
+      }
+
+      if is_named and aircraft != tried.seen[i] { fail :draft_out_of_date }
     }
 
-    model = model.swapped(tried.swap)
-      else fail if model.moves_departed(tried.swap) { :already_departed } else { :circular_wait }
+    is_too_late = if tried.step is :swap(swap) { model.moves_departed(swap) } else { true }
+    model = model.after(tried.step)
+      else fail if is_too_late { :already_departed } else { :circular_wait }
   }
 
   model

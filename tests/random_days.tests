@@ -1,10 +1,12 @@
 // Runs random days through both the library and the model.
 
 import random { Rng }
-import /core/draft { Draft }
+import /core/comparison { Comparison }
+import /core/draft { Draft, DraftStep }
 import /core/problem { Problem, Reason }
 import /core/progress { Event, Report }
 import /core/ranking { RankedSwap }
+import /core/sample { cancellation_of, swap_of }
 import /core/schedule {
   Aircraft, Airport, Closure, CrewConnection, FleetGroundTime, Flight, Schedule,
 }
@@ -53,7 +55,17 @@ fn random_day(edit rng: Rng) -> Model {
       id = "F{schedule.flights.size}"
       destination = pick(edit rng, codes)
       arrival = departure + tens(edit rng, 8)
-      schedule.flights.push(Flight { id, origin, destination, departure, arrival, fleet })
+      cancellation_cost = if rng.below(4) == 0 { none } else { some(tens(edit rng, 8)) }
+      schedule.flights.push(Flight {
+        id,
+        origin,
+        destination,
+        departure,
+        arrival,
+        fleet,
+        cancellation_cost,
+      })
+
       aircraft.flights.push(id)
       (origin, departure) = (destination, arrival + tens(edit rng, 10))
     }
@@ -84,7 +96,8 @@ fn random_day(edit rng: Rng) -> Model {
 fn random_report(edit rng: Rng, model: Model) -> Report {
   event = pick(edit rng, Event.all)
   flight = pick(edit rng, model.schedule.flights)
-  subject = if event is :aircraft_delayed { model.aircraft_of(flight.id).tail } else { flight.id }
+  tail = pick(edit rng, model.schedule.aircraft).tail
+  subject = if event is :aircraft_delayed { tail } else { flight.id }
   Report { subject, event, minute: flight.departure - 20 + tens(edit rng, 20) }
 }
 
@@ -104,6 +117,27 @@ fn savings(model: Model) -> List<(Swap, Int)> {
   model.all_swaps().filter_map(swap => {
     (swap, model.compared_with(try model.swapped(swap)).minutes_saved)
   })
+}
+
+// Draws from all the swaps, or one time in four from the cancellations. Most steps that aren't
+// possible are left out, or all of them.
+fn random_step(edit rng: Rng, model: Model, may_be_refused: Bool = false) -> DraftStep? {
+  steps = if rng.below(4) == 0 {
+    model.all_cancellations().map(each => DraftStep.cancellation(each))
+  } else {
+    model.all_swaps().map(each => DraftStep.swap(each))
+  }
+
+  kept =
+    steps.filter(step => (may_be_refused and rng.below(8) == 0) or model.after(step) is not none)
+  rng.choice(kept)
+}
+
+fn try_step(board: Board, edit draft: Draft, step: DraftStep) -> Comparison {
+  match step {
+    :swap(swap) => board.try_swap(edit draft, swap)
+    :cancellation(cancellation) => board.try_cancellation(edit draft, cancellation)
+  }
 }
 
 // A swap of two flights can be named from either side.
@@ -126,7 +160,7 @@ fn expect_ranking(ranking: [RankedSwap], model: Model, expected: [(Swap, Int)]) 
 test "reports, drafts and curfews agree with the model" (seed: u64) {
   var rng = random.new(seed)
   var live = random_day(edit rng)
-  var board = Board(live.schedule), draft = Draft(), drafted = List<Swap>()
+  var board = Board(live.schedule), draft = Draft(), drafted = List<DraftStep>()
   for _ in 0..25 {
     match rng.below(4) {
       0 => {
@@ -139,21 +173,20 @@ test "reports, drafts and curfews agree with the model" (seed: u64) {
           expect board.report([report]) fails Problem { .. }
         }
       }
-      1 | 2 => if with_swaps(live, drafted) is some(model) {
-        mostly_possible =
-          model.all_swaps().filter(swap => rng.below(8) == 0 or model.swapped(swap) is not none)
-        swap = rng.choice(mostly_possible) else continue
-        if model.swapped(swap) is some(after) {
-          expect board.try_swap(edit draft, swap) == live.compared_with(after)
+      1 | 2 => if with_steps(live, drafted) is some(model) {
+        step = random_step(edit rng, model, may_be_refused: true) else continue
+        if model.after(step) is some(after) {
+          expect try_step(board, edit draft, step) == live.compared_with(after)
           expect board.compare(draft) == live.compared_with(after)
           expect board.preview(draft) == after.timeline()
-          drafted.push(swap)
+          expect board.cancelled_flights(draft) == after.cancelled_flights()
+          drafted.push(step)
         } else {
-          expect board.try_swap(edit draft, swap) fails Problem { .. }
+          expect try_step(board, edit draft, step) fails Problem { .. }
         }
       }
       else => {
-        if with_swaps(live, drafted) is some(after) {
+        if with_steps(live, drafted) is some(after) {
           expect board.accept(draft) == live.compared_with(after)
           live = after
         } else {
@@ -169,17 +202,21 @@ test "reports, drafts and curfews agree with the model" (seed: u64) {
   }
 }
 
-fn with_swaps(live: Model, swaps: [Swap]) -> Model? {
+fn with_steps(live: Model, steps: [DraftStep]) -> Model? {
   var model = copy live
-  for swap in swaps { model = try model.swapped(swap) }
+  for step in steps { model = try model.after(step) }
   model
 }
 
 // One controller's draft, and the model's.
 data Desk { draft: Draft = Draft(), tried: List<Tried> = [] }
 
-fn expect_refused(edit board: Board, edit draft: Draft, swap: Swap, reason: Reason) {
+fn expect_refused(edit board: Board, edit draft: Draft, reason: Reason) {
+  swap = swap_of("T0", "F0", "T1", none)
+  cancellation = cancellation_of("T0", "F0", "F0")
   expect board.try_swap(edit draft, swap) fails problem and problem.reason == reason
+  expect board.try_cancellation(edit draft, cancellation) fails problem and problem.reason == reason
+  expect board.cancelled_flights(draft) fails problem and problem.reason == reason
   expect board.compare(draft) fails problem and problem.reason == reason
   expect board.preview(draft) fails problem and problem.reason == reason
   expect board.best_swaps(draft, 1) fails problem and problem.reason == reason
@@ -196,20 +233,22 @@ test "three controllers' drafts agree with the model while all are open" (seed: 
 
     edit desk = desks[rng.below(desks.size)]
     drafted = live.with_draft(desk.tried) catch reason {
-      expect_refused(edit board, edit desk.draft, desk.tried[0].swap, reason)
+      expect_refused(edit board, edit desk.draft, reason)
       expect desk.draft.undo() and desk.tried.pop() is not none
       continue
     }
 
     expect board.timeline() == live.timeline() and board.preview(desk.draft) == drafted.timeline()
-    expect desk.draft.swaps() == desk.tried.map(each => each.swap)
+    expect desk.draft.steps() == desk.tried.map(each => each.step)
+    expect desk.draft.swaps()
+      == desk.tried.filter_map(each => if each.step is :swap(swap) { some(swap) } else { none })
     if rng.below(3) == 0 {
       // The draft stays open, so it may be offered again.
       expect board.accept(desk.draft) == live.compared_with(drafted)
       live = drafted
-    } else if rng.choice(savings(drafted)) is some((swap, _)) {
-      _ = board.try_swap(edit desk.draft, swap)
-      desk.tried.push(Tried { swap, seen: drafted.schedule.aircraft })
+    } else if random_step(edit rng, drafted) is some(step) {
+      _ = try_step(board, edit desk.draft, step)
+      desk.tried.push(Tried { step, seen: drafted.schedule.aircraft })
     }
   }
 
@@ -224,10 +263,10 @@ test "the ranking has just the swaps that trying them all would find" (seed: u64
   send_reports(edit rng, edit board, edit model, count)
 
   var draft = Draft()
-  for _ in 0..rng.below(3) {
-    (swap, _) = rng.choice(savings(model)) else break
-    _ = board.try_swap(edit draft, swap)
-    model = model.swapped(swap) else panic("a possible swap")
+  for _ in 0..rng.below(5) {
+    step = random_step(edit rng, model) else continue
+    _ = try_step(board, edit draft, step)
+    model = model.after(step) else panic("a possible step")
   }
 
   expect_rankings(board, draft, model)
@@ -239,6 +278,11 @@ fn expect_rankings(board: Board, draft: Draft, model: Model) {
   expect_ranking(best, model, possible.filter(((_, saved)) => saved > 0))
   expect board.best_swaps(draft, 2) == best.first_items(2)
   for flight in model.schedule.flights {
+    if model.cancelled.has(flight.id) {
+      expect board.swaps_for(draft, flight.id, 1) fails Problem { reason: :cancelled, .. }
+      continue
+    }
+
     own = board.swaps_for(draft, flight.id, 1000)
     expect_ranking(own, model, possible.filter(((swap, _)) => swap.flight == flight.id))
     expect board.swaps_for(draft, flight.id, 2) == own.first_items(2)
@@ -258,6 +302,25 @@ test "a breakdown makes none of the flights that the aircraft has behind it late
     _ = board.report([Report { subject: row.aircraft, event: :aircraft_delayed, minute }])
     for i, after in board.timeline()[aircraft].flights[..last] {
       expect after.departure <= row.flights[i].departure
+    }
+  }
+}
+
+test "a cancellation makes no flight later, and moves none to another aircraft" (seed: u64) {
+  var rng = random.new(seed)
+  var model = random_day(edit rng)
+  var board = Board(model.schedule)
+  send_reports(edit rng, edit board, edit model, 5)
+
+  for _ in 0..4 {
+    possible = model.all_cancellations().filter(each => model.without(each) is not none)
+    cancellation = rng.choice(possible) else break
+    var draft = Draft()
+    _ = board.try_cancellation(edit draft, cancellation)
+    model = model.without(cancellation) else panic("a possible cancellation")
+    for change in board.accept(draft).changes {
+      expect change.after.departure < change.before.departure
+      expect change.after.aircraft == change.before.aircraft
     }
   }
 }
