@@ -2,6 +2,7 @@
 // connections, and compares trial swaps and cancellations with the live plan.
 
 import ./core/cancellation { Cancellation }
+import ./core/cancellation_ranking { RankedCancellation, helps_as_it_says, is_most_saved_first }
 import ./core/comparison { Comparison, is_comparison }
 import ./core/curfew { BrokenCurfew, is_real, lists_curfews_of }
 import ./core/draft { Draft }
@@ -192,6 +193,21 @@ export fn Board.swaps_for(self, draft: Draft, flight: Str, limit: u32) -> List<R
   }
 
   ranking.swaps_for(draft.applied_to(@live), @live.routing.network.find_flight(flight), limit)
+}
+
+// Returns up to `limit` cancellations that would save minutes or clear a curfew if they were added
+// to the draft, with the most minutes saved first. Each is measured by itself, against the draft.
+export fn Board.best_cancellations(self, draft: Draft, limit: u32) -> List<RankedCancellation>
+    fails Problem {
+  claim succeeds == (draft.replayed_on(@live) is not none)
+  claim if succeeds {
+    drafted = draft.applied_to(@live)
+    result.size <= limit
+      and is_most_saved_first(drafted, result)
+      and every each in result { helps_as_it_says(drafted, each) }
+  }
+
+  cancellation_ranking.best_cancellations(draft.applied_to(@live), limit)
 }
 
 // Makes all of a draft's steps live, or none of them, and returns what they changed.

@@ -1,10 +1,10 @@
 // An aircraft gives up a run of its flights, and nothing flies them.
 
-import ./network { AircraftIndex }
+import ./network { AircraftIndex, FlightIndex }
 import ./plan { Plan }
 import ./problem { Problem }
 import ./routing { Routing, Slot, assigned_to }
-import ./swap { check_none_departed, find_slot, keeps_history, position_of }
+import ./swap { check_none_departed, find_slot, is_slot_of, keeps_history, position_of }
 
 // The aircraft's flights from `first_flight` to `last_flight`, which may be the same.
 pub data Cancellation { aircraft: Text, first_flight: Text, last_flight: Text }
@@ -36,6 +36,12 @@ pub spec fn makes_cancellation(
     }
 }
 
+// How many flights it cancels.
+pub spec fn count_cancelled(routing: Routing, cancellation: Cancellation) -> Int {
+  own = assigned_to(routing, cancellation.aircraft)
+  position_of(cancellation.last_flight, own) + 1 - position_of(cancellation.first_flight, own)
+}
+
 // Returns the plan as it would be after the cancellation.
 pub fn with_cancellation(plan: Plan, cancellation: Cancellation) -> Plan fails Problem {
   claim if succeeds {
@@ -58,4 +64,15 @@ fn find_run(plan: Plan, cancellation: Cancellation) -> Run fails Problem {
   last = find_slot(plan, cancellation.aircraft, cancellation.last_flight)
   if last.position < first.position { fail Problem(:last_before_first, cancellation.last_flight) }
   Run { aircraft: first.aircraft, first: first.position, last: last.position }
+}
+
+pub spec fn is_run_of(routing: Routing, cancellation: Cancellation, run: Run) -> Bool {
+  first = Slot { aircraft: run.aircraft, position: run.first }
+  last = Slot { aircraft: run.aircraft, position: run.last }
+  is_slot_of(routing, cancellation.aircraft, cancellation.first_flight, first)
+    and is_slot_of(routing, cancellation.aircraft, cancellation.last_flight, last)
+}
+
+pub fn flights_in(plan: Plan, run: Run) -> [FlightIndex] {
+  plan.routing.rotations[run.aircraft][run.first..run.last + 1]
 }

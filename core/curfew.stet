@@ -88,6 +88,14 @@ pub fn broken_curfew(
   BrokenCurfew { flight: leg.id, airport, movement, minute }
 }
 
+// Whether the flight breaks a curfew at its old times that it doesn't at its new ones.
+pub fn clears_curfew(network: Network, flight: FlightIndex, before: Times?, after: Times?) -> Bool {
+  Movement.all.any(movement => {
+    broken_curfew(network, flight, before, movement) is not none
+      and broken_curfew(network, flight, after, movement) is none
+  })
+}
+
 pub fn is_closed(network: Network, airport: Str, minute: Int) -> Bool {
   network.closed_hours.get(airport) is some(all_hours)
     and all_hours.any(hours => covers(hours, minute))

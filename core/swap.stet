@@ -84,7 +84,7 @@ pub spec fn is_cut_of(routing: Routing, swap: Swap, cut: Cut) -> Bool {
 }
 
 // The slot is this aircraft's, and has this flight. Without one, it's just past the last flight.
-spec fn is_slot_of(routing: Routing, tail: Str, flight: Text?, slot: Slot) -> Bool {
+pub spec fn is_slot_of(routing: Routing, tail: Str, flight: Text?, slot: Slot) -> Bool {
   rotation = routing.rotations.get(slot.aircraft) else return false
   routing.network.airframes[slot.aircraft].tail == tail and match flight {
     some(id) =>

@@ -1,7 +1,10 @@
-// Works out quickly how many minutes a swap would save, by timing only the flights that it reaches.
-// The ranking uses this to choose among many swaps, and makes those that it chooses in full.
+// Works out quickly how many minutes a swap or a cancellation would save, by timing only the
+// flights that it reaches. A ranking uses this to choose among many, and makes those that it
+// chooses in full.
 
 import graph { Graph }
+import ./cancellation { Run, flights_in }
+import ./curfew { clears_curfew }
 import ./network { AircraftIndex, FlightIndex }
 import ./plan { Plan, Times, crews_passed_on, times_on }
 import ./routing { Slot }
@@ -15,7 +18,7 @@ pub type Trial {
   // Each flight's position in the routing's order.
   ranks: List<u32>,
 
-  // The rest is scratch space. Between swaps the times are the plan's, and nothing is queued.
+  // The rest is scratch space. Between trials the times are the plan's, and nothing is queued.
   times: List<Times>,
   retimed: List<FlightIndex> = [],
   queued_ranks: Heap<u32> = Heap(),
@@ -46,11 +49,42 @@ pub fn Trial.minutes_saved(edit self, cut: Cut) -> Int {
     if flights_from(plan, slot).first() is some(flight) { @enqueue(flight) }
   }
 
+  @retime(flight => aircraft_after(plan, cut, flight))
+  @restore()
+}
+
+// Returns none unless cancelling the run would save minutes or clear a curfew. The old order serves
+// here too, since every flight that's waited for afterwards was waited for before, if not directly.
+pub fn Trial.minutes_saved_if_it_helps(edit self, run: Run) -> Int? {
+  plan = @plan
+  network = plan.routing.network
+  for flight in flights_in(plan, run) { @enqueue(flight) }
+  if plan.routing.rotations[run.aircraft].get(run.last + 1) is some(next) { @enqueue(next) }
+  @retime(flight => aircraft_without(plan, run, flight))
+
+  // The run's own entries are put back first, so that they aren't counted as new times.
+  var saved = 0, clears = false
+  for flight in flights_in(plan, run) {
+    leg = network.legs[flight]
+    @times[flight] = plan.times[flight]
+    saved += minutes_late(leg, plan.times[flight]) - leg.cancellation_cost
+    clears = clears or clears_curfew(network, flight, plan.times[flight], none)
+  }
+
+  clears = clears
+    or @retimed.any(flight => clears_curfew(network, flight, plan.times_of(flight), @times[flight]))
+  saved += @restore()
+  if saved > 0 or clears { saved } else { none }
+}
+
+// Times the queued flights again, and those that wait for any whose times change.
+fn Trial.retime(edit self, aircraft_of: fn(FlightIndex) -> (AircraftIndex, FlightIndex?)?) {
+  plan = @plan
   while @queued_ranks.pop((a, b) => a < b) is some(rank) {
     flight: FlightIndex = plan.routing.order[rank]
     @is_queued[flight] = false
 
-    times = match aircraft_after(plan, cut, flight) {
+    times = match aircraft_of(flight) {
       some((aircraft, inbound)) =>
         times_on(plan.routing, plan.progress, plan.first_open, @times, flight, aircraft, inbound)
       none => crews_passed_on(plan.routing, @times, flight)
@@ -64,7 +98,11 @@ pub fn Trial.minutes_saved(edit self, cut: Cut) -> Int {
       @enqueue(@followers.targets[edge])
     }
   }
+}
 
+// Puts the plan's times back, and returns the minutes that the new ones saved.
+fn Trial.restore(edit self) -> Int {
+  plan = @plan
   var saved = 0
   while @retimed.pop() is some(flight) {
     leg = plan.routing.network.legs[flight]
@@ -92,6 +130,17 @@ fn aircraft_after(plan: Plan, cut: Cut, flight: FlightIndex) -> (AircraftIndex, 
     if slot.aircraft == from.aircraft and slot.position >= from.position {
       return (to.aircraft, plan.routing.inbound(if slot == from { to } else { slot }))
     }
+  }
+
+  (slot.aircraft, plan.routing.inbound(slot))
+}
+
+// The same, once the run is cancelled.
+fn aircraft_without(plan: Plan, run: Run, flight: FlightIndex) -> (AircraftIndex, FlightIndex?)? {
+  var slot = try plan.routing.slots[flight]
+  if slot.aircraft == run.aircraft {
+    if run.first <= slot.position <= run.last { return none }
+    if slot.position == run.last + 1 { slot.position = run.first }
   }
 
   (slot.aircraft, plan.routing.inbound(slot))

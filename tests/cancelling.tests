@@ -156,3 +156,37 @@ test "a flight's swaps aren't ranked once it's cancelled, live or in the draft" 
   expect without_round_trip().swaps_for(Draft(), "103", 9) fails problem
     and problem == Problem(:cancelled, "103")
 }
+
+fn ranking(board: Board) -> List<(Cancellation, Int)> {
+  board.best_cancellations(Draft(), 9).map(each => (each.cancellation, each.minutes_saved))
+}
+
+test "the ranking has the cancellations that save minutes or clear a curfew, even at a cost" {
+  board = late_board()
+  expect ranking(board) == [
+    (round_trip, 265),
+    (of_ana("102", "104"), 85),
+    (of_ana("103", "104"), 60),
+    (of_ana("104", "104"), -30),
+  ]
+
+  for each in board.best_cancellations(Draft(), 9) {
+    expect each.curfews == CurfewChanges { cleared: [at_oslo] }
+  }
+
+  expect board.compare(cancelling(board, cancellation_of("PH-BOB", "201", "201"))).minutes_saved
+    == -35
+  expect board.best_cancellations(cancelling(board, round_trip), 9).is_empty()
+}
+
+test "a flight's own cost changes the ranking, and has to be in range" {
+  expect ranking(late_board(600)) == [
+    (of_ana("103", "104"), 60),
+    (of_ana("104", "104"), -30),
+    (round_trip, -155),
+    (of_ana("102", "104"), -335),
+  ]
+
+  cost = each(65_536, -1)
+  expect late_board(cost) fails Problem { reason: :span_out_of_range, subject: "102" }
+}

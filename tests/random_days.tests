@@ -1,6 +1,7 @@
 // Runs random days through both the library and the model.
 
 import random { Rng }
+import /core/cancellation_ranking { RankedCancellation }
 import /core/comparison { Comparison }
 import /core/draft { Draft, DraftStep }
 import /core/problem { Problem, Reason }
@@ -221,6 +222,7 @@ fn expect_refused(edit board: Board, edit draft: Draft, reason: Reason) {
   expect board.preview(draft) fails problem and problem.reason == reason
   expect board.best_swaps(draft, 1) fails problem and problem.reason == reason
   expect board.swaps_for(draft, swap.flight, 1) fails problem and problem.reason == reason
+  expect board.best_cancellations(draft, 1) fails problem and problem.reason == reason
   expect board.accept(draft) fails problem and problem.reason == reason
 }
 
@@ -255,7 +257,7 @@ test "three controllers' drafts agree with the model while all are open" (seed: 
   expect board.timeline() == live.timeline()
 }
 
-test "the ranking has just the swaps that trying them all would find" (seed: u64) {
+test "the rankings have just the steps that trying them all would find" (seed: u64) {
   var rng = random.new(seed)
   var model = random_day(edit rng)
   var board = Board(model.schedule)
@@ -272,7 +274,27 @@ test "the ranking has just the swaps that trying them all would find" (seed: u64
   expect_rankings(board, draft, model)
 }
 
+// Every possible cancellation that helps, in the order that they should be ranked.
+fn helpful_cancellations(model: Model) -> List<RankedCancellation> {
+  model.all_cancellations()
+    .filter_map(each => (each, model.compared_with(try model.without(each))))
+    .filter(((_, made)) => made.minutes_saved > 0 or not made.curfews.cleared.is_empty())
+    .sorted_by(((each, made)) => {
+      place = model.schedule.flights.find_where(flight => flight.id == each.first_flight)
+      (-made.minutes_saved, made.cancelled.size, place else panic("a known flight"))
+    })
+    .map(((cancellation, made)) => RankedCancellation {
+      cancellation,
+      minutes_saved: made.minutes_saved,
+      curfews: made.curfews,
+    })
+}
+
 fn expect_rankings(board: Board, draft: Draft, model: Model) {
+  helpful = helpful_cancellations(model)
+  expect board.best_cancellations(draft, 1000) == helpful
+  expect board.best_cancellations(draft, 2) == helpful.first_items(2)
+
   possible = savings(model)
   best = board.best_swaps(draft, 1000)
   expect_ranking(best, model, possible.filter(((_, saved)) => saved > 0))
@@ -352,10 +374,17 @@ test "times and rankings agree with the model as a day goes by with lost message
 
     var draft = Draft()
     expect_rankings(board, draft, model)
-    best = board.best_swaps(draft, 1).first() else continue
-    _ = board.try_swap(edit draft, best.swap)
-    expect board.accept(draft).minutes_saved == best.minutes_saved
-    model = model.swapped(best.swap) else panic("a possible swap")
+    best = if rng.below(4) == 0 {
+      board.best_cancellations(draft, 1)
+        .map(each => (DraftStep.cancellation(each.cancellation), each.minutes_saved))
+    } else {
+      board.best_swaps(draft, 1).map(each => (DraftStep.swap(each.swap), each.minutes_saved))
+    }
+
+    (step, minutes_saved) = best.first() else continue
+    _ = try_step(board, edit draft, step)
+    expect board.accept(draft).minutes_saved == minutes_saved
+    model = model.after(step) else panic("a possible step")
   }
 
   expect board.timeline() == model.timeline()
