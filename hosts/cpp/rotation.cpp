@@ -111,6 +111,14 @@ class Lender {
     };
   }
 
+  rotation_Cancellation lend(const Cancellation &cancellation) {
+    return {
+        .aircraft = lend(cancellation.aircraft),
+        .first_flight = lend(cancellation.first_flight),
+        .last_flight = lend(cancellation.last_flight),
+    };
+  }
+
   // The list's capacity is left at 0, which tells the library that it's only lent.
   template <class List, class Item>
   List list(const std::vector<Item> &items) {
@@ -170,8 +178,22 @@ Swap copy(const rotation_Swap &swap) {
   };
 }
 
+Cancellation copy(const rotation_Cancellation &cancellation) {
+  return {
+      .aircraft = copy(cancellation.aircraft),
+      .first_flight = copy(cancellation.first_flight),
+      .last_flight = copy(cancellation.last_flight),
+  };
+}
+
+DraftStep copy(const rotation_DraftStep &step) {
+  if (step.kind == rotation_DraftStep_swap) return copy(step.swap);
+  return copy(step.cancellation);
+}
+
 TimelineRow copy(const rotation_TimelineRow &row);
 RankedSwap copy(const rotation_RankedSwap &ranked);
+RankedCancellation copy(const rotation_RankedCancellation &ranked);
 
 template <class List>
 auto copy_all(const List &list) {
@@ -194,12 +216,22 @@ Comparison copy(const rotation_Comparison &comparison) {
       .minutes_saved = comparison.minutes_saved,
       .changes = copy_all(comparison.changes),
       .curfews = copy(comparison.curfews),
+      .cancelled = copy_all(comparison.cancelled),
+      .may_lack_crew = copy_all(comparison.may_lack_crew),
   };
 }
 
 RankedSwap copy(const rotation_RankedSwap &ranked) {
   return {
       .swap = copy(ranked.swap),
+      .minutes_saved = ranked.minutes_saved,
+      .curfews = copy(ranked.curfews),
+  };
+}
+
+RankedCancellation copy(const rotation_RankedCancellation &ranked) {
+  return {
+      .cancellation = copy(ranked.cancellation),
       .minutes_saved = ranked.minutes_saved,
       .curfews = copy(ranked.curfews),
   };
@@ -270,6 +302,12 @@ Draft::Draft() : handle_(nullptr, destroy<rotation_Draft, rotation_drop_Draft>) 
   handle_.reset(new rotation_Draft(draft));
 }
 
+std::vector<DraftStep> Draft::steps() const {
+  rotation_DraftStepList steps;
+  check_returned(rotation_try_Draft_steps(nullptr, usable(handle_), &steps));
+  return take_all(steps, rotation_drop_DraftStepList);
+}
+
 std::vector<Swap> Draft::swaps() const {
   rotation_SwapList swaps;
   check_returned(rotation_try_Draft_swaps(nullptr, usable(handle_), &swaps));
@@ -320,6 +358,15 @@ Comparison Board::try_swap(Draft &draft, const Swap &swap) const {
   return take(check_accepted(result).ok, rotation_drop_Comparison);
 }
 
+Comparison Board::try_cancellation(Draft &draft, const Cancellation &cancellation) const {
+  rotation_Cancellation lent = Lender().lend(cancellation);
+  rotation_ComparisonOrProblem result;
+  check_returned(rotation_try_Board_try_cancellation(nullptr, usable(handle_),
+                                                     usable(draft.handle_), &lent, &result),
+                 draft.handle_);
+  return take(check_accepted(result).ok, rotation_drop_Comparison);
+}
+
 Comparison Board::compare(const Draft &draft) const {
   rotation_ComparisonOrProblem result;
   check_returned(
@@ -332,6 +379,13 @@ std::vector<TimelineRow> Board::preview(const Draft &draft) const {
   check_returned(
       rotation_try_Board_preview(nullptr, usable(handle_), usable(draft.handle_), &result));
   return take_all(check_accepted(result).ok, rotation_drop_TimelineRowList);
+}
+
+std::vector<std::string> Board::cancelled_flights(const Draft &draft) const {
+  rotation_TextListOrProblem result;
+  check_returned(rotation_try_Board_cancelled_flights(nullptr, usable(handle_),
+                                                      usable(draft.handle_), &result));
+  return take_all(check_accepted(result).ok, rotation_drop_TextList);
 }
 
 std::vector<RankedSwap> Board::best_swaps(const Draft &draft, std::uint32_t limit) const {
@@ -348,6 +402,14 @@ std::vector<RankedSwap> Board::swaps_for(const Draft &draft, const std::string &
   check_returned(rotation_try_Board_swaps_for(nullptr, usable(handle_), usable(draft.handle_),
                                               {id.data, id.size}, limit, &result));
   return take_all(check_accepted(result).ok, rotation_drop_RankedSwapList);
+}
+
+std::vector<RankedCancellation> Board::best_cancellations(const Draft &draft,
+                                                          std::uint32_t limit) const {
+  rotation_RankedCancellationListOrProblem result;
+  check_returned(rotation_try_Board_best_cancellations(nullptr, usable(handle_),
+                                                       usable(draft.handle_), limit, &result));
+  return take_all(check_accepted(result).ok, rotation_drop_RankedCancellationList);
 }
 
 Comparison Board::accept(const Draft &draft) {

@@ -9,6 +9,7 @@
 #include <optional>
 #include <stdexcept>
 #include <string>
+#include <variant>
 #include <vector>
 
 // Otherwise GCC warns about each class that holds one of the C header's hidden types.
@@ -81,6 +82,8 @@ enum class Event : rotation_Event {
 //
 // A current minute also replaces the last one, even if it's earlier. No estimate, live or in a
 // draft, is before it, except on a flight whose aircraft has left on a later one.
+//
+// A cancelled flight's delay is accepted and changes nothing. Its other reports are refused.
 struct Report {
   // A tail for `aircraft_delayed`, ignored for `current_minute`, and otherwise a flight's id.
   std::string subject;
@@ -121,9 +124,14 @@ struct CurfewChanges {
 };
 
 struct Comparison {
-  Minutes minutes_saved;        // The fall in the total of `minutes_late`. A rise is negative.
-  std::vector<Change> changes;  // Each flight whose times or aircraft differ.
+  // The fall in the total of `minutes_late`, in which a cancelled flight counts as its cost. A rise
+  // is negative.
+  Minutes minutes_saved;
+  std::vector<Change> changes;  // Each uncancelled flight whose times or aircraft differ.
   CurfewChanges curfews;
+  // The newly cancelled flights, and the uncancelled ones whose crew was to arrive on one of those,
+  // and may be stranded. Both are in the schedule's order.
+  std::vector<std::string> cancelled = {}, may_lack_crew = {};
 };
 
 // `other_aircraft` takes over `flight` and all that `aircraft` had after it. In return, `aircraft`
@@ -142,6 +150,23 @@ struct RankedSwap {
   CurfewChanges curfews;
 };
 
+// Cancels the aircraft's flights from `first_flight` to `last_flight`, which may be the same. It
+// can't have left on the first or any later one, and its next has to leave from where it then is.
+// A flight whose crew was to arrive on a cancelled one waits for those that were to bring it a crew.
+struct Cancellation {
+  std::string aircraft, first_flight, last_flight;
+
+  bool operator==(const Cancellation &) const = default;
+};
+
+struct RankedCancellation {
+  Cancellation cancellation;
+  Minutes minutes_saved;
+  CurfewChanges curfews;
+};
+
+using DraftStep = std::variant<Swap, Cancellation>;
+
 // The call was refused, and changed nothing. Nor does one that throws std::invalid_argument, which
 // means that a name isn't UTF-8, or that an event isn't one of Event's.
 struct Refused : std::runtime_error {
@@ -157,15 +182,20 @@ struct Stopped : std::runtime_error {
   using std::runtime_error::runtime_error;
 };
 
-// Swaps that a controller is trying. They're applied afresh to the live plan whenever the draft is
-// used, so it follows the feeds. It's refused once its swaps can no longer be made as they were.
+// Swaps and cancellations that a controller is trying, each on what the earlier ones left. They're
+// applied afresh to the live plan whenever the draft is used, so it follows the feeds. It's refused
+// once they can no longer be made as they were.
 class Draft {
  public:
   Draft();
 
+  // Returns the swaps and cancellations, in order.
+  std::vector<DraftStep> steps() const;
+
+  // Like `steps`, without the cancellations.
   std::vector<Swap> swaps() const;
 
-  // Removes the latest swap. Returns false if there was none.
+  // Removes the latest step, of either kind. Returns false if there was none.
   bool undo();
 
  private:
@@ -191,11 +221,18 @@ class Board {
   // Adds a swap to the draft, and compares the whole draft with the live plan.
   Comparison try_swap(Draft &draft, const Swap &swap) const;
 
+  // The same, for a cancellation.
+  Comparison try_cancellation(Draft &draft, const Cancellation &cancellation) const;
+
   // Compares a draft with the live plan as it is now.
   Comparison compare(const Draft &draft) const;
 
   // Returns the timeline that accepting the draft now would give.
   std::vector<TimelineRow> preview(const Draft &draft) const;
+
+  // Returns the cancelled flights, live or with a draft, in the schedule's order. They aren't in
+  // the timeline.
+  std::vector<std::string> cancelled_flights(const Draft &draft = Draft()) const;
 
   // Returns up to `limit` swaps that would save minutes if they were added to the draft, best
   // first. Each is measured by itself, and takes about as long to list as a call of `try_swap`.
@@ -205,7 +242,12 @@ class Board {
   std::vector<RankedSwap> swaps_for(const Draft &draft, const std::string &flight,
                                     std::uint32_t limit) const;
 
-  // Makes all of a draft's swaps live, or none of them, and returns what they changed. It takes a
+  // Like `best_swaps`, for the cancellations that would save minutes or clear a curfew, even at a
+  // cost. Of two that save the same, the one that cancels fewer flights comes first, and then the
+  // one whose first flight the schedule lists first.
+  std::vector<RankedCancellation> best_cancellations(const Draft &draft, std::uint32_t limit) const;
+
+  // Makes all of a draft's steps live, or none of them, and returns what they changed. It takes a
   // draft that has got worse since it was tried, so call `compare` just before.
   Comparison accept(const Draft &draft);
 

@@ -129,6 +129,44 @@ void a_swap_warns_of_a_departure_in_closing_hours() {
   }
 }
 
+void the_best_cancellation_is_tried_and_accepted() {
+  using Ids = std::vector<std::string>;
+  Board board(day());
+  board.report({{"A1", Event::flight_delayed, 400}});
+
+  Draft draft;
+  RankedCancellation best = board.best_cancellations(draft, 1).at(0);
+  CHECK(best.cancellation == Cancellation{"A", "A1", "A2"} && best.curfews.cleared.size() == 3);
+  CHECK(best.minutes_saved == 300 + 290 + 280 + 195 - 2 * 180);
+
+  Swap swap{"B", "B1", "SPARE"};
+  board.try_swap(draft, swap);
+  Comparison tried = board.try_cancellation(draft, best.cancellation);
+  CHECK(tried.minutes_saved == best.minutes_saved && tried.changes.size() == 2);
+  CHECK(tried.cancelled == Ids{"A1", "A2"} && tried.may_lack_crew == Ids{"B1"});
+  CHECK(draft.steps() == std::vector<DraftStep>{swap, best.cancellation});
+  CHECK(draft.swaps() == std::vector{swap});
+  CHECK(board.cancelled_flights(draft) == tried.cancelled && board.cancelled_flights().empty());
+
+  board.accept(draft);
+  CHECK(board.cancelled_flights() == tried.cancelled && board.timeline()[0].flights.size() == 1);
+  auto refused = thrown<Refused>([&] { board.report({{"A2", Event::departed, 200}}); });
+  CHECK(refused && refused->reason == rotation_Reason_cancelled);
+  CHECK(std::string(refused->what()) == "A2 is cancelled");
+}
+
+void a_flight_has_its_own_cost_or_the_usual_one() {
+  auto saving = [](std::optional<Minutes> cost) {
+    Schedule schedule = day();
+    schedule.flights[2].cancellation_cost = cost;
+    Draft draft;
+    return Board(schedule).try_cancellation(draft, {"A", "A3", "A3"}).minutes_saved;
+  };
+
+  CHECK(saving(std::nullopt) == -180 && saving(0) == 0 && saving(65'535) == -65'535);
+  CHECK(thrown<Refused>([&] { saving(-1); }) && thrown<Refused>([&] { saving(65'536); }));
+}
+
 void every_call_refuses_a_draft_that_is_out_of_date() {
   Board board(day());
   Draft draft;
@@ -136,6 +174,9 @@ void every_call_refuses_a_draft_that_is_out_of_date() {
   board.accept(draft);
 
   CHECK(thrown<Refused>([&] { board.try_swap(draft, {"A", "A1", "B", "B1"}); }));
+  CHECK(thrown<Refused>([&] { board.try_cancellation(draft, {"B", "B1", "B1"}); }));
+  CHECK(thrown<Refused>([&] { board.cancelled_flights(draft); }));
+  CHECK(thrown<Refused>([&] { board.best_cancellations(draft, 1); }));
   CHECK(thrown<Refused>([&] { board.compare(draft); }));
   CHECK(thrown<Refused>([&] { board.preview(draft); }));
   CHECK(thrown<Refused>([&] { board.best_swaps(draft, 1); }));
@@ -190,6 +231,11 @@ void no_argument_loses_a_board_or_a_draft() {
       CHECK(survives([&] { board.try_swap(draft, swap); }));
     }
 
+    for (const Cancellation &each : {Cancellation{name, "A1", "A2"}, Cancellation{"A", name, "A2"},
+                                     Cancellation{"A", "A1", name}}) {
+      CHECK(survives([&] { board.try_cancellation(draft, each); }));
+    }
+
     for (int event = 0; event <= UINT8_MAX; event++) {
       for (Minutes minute : {INT64_MIN, Minutes{INT32_MIN}, Minutes{INT32_MAX}, INT64_MAX}) {
         CHECK(survives([&] { board.report({{name, Event(event), minute}}); }));
@@ -228,6 +274,8 @@ int main() {
   a_report_returns_what_it_changed();
   the_best_swap_is_tried_and_accepted();
   a_swap_warns_of_a_departure_in_closing_hours();
+  the_best_cancellation_is_tried_and_accepted();
+  a_flight_has_its_own_cost_or_the_usual_one();
   every_call_refuses_a_draft_that_is_out_of_date();
   a_draft_outlives_its_board();
   a_refusal_says_why();
