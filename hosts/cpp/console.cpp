@@ -1,4 +1,5 @@
 // A small caller. One morning flight runs late, the evening breaks a curfew, and a swap mends it.
+// Then an aircraft breaks down, and a round trip is cancelled.
 #include <cstdio>
 
 #include "rotation.hpp"
@@ -49,11 +50,28 @@ void show(const char *title, const Board &board) {
     std::printf("\n");
   }
 
+  for (const std::string &flight : board.cancelled_flights()) {
+    std::printf("  Cancelled: %s\n", flight.c_str());
+  }
+
   for (const BrokenCurfew &broken : board.broken_curfews()) {
     std::printf("  Curfew: %s %s %s at %s\n", broken.flight.c_str(),
                 broken.movement == Movement::arrival ? "reaches" : "leaves", broken.airport.c_str(),
                 clock_time(broken.minute).c_str());
   }
+}
+
+void show_effect(Minutes minutes_saved, const CurfewChanges &curfews) {
+  std::printf(": saves %d minutes", int(minutes_saved));
+  for (const BrokenCurfew &each : curfews.cleared) {
+    std::printf(", clears the curfew at %s", each.airport.c_str());
+  }
+
+  for (const BrokenCurfew &each : curfews.broken) {
+    std::printf(", breaks the curfew at %s", each.airport.c_str());
+  }
+
+  std::printf("\n");
 }
 
 void show(const RankedSwap &ranked) {
@@ -63,16 +81,14 @@ void show(const RankedSwap &ranked) {
     std::printf(", and %s from %s", swap.aircraft.c_str(), swap.other_flight->c_str());
   }
 
-  std::printf(": saves %d minutes", int(ranked.minutes_saved));
-  for (const BrokenCurfew &each : ranked.curfews.cleared) {
-    std::printf(", clears the curfew at %s", each.airport.c_str());
-  }
+  show_effect(ranked.minutes_saved, ranked.curfews);
+}
 
-  for (const BrokenCurfew &each : ranked.curfews.broken) {
-    std::printf(", breaks the curfew at %s", each.airport.c_str());
-  }
-
-  std::printf("\n");
+void show(const RankedCancellation &ranked) {
+  const Cancellation &run = ranked.cancellation;
+  std::printf("  %s drops %s to %s", run.aircraft.c_str(), run.first_flight.c_str(),
+              run.last_flight.c_str());
+  show_effect(ranked.minutes_saved, ranked.curfews);
 }
 
 }  // namespace
@@ -101,6 +117,25 @@ int main() try {
   board.try_swap(draft, best[0].swap);
   board.accept(draft);
   show("After the first is accepted", board);
+
+  board.report({{"101", Event::landed, at(11, 55)},
+                {"102", Event::departed, at(12, 30)},
+                {"202", Event::landed, at(13, 20)},
+                {"PH-BOB", Event::aircraft_delayed, at(18, 30)},
+                {"", Event::current_minute, at(13, 30)}});
+  show("At 13:30, with PH-BOB grounded until 18:30", board);
+
+  Draft cuts;
+  std::printf("The best cancellations\n");
+  for (const RankedCancellation &ranked : board.best_cancellations(cuts, 3)) show(ranked);
+
+  Comparison tried = board.try_cancellation(cuts, {"PH-BOB", "103", "104"});
+  for (const std::string &flight : tried.may_lack_crew) {
+    std::printf("Without the round trip to OSL, %s may lack its crew\n", flight.c_str());
+  }
+
+  board.accept(cuts);
+  show("After that round trip is cancelled", board);
 } catch (const Refused &refused) {
   std::fprintf(stderr, "Refused: %s\n", refused.what());
   return 1;

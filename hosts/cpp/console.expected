@@ -19,3 +19,19 @@ After the first is accepted
   PH-ANA  101 08:45 (+115)  102 12:30 (+110)  203 16:10 (+20)
   PH-BOB  201 08:00  202 11:00  103 14:25  104 16:55  105 19:30
   PH-CAS  301 15:00  302 20:15
+At 13:30, with PH-BOB grounded until 18:30
+  PH-ANA  101 08:45 (+115)  102 12:30 (+110)  203 16:10 (+20)
+  PH-BOB  201 08:00  202 11:00  103 18:30 (+245)  104 20:55 (+240)  105 23:25 (+235)
+  PH-CAS  301 15:00  302 23:30 (+195)
+  Curfew: 105 reaches ZRH at 00:55
+The best cancellations
+  PH-BOB drops 103 to 104: saves 555 minutes, clears the curfew at ZRH
+  PH-BOB drops 103 to 105: saves 375 minutes, clears the curfew at ZRH
+  PH-BOB drops 104 to 105: saves 310 minutes, clears the curfew at ZRH
+Without the round trip to OSL, 302 may lack its crew
+After that round trip is cancelled
+  PH-ANA  101 08:45 (+115)  102 12:30 (+110)  203 16:10 (+20)
+  PH-BOB  201 08:00  202 11:00  105 19:30
+  PH-CAS  301 15:00  302 20:15
+  Cancelled: 103
+  Cancelled: 104
