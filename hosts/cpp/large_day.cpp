@@ -3,6 +3,7 @@
 //     dist/large_day [AIRCRAFT] [HUBS]
 #include <algorithm>
 #include <chrono>
+#include <ctime>
 #include <map>
 #include <random>
 
@@ -145,6 +146,34 @@ void check_ranking(const Board &board) {
   CHECK(std::ranges::equal(ranking, expected, {}, &RankedSwap::minutes_saved));
 }
 
+// Like `savings_by_trying_all`, for the cancellations that save minutes or clear a curfew.
+std::vector<Minutes> savings_by_cancelling_all(const Board &board) {
+  std::vector<Minutes> savings;
+  for (const TimelineRow &row : board.timeline()) {
+    for (const FlightTimes &first : row.flights) {
+      for (const FlightTimes &last : row.flights) {
+        Draft draft;
+        thrown<Refused>([&] {
+          auto tried = board.try_cancellation(draft, {row.aircraft, first.flight, last.flight});
+          if (tried.minutes_saved <= 0 && tried.curfews.cleared.empty()) return;
+          savings.push_back(tried.minutes_saved);
+        });
+      }
+    }
+  }
+
+  std::ranges::sort(savings, std::greater());
+  return savings;
+}
+
+void check_cancellation_ranking(const Board &board) {
+  auto expected = savings_by_cancelling_all(board);
+  auto ranking = board.best_cancellations(Draft(), UINT32_MAX);
+  std::printf("%zu cancellations help at a busy hub\n", expected.size());
+  CHECK(expected.size() > 10 && expected.front() > 0 && expected.back() < 0);
+  CHECK(std::ranges::equal(ranking, expected, {}, &RankedCancellation::minutes_saved));
+}
+
 // The model's random days have four aircraft, so they'd miss a search that gives up at a busy hub.
 void check_busy_hub() {
   Schedule schedule = large_day(100, 1);
@@ -155,6 +184,25 @@ void check_busy_hub() {
 
   board.report(feed_until(board, 9 * 60));
   check_ranking(board);
+  check_cancellation_ranking(board);
+
+  Draft draft;
+  for (int i = 0; i < 4; i++) {
+    board.try_cancellation(draft, board.best_cancellations(draft, 1).at(0).cancellation);
+  }
+
+  board.accept(draft);
+  check_ranking(board);
+  check_cancellation_ranking(board);
+}
+
+// This goes by processor time, so that a busy machine can't fail it.
+void check_cancellations_rank_no_slower(const Board &board) {
+  std::clock_t start = std::clock();
+  board.best_swaps(Draft(), 20);
+  std::clock_t middle = std::clock();
+  auto best = timed("cancellations", [&] { return board.best_cancellations(Draft(), 20); });
+  CHECK(best.size() == 20 && std::clock() - middle <= middle - start);
 }
 
 // One aircraft with the longest flights and turnarounds allowed, and all of them due at once.
@@ -181,6 +229,18 @@ void check_long_chain() {
   Report last_minute{"", Event::current_minute, INT32_MAX};
   Comparison slipped = timed("a chain's minute", [&] { return board.report({last_minute}); });
   CHECK(slipped.minutes_saved == -(count - middle) * UINT32_MAX);
+
+  // One crew was to fly them all. Only the ends are kept, so it's passed on through all the rest.
+  for (int i = 1; i < count; i++) {
+    instant.crew_connections.push_back({std::to_string(i - 1), std::to_string(i), longest});
+  }
+
+  Board crewed(instant);
+  Draft draft;
+  Cancellation all_between{"T", "1", std::to_string(count - 2)};
+  auto cut = timed("a chain's cut", [&] { return crewed.try_cancellation(draft, all_between); });
+  CHECK(std::ssize(cut.cancelled) == count - 2 && cut.may_lack_crew.size() == 1);
+  CHECK(cut.changes.size() == 1 && cut.changes[0].after.departure == INT32_MIN + longest);
 }
 
 }  // namespace
@@ -202,6 +262,8 @@ int main(int argc, char **argv) {
   Minutes delay = timed("timeline", [&] { return total_delay(board); });
   CHECK(!timed("broken_curfews", [&] { return board.broken_curfews(); }).empty());
 
+  check_cancellations_rank_no_slower(board);
+
   Draft draft;
   auto best = timed("best_swaps", [&] { return board.best_swaps(draft, 20); });
   CHECK(best.size() == 20);
@@ -222,6 +284,7 @@ int main(int argc, char **argv) {
   auto tick = timed("one minute", [&] { return board.report({{"", Event::current_minute, 541}}); });
   CHECK(tick.minutes_saved < 0 && tick.minutes_saved == -std::ssize(tick.changes));
   CHECK(timed("best_swaps then", [&] { return board.best_swaps(Draft(), 20); }).size() == 20);
+  check_cancellations_rank_no_slower(board);
 
   check_long_chain();
 }
