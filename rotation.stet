@@ -10,12 +10,13 @@ import ./core/history { is_possible_history }
 import ./core/network { is_network_of }
 import ./core/plan { Plan, keeps_recorded_times }
 import ./core/problem { Problem }
-import ./core/progress { Report, is_progress_of, is_recorded, no_cancelled_flight_left }
+import ./core/progress { Report, is_progress_of, is_recorded }
 import ./core/ranking { RankedSwap, does_what_it_says, is_best_first }
 import ./core/routing { cancelled_in, is_routing_of }
 import ./core/rules {
-  obeys_rules, shows_no_past_estimate, shows_possible_history, timeline_obeys_rules,
-  timeline_shows_history, timeline_shows_no_past,
+  accounts_for_each_flight, obeys_rules, shows_no_past_estimate, shows_possible_history,
+  timeline_accounts_for_each_flight, timeline_obeys_rules, timeline_shows_history,
+  timeline_shows_no_past,
 }
 import ./core/schedule { Schedule }
 import ./core/swap { Swap, keeps_history }
@@ -33,7 +34,6 @@ pub type Board {
   claim is_network_of(@live.routing.network, @schedule)
   claim is_progress_of(@live.progress, @live.routing.network, @reports)
   claim is_possible_history(@live.routing, @live.progress)
-  claim no_cancelled_flight_left(@live.routing, @live.progress.flights)
   claim every method { identical(@schedule, (old self).schedule) }
   claim every method except [report] { identical(@reports, (old self).reports) }
   // A recorded actual time never moves.
@@ -57,6 +57,10 @@ export fn Board.timeline(self) -> List<TimelineRow> {
   claim shows_possible_history(result) by { timeline_shows_history(result, @live) }
   claim obeys_rules(result, @schedule, @reports) by {
     timeline_obeys_rules(result, @live, @schedule, @reports)
+  }
+
+  claim accounts_for_each_flight(result, cancelled_in(@live.routing), @schedule, @reports) by {
+    timeline_accounts_for_each_flight(result, @live, @schedule, @reports)
   }
 
   claim shows_no_past_estimate(result, @reports) by {
@@ -145,6 +149,17 @@ export fn Board.preview(self, draft: Draft) -> List<TimelineRow> fails Problem {
 
   claim if succeeds { obeys_rules(result, @schedule, @reports) } by {
     timeline_obeys_rules(result, draft.applied_to(@live), @schedule, @reports)
+  }
+
+  claim if succeeds {
+    accounts_for_each_flight(
+      result,
+      cancelled_in(draft.applied_to(@live).routing),
+      @schedule,
+      @reports,
+    )
+  } by {
+    timeline_accounts_for_each_flight(result, draft.applied_to(@live), @schedule, @reports)
   }
 
   claim if succeeds { shows_no_past_estimate(result, @reports) } by {

@@ -1,10 +1,15 @@
 // An aircraft gives up a run of its flights, and nothing flies them.
 
+part proofs/cancellation
+
 import ./network { AircraftIndex, FlightIndex }
 import ./plan { Plan }
 import ./problem { Problem }
 import ./routing { Routing, Slot, assigned_to }
-import ./swap { check_none_departed, find_slot, is_slot_of, keeps_history, position_of }
+import ./swap {
+  check_none_departed, find_slot, is_found_by_name, is_found_by_tail, is_slot_of, keeps_history,
+  position_of,
+}
 
 // The aircraft's flights from `first_flight` to `last_flight`, which may be the same.
 pub data Cancellation { aircraft: Text, first_flight: Text, last_flight: Text }
@@ -53,10 +58,16 @@ pub fn with_cancellation(plan: Plan, cancellation: Cancellation) -> Plan fails P
 
   var rotations = copy plan.routing.rotations
   rotations[run.aircraft].remove_range(run.first, run.last + 1)
-  Plan(Routing(plan.routing.network, rotations), copy plan.progress)
+  after = Plan(Routing(plan.routing.network, rotations), copy plan.progress)
+  proof removal_makes_cancellation(plan.routing, cancellation, run, after.routing)
+  after
 }
 
 fn find_run(plan: Plan, cancellation: Cancellation) -> Run fails Problem {
+  claim if succeeds {
+    is_run_of(plan.routing, cancellation, result) and result.first <= result.last
+  }
+
   plan.routing.check_not_cancelled(cancellation.first_flight)
   plan.routing.check_not_cancelled(cancellation.last_flight)
 

@@ -1,7 +1,7 @@
 // Finds the cancellations that would help, and ranks them by the minutes that they'd save.
 
 import ./cancellation {
-  Cancellation, Run, count_cancelled, flights_in, is_run_of, with_cancellation,
+  Cancellation, Run, count_cancelled, flights_in, has_size_of_run, is_run_of, with_cancellation,
 }
 import ./comparison { CurfewChanges, are_curfew_changes, compare, minutes_saved_by }
 import ./plan { Plan }
@@ -82,17 +82,28 @@ fn ranked(plan: Plan, take candidates: List<Candidate>, limit: Size) -> List<Ran
   })
 
   var best = List<RankedCancellation>()
-  for candidate in candidates.first_items(limit) {
+  for at, candidate in candidates.first_items(limit) {
+    invariant best.size == at and is_most_saved_first(plan, best)
+    invariant every i, each in best { is_listed_as(plan, candidates[i], each) }
+
     listed = tried(plan, named(plan, candidate.run))
     helps = listed.minutes_saved > 0 or not listed.curfews.cleared.is_empty()
     if not helps or listed.minutes_saved != candidate.minutes_saved {
       panic("a trial does what the full cancellation does, or the ranking would be wrong")
     }
 
+    proof has_size_of_run(plan.routing, listed.cancellation, candidate.run)
     best.push(listed)
   }
 
   best
+}
+
+spec fn is_listed_as(plan: Plan, candidate: Candidate, listed: RankedCancellation) -> Bool {
+  flights = flights_in(plan, candidate.run)
+  listed.minutes_saved == candidate.minutes_saved
+    and count_cancelled(plan.routing, listed.cancellation) == flights.size
+    and place_in_schedule(plan, listed) == flights.first()
 }
 
 // Makes the cancellation just as a draft would, so that the two can't disagree.

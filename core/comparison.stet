@@ -34,6 +34,7 @@ pub fn compare(before: Plan, after: Plan) -> Comparison {
   for flight in 0..before.times.size {
     invariant shows_changes(changes, before, after, changed_flights(before, after, flight))
     invariant cancelled == newly_cancelled(before, after, flight)
+    invariant if cancelled.is_empty() { cancels_none(before, after, flight) }
     invariant curfews.broken == new_curfews(before, after, flight)
     invariant curfews.cleared == new_curfews(after, before, flight)
 
@@ -54,6 +55,7 @@ pub fn compare(before: Plan, after: Plan) -> Comparison {
     }
   }
 
+  proof only_cancelling_risks_a_crew(before, after, before.times.size)
   may_lack_crew = if cancelled.is_empty() { [] } else { find_crews_at_risk(before, after) }
   Comparison { minutes_saved, changes, curfews, cancelled, may_lack_crew }
 }
@@ -138,6 +140,19 @@ spec fn crews_at_risk(before: Plan, after: Plan, count: Int) -> [Text] {
   is_at_risk = after.routing.slots[count - 1] is not none
     and any crew in leg.crews { is_newly_cancelled(before, after, crew.flight) }
   if is_at_risk { earlier + [leg.id] } else { earlier }
+}
+
+spec fn cancels_none(before: Plan, after: Plan, count: Int) -> Bool {
+  every flight in 0..count { not is_newly_cancelled(before, after, flight) }
+}
+
+proof fn only_cancelling_risks_a_crew(before: Plan, after: Plan, count: Int) {
+  decreases count
+  claim if cancels_none(before, after, before.times.size) {
+    crews_at_risk(before, after, count).is_empty()
+  }
+
+  if count > 0 { only_cancelling_risks_a_crew(before, after, count - 1) }
 }
 
 spec fn shows_changes(changes: [Change], before: Plan, after: Plan, flights: [Int]) -> Bool {

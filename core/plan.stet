@@ -5,7 +5,7 @@ import ./history {
 }
 import ./network { AircraftIndex, FlightIndex }
 import ./problem { Problem }
-import ./progress { Progress, Report, is_recorded, keeps_actual_times }
+import ./progress { Progress, Report, is_recorded, keeps_actual_times, no_cancelled_flight_left }
 import ./routing { Routing, is_routing_of }
 import ./schedule { Schedule }
 
@@ -24,12 +24,26 @@ pub type Plan {
   pub readonly times: List<Times>,
   // For each aircraft, the position just past its last recorded departure, or 0 if it has none.
   pub readonly first_open: List<Size>,
+  // How many flights were timed before each. Only proofs read it, to follow crews back.
+  pub readonly ranks: ProofOnly<List<Int>>,
 }
   claim fits(@routing, @progress, @times)
+  claim no_cancelled_flight_left(@routing, @progress.flights)
   claim are_first_open(@routing, @progress, @first_open)
   claim every flight in 0..@times.size {
     are_right_times(@routing, @progress, @times, flight, @times[flight])
   }
+
+  claim @ranks.size == @times.size and every flight in 0..@times.size {
+    follows_its_crews(@routing, @ranks, flight) and @ranks[flight] < @times.size
+  }
+
+spec fn follows_its_crews(routing: Routing, ranks: [Int], flight: Int) -> Bool {
+  require ranks.size == routing.slots.size, 0 <= flight < ranks.size
+
+  ranks[flight] >= 0
+    and every crew in routing.network.legs[flight].crews { ranks[crew.flight] < ranks[flight] }
+}
 
 pub spec fn fits(routing: Routing, progress: Progress, times: [Times]) -> Bool {
   times.size == routing.slots.size
@@ -111,13 +125,15 @@ pub spec fn may_depart(
 pub fn Plan.new(take routing: Routing, take progress: Progress) -> Plan {
   require progress.flights.size == routing.slots.size
   require progress.aircraft_ready.size == routing.rotations.size
+  proved require no_cancelled_flight_left(routing, progress.flights)
   claim identical(result.routing, routing) and identical(result.progress, progress)
 
   count = routing.slots.size
   first_open = first_open_positions(routing, progress)
   var times = List.filled(count, Times { departure: 0, arrival: 0 })
   var is_timed = List.filled(count, false)
-  for flight in routing.order {
+  spec var ranks = List.filled(count, 0)
+  for rank, flight in routing.order {
     // A flight is timed after all that it waits for, so no later flight can make its times wrong.
     invariant every done in 0..count {
       if is_timed[done] { waits_only_for(routing, is_timed, done) }
@@ -125,6 +141,12 @@ pub fn Plan.new(take routing: Routing, take progress: Progress) -> Plan {
 
     invariant every done in 0..count {
       if is_timed[done] { are_right_times(routing, progress, times, done, times[done]) }
+    }
+
+    invariant ranks.size == count and every done in 0..count {
+      if is_timed[done] {
+        follows_its_crews(routing, ranks, done) and ranks[done] < rank
+      }
     }
 
     if is_timed[flight] or not is_ready_to_time(routing, is_timed, flight) {
@@ -138,10 +160,14 @@ pub fn Plan.new(take routing: Routing, take progress: Progress) -> Plan {
     }
 
     is_timed[flight] = true
+    spec ranks = ranks.with_item_at(flight, rank)
   }
 
-  if is_timed.has(false) { panic("a routing's order has every flight") }
-  Plan { routing, progress, times, first_open }
+  if is_timed.has(false) or routing.order.size != count {
+    panic("a routing's order has every flight")
+  }
+
+  Plan { routing, progress, times, first_open, ranks: proof_only(ranks) }
 }
 
 // Returns a schedule's plan, before anything has been reported.
@@ -225,7 +251,13 @@ pub inline fn times_on(
     departure = max(departure, times[previous].arrival + leg.ground_time)
   }
 
-  for crew in leg.crews {
+  spec without_crews = departure
+  for at, crew in leg.crews {
+    invariant departure >= without_crews
+      and every each in leg.crews[..at] { departure >= times[each.flight].arrival + each.minutes }
+    invariant departure == without_crews
+      or any each in leg.crews[..at] { departure == times[each.flight].arrival + each.minutes }
+
     departure = max(departure, times[crew.flight].arrival + crew.minutes)
   }
 

@@ -135,6 +135,10 @@ pub spec fn cancelled_in(routing: Routing) -> [Text] {
 
 // The ids of those of the first `count` flights that are cancelled.
 spec fn cancelled_among(routing: Routing, count: Int) -> [Text] {
+  claim every flight, leg in routing.network.legs {
+    result.has(leg.id) == (flight < count <= routing.slots.size and routing.slots[flight] is none)
+  }
+
   if not 0 < count <= routing.slots.size { return [] }
 
   earlier = cancelled_among(routing, count - 1)

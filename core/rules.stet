@@ -6,14 +6,15 @@ part proofs/rules
 import ./curfew { is_closed, is_during }
 import ./history { is_possible_history }
 import ./network { Network, is_network_of }
-import ./plan { Plan, may_depart }
+import ./plan { Plan, long_ago, may_depart }
 import ./progress { Report, current_minute, is_progress_of, latest }
+import ./routing { cancelled_in }
 import ./schedule { Aircraft, Flight, Schedule, ground_time_before }
 import ./timeline { TimelineRow, shows_plan }
 
 // The timeline is right for this schedule and these reports, given the aircraft that it shows.
 pub spec fn obeys_rules(rows: [TimelineRow], schedule: Schedule, reports: [Report]) -> Bool {
-  has_each_flight_once(rows, schedule)
+  has_no_flight_twice(rows, schedule)
     and rows.size == schedule.aircraft.size
     and every aircraft, row in rows {
       row.aircraft == schedule.aircraft[aircraft].tail and every position, shown in row.flights {
@@ -28,22 +29,37 @@ pub spec fn obeys_rules(rows: [TimelineRow], schedule: Schedule, reports: [Repor
     }
 }
 
-spec fn has_each_flight_once(rows: [TimelineRow], schedule: Schedule) -> Bool {
-  (every flight in schedule.flights {
-    any row in rows {
-      any shown in row.flights { shown.flight == flight.id }
-    }
-  })
-    and every a, row in rows {
-      every p, shown in row.flights {
-        (any flight in schedule.flights { flight.id == shown.flight })
-          and every b, other_row in rows {
-            every q, other in other_row.flights {
-              if other.flight == shown.flight { a == b and p == q }
-            }
+// Each of the schedule's flights is either in the timeline or in the list of cancelled ones, and
+// not in both. No flight that has left is cancelled.
+pub spec fn accounts_for_each_flight(
+  rows: [TimelineRow],
+  cancelled: [Text],
+  schedule: Schedule,
+  reports: [Report],
+) -> Bool {
+  every flight in schedule.flights {
+    is_shown(rows, flight.id) != cancelled.has(flight.id)
+      and if latest(reports, flight.id, :departed) is not none { is_shown(rows, flight.id) }
+  }
+}
+
+spec fn is_shown(rows: [TimelineRow], id: Str) -> Bool {
+  any row in rows {
+    any shown in row.flights { shown.flight == id }
+  }
+}
+
+spec fn has_no_flight_twice(rows: [TimelineRow], schedule: Schedule) -> Bool {
+  every a, row in rows {
+    every p, shown in row.flights {
+      (any flight in schedule.flights { flight.id == shown.flight })
+        and every b, other_row in rows {
+          every q, other in other_row.flights {
+            if other.flight == shown.flight { a == b and p == q }
           }
-      }
+        }
     }
+  }
 }
 
 // An aircraft departs from the airport where it last landed, on a flight of its own fleet.
@@ -130,7 +146,9 @@ spec fn is_allowed(
       minute >= row.flights[position - 1].arrival + ground_time_before(flight, schedule.airports)
     })
     and every crew in schedule.crew_connections {
-      if crew.outbound == flight.id { has_arrived(rows, crew.inbound, minute - crew.minutes) }
+      if crew.outbound == flight.id {
+        is_crew_free(rows, schedule, crew.inbound, minute - crew.minutes, schedule.flights.size)
+      }
     }
 }
 
@@ -143,6 +161,26 @@ spec fn has_moved_on(row: TimelineRow, position: Int) -> Bool {
 spec fn had_moved_on(row: TimelineRow, position: Int, minute: Int) -> Bool {
   any j, later in row.flights {
     j > position and later.has_departed and later.departure < minute
+  }
+}
+
+// By this minute, the flight has arrived. If it's cancelled, so have all those that were to bring
+// it a crew, and so on back. This looks back through `depth` flights, and no chain of them is
+// longer than the schedule.
+spec fn is_crew_free(
+  rows: [TimelineRow],
+  schedule: Schedule,
+  id: Str,
+  minute: Int,
+  depth: Int,
+) -> Bool {
+  decreases depth
+
+  if is_shown(rows, id) { return has_arrived(rows, id, minute) }
+  depth > 0 and every crew in schedule.crew_connections {
+    if crew.outbound == id {
+      is_crew_free(rows, schedule, crew.inbound, minute, depth - 1)
+    }
   }
 }
 
@@ -181,7 +219,7 @@ pub proof fn timeline_obeys_rules(
   require shows_plan(rows, plan)
   claim obeys_rules(rows, schedule, reports)
 
-  shows_each_flight_once(rows, plan, schedule)
+  shows_no_flight_twice(rows, plan, schedule)
   prove every aircraft, row in rows {
     every position in 0..row.flights.size {
       flight = schedule.flights[plan.routing.rotations[aircraft][position]]
@@ -189,6 +227,23 @@ pub proof fn timeline_obeys_rules(
     }
   } by {
     shows_right_departure(rows, plan, schedule, reports, aircraft, position)
+  }
+}
+
+pub proof fn timeline_accounts_for_each_flight(
+  rows: [TimelineRow],
+  plan: Plan,
+  schedule: Schedule,
+  reports: [Report],
+) {
+  require is_network_of(plan.routing.network, schedule), shows_plan(rows, plan)
+  require is_progress_of(plan.progress, plan.routing.network, reports)
+  claim accounts_for_each_flight(rows, cancelled_in(plan.routing), schedule, reports)
+
+  prove every flight, each in schedule.flights {
+    is_shown(rows, each.id) == (plan.routing.slots[flight] is not none)
+  } by {
+    is_shown_unless_cancelled(rows, plan, flight)
   }
 }
 

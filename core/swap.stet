@@ -49,6 +49,13 @@ pub fn with_swap(plan: Plan, swap: Swap) -> Plan fails Problem {
     keeps_history(plan, result) and makes_swap(plan.routing, swap, result.routing)
   }
 
+  // A swap cancels nothing.
+  claim if succeeds {
+    every flight, slot in plan.routing.slots {
+      (slot is none) == (result.routing.slots[flight] is none)
+    }
+  }
+
   cut = find_cut(plan, swap)
   after = swapped(plan, cut)
   proof exchange_makes_swap(plan.routing, swap, cut, after.routing)
@@ -121,7 +128,9 @@ pub fn swapped(plan: Plan, cut: Cut) -> Plan fails Problem {
   var rotations = copy routing.rotations
   rotations[cut.first.aircraft] = spliced(plan, cut.first, cut.second)
   rotations[cut.second.aircraft] = spliced(plan, cut.second, cut.first)
-  Plan(Routing(routing.network, rotations), copy plan.progress)
+  exchanged = Routing(routing.network, rotations)
+  proof exchange_keeps_slots(plan, cut, exchanged)
+  Plan(exchanged, copy plan.progress)
 }
 
 // Each aircraft keeps its flights before the cut, and gets the other's from there on.
@@ -145,22 +154,37 @@ spec fn exchanges_at(before: Routing, cut: Cut, after: Routing) -> Bool {
     }
 }
 
-// Nothing that has already happened differs: not a report, an actual time, or the slot of a
-// flight that has left.
+// Nothing that has already happened differs: not a report, an actual time, the slot of a flight
+// that has left, or that a flight is cancelled.
 pub spec fn keeps_history(before: Plan, after: Plan) -> Bool {
   identical(after.routing.network, before.routing.network)
     and identical(after.progress, before.progress)
     and keeps_recorded_times(before, after)
-    and every flight in 0..before.times.size {
-      before.progress.flights[flight].departed is none
-        or after.routing.slots[flight] == before.routing.slots[flight]
+    and keeps_settled_slots(before, after.routing)
+}
+
+spec fn keeps_settled_slots(before: Plan, after: Routing) -> Bool {
+  after.slots.size == before.times.size and every flight, slot in before.routing.slots {
+    if slot is none or before.progress.flights[flight].departed is not none {
+      after.slots[flight] == slot
     }
+  }
 }
 
 pub fn check_none_departed(plan: Plan, from: Slot) fails Problem {
+  claim if succeeds { has_none_departed(plan, from) }
+
   for flight in flights_from(plan, from) {
     if plan.progress.flights[flight].departed is not none {
       fail Problem(:already_departed, plan.routing.network.legs[flight].id)
+    }
+  }
+}
+
+spec fn has_none_departed(plan: Plan, from: Slot) -> Bool {
+  every flight, found in plan.routing.slots {
+    if found is some(slot) and is_from(from, slot) {
+      plan.progress.flights[flight].departed is none
     }
   }
 }

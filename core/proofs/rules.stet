@@ -2,9 +2,9 @@
 
 part of rules
 
-proof fn shows_each_flight_once(rows: [TimelineRow], plan: Plan, schedule: Schedule) {
+proof fn shows_no_flight_twice(rows: [TimelineRow], plan: Plan, schedule: Schedule) {
   require is_network_of(plan.routing.network, schedule), shows_plan(rows, plan)
-  claim has_each_flight_once(rows, schedule)
+  claim has_no_flight_twice(rows, schedule)
 }
 
 proof fn shows_right_departure(
@@ -52,7 +52,9 @@ proof fn allows_the_same(
     minute,
   ) == may_depart(plan.routing, plan.progress, plan.times, flight, minute)
 
-  waits_for_the_same_crews(rows, plan, schedule, flight, minute)
+  if minute >= i32.min_value() {
+    waits_for_the_same_crews(rows, plan, schedule, flight, minute)
+  }
 }
 
 proof fn waits_for_the_same_crews(
@@ -63,24 +65,80 @@ proof fn waits_for_the_same_crews(
   minute: Int,
 ) {
   require is_network_of(plan.routing.network, schedule), shows_plan(rows, plan)
-  require 0 <= flight < plan.times.size
+  require 0 <= flight < plan.times.size, minute >= i32.min_value()
 
   spec leg = plan.routing.network.legs[flight]
   claim (every crew in leg.crews { minute >= plan.times[crew.flight].arrival + crew.minutes })
     == every crew in schedule.crew_connections {
-      if crew.outbound == leg.id { has_arrived(rows, crew.inbound, minute - crew.minutes) }
+      if crew.outbound == leg.id {
+        is_crew_free(rows, schedule, crew.inbound, minute - crew.minutes, schedule.flights.size)
+      }
     }
 
   prove every crew in leg.crews {
-    has_arrived(rows, plan.routing.network.legs[crew.flight].id, minute - crew.minutes)
-      == (plan.times[crew.flight].arrival <= minute - crew.minutes)
+    is_crew_free(
+      rows,
+      schedule,
+      plan.routing.network.legs[crew.flight].id,
+      minute - crew.minutes,
+      schedule.flights.size,
+    ) == (plan.times[crew.flight].arrival <= minute - crew.minutes)
   } by {
-    shows_arrival(rows, plan, crew.flight, minute - crew.minutes)
+    frees_crew_on_arrival(
+      rows,
+      plan,
+      schedule,
+      crew.flight,
+      minute - crew.minutes,
+      schedule.flights.size,
+    )
+  }
+}
+
+// A cancelled flight's entry in `times` stands for all the flights that its crews may still be on.
+proof fn frees_crew_on_arrival(
+  rows: [TimelineRow],
+  plan: Plan,
+  schedule: Schedule,
+  flight: Int,
+  minute: Int,
+  depth: Int,
+) {
+  require is_network_of(plan.routing.network, schedule), shows_plan(rows, plan)
+  require 0 <= flight < plan.times.size, minute >= long_ago, plan.ranks[flight] < depth
+  decreases depth
+
+  spec legs = plan.routing.network.legs
+  claim is_crew_free(rows, schedule, legs[flight].id, minute, depth)
+    == (plan.times[flight].arrival <= minute)
+
+  is_shown_unless_cancelled(rows, plan, flight)
+  if plan.routing.slots[flight] is not none {
+    shows_arrival(rows, plan, flight, minute)
+  } else {
+    prove every crew in legs[flight].crews {
+      is_crew_free(rows, schedule, legs[crew.flight].id, minute, depth - 1)
+        == (plan.times[crew.flight].arrival <= minute)
+    } by {
+      frees_crew_on_arrival(rows, plan, schedule, crew.flight, minute, depth - 1)
+    }
+  }
+}
+
+proof fn is_shown_unless_cancelled(rows: [TimelineRow], plan: Plan, flight: Int) {
+  require shows_plan(rows, plan), 0 <= flight < plan.times.size
+
+  spec id = plan.routing.network.legs[flight].id
+  claim is_shown(rows, id) == (plan.routing.slots[flight] is not none)
+
+  if plan.routing.slots[flight] is some(slot) {
+    prove rows[slot.aircraft].flights[slot.position].flight == id
   }
 }
 
 proof fn shows_arrival(rows: [TimelineRow], plan: Plan, flight: Int, minute: Int) {
   require shows_plan(rows, plan), 0 <= flight < plan.times.size
+  require plan.routing.slots[flight] is not none
 
   spec id = plan.routing.network.legs[flight].id
   claim has_arrived(rows, id, minute) == (plan.times[flight].arrival <= minute)
