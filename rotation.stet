@@ -59,9 +59,7 @@ export fn Board.timeline(self) -> List<TimelineRow> {
     timeline_obeys_rules(result, @live, @schedule, @reports)
   }
 
-  claim accounts_for_each_flight(result, cancelled_in(@live.routing), @schedule, @reports) by {
-    timeline_accounts_for_each_flight(result, @live, @schedule, @reports)
-  }
+  claim accounts_for_each_flight(result, cancelled_in(@live.routing), @schedule, @reports)
 
   claim shows_no_past_estimate(result, @reports) by {
     timeline_shows_no_past(result, @live, @reports)

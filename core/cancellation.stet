@@ -7,8 +7,7 @@ import ./plan { Plan }
 import ./problem { Problem }
 import ./routing { Routing, Slot, assigned_to }
 import ./swap {
-  check_none_departed, find_slot, is_found_by_name, is_found_by_tail, is_slot_of, keeps_history,
-  position_of,
+  check_none_departed, find_slot, is_found_by_name, is_slot_of, keeps_history, position_of,
 }
 
 // The aircraft's flights from `first_flight` to `last_flight`, which may be the same.

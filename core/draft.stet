@@ -32,9 +32,7 @@ export fn Draft.swaps(self) -> List<Swap> {
   claim result == swaps_in(@tried)
 
   var swaps = List<Swap>()
-  for at, each in @tried {
-    invariant swaps == swaps_in(@tried[..at])
-
+  for each in @tried {
     if each.step is :swap(swap) { swaps.push(swap) }
   }
 

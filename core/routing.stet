@@ -121,8 +121,6 @@ pub fn Routing.cancelled_flights(self) -> List<Text> {
 
   var ids = List<Text>()
   for flight, leg in @network.legs {
-    invariant ids == cancelled_among(self, flight)
-
     if @is_cancelled(flight) { ids.push(leg.id) }
   }
 

@@ -239,12 +239,6 @@ pub proof fn timeline_accounts_for_each_flight(
   require is_network_of(plan.routing.network, schedule), shows_plan(rows, plan)
   require is_progress_of(plan.progress, plan.routing.network, reports)
   claim accounts_for_each_flight(rows, cancelled_in(plan.routing), schedule, reports)
-
-  prove every flight, each in schedule.flights {
-    is_shown(rows, each.id) == (plan.routing.slots[flight] is not none)
-  } by {
-    is_shown_unless_cancelled(rows, plan, flight)
-  }
 }
 
 pub proof fn timeline_shows_history(rows: [TimelineRow], plan: Plan) {

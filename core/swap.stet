@@ -128,9 +128,7 @@ pub fn swapped(plan: Plan, cut: Cut) -> Plan fails Problem {
   var rotations = copy routing.rotations
   rotations[cut.first.aircraft] = spliced(plan, cut.first, cut.second)
   rotations[cut.second.aircraft] = spliced(plan, cut.second, cut.first)
-  exchanged = Routing(routing.network, rotations)
-  proof exchange_keeps_slots(plan, cut, exchanged)
-  Plan(exchanged, copy plan.progress)
+  Plan(Routing(routing.network, rotations), copy plan.progress)
 }
 
 // Each aircraft keeps its flights before the cut, and gets the other's from there on.
@@ -183,7 +181,7 @@ pub fn check_none_departed(plan: Plan, from: Slot) fails Problem {
 
 spec fn has_none_departed(plan: Plan, from: Slot) -> Bool {
   every flight, found in plan.routing.slots {
-    if found is some(slot) and is_from(from, slot) {
+    if found is some(slot) and slot.aircraft == from.aircraft and slot.position >= from.position {
       plan.progress.flights[flight].departed is none
     }
   }

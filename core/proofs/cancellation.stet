@@ -28,24 +28,10 @@ proof fn removal_makes_cancellation(
     position: run.last,
   })
 
-  is_found_by_tail(after, run.aircraft)
   prove assigned_to(after, cancellation.aircraft) == ids[..run.first] + ids[run.last + 1..]
-  prove every tail: Text {
-    if tail != cancellation.aircraft { assigned_to(after, tail) == assigned_to(before, tail) }
-  }
 }
 
 pub proof fn has_size_of_run(routing: Routing, cancellation: Cancellation, run: Run) {
   require is_run_of(routing, cancellation, run)
   claim count_cancelled(routing, cancellation) == run.last + 1 - run.first
-
-  is_found_by_name(routing, cancellation.aircraft, cancellation.first_flight, Slot {
-    aircraft: run.aircraft,
-    position: run.first,
-  })
-
-  is_found_by_name(routing, cancellation.aircraft, cancellation.last_flight, Slot {
-    aircraft: run.aircraft,
-    position: run.last,
-  })
 }

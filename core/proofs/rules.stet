@@ -112,38 +112,12 @@ proof fn frees_crew_on_arrival(
   claim is_crew_free(rows, schedule, legs[flight].id, minute, depth)
     == (plan.times[flight].arrival <= minute)
 
-  is_shown_unless_cancelled(rows, plan, flight)
-  if plan.routing.slots[flight] is not none {
-    shows_arrival(rows, plan, flight, minute)
-  } else {
+  if plan.routing.slots[flight] is none {
     prove every crew in legs[flight].crews {
       is_crew_free(rows, schedule, legs[crew.flight].id, minute, depth - 1)
         == (plan.times[crew.flight].arrival <= minute)
     } by {
       frees_crew_on_arrival(rows, plan, schedule, crew.flight, minute, depth - 1)
     }
-  }
-}
-
-proof fn is_shown_unless_cancelled(rows: [TimelineRow], plan: Plan, flight: Int) {
-  require shows_plan(rows, plan), 0 <= flight < plan.times.size
-
-  spec id = plan.routing.network.legs[flight].id
-  claim is_shown(rows, id) == (plan.routing.slots[flight] is not none)
-
-  if plan.routing.slots[flight] is some(slot) {
-    prove rows[slot.aircraft].flights[slot.position].flight == id
-  }
-}
-
-proof fn shows_arrival(rows: [TimelineRow], plan: Plan, flight: Int, minute: Int) {
-  require shows_plan(rows, plan), 0 <= flight < plan.times.size
-  require plan.routing.slots[flight] is not none
-
-  spec id = plan.routing.network.legs[flight].id
-  claim has_arrived(rows, id, minute) == (plan.times[flight].arrival <= minute)
-
-  if plan.routing.slots[flight] is some(slot) {
-    prove rows[slot.aircraft].flights[slot.position].flight == id
   }
 }

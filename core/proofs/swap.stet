@@ -16,11 +16,6 @@ proof fn exchange_makes_swap(before: Routing, swap: Swap, cut: Cut, after: Routi
   is_found_by_tail(after, cut.second.aircraft)
   prove assigned_to(after, swap.aircraft) == first[..i] + second[j..]
   prove assigned_to(after, swap.other_aircraft) == second[..j] + first[i..]
-  prove every tail: Text {
-    if tail != swap.aircraft and tail != swap.other_aircraft {
-      assigned_to(after, tail) == assigned_to(before, tail)
-    }
-  }
 }
 
 pub proof fn is_found_by_name(routing: Routing, tail: Str, flight: Text?, slot: Slot) {
@@ -31,7 +26,7 @@ pub proof fn is_found_by_name(routing: Routing, tail: Str, flight: Text?, slot: 
   claim slot.position == if flight is some(id) { position_of(id, ids) } else { ids.size }
 }
 
-pub proof fn is_found_by_tail(routing: Routing, aircraft: Int) {
+proof fn is_found_by_tail(routing: Routing, aircraft: Int) {
   require 0 <= aircraft < routing.rotations.size
   claim assigned_to(routing, routing.network.airframes[aircraft].tail)
     == routing.rotations[aircraft].map(each => routing.network.legs[each].id)
@@ -48,54 +43,4 @@ pub proof fn moves_flights_from_cut(routing: Routing, swap: Swap, cut: Cut) {
   // On both aircraft, the names lead back to the cut.
   is_found_by_name(routing, swap.aircraft, swap.flight, cut.first)
   is_found_by_name(routing, swap.other_aircraft, swap.other_flight, cut.second)
-}
-
-proof fn exchange_keeps_slots(plan: Plan, cut: Cut, after: Routing) {
-  require identical(after.network, plan.routing.network), exchanges_at(plan.routing, cut, after)
-  require has_none_departed(plan, cut.first), has_none_departed(plan, cut.second)
-  claim keeps_settled_slots(plan, after)
-  claim every flight, slot in plan.routing.slots { (slot is none) == (after.slots[flight] is none) }
-
-  before = plan.routing
-  prove every flight, found in before.slots {
-    if found is some(slot) { is_exchanged(after.rotations, cut, slot, flight) }
-  }
-
-  prove every flight, found in after.slots {
-    if found is some(slot) { is_exchanged(before.rotations, cut, slot, flight) }
-  }
-}
-
-spec fn is_from(start: Slot, slot: Slot) -> Bool {
-  slot.aircraft == start.aircraft and slot.position >= start.position
-}
-
-// The flight is where the exchange takes this slot. That works in either direction.
-spec fn is_exchanged(rotations: [Rotation], cut: Cut, slot: Slot, flight: Int) -> Bool {
-  (first, second) = (cut.first, cut.second)
-  if is_from(first, slot) {
-    return is_at(
-      rotations,
-      second.aircraft,
-      slot.position - first.position + second.position,
-      flight,
-    )
-  }
-
-  if is_from(second, slot) {
-    return is_at(
-      rotations,
-      first.aircraft,
-      slot.position - second.position + first.position,
-      flight,
-    )
-  }
-
-  is_at(rotations, slot.aircraft, slot.position, flight)
-}
-
-spec fn is_at(rotations: [Rotation], aircraft: Int, position: Int, flight: Int) -> Bool {
-  0 <= aircraft < rotations.size
-    and 0 <= position < rotations[aircraft].size
-    and rotations[aircraft][position] == flight
 }
