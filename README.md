@@ -1,6 +1,6 @@
 # Aircraft Rotation Board
 
-A library for an airline's C++ console. It carries delays forward through turnarounds and crew connections, and returns revised times, broken curfews and aircraft swaps ranked by minutes saved. Controllers try swaps in a draft, which changes nothing live until it's accepted.
+A library for an airline's C++ console. It carries delays forward through turnarounds and crew connections, and returns revised times, broken curfews, and aircraft swaps and cancellations ranked by minutes saved. Controllers try both in a draft, which changes nothing live until it's accepted.
 
 ## Build it, and run the demo
 You need Stet, make, and a C++20 compiler. It has been tried with GCC 12.
@@ -56,46 +56,79 @@ It prints that 101 is 60 minutes late, that 102 is 50, and that PH-BOB saves 50.
 - Call `compare` just before `accept`. Reports and the passing of time can make a draft worse than when it was tried, and it's still accepted.
 - A *swap* has two aircraft at one airport exchange the rest of their flights. To exchange just a round trip, add a second swap that changes them back.
 - A call that's refused throws `rotation::Refused`, and changes nothing.
-- To add, cancel or reschedule a flight, load a new board and send it the reports again, with the latest current minute. Take its assignments from `timeline`, or the swaps that were accepted are lost.
+- To add or reschedule a flight, or bring back a cancelled one, load a new board and send it the reports again, with the latest current minute. Take its assignments from `timeline`, or the swaps that were accepted are lost. Leave out the flights that stay cancelled, with their reports, and join up the crew connections that ran through them.
 - `changes` leaves out a flight that leaves or lands just when it was estimated to. `timeline` shows which times are actual.
 - Use each board and draft from one thread at a time.
 
-On a bad day with 5,880 flights and five hubs, a report takes under a millisecond, a draft about as long for each of its swaps, and `best_swaps` about 0.3 s, or 2 s if all those flights share one hub. hosts/cpp/large_day.cpp measures this. A current minute costs what any report does that moves as many flights. If the feeds fall silent and every flight slips, it takes about 5 ms, and `best_swaps` about twice as long as usual.
+### Cancel a round trip
+A cancellation names an aircraft, and the first and last of a run of its flights. It goes in a draft as a swap does, and the two can be mixed. Add this to the end of the example's `main`:
 
-Keep a board of that size to one day. `best_swaps` pairs each late flight with its airport's others, and follows each pair's delays to the end of the board, so it can grow with the cube of the flights. With three such days and one aircraft grounded overnight, it takes nearly three minutes.
+```cpp
+  rotation::Board stopped({
+      .airports = {{"AMS", 40}, {"CPH", 30}},
+      .flights = {{"102", "AMS", "CPH", 580, 660},
+                  {"103", "CPH", "AMS", 700, 780},
+                  {"104", "AMS", "CPH", 830, 910}},
+      .aircraft = {{"PH-ANA", "AMS", {"102", "103", "104"}}},
+      .crew_connections = {{"103", "104", 30}},
+  });
+  stopped.report({{"PH-ANA", rotation::Event::aircraft_delayed, 820}});
+
+  rotation::Draft cuts;
+  auto tried = stopped.try_cancellation(cuts, {"PH-ANA", "102", "103"});
+  std::cout << "Cancelling saves " << tried.minutes_saved << "\n";
+  for (const auto &flight : tried.may_lack_crew) std::cout << flight << " may lack its crew\n";
+
+  stopped.accept(cuts);
+  for (const auto &flight : stopped.cancelled_flights()) std::cout << flight << " is cancelled\n";
+```
+
+It prints that cancelling saves 330, that 104 may lack its crew, and that 102 and 103 are cancelled.
+
+- A cancelled flight counts as 180 minutes late, unless the schedule gives it a `cancellation_cost`.
+- `best_cancellations` ranks those that would save minutes or clear a curfew. One that clears a curfew may cost minutes.
+- **Show `may_lack_crew` to the controller.** The board waits for a crew that's still on an earlier flight, but doesn't know whether it can then get to the right airport.
+- `Draft::steps` lists a draft's swaps and cancellations in order.
+
+### Speed
+On a bad day with 5,880 flights and five hubs, a report takes under a millisecond, a draft about as long for each of its steps, `best_cancellations` about 15 ms for the best 20, and `best_swaps` about 0.3 s, or 2 s if all those flights share one hub. hosts/cpp/large_day.cpp measures this. A current minute costs what any report does that moves as many flights. If the feeds fall silent and every flight slips, it takes about 5 ms, and `best_swaps` about twice as long as usual.
+
+Keep a board of that size to one day. `best_swaps` pairs each late flight with its airport's others, and follows each pair's delays to the end of the board, so it can grow with the cube of the flights. With three such days and one aircraft grounded overnight, it takes nearly three minutes. `best_cancellations` tries every run of each aircraft's flights, so it can grow with the cube of those. It takes about 10 ms if one aircraft has 100, and 12 s if it has 1,000.
 
 ## What's proved
-These hold on calls that return. The first five hold for every timeline and preview. They're stated in core/rules.stet, against the schedule and the reports that the console gave.
+These hold on calls that return. The first six hold for every timeline and preview. They're stated in core/rules.stet, against the schedule and the reports that the console gave.
 
-- Each estimated departure is the earliest minute that its schedule, latest reported delays, aircraft, crews and the current minute allow. NOTES.md says which flights an aircraft's delay and the current minute hold.
+- Each estimated departure is the earliest minute that its schedule, latest reported delays, aircraft, crews and the current minute allow. NOTES.md says which flights an aircraft's delay and the current minute hold. A crew that was to arrive on a cancelled flight is free once every flight that was to bring that one a crew has arrived, and so on back. Nothing else about a cancelled flight holds anything.
 - No estimate is before the latest current minute, except on a flight whose aircraft has left on a later one.
 - An actual time that's accepted is shown, and marked as actual. No other time is.
 - Any other arrival is the latest one expected, or else the flight takes its scheduled length. If that's already past, it arrives at the current minute, unless its aircraft has left on a later flight. Minutes late count from the scheduled arrival.
-- Every flight is shown once, on an aircraft of its own fleet, and departs from where that aircraft's previous flight arrives. An aircraft's actual times are in the order of its flights. But if a flight's landing isn't recorded, its estimates may be later than its aircraft's next actual departure.
-- No report or swap moves an actual time.
+- Every flight is either shown or in `cancelled_flights`, and never both. No flight that has left is cancelled.
+- No flight is shown twice. Each is on an aircraft of its own fleet, and departs from where that aircraft's previous flight arrives. An aircraft's actual times are in the order of its flights. But if a flight's landing isn't recorded, its estimates may be later than its aircraft's next actual departure.
+- No report, swap or cancellation moves an actual time.
 - A current minute that's sent alone is accepted if it fits in a signed 32-bit number, and refused if not.
 - `broken_curfews` lists every departure and arrival in the schedule's closing hours, and no other.
-- A new board has the schedule's assignments, and only accepting a draft changes one. Trying a draft can't change the board. A refused report or draft leaves the board as it was, and a refused swap leaves the draft as it was.
-- Accepting a draft makes each of its swaps, in order, and gives the plan that `preview` shows at that moment. A swap exchanges just the rest of its two aircraft's flights, from those that it names, and never moves one that has left.
-- A draft is refused if either aircraft of a swap has other flights than when that swap was tried. `compare`, `preview`, `accept` and the rankings all refuse the same drafts.
-- The comparison from `report`, `try_swap`, `compare` or `accept` has the true fall in minutes of late arrival. It lists just the flights whose times or aircraft differ, and just the curfews that are newly broken or cleared.
-- Until the board changes, `compare` and `accept` take a draft that `try_swap` has just added to, and give the same comparison.
-- Each ranked swap can be made, saves just the minutes that it says, and breaks and clears just the curfews that it lists. Those from `best_swaps` all save minutes, and those from `swaps_for` all begin at its flight.
-- A ranking keeps to its limit, and is in order of minutes saved, and then of fewest flights moved.
+- A new board has the schedule's assignments, with nothing cancelled, and only accepting a draft changes that. Trying a draft can't change the board. A refused report or draft leaves the board as it was, and a refused swap or cancellation leaves the draft as it was.
+- Accepting a draft makes each of its steps, in order, and gives the plan that `preview` shows at that moment. A swap exchanges just the rest of its two aircraft's flights, from those that it names, and never moves one that has left. A cancellation takes away just the run that it names, and a cancelled flight stays cancelled.
+- A draft is refused if an aircraft of a swap or a cancellation has other flights than when that step was tried. `compare`, `preview`, `cancelled_flights`, `accept` and the rankings all refuse the same drafts.
+- The comparison from `report`, `try_swap`, `try_cancellation`, `compare` or `accept` has the true fall in minutes of late arrival, with each cancelled flight counting as its cost. It lists just the uncancelled flights whose times or aircraft differ, the curfews that are newly broken or cleared, the newly cancelled flights, and the uncancelled ones with a crew connection from those. The flights are in the schedule's order, and no list has one twice.
+- Until the board changes, `compare` and `accept` take a draft that `try_swap` or `try_cancellation` has just added to, and give the same comparison.
+- Each ranked swap or cancellation can be made, saves just the minutes that it says, and breaks and clears just the curfews that it lists. Those from `best_swaps` all save minutes, those from `swaps_for` all begin at its flight, and those from `best_cancellations` all save minutes or clear a curfew.
+- A ranking keeps to its limit, and is in order of minutes saved, and then of fewest flights moved or cancelled. Cancellations that still tie go by their first flight's place in the schedule.
 
 ## What's checked on every call
 Some of those proofs rest on a check that the library makes as it runs.
 
-- Each schedule and swap is checked for one aircraft a flight, fleets and airports, and refused if it fails. It's proved that this lets nothing else through.
+- Each schedule, swap and cancellation is checked for flights that are assigned twice, fleets and airports, and refused if it fails. It's proved that this lets nothing else through.
 - Reports are checked for actual times that are out of their aircraft's order. It's proved that this check refuses all of those, and nothing else.
 - Flights are timed in an order that comes from a graph library. If that order were wrong, the call would throw `rotation::Stopped`.
-- Swaps are sorted by a quick trial, and those that are listed are then made in full. If the two savings differed, the call would throw `rotation::Stopped`.
+- Swaps and cancellations are sorted by a quick trial, and those that are listed are then made in full. If the two savings differed, or a cancellation turned out not to help, the call would throw `rotation::Stopped`.
 
 ## What's only tested
-- That a ranking leaves out no better swap, and has none twice. The proofs would allow an empty one.
-- That schedules, swaps and other reports that should be accepted are, and that reports and the passing of time don't put a draft out of date.
+- That a ranking leaves out no better swap or cancellation, and has none twice. The proofs would allow an empty one.
+- That schedules, swaps, cancellations and other reports that should be accepted are, and that reports and the passing of time don't put a draft out of date.
+- That a cancellation makes no flight later.
 - That a schedule or a swap is refused if flights would wait in a circle, and the reason that each refusal gives.
 - That `broken_curfews` is in the schedule's order, and has none twice.
 - That no call panics, and the C++ wrapper.
 
-Beside the examples, tests/ compares the board with a slow, plain model on random days, where it tries every possible swap, where time passes and messages are lost, and where three controllers have drafts open at once. test/hosts.sh runs the C++ tests, the demo and the large day, and compares a busy hub's ranking with trying every swap, before and after the board knows the time.
+Beside the examples, tests/ compares the board with a slow, plain model on random days, where it tries every possible swap and cancellation, where time passes and messages are lost, and where three controllers have drafts open at once. test/hosts.sh runs the C++ tests, the demo and the large day, and compares a busy hub's rankings with trying everything, before and after some flights are cancelled. It also checks that cancellations rank no slower than swaps on the large day.

@@ -152,7 +152,7 @@ struct RankedSwap {
 
 // Cancels the aircraft's flights from `first_flight` to `last_flight`, which may be the same. It
 // can't have left on the first or any later one, and its next has to leave from where it then is.
-// A flight whose crew was to arrive on a cancelled one waits for those that were to bring it a crew.
+// A flight whose crew was to arrive on a cancelled one waits for that one's inbound crews.
 struct Cancellation {
   std::string aircraft, first_flight, last_flight;
 
