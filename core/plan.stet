@@ -180,6 +180,11 @@ pub fn Plan.of(schedule: Schedule) -> Plan fails Problem {
 
 // Returns none if the flight is cancelled.
 pub fn Plan.times_of(self, flight: FlightIndex) -> Times? {
+  claim match result {
+    some(times) => @routing.slots[flight] is not none and times == @times[flight]
+    none => @routing.slots[flight] is none
+  }
+
   if @routing.is_cancelled(flight) { none } else { @times[flight] }
 }
 
