@@ -19,7 +19,8 @@ pub data Comparison {
   curfews: CurfewChanges,
   // The ids of the newly cancelled flights, in the schedule's order.
   cancelled: List<Text> = [],
-  // Those of the uncancelled flights whose crew was to arrive on one of them, in the same order.
+  // Those of the uncancelled flights whose crew was to come on one of them, directly or by way of
+  // other cancelled ones, in the same order.
   may_lack_crew: List<Text> = [],
 }
 
@@ -64,18 +65,32 @@ fn find_crews_at_risk(before: Plan, after: Plan) -> List<Text> {
   require before.times.size == after.times.size
   claim result == crews_at_risk(before, after, before.times.size)
 
+  strands = find_stranding_flights(before, after)
   var ids = List<Text>()
   for flight, leg in after.routing.network.legs {
     invariant ids == crews_at_risk(before, after, flight)
 
-    loses_inbound = leg.crews.any(crew => {
-      after.routing.is_cancelled(crew.flight) and not before.routing.is_cancelled(crew.flight)
-    })
-
-    if loses_inbound and not after.routing.is_cancelled(flight) { ids.push(leg.id) }
+    if after.routing.is_cancelled(flight) { continue }
+    if leg.crews.any(crew => strands[crew.flight]) { ids.push(leg.id) }
   }
 
   ids
+}
+
+// The routing's order has each flight after those that bring its crews, so one pass is enough.
+fn find_stranding_flights(before: Plan, after: Plan) -> List<Bool> {
+  require before.times.size == after.times.size
+  claim result.size == after.times.size
+    and every flight in 0..result.size { result[flight] == strands_crew(before, after, flight) }
+
+  var strands = List.filled(after.times.size, false)
+  for flight in after.routing.order {
+    if not after.routing.is_cancelled(flight) { continue }
+    strands[flight] = not before.routing.is_cancelled(flight)
+      or after.routing.network.legs[flight].crews.any(crew => strands[crew.flight])
+  }
+
+  strands
 }
 
 // The comparison has all that differs between the plans, once each, and nothing else.
@@ -131,6 +146,19 @@ spec fn newly_cancelled(before: Plan, after: Plan, count: Int) -> [Text] {
   if is_newly_cancelled(before, after, count - 1) { earlier + [id] } else { earlier }
 }
 
+// The flight is newly cancelled, or it's cancelled and its crew was to come on such a flight, and
+// so on back.
+spec fn strands_crew(before: Plan, after: Plan, flight: Int) -> Bool {
+  require 0 <= flight < after.times.size
+  decreases after.ranks[flight]
+
+  is_newly_cancelled(before, after, flight)
+    or (after.routing.slots[flight] is none
+      and any crew in after.routing.network.legs[flight].crews {
+        strands_crew(before, after, crew.flight)
+      })
+}
+
 // The ids of those of the first `count` flights that still fly, with a crew from one of those.
 spec fn crews_at_risk(before: Plan, after: Plan, count: Int) -> [Text] {
   if not 0 < count <= after.times.size { return [] }
@@ -138,7 +166,7 @@ spec fn crews_at_risk(before: Plan, after: Plan, count: Int) -> [Text] {
   earlier = crews_at_risk(before, after, count - 1)
   leg = after.routing.network.legs[count - 1]
   is_at_risk = after.routing.slots[count - 1] is not none
-    and any crew in leg.crews { is_newly_cancelled(before, after, crew.flight) }
+    and any crew in leg.crews { strands_crew(before, after, crew.flight) }
   if is_at_risk { earlier + [leg.id] } else { earlier }
 }
 

@@ -87,3 +87,18 @@ test "cancelled flights and those that may lack a crew are listed once, in the s
   later = with_cancellation(after, cancellation_of("A", "A3", "A3"))
   expect compare(after, later).may_lack_crew.is_empty()
 }
+
+test "a crew is followed through cancelled flights, but not through one that's flown" {
+  start = Plan.of(day_with((edit s) => {
+    s.flights.reverse()
+    s.crew_connections = [("B2", "A1"), ("A1", "A2"), ("A2", "A3")].map(
+      ((inbound, outbound)) => CrewConnection { inbound, outbound, minutes: 0 }
+    )
+  }))
+
+  first_trip = cancellation_of("B", "B1", "B2")
+  expect compare(start, with_cancellation(start, first_trip)).may_lack_crew == ["A1"]
+
+  before = with_cancellation(start, cancellation_of("A", "A1", "A2"))
+  expect compare(before, with_cancellation(before, first_trip)).may_lack_crew == ["A3"]
+}

@@ -171,7 +171,7 @@ pub fn Model.compared_with(self, other: Model) -> Comparison {
 
   (our_curfews, their_curfews) = (@curfews_in(ours), @curfews_in(theirs))
   cancelled = other.cancelled_flights().filter(id => not @cancelled.has(id))
-  lost_crews = @schedule.crew_connections.filter(crew => cancelled.has(crew.inbound))
+  lost_crews = @schedule.crew_connections.filter(crew => other.comes_on(cancelled, crew.inbound))
   Comparison {
     minutes_saved: @total_with(ours) - other.total_with(theirs),
     changes,
@@ -184,6 +184,16 @@ pub fn Model.compared_with(self, other: Model) -> Comparison {
       .map(each => each.flight)
       .filter(id => lost_crews.any(crew => crew.outbound == id)),
   }
+}
+
+// Whether a crew that was to arrive on this flight was to come on one of `lost`, directly or by way
+// of other cancelled flights.
+fn Model.comes_on(self, lost: [Text], id: Str) -> Bool {
+  if lost.has(id) { return true }
+  @cancelled.has(id)
+    and @schedule.crew_connections.any(
+      crew => crew.outbound == id and @comes_on(lost, crew.inbound)
+    )
 }
 
 fn Model.total_with(self, shown: [FlightTimes]) -> Int {

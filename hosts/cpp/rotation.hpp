@@ -129,8 +129,8 @@ struct Comparison {
   Minutes minutes_saved;
   std::vector<Change> changes;  // Each uncancelled flight whose times or aircraft differ.
   CurfewChanges curfews;
-  // The newly cancelled flights, and the uncancelled ones whose crew was to arrive on one of those,
-  // and may be stranded. Both are in the schedule's order.
+  // The newly cancelled flights, and the uncancelled ones whose crew was to come on one of those,
+  // directly or by way of other cancelled ones. Both are in the schedule's order.
   std::vector<std::string> cancelled = {}, may_lack_crew = {};
 };
 
