@@ -52,6 +52,13 @@ pub fn with_cancellation(plan: Plan, cancellation: Cancellation) -> Plan fails P
     keeps_history(plan, result) and makes_cancellation(plan.routing, cancellation, result.routing)
   }
 
+  // A cancellation puts nothing back.
+  claim if succeeds {
+    every flight, slot in plan.routing.slots {
+      if slot is none { result.routing.slots[flight] is none }
+    }
+  }
+
   run = find_run(plan, cancellation)
   check_none_departed(plan, Slot { aircraft: run.aircraft, position: run.first })
 

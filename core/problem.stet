@@ -23,6 +23,8 @@ pub table Reason    | wording: Str {
   out_of_order      | "has an actual time that conflicts with another flight of its aircraft"
   cancelled         | "is cancelled"
   last_before_first | "comes before the first flight to cancel"
+  no_flights        | "is given no flights to put back"
+  not_cancelled     | "isn't cancelled"
 }
 
 // `subject` is the flight, aircraft or airport that's at fault.

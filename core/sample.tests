@@ -2,6 +2,7 @@
 
 import ./cancellation { Cancellation }
 import ./progress { Event, Report }
+import ./reinstatement { Reinstatement }
 import ./schedule { Aircraft, Airport, CrewConnection, Flight, Schedule }
 import ./swap { Swap }
 import ./timeline { TimelineRow }
@@ -20,6 +21,14 @@ pub fn swap_of(aircraft: Str, flight: Str, other_aircraft: Str, other_flight: St
 
 pub fn cancellation_of(aircraft: Str, first_flight: Str, last_flight: Str) -> Cancellation {
   Cancellation { aircraft, first_flight, last_flight }
+}
+
+pub fn reinstatement_of(
+  aircraft: Str,
+  flights: [Text],
+  before_flight: Str? = none,
+) -> Reinstatement {
+  Reinstatement { aircraft, flights, before_flight }
 }
 
 // Each aircraft's flights and departures, as in "A: A1@100 A2@200".

@@ -49,7 +49,7 @@ pub fn with_swap(plan: Plan, swap: Swap) -> Plan fails Problem {
     keeps_history(plan, result) and makes_swap(plan.routing, swap, result.routing)
   }
 
-  // A swap cancels nothing.
+  // A swap cancels nothing, and puts nothing back.
   claim if succeeds {
     every flight, slot in plan.routing.slots {
       (slot is none) == (result.routing.slots[flight] is none)
@@ -77,12 +77,7 @@ fn find_cut(plan: Plan, swap: Swap) -> Cut fails Problem {
   if swap.other_flight is some(flight) { plan.routing.check_not_cancelled(flight) }
 
   first = find_slot(plan, swap.aircraft, swap.flight)
-  if swap.other_flight is some(flight) {
-    return Cut { first, second: find_slot(plan, swap.other_aircraft, flight) }
-  }
-
-  other = plan.routing.network.find_aircraft(swap.other_aircraft)
-  Cut { first, second: Slot { aircraft: other, position: plan.routing.rotations[other].size } }
+  Cut { first, second: find_slot_or_end(plan, swap.other_aircraft, swap.other_flight) }
 }
 
 pub spec fn is_cut_of(routing: Routing, swap: Swap, cut: Cut) -> Bool {
@@ -105,6 +100,15 @@ pub fn find_slot(plan: Plan, tail: Str, flight: Str) -> Slot fails Problem {
   found = plan.routing.slots[plan.routing.network.find_flight(flight)]
   if found is some(slot) and slot.aircraft == aircraft { return slot }
   fail Problem(:not_on_aircraft, flight)
+}
+
+// Without a flight, returns the slot just past the aircraft's last.
+pub fn find_slot_or_end(plan: Plan, tail: Str, flight: Text?) -> Slot fails Problem {
+  claim if succeeds { is_slot_of(plan.routing, tail, flight, result) }
+
+  if flight is some(id) { return find_slot(plan, tail, id) }
+  aircraft = plan.routing.network.find_aircraft(tail)
+  Slot { aircraft, position: plan.routing.rotations[aircraft].size }
 }
 
 // Returns the flights in this slot and all those after it.
@@ -152,8 +156,8 @@ spec fn exchanges_at(before: Routing, cut: Cut, after: Routing) -> Bool {
     }
 }
 
-// Nothing that has already happened differs: not a report, an actual time, the slot of a flight
-// that has left, or that a flight is cancelled.
+// Nothing that has already happened differs: not a report, an actual time, or the slot of a flight
+// that has left.
 pub spec fn keeps_history(before: Plan, after: Plan) -> Bool {
   identical(after.routing.network, before.routing.network)
     and identical(after.progress, before.progress)
@@ -163,9 +167,7 @@ pub spec fn keeps_history(before: Plan, after: Plan) -> Bool {
 
 spec fn keeps_settled_slots(before: Plan, after: Routing) -> Bool {
   after.slots.size == before.times.size and every flight, slot in before.routing.slots {
-    if slot is none or before.progress.flights[flight].departed is not none {
-      after.slots[flight] == slot
-    }
+    if before.progress.flights[flight].departed is not none { after.slots[flight] == slot }
   }
 }
 

@@ -1,0 +1,61 @@
+// An aircraft takes on some cancelled flights.
+
+import ./network { FlightIndex }
+import ./plan { Plan }
+import ./problem { Problem }
+import ./routing { Routing, Slot, assigned_to, cancelled_in }
+import ./swap { check_none_departed, find_slot_or_end, keeps_history, position_of }
+
+// The aircraft flies `flights`, in this order, just before its own `before_flight`. If that's none,
+// they go at the end of its day.
+pub data Reinstatement { aircraft: Text, flights: List<Text>, before_flight: Text? }
+
+// What an aircraft flies after a reinstatement, given what it flew before.
+pub spec fn after_reinstatement(reinstatement: Reinstatement, tail: Str, own: [Text]) -> [Text] {
+  if tail != reinstatement.aircraft { return own }
+
+  at = if reinstatement.before_flight is some(id) { position_of(id, own) } else { own.size }
+  own[..at] + reinstatement.flights + own[at..]
+}
+
+// There are some flights, all cancelled, and the aircraft has the one that they go before. It gains
+// just those flights, in that place.
+pub spec fn makes_reinstatement(
+  before: Routing,
+  reinstatement: Reinstatement,
+  after: Routing,
+) -> Bool {
+  own = assigned_to(before, reinstatement.aircraft)
+  not reinstatement.flights.is_empty()
+    and (every id in reinstatement.flights { cancelled_in(before).has(id) })
+    and (if reinstatement.before_flight is some(id) { position_of(id, own) < own.size })
+    and every tail: Text {
+      assigned_to(after, tail)
+        == after_reinstatement(reinstatement, tail, assigned_to(before, tail))
+    }
+}
+
+// Returns the plan as it would be after the reinstatement.
+pub fn with_reinstatement(plan: Plan, reinstatement: Reinstatement) -> Plan fails Problem {
+  claim if succeeds {
+    keeps_history(plan, result) and makes_reinstatement(plan.routing, reinstatement, result.routing)
+  }
+
+  if reinstatement.before_flight is some(id) { plan.routing.check_not_cancelled(id) }
+  slot = find_slot_or_end(plan, reinstatement.aircraft, reinstatement.before_flight)
+  if reinstatement.flights.is_empty() { fail Problem(:no_flights, reinstatement.aircraft) }
+  flights = reinstatement.flights.map(id => find_cancelled(plan.routing, id))
+  check_none_departed(plan, slot)
+
+  // A new routing refuses a flight that's there twice, as it does one that can't be flown.
+  own = plan.routing.rotations[slot.aircraft]
+  var rotations = copy plan.routing.rotations
+  rotations[slot.aircraft] = own[..slot.position] + flights + own[slot.position..]
+  Plan(Routing(plan.routing.network, rotations), copy plan.progress)
+}
+
+fn find_cancelled(routing: Routing, id: Str) -> FlightIndex fails Problem {
+  flight = routing.network.find_flight(id)
+  if not routing.is_cancelled(flight) { fail Problem(:not_cancelled, id) }
+  flight
+}
