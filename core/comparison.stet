@@ -14,14 +14,18 @@ pub data Comparison {
   // How far the total of all flights' `minutes_late` falls, with a cancelled flight's cost in place
   // of its own. It's negative if that rises.
   minutes_saved: Int,
-  // Each flight whose times or aircraft differ, in the schedule's order. None is cancelled.
+  // Each flight whose times or aircraft differ, in the schedule's order. None is cancelled, before
+  // or after.
   changes: List<Change>,
   curfews: CurfewChanges,
   // The ids of the newly cancelled flights, in the schedule's order.
   cancelled: List<Text> = [],
   // Those of the uncancelled flights whose crew was to come on one of them, directly or by way of
-  // other cancelled ones, in the same order.
+  // other cancelled ones, in the same order. It also has each flight that's put back, if its crew
+  // was to arrive on one that's still cancelled.
   may_lack_crew: List<Text> = [],
+  // The flights that are put back, in the same order.
+  reinstated: List<FlightTimes> = [],
 }
 
 pub fn compare(before: Plan, after: Plan) -> Comparison {
@@ -31,11 +35,15 @@ pub fn compare(before: Plan, after: Plan) -> Comparison {
 
   network = before.routing.network
   var minutes_saved = 0, changes = List<Change>(), curfews = CurfewChanges {}
-  var cancelled = List<Text>()
+  var cancelled = List<Text>(), reinstated = List<FlightTimes>()
   for flight in 0..before.times.size {
     invariant shows_changes(changes, before, after, changed_flights(before, after, flight))
     invariant cancelled == newly_cancelled(before, after, flight)
-    invariant if cancelled.is_empty() { cancels_none(before, after, flight) }
+    invariant shows_flights(reinstated, after, reinstated_flights(before, after, flight))
+    invariant if cancelled.is_empty() and reinstated.is_empty() {
+      cancels_the_same(before, after, flight)
+    }
+
     invariant curfews.broken == new_curfews(before, after, flight)
     invariant curfews.cleared == new_curfews(after, before, flight)
 
@@ -48,6 +56,8 @@ pub fn compare(before: Plan, after: Plan) -> Comparison {
     curfews.add(network, flight, old_times, new_times)
     if new_times is none {
       cancelled.push(leg.id)
+    } else if old_times is none {
+      reinstated.push(flight_times(after, flight))
     } else {
       changes.push(Change {
         before: flight_times(before, flight),
@@ -56,9 +66,10 @@ pub fn compare(before: Plan, after: Plan) -> Comparison {
     }
   }
 
-  proof only_cancelling_risks_a_crew(before, after, before.times.size)
-  may_lack_crew = if cancelled.is_empty() { [] } else { find_crews_at_risk(before, after) }
-  Comparison { minutes_saved, changes, curfews, cancelled, may_lack_crew }
+  proof same_cancellations_risk_no_crew(before, after, before.times.size)
+  risks_no_crew = cancelled.is_empty() and reinstated.is_empty()
+  may_lack_crew = if risks_no_crew { [] } else { find_crews_at_risk(before, after) }
+  Comparison { minutes_saved, changes, curfews, cancelled, may_lack_crew, reinstated }
 }
 
 fn find_crews_at_risk(before: Plan, after: Plan) -> List<Text> {
@@ -71,7 +82,13 @@ fn find_crews_at_risk(before: Plan, after: Plan) -> List<Text> {
     invariant ids == crews_at_risk(before, after, flight)
 
     if after.routing.is_cancelled(flight) { continue }
-    if leg.crews.any(crew => strands[crew.flight]) { ids.push(leg.id) }
+
+    is_back = before.routing.is_cancelled(flight)
+    loses_inbound = leg.crews.any(crew => {
+      strands[crew.flight] or (is_back and after.routing.is_cancelled(crew.flight))
+    })
+
+    if loses_inbound { ids.push(leg.id) }
   }
 
   ids
@@ -101,6 +118,11 @@ pub spec fn is_comparison(comparison: Comparison, before: Plan, after: Plan) -> 
     and are_curfew_changes(comparison.curfews, before, after)
     and comparison.cancelled == newly_cancelled(before, after, before.times.size)
     and comparison.may_lack_crew == crews_at_risk(before, after, before.times.size)
+    and shows_flights(
+      comparison.reinstated,
+      after,
+      reinstated_flights(before, after, before.times.size),
+    )
 }
 
 pub spec fn minutes_saved_by(before: Plan, after: Plan) -> Int {
@@ -119,7 +141,7 @@ spec fn total_delay(plan: Plan, count: Int) -> Int {
   }
 }
 
-// Those of the first `count` flights that still fly, with another aircraft, departure or arrival.
+// Those of the first `count` flights that fly in both, with another aircraft, departure or arrival.
 spec fn changed_flights(before: Plan, after: Plan, count: Int) -> [Int] {
   if not 0 < count <= min(before.times.size, after.times.size) { return [] }
 
@@ -128,7 +150,8 @@ spec fn changed_flights(before: Plan, after: Plan, count: Int) -> [Int] {
   is_same = before.routing.slots[flight]?.aircraft == after.routing.slots[flight]?.aircraft
     and before.times[flight].departure == after.times[flight].departure
     and before.times[flight].arrival == after.times[flight].arrival
-  if is_same or after.routing.slots[flight] is none { earlier } else { earlier + [flight] }
+  is_in_both = before.routing.slots[flight] is not none and after.routing.slots[flight] is not none
+  if is_in_both and not is_same { earlier + [flight] } else { earlier }
 }
 
 spec fn is_newly_cancelled(before: Plan, after: Plan, flight: Int) -> Bool {
@@ -146,6 +169,19 @@ spec fn newly_cancelled(before: Plan, after: Plan, count: Int) -> [Text] {
   if is_newly_cancelled(before, after, count - 1) { earlier + [id] } else { earlier }
 }
 
+// A flight is put back if going back to `before` would cancel it.
+spec fn is_reinstated(before: Plan, after: Plan, flight: Int) -> Bool {
+  is_newly_cancelled(after, before, flight)
+}
+
+// Those of the first `count` flights that only `before` cancels.
+spec fn reinstated_flights(before: Plan, after: Plan, count: Int) -> [Int] {
+  if not 0 < count <= after.times.size { return [] }
+
+  earlier = reinstated_flights(before, after, count - 1)
+  if is_reinstated(before, after, count - 1) { earlier + [count - 1] } else { earlier }
+}
+
 // The flight is newly cancelled, or it's cancelled and its crew was to come on such a flight, and
 // so on back.
 spec fn strands_crew(before: Plan, after: Plan, flight: Int) -> Bool {
@@ -159,28 +195,34 @@ spec fn strands_crew(before: Plan, after: Plan, flight: Int) -> Bool {
       })
 }
 
-// The ids of those of the first `count` flights that still fly, with a crew from one of those.
+// The ids of those of the first `count` flights that fly with a crew from one of those, or are put
+// back with a crew from any cancelled flight.
 spec fn crews_at_risk(before: Plan, after: Plan, count: Int) -> [Text] {
   if not 0 < count <= after.times.size { return [] }
 
   earlier = crews_at_risk(before, after, count - 1)
   leg = after.routing.network.legs[count - 1]
-  is_at_risk = after.routing.slots[count - 1] is not none
-    and any crew in leg.crews { strands_crew(before, after, crew.flight) }
+  is_at_risk = after.routing.slots[count - 1] is not none and any crew in leg.crews {
+    strands_crew(before, after, crew.flight)
+      or (is_reinstated(before, after, count - 1) and after.routing.slots[crew.flight] is none)
+  }
+
   if is_at_risk { earlier + [leg.id] } else { earlier }
 }
 
-spec fn cancels_none(before: Plan, after: Plan, count: Int) -> Bool {
-  every flight in 0..count { not is_newly_cancelled(before, after, flight) }
+spec fn cancels_the_same(before: Plan, after: Plan, count: Int) -> Bool {
+  every flight in 0..count {
+    not is_newly_cancelled(before, after, flight) and not is_reinstated(before, after, flight)
+  }
 }
 
-proof fn only_cancelling_risks_a_crew(before: Plan, after: Plan, count: Int) {
+proof fn same_cancellations_risk_no_crew(before: Plan, after: Plan, count: Int) {
   decreases count
-  claim if cancels_none(before, after, before.times.size) {
+  claim if cancels_the_same(before, after, before.times.size) {
     crews_at_risk(before, after, count).is_empty()
   }
 
-  if count > 0 { only_cancelling_risks_a_crew(before, after, count - 1) }
+  if count > 0 { same_cancellations_risk_no_crew(before, after, count - 1) }
 }
 
 spec fn shows_changes(changes: [Change], before: Plan, after: Plan, flights: [Int]) -> Bool {
@@ -188,6 +230,10 @@ spec fn shows_changes(changes: [Change], before: Plan, after: Plan, flights: [In
     shows_flight(change.before, before, flights[i])
       and shows_flight(change.after, after, flights[i])
   }
+}
+
+spec fn shows_flights(shown: [FlightTimes], plan: Plan, flights: [Int]) -> Bool {
+  shown.size == flights.size and every i, each in shown { shows_flight(each, plan, flights[i]) }
 }
 
 // A curfew is cleared if going back to `before` would break it.
@@ -259,7 +305,8 @@ proof fn no_flight_has_new_curfews(before: Plan, after: Plan, count: Int) {
   if count > 0 { no_flight_has_new_curfews(before, after, count - 1) }
 }
 
-// Adds the curfews that a flight breaks or clears when its times change, or it's cancelled.
+// Adds the curfews that a flight breaks or clears when its times change, or it's cancelled or put
+// back.
 pub fn CurfewChanges.add(
   edit self,
   network: Network,

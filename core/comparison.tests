@@ -1,6 +1,7 @@
 import ./cancellation { with_cancellation }
 import ./progress { Report }
-import ./sample { cancellation_of, day_with, report }
+import ./reinstatement { with_reinstatement }
+import ./sample { cancellation_of, day_with, reinstatement_of, report }
 import ./schedule { Closure, CrewConnection }
 
 fn plan_after(reports: [Report]) -> Plan {
@@ -101,4 +102,30 @@ test "a crew is followed through cancelled flights, but not through one that's f
 
   before = with_cancellation(start, cancellation_of("A", "A1", "A2"))
   expect compare(before, with_cancellation(before, first_trip)).may_lack_crew == ["A3"]
+}
+
+test "a flight that's put back counts its delay in place of its cost, and breaks its curfew" {
+  before = with_cancellation(delayed_until(150), cancellation_of("A", "A3", "A3"))
+  after = with_reinstatement(before, reinstatement_of("A", ["A3"]))
+  comparison = compare(before, after)
+  expect comparison.minutes_saved == 180 - 30 and comparison.changes.is_empty()
+  expect comparison.reinstated is [FlightTimes { flight: "A3", aircraft: "A", departure: 330, .. }]
+  expect comparison.curfews.broken.map(each => (each.flight, each.minute)) == [("A3", 390)]
+}
+
+test "flights that are put back are listed in the schedule's order, and for a crew left behind" {
+  start = Plan.of(day_with((edit s) => {
+    s.flights.reverse()
+    s.crew_connections = [("B3", "A1"), ("A1", "A2"), ("B3", "A3")].map(
+      ((inbound, outbound)) => CrewConnection { inbound, outbound, minutes: 0 }
+    )
+  }))
+
+  without_b3 = with_cancellation(start, cancellation_of("B", "B3", "B3"))
+  before = with_cancellation(without_b3, cancellation_of("A", "A1", "A2"))
+  comparison = compare(before, with_reinstatement(before, reinstatement_of("SPARE", ["A1", "A2"])))
+  expect comparison.reinstated.map(each => each.flight) == ["A2", "A1"]
+
+  // A3's crew was to arrive on B3 too, but nothing has changed for it.
+  expect comparison.may_lack_crew == ["A1"]
 }
