@@ -1,5 +1,5 @@
 // An aircraft rotation board, which carries delays forward through turnarounds and crew
-// connections, and compares trial swaps and cancellations with the live plan.
+// connections, and compares trial swaps, cancellations and reinstatements with the live plan.
 
 import ./core/cancellation { Cancellation }
 import ./core/cancellation_ranking { RankedCancellation, helps_as_it_says, is_most_saved_first }
@@ -12,6 +12,7 @@ import ./core/plan { Plan, keeps_recorded_times }
 import ./core/problem { Problem }
 import ./core/progress { Report, is_progress_of, is_recorded }
 import ./core/ranking { RankedSwap, does_what_it_says, is_best_first }
+import ./core/reinstatement { Reinstatement }
 import ./core/routing { cancelled_in, is_routing_of }
 import ./core/rules {
   accounts_for_each_flight, obeys_rules, shows_no_past_estimate, shows_possible_history,
@@ -126,6 +127,24 @@ export fn Board.try_cancellation(self, edit draft: Draft, cancellation: Cancella
   claim if succeeds and @compare(draft) returns compared { result == compared }
 
   comparison.compare(@live, draft.add(@live, :cancellation(cancellation)))
+}
+
+// Adds a reinstatement to the draft, and compares the whole draft with the live plan.
+export fn Board.try_reinstatement(
+  self,
+  edit draft: Draft,
+  reinstatement: Reinstatement,
+) -> Comparison fails Problem {
+  claim if fails { identical(draft, old draft) }
+  claim if succeeds {
+    draft.steps() == (old draft).steps() + [:reinstatement(reinstatement)]
+  }
+
+  // Until the board changes, `compare` takes the new draft, and gives the same answer.
+  claim if succeeds { draft.replayed_on(@live) is not none }
+  claim if succeeds and @compare(draft) returns compared { result == compared }
+
+  comparison.compare(@live, draft.add(@live, :reinstatement(reinstatement)))
 }
 
 // Compares a draft with the live plan as it is now. This and the other calls that take a draft

@@ -1,18 +1,19 @@
-// A draft keeps swaps and cancellations, and no times. They're applied afresh to the live plan
-// whenever the draft is looked at, so it follows the feeds, and accepting it can't undo a report.
+// A draft keeps its steps, and no times. They're applied afresh to the live plan whenever the draft
+// is looked at, so it follows the feeds, and accepting it can't undo a report.
 
 import ./cancellation { Cancellation, after_cancellation, with_cancellation }
 import ./plan { Plan }
 import ./problem { Problem }
+import ./reinstatement { Reinstatement, after_reinstatement, with_reinstatement }
 import ./routing { Routing, assigned_to }
 import ./swap { Swap, after_swap, keeps_history, with_swap }
 
-pub type DraftStep = swap(Swap) | cancellation(Cancellation)
+pub type DraftStep = swap(Swap) | cancellation(Cancellation) | reinstatement(Reinstatement)
 
 // A step, and the flights that its two aircraft had when it was tried.
 type Tried { step: DraftStep, flights: List<Text>, other_flights: List<Text> }
 
-// Swaps and cancellations that a controller is trying, in order.
+// Swaps, cancellations and reinstatements that a controller is trying, in order.
 pub type Draft { tried: List<Tried> }
 
 export fn Draft.new() -> Draft {
@@ -27,7 +28,7 @@ export fn Draft.steps(self) -> List<DraftStep> {
   @tried.map(each => each.step)
 }
 
-// Like `steps`, without the cancellations.
+// Like `steps`, with only the swaps.
 export fn Draft.swaps(self) -> List<Swap> {
   claim result == swaps_in(@tried)
 
@@ -45,7 +46,7 @@ spec fn swaps_in(steps: [Tried]) -> [Swap] {
   if last.step is :swap(swap) { earlier + [swap] } else { earlier }
 }
 
-// Removes the latest step, of either kind. Returns false if there was none.
+// Removes the latest step, of any kind. Returns false if there was none.
 export fn Draft.undo(edit self) -> Bool {
   claim result == not (old @tried).is_empty()
   claim @tried == (old @tried)[..(old @tried).size - Int(result)]
@@ -104,6 +105,7 @@ pub fn Draft.applied_to(self, live: Plan) -> Plan fails Problem {
 fn Tried.applied_to(self, plan: Plan) -> Plan fails Problem {
   check_unchanged(plan, @step.aircraft(), @flights)
   check_unchanged(plan, @step.other_aircraft(), @other_flights)
+  if @step is :reinstatement(reinstatement) { check_still_cancelled(plan, reinstatement.flights) }
   with_step(plan, @step)
 }
 
@@ -111,6 +113,7 @@ fn with_step(plan: Plan, step: DraftStep) -> Plan fails Problem {
   match step {
     :swap(swap) => with_swap(plan, swap)
     :cancellation(cancellation) => with_cancellation(plan, cancellation)
+    :reinstatement(reinstatement) => with_reinstatement(plan, reinstatement)
   }
 }
 
@@ -118,21 +121,30 @@ fn DraftStep.aircraft(self) -> Str {
   match self {
     :swap(swap) => swap.aircraft
     :cancellation(cancellation) => cancellation.aircraft
+    :reinstatement(reinstatement) => reinstatement.aircraft
   }
 }
 
-// A cancellation has only one aircraft, which serves as both.
+// Any step but a swap has only one aircraft, which serves as both.
 fn DraftStep.other_aircraft(self) -> Str {
-  match self {
-    :swap(swap) => swap.other_aircraft
-    :cancellation(cancellation) => cancellation.aircraft
-  }
+  if self is :swap(swap) { swap.other_aircraft } else { @aircraft() }
 }
 
 // Once another draft has changed an aircraft's flights, a step with it may still be possible, but
 // it isn't the one that the controller tried. Two drafts could both count on the same spare.
 fn check_unchanged(plan: Plan, tail: Str, flights: [Text]) fails Problem {
   if flights_of(plan, tail) != flights { fail Problem(:draft_out_of_date, tail) }
+}
+
+// Two drafts could also both put back the same flight. The aircraft that got it is what has
+// changed.
+fn check_still_cancelled(plan: Plan, ids: [Text]) fails Problem {
+  network = plan.routing.network
+  for id in ids {
+    if plan.routing.slots[network.find_flight(id)] is some(slot) {
+      fail Problem(:draft_out_of_date, network.airframes[slot.aircraft].tail)
+    }
+  }
 }
 
 fn flights_of(plan: Plan, tail: Str) -> List<Text> fails Problem {
@@ -149,7 +161,8 @@ pub spec fn Draft.leads_to(self, live: Routing, after: Routing) -> Bool {
   }
 }
 
-// At each step, the aircraft that it names have just the flights that they had when it was tried.
+// At each step, the aircraft that it names have just the flights that they had when it was tried,
+// and no aircraft has a flight that it puts back.
 pub spec fn Draft.is_up_to_date(self, live: Routing) -> Bool { are_up_to_date(@tried, live) }
 
 spec fn are_up_to_date(steps: [Tried], live: Routing) -> Bool {
@@ -160,6 +173,11 @@ spec fn are_up_to_date(steps: [Tried], live: Routing) -> Bool {
       and last.other_flights == assigned_after(earlier, live, swap.other_aircraft)
     :cancellation(cancellation) =>
       last.flights == assigned_after(earlier, live, cancellation.aircraft)
+    :reinstatement(reinstatement) => last.flights
+        == assigned_after(earlier, live, reinstatement.aircraft)
+      and every tail: Text {
+        every id in reinstatement.flights { not assigned_after(earlier, live, tail).has(id) }
+      }
   }
 }
 
@@ -175,6 +193,7 @@ spec fn assigned_after(steps: [Tried], live: Routing, tail: Str) -> [Text] {
       after_swap(swap, tail, own, first, second)
     }
     :cancellation(cancellation) => after_cancellation(cancellation, tail, own)
+    :reinstatement(reinstatement) => after_reinstatement(reinstatement, tail, own)
   }
 }
 

@@ -7,6 +7,7 @@ import /core/curfew { BrokenCurfew }
 import /core/draft { DraftStep }
 import /core/problem { Reason }
 import /core/progress { Event, Report }
+import /core/reinstatement { Reinstatement }
 import /core/schedule { Aircraft, Flight, Schedule }
 import /core/swap { Swap }
 import /core/timeline { FlightTimes, TimelineRow }
@@ -322,10 +323,31 @@ pub fn Model.without(self, cancellation: Cancellation) -> Model? {
   if after.can_be_flown() { after } else { none }
 }
 
+// Returns none if the reinstatement isn't possible.
+fn Model.with_back(self, reinstatement: Reinstatement) -> Model? {
+  aircraft = try @schedule.aircraft.find_where(each => each.tail == reinstatement.aircraft)
+  own = @schedule.aircraft[aircraft].flights
+  at = if reinstatement.before_flight is some(id) { try own.find(id) } else { own.size }
+  if reinstatement.flights.is_empty() or @goes_before_departed(reinstatement) { return none }
+
+  var after = copy self
+  for id in reinstatement.flights { _ = after.cancelled.remove(try after.cancelled.find(id)) }
+  after.schedule.aircraft[aircraft].flights = own[..at] + reinstatement.flights + own[at..]
+  if after.can_be_flown() { after } else { none }
+}
+
+fn Model.goes_before_departed(self, reinstatement: Reinstatement) -> Bool {
+  @schedule.aircraft.any(aircraft => {
+    aircraft.flights.find_where(id => id == reinstatement.before_flight) is some(at)
+      and aircraft.flights[at..].any(id => @latest(id, :departed) is not none)
+  })
+}
+
 pub fn Model.after(self, step: DraftStep) -> Model? {
   match step {
     :swap(swap) => @swapped(swap)
     :cancellation(cancellation) => @without(cancellation)
+    :reinstatement(reinstatement) => @with_back(reinstatement)
   }
 }
 
@@ -339,12 +361,23 @@ pub fn Model.with_draft(self, draft: [Tried]) -> Model fails Reason {
       is_named = match tried.step {
         :swap(swap) => aircraft.tail == swap.aircraft or aircraft.tail == swap.other_aircraft
         :cancellation(cancellation) => aircraft.tail == cancellation.aircraft
+        :reinstatement(reinstatement) => aircraft.tail == reinstatement.aircraft
       }
 
       if is_named and aircraft != tried.seen[i] { fail :draft_out_of_date }
     }
 
-    is_too_late = if tried.step is :swap(swap) { model.moves_departed(swap) } else { true }
+    if tried.step is :reinstatement(reinstatement)
+        and not reinstatement.flights.all(id => model.cancelled.has(id)) {
+      fail :draft_out_of_date
+    }
+
+    is_too_late = match tried.step {
+      :swap(swap) => model.moves_departed(swap)
+      :cancellation(_) => true
+      :reinstatement(reinstatement) => model.goes_before_departed(reinstatement)
+    }
+
     model = model.after(tried.step)
       else fail if is_too_late { :already_departed } else { :circular_wait }
   }

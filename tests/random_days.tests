@@ -138,6 +138,7 @@ fn try_step(board: Board, edit draft: Draft, step: DraftStep) -> Comparison {
   match step {
     :swap(swap) => board.try_swap(edit draft, swap)
     :cancellation(cancellation) => board.try_cancellation(edit draft, cancellation)
+    :reinstatement(reinstatement) => board.try_reinstatement(edit draft, reinstatement)
   }
 }
 
