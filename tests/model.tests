@@ -172,7 +172,11 @@ pub fn Model.compared_with(self, other: Model) -> Comparison {
 
   (our_curfews, their_curfews) = (@curfews_in(ours), @curfews_in(theirs))
   cancelled = other.cancelled_flights().filter(id => not @cancelled.has(id))
-  lost_crews = @schedule.crew_connections.filter(crew => other.comes_on(cancelled, crew.inbound))
+  lost_crews = @schedule.crew_connections.filter(crew => {
+    other.comes_on(cancelled, crew.inbound)
+      or (@cancelled.has(crew.outbound) and other.cancelled.has(crew.inbound))
+  })
+
   Comparison {
     minutes_saved: @total_with(ours) - other.total_with(theirs),
     changes,
@@ -184,6 +188,7 @@ pub fn Model.compared_with(self, other: Model) -> Comparison {
     may_lack_crew: theirs
       .map(each => each.flight)
       .filter(id => lost_crews.any(crew => crew.outbound == id)),
+    reinstated: theirs.filter(each => @cancelled.has(each.flight)),
   }
 }
 
@@ -321,6 +326,17 @@ pub fn Model.without(self, cancellation: Cancellation) -> Model? {
   after.cancelled.extend(own[first..last + 1])
   after.schedule.aircraft[aircraft].flights = own.filter(id => not after.cancelled.has(id))
   if after.can_be_flown() { after } else { none }
+}
+
+// Every place to put these flights, possible or not.
+pub fn Model.all_reinstatements(self, flights: [Text]) -> List<Reinstatement> {
+  @schedule.aircraft.flat_map(
+    aircraft => List.filled_by(aircraft.flights.size + 1, at => Reinstatement {
+      aircraft: aircraft.tail,
+      flights,
+      before_flight: aircraft.flights.get(at),
+    })
+  )
 }
 
 // Returns none if the reinstatement isn't possible.

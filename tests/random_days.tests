@@ -7,7 +7,7 @@ import /core/draft { Draft, DraftStep }
 import /core/problem { Problem, Reason }
 import /core/progress { Event, Report }
 import /core/ranking { RankedSwap }
-import /core/sample { cancellation_of, swap_of }
+import /core/sample { cancellation_of, reinstatement_of, swap_of }
 import /core/schedule {
   Aircraft, Airport, Closure, CrewConnection, FleetGroundTime, Flight, Schedule,
 }
@@ -120,10 +120,28 @@ fn savings(model: Model) -> List<(Swap, Int)> {
   })
 }
 
-// Draws from all the swaps, or one time in four from the cancellations. Most steps that aren't
-// possible are left out, or all of them.
+// Usually a stretch of the cancelled flights in the order that they were cancelled, which one
+// aircraft may well be able to fly. Now and then it's shuffled, has any other flight, or is empty.
+fn flights_to_put_back(edit rng: Rng, model: Model) -> List<Text> {
+  first = rng.below(model.cancelled.size)
+  var ids = copy model.cancelled[first..].first_items(1 + rng.below(3))
+  match rng.below(10) {
+    0 | 1 => rng.shuffle(edit ids)
+    2 => ids.push(pick(edit rng, model.schedule.flights).id)
+    3 => _ = ids.pop()
+    else => {}
+  }
+
+  ids
+}
+
+// Draws from all the swaps, or one time in four from the cancellations. Once a flight is cancelled,
+// one step in three is a reinstatement. Most that aren't possible are left out, or all of them.
 fn random_step(edit rng: Rng, model: Model, may_be_refused: Bool = false) -> DraftStep? {
-  steps = if rng.below(4) == 0 {
+  steps = if not model.cancelled.is_empty() and rng.below(3) == 0 {
+    model.all_reinstatements(flights_to_put_back(edit rng, model))
+      .map(each => DraftStep.reinstatement(each))
+  } else if rng.below(4) == 0 {
     model.all_cancellations().map(each => DraftStep.cancellation(each))
   } else {
     model.all_swaps().map(each => DraftStep.swap(each))
@@ -218,6 +236,8 @@ fn expect_refused(edit board: Board, edit draft: Draft, reason: Reason) {
   cancellation = cancellation_of("T0", "F0", "F0")
   expect board.try_swap(edit draft, swap) fails problem and problem.reason == reason
   expect board.try_cancellation(edit draft, cancellation) fails problem and problem.reason == reason
+  expect board.try_reinstatement(edit draft, reinstatement_of("T0", ["F0"])) fails problem
+    and problem.reason == reason
   expect board.cancelled_flights(draft) fails problem and problem.reason == reason
   expect board.compare(draft) fails problem and problem.reason == reason
   expect board.preview(draft) fails problem and problem.reason == reason
@@ -345,6 +365,42 @@ test "a cancellation makes no flight later, and moves none to another aircraft" 
       expect change.after.departure < change.before.departure
       expect change.after.aircraft == change.before.aircraft
     }
+  }
+}
+
+test "a run that's cancelled and put straight back gives the plan that there was" (seed: u64) {
+  var rng = random.new(seed)
+  var model = random_day(edit rng)
+  var board = Board(model.schedule)
+  send_reports(edit rng, edit board, edit model, 5)
+
+  for _ in 0..4 {
+    for cancellation in model.all_cancellations().filter(each => model.without(each) is not none) {
+      own = model.aircraft_of(cancellation.first_flight).flights
+      first = own.find(cancellation.first_flight) else panic("its own flight")
+      last = own.find(cancellation.last_flight) else panic("its own flight")
+      back = reinstatement_of(cancellation.aircraft, own[first..last + 1], own.get(last + 1))
+
+      // In one draft, nothing is listed.
+      var draft = Draft()
+      _ = board.try_cancellation(edit draft, cancellation)
+      expect board.try_reinstatement(edit draft, back) == model.compared_with(model)
+
+      // In two, the second gives up what the first saved.
+      _ = draft.undo()
+      cut = board.accept(draft)
+      draft = Draft()
+      _ = board.try_reinstatement(edit draft, back)
+      expect board.accept(draft).minutes_saved == -cut.minutes_saved
+      expect board.timeline() == model.timeline()
+      expect board.cancelled_flights(Draft()) == model.cancelled_flights()
+    }
+
+    step = random_step(edit rng, model) else continue
+    var draft = Draft()
+    _ = try_step(board, edit draft, step)
+    _ = board.accept(draft)
+    model = model.after(step) else panic("a possible step")
   }
 }
 
