@@ -19,6 +19,11 @@ class Lender {
     return {name.data(), name.size(), 0};
   }
 
+  rotation_TextOrNone lend(const std::optional<std::string> &name) {
+    if (!name) return {};
+    return {.is_some = true, .value = lend(*name)};
+  }
+
   rotation_FleetGroundTime lend(const FleetGroundTime &ground_time) {
     return {.fleet = lend(ground_time.fleet), .minutes = ground_time.minutes};
   }
@@ -101,13 +106,11 @@ class Lender {
   }
 
   rotation_Swap lend(const Swap &swap) {
-    rotation_TextOrNone other_flight{};
-    if (swap.other_flight) other_flight = {.is_some = true, .value = lend(*swap.other_flight)};
     return {
         .aircraft = lend(swap.aircraft),
         .flight = lend(swap.flight),
         .other_aircraft = lend(swap.other_aircraft),
-        .other_flight = other_flight,
+        .other_flight = lend(swap.other_flight),
     };
   }
 
@@ -116,6 +119,14 @@ class Lender {
         .aircraft = lend(cancellation.aircraft),
         .first_flight = lend(cancellation.first_flight),
         .last_flight = lend(cancellation.last_flight),
+    };
+  }
+
+  rotation_Reinstatement lend(const Reinstatement &reinstatement) {
+    return {
+        .aircraft = lend(reinstatement.aircraft),
+        .flights = list<rotation_TextList>(reinstatement.flights),
+        .before_flight = lend(reinstatement.before_flight),
     };
   }
 
@@ -139,6 +150,11 @@ class Lender {
 // ---- Results ----
 
 std::string copy(const rotation_Text &text) { return {text.data, text.size}; }
+
+std::optional<std::string> copy(const rotation_TextOrNone &text) {
+  if (!text.is_some) return std::nullopt;
+  return copy(text.value);
+}
 
 FlightTimes copy(const rotation_FlightTimes &times) {
   return {
@@ -168,13 +184,11 @@ BrokenCurfew copy(const rotation_BrokenCurfew &broken) {
 }
 
 Swap copy(const rotation_Swap &swap) {
-  std::optional<std::string> other_flight;
-  if (swap.other_flight.is_some) other_flight = copy(swap.other_flight.value);
   return {
       .aircraft = copy(swap.aircraft),
       .flight = copy(swap.flight),
       .other_aircraft = copy(swap.other_aircraft),
-      .other_flight = other_flight,
+      .other_flight = copy(swap.other_flight),
   };
 }
 
@@ -186,11 +200,7 @@ Cancellation copy(const rotation_Cancellation &cancellation) {
   };
 }
 
-DraftStep copy(const rotation_DraftStep &step) {
-  if (step.kind == rotation_DraftStep_swap) return copy(step.swap);
-  return copy(step.cancellation);
-}
-
+DraftStep copy(const rotation_DraftStep &step);
 TimelineRow copy(const rotation_TimelineRow &row);
 RankedSwap copy(const rotation_RankedSwap &ranked);
 RankedCancellation copy(const rotation_RankedCancellation &ranked);
@@ -201,6 +211,20 @@ auto copy_all(const List &list) {
   items.reserve(list.size);
   for (size_t i = 0; i < list.size; i++) items.push_back(copy(list.data[i]));
   return items;
+}
+
+Reinstatement copy(const rotation_Reinstatement &reinstatement) {
+  return {
+      .aircraft = copy(reinstatement.aircraft),
+      .flights = copy_all(reinstatement.flights),
+      .before_flight = copy(reinstatement.before_flight),
+  };
+}
+
+DraftStep copy(const rotation_DraftStep &step) {
+  if (step.kind == rotation_DraftStep_swap) return copy(step.swap);
+  if (step.kind == rotation_DraftStep_cancellation) return copy(step.cancellation);
+  return copy(step.reinstatement);
 }
 
 TimelineRow copy(const rotation_TimelineRow &row) {
@@ -218,6 +242,7 @@ Comparison copy(const rotation_Comparison &comparison) {
       .curfews = copy(comparison.curfews),
       .cancelled = copy_all(comparison.cancelled),
       .may_lack_crew = copy_all(comparison.may_lack_crew),
+      .reinstated = copy_all(comparison.reinstated),
   };
 }
 
@@ -363,6 +388,16 @@ Comparison Board::try_cancellation(Draft &draft, const Cancellation &cancellatio
   rotation_ComparisonOrProblem result;
   check_returned(rotation_try_Board_try_cancellation(nullptr, usable(handle_),
                                                      usable(draft.handle_), &lent, &result),
+                 draft.handle_);
+  return take(check_accepted(result).ok, rotation_drop_Comparison);
+}
+
+Comparison Board::try_reinstatement(Draft &draft, const Reinstatement &reinstatement) const {
+  Lender lender;
+  rotation_Reinstatement lent = lender.lend(reinstatement);
+  rotation_ComparisonOrProblem result;
+  check_returned(rotation_try_Board_try_reinstatement(nullptr, usable(handle_),
+                                                      usable(draft.handle_), &lent, &result),
                  draft.handle_);
   return take(check_accepted(result).ok, rotation_drop_Comparison);
 }

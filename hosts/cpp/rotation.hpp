@@ -83,7 +83,8 @@ enum class Event : rotation_Event {
 // A current minute also replaces the last one, even if it's earlier. No estimate, live or in a
 // draft, is before it, except on a flight whose aircraft has left on a later one.
 //
-// A cancelled flight's delay is accepted and changes nothing. Its other reports are refused.
+// A cancelled flight's delay is accepted, and changes nothing until the flight is put back. Its
+// other reports are refused.
 struct Report {
   // A tail for `aircraft_delayed`, ignored for `current_minute`, and otherwise a flight's id.
   std::string subject;
@@ -127,11 +128,14 @@ struct Comparison {
   // The fall in the total of `minutes_late`, in which a cancelled flight counts as its cost. A rise
   // is negative.
   Minutes minutes_saved;
-  std::vector<Change> changes;  // Each uncancelled flight whose times or aircraft differ.
+  std::vector<Change> changes;  // Each flight that's in both plans, with other times or aircraft.
   CurfewChanges curfews;
   // The newly cancelled flights, and the uncancelled ones whose crew was to come on one of those,
-  // directly or by way of other cancelled ones. Both are in the schedule's order.
+  // directly or by way of other cancelled ones. `may_lack_crew` also has each flight that's put
+  // back, if its crew was to arrive on one that's still cancelled. Both are in the schedule's
+  // order.
   std::vector<std::string> cancelled = {}, may_lack_crew = {};
+  std::vector<FlightTimes> reinstated = {};  // The flights that are put back, in the same order.
 };
 
 // `other_aircraft` takes over `flight` and all that `aircraft` had after it. In return, `aircraft`
@@ -165,7 +169,18 @@ struct RankedCancellation {
   CurfewChanges curfews;
 };
 
-using DraftStep = std::variant<Swap, Cancellation>;
+// Puts cancelled flights back on any aircraft of their fleet. It flies them in this order, just
+// before its own `before_flight`, or without one, at the end of its day. It can't have left on that
+// flight or any later one, and each of its flights has to leave from where it then is.
+struct Reinstatement {
+  std::string aircraft;
+  std::vector<std::string> flights;
+  std::optional<std::string> before_flight = std::nullopt;
+
+  bool operator==(const Reinstatement &) const = default;
+};
+
+using DraftStep = std::variant<Swap, Cancellation, Reinstatement>;
 
 // The call was refused, and changed nothing. Nor does one that throws std::invalid_argument, which
 // means that a name isn't UTF-8, or that an event isn't one of Event's.
@@ -182,20 +197,20 @@ struct Stopped : std::runtime_error {
   using std::runtime_error::runtime_error;
 };
 
-// Swaps and cancellations that a controller is trying, each on what the earlier ones left. They're
-// applied afresh to the live plan whenever the draft is used, so it follows the feeds. It's refused
-// once they can no longer be made as they were.
+// The steps that a controller is trying, each on what the earlier ones left. They're applied afresh
+// to the live plan whenever the draft is used, so it follows the feeds. It's refused once they can
+// no longer be made as they were.
 class Draft {
  public:
   Draft();
 
-  // Returns the swaps and cancellations, in order.
+  // Returns the swaps, cancellations and reinstatements, in order.
   std::vector<DraftStep> steps() const;
 
-  // Like `steps`, without the cancellations.
+  // Like `steps`, with only the swaps.
   std::vector<Swap> swaps() const;
 
-  // Removes the latest step, of either kind. Returns false if there was none.
+  // Removes the latest step, of any kind. Returns false if there was none.
   bool undo();
 
  private:
@@ -223,6 +238,9 @@ class Board {
 
   // The same, for a cancellation.
   Comparison try_cancellation(Draft &draft, const Cancellation &cancellation) const;
+
+  // The same, for a reinstatement.
+  Comparison try_reinstatement(Draft &draft, const Reinstatement &reinstatement) const;
 
   // Compares a draft with the live plan as it is now.
   Comparison compare(const Draft &draft) const;

@@ -155,6 +155,31 @@ void the_best_cancellation_is_tried_and_accepted() {
   CHECK(std::string(refused->what()) == "A2 is cancelled");
 }
 
+void cancelled_flights_are_put_back() {
+  Board board(day());
+  Draft cuts;
+  board.try_cancellation(cuts, {"A", "A1", "A3"});
+  board.accept(cuts);
+
+  Draft draft;
+  auto refused = thrown<Refused>([&] { board.try_reinstatement(draft, {"SPARE", {}}); });
+  CHECK(refused && refused->reason == rotation_Reason_no_flights && refused->subject == "SPARE");
+  refused = thrown<Refused>([&] { board.try_reinstatement(draft, {"SPARE", {"B1"}}); });
+  CHECK(refused && refused->reason == rotation_Reason_not_cancelled && refused->subject == "B1");
+
+  Reinstatement at_end{"SPARE", {"A3"}}, ahead{"SPARE", {"A1", "A2"}, "A3"};
+  CHECK(board.try_reinstatement(draft, at_end).minutes_saved == 180);
+  Comparison tried = board.try_reinstatement(draft, ahead);
+  CHECK(tried.minutes_saved == 3 * 180 && tried.changes.empty() && tried.reinstated.size() == 3);
+  const FlightTimes &second = tried.reinstated[1];
+  CHECK(second.flight == "A2" && second.aircraft == "SPARE" && second.departure == 200);
+  CHECK(draft.steps() == std::vector<DraftStep>{at_end, ahead} && draft.swaps().empty());
+  CHECK(board.cancelled_flights(draft).empty() && board.cancelled_flights().size() == 3);
+
+  CHECK(board.accept(draft).reinstated.size() == 3 && board.cancelled_flights().empty());
+  CHECK(board.timeline()[2].flights[0].flight == "A1");
+}
+
 void a_flight_has_its_own_cost_or_the_usual_one() {
   auto saving = [](std::optional<Minutes> cost) {
     Schedule schedule = day();
@@ -175,6 +200,7 @@ void every_call_refuses_a_draft_that_is_out_of_date() {
 
   CHECK(thrown<Refused>([&] { board.try_swap(draft, {"A", "A1", "B", "B1"}); }));
   CHECK(thrown<Refused>([&] { board.try_cancellation(draft, {"B", "B1", "B1"}); }));
+  CHECK(thrown<Refused>([&] { board.try_reinstatement(draft, {"B", {"A3"}}); }));
   CHECK(thrown<Refused>([&] { board.cancelled_flights(draft); }));
   CHECK(thrown<Refused>([&] { board.best_cancellations(draft, 1); }));
   CHECK(thrown<Refused>([&] { board.compare(draft); }));
@@ -236,6 +262,11 @@ void no_argument_loses_a_board_or_a_draft() {
       CHECK(survives([&] { board.try_cancellation(draft, each); }));
     }
 
+    for (const Reinstatement &each : {Reinstatement{name, {"A1"}}, Reinstatement{"A", {"A1", name}},
+                                      Reinstatement{"A", {}, name}}) {
+      CHECK(survives([&] { board.try_reinstatement(draft, each); }));
+    }
+
     for (int event = 0; event <= UINT8_MAX; event++) {
       for (Minutes minute : {INT64_MIN, Minutes{INT32_MIN}, Minutes{INT32_MAX}, INT64_MAX}) {
         CHECK(survives([&] { board.report({{name, Event(event), minute}}); }));
@@ -275,6 +306,7 @@ int main() {
   the_best_swap_is_tried_and_accepted();
   a_swap_warns_of_a_departure_in_closing_hours();
   the_best_cancellation_is_tried_and_accepted();
+  cancelled_flights_are_put_back();
   a_flight_has_its_own_cost_or_the_usual_one();
   every_call_refuses_a_draft_that_is_out_of_date();
   a_draft_outlives_its_board();
