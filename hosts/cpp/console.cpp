@@ -1,5 +1,5 @@
 // A small caller. One morning flight runs late, the evening breaks a curfew, and a swap mends it.
-// Then an aircraft breaks down, and a round trip is cancelled.
+// Then an aircraft breaks down, and a round trip is cancelled, until it's repaired early.
 #include <cstdio>
 
 #include "rotation.hpp"
@@ -136,6 +136,20 @@ int main() try {
 
   board.accept(cuts);
   show("After that round trip is cancelled", board);
+
+  board.report({{"PH-BOB", Event::aircraft_delayed, at(14, 40)},
+                {"", Event::current_minute, at(14, 10)}});
+  Draft repaired;
+  Comparison back = board.try_reinstatement(repaired, {"PH-BOB", {"103", "104"}, "105"});
+  std::printf("At 14:10, with PH-BOB ready at 14:40, putting it back");
+  show_effect(back.minutes_saved, back.curfews);
+  for (const FlightTimes &times : back.reinstated) {
+    std::printf("  %s would leave at %s\n", times.flight.c_str(),
+                clock_time(times.departure).c_str());
+  }
+
+  board.accept(repaired);
+  show("After it's put back", board);
 } catch (const Refused &refused) {
   std::fprintf(stderr, "Refused: %s\n", refused.what());
   return 1;

@@ -35,3 +35,10 @@ After that round trip is cancelled
   PH-CAS  301 15:00  302 20:15
   Cancelled: 103
   Cancelled: 104
+At 14:10, with PH-BOB ready at 14:40, putting it back: saves 330 minutes
+  103 would leave at 14:40
+  104 would leave at 17:05
+After it's put back
+  PH-ANA  101 08:45 (+115)  102 12:30 (+110)  203 16:10 (+20)
+  PH-BOB  201 08:00  202 11:00  103 14:40 (+15)  104 17:05 (+10)  105 19:35 (+5)
+  PH-CAS  301 15:00  302 20:15

@@ -205,6 +205,28 @@ void check_cancellations_rank_no_slower(const Board &board) {
   CHECK(best.size() == 20 && std::clock() - middle <= middle - start);
 }
 
+// Cancels the best run, and puts it straight back.
+void check_putting_back(Board &board) {
+  Minutes delay = total_delay(board);
+  Cancellation run = board.best_cancellations(Draft(), 1).at(0).cancellation;
+  auto rows = board.timeline();
+  auto own = std::ranges::find(rows, run.aircraft, &TimelineRow::aircraft)->flights;
+  auto next = std::ranges::find(own, run.last_flight, &FlightTimes::flight) + 1;
+
+  Draft cuts, draft;
+  board.try_cancellation(cuts, run);
+  Comparison cut = board.accept(cuts);
+
+  // The schedule lists each aircraft's flights in the order that it flies them.
+  Reinstatement back{run.aircraft, cut.cancelled};
+  if (next != own.end()) back.before_flight = next->flight;
+  auto tried = timed("putting back", [&] { return board.try_reinstatement(draft, back); });
+  CHECK(tried.minutes_saved == -cut.minutes_saved);
+
+  board.accept(draft);
+  CHECK(total_delay(board) == delay && board.cancelled_flights().empty());
+}
+
 // One aircraft with the longest flights and turnarounds allowed, and all of them due at once.
 void check_long_chain() {
   const Minutes count = 200'000, longest = 65'535;
@@ -241,6 +263,20 @@ void check_long_chain() {
   auto cut = timed("a chain's cut", [&] { return crewed.try_cancellation(draft, all_between); });
   CHECK(std::ssize(cut.cancelled) == count - 2 && cut.may_lack_crew.size() == 1);
   CHECK(cut.changes.size() == 1 && cut.changes[0].after.departure == INT32_MIN + longest);
+
+  // Cancelling the first warns of that crew again, by way of all the rest.
+  crewed.accept(draft);
+  Draft first, back;
+  auto warned = timed("a chain's crew", [&] {
+    return crewed.try_cancellation(first, {"T", "0", "0"});
+  });
+  CHECK(warned.may_lack_crew == cut.may_lack_crew);
+
+  Reinstatement all_back{"T", {}, std::to_string(count - 1)};
+  for (int i = 1; i < count - 1; i++) all_back.flights.push_back(std::to_string(i));
+  auto whole = timed("a chain put back", [&] { return crewed.try_reinstatement(back, all_back); });
+  CHECK(std::ssize(whole.reinstated) == count - 2 && whole.minutes_saved == -cut.minutes_saved);
+  CHECK(crewed.accept(back).may_lack_crew.empty() && crewed.cancelled_flights().empty());
 }
 
 }  // namespace
@@ -285,6 +321,7 @@ int main(int argc, char **argv) {
   CHECK(tick.minutes_saved < 0 && tick.minutes_saved == -std::ssize(tick.changes));
   CHECK(timed("best_swaps then", [&] { return board.best_swaps(Draft(), 20); }).size() == 20);
   check_cancellations_rank_no_slower(board);
+  check_putting_back(board);
 
   check_long_chain();
 }
