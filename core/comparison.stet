@@ -101,7 +101,11 @@ fn find_stranding_flights(before: Plan, after: Plan) -> List<Bool> {
     and every flight in 0..result.size { result[flight] == strands_crew(before, after, flight) }
 
   var strands = List.filled(after.times.size, false)
-  for flight in after.routing.order {
+  for rank, flight in after.routing.order {
+    invariant every each in 0..strands.size {
+      strands[each] == (after.ranks[each] < rank and strands_crew(before, after, each))
+    }
+
     if not after.routing.is_cancelled(flight) { continue }
     strands[flight] = not before.routing.is_cancelled(flight)
       or after.routing.network.legs[flight].crews.any(crew => strands[crew.flight])
@@ -187,6 +191,7 @@ spec fn reinstated_flights(before: Plan, after: Plan, count: Int) -> [Int] {
 spec fn strands_crew(before: Plan, after: Plan, flight: Int) -> Bool {
   require 0 <= flight < after.times.size
   decreases after.ranks[flight]
+  claim if result { not cancels_the_same(before, after, after.times.size) }
 
   is_newly_cancelled(before, after, flight)
     or (after.routing.slots[flight] is none
@@ -217,6 +222,7 @@ spec fn cancels_the_same(before: Plan, after: Plan, count: Int) -> Bool {
 }
 
 proof fn same_cancellations_risk_no_crew(before: Plan, after: Plan, count: Int) {
+  require before.times.size == after.times.size
   decreases count
   claim if cancels_the_same(before, after, before.times.size) {
     crews_at_risk(before, after, count).is_empty()

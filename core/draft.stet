@@ -5,7 +5,7 @@ import ./cancellation { Cancellation, after_cancellation, with_cancellation }
 import ./plan { Plan }
 import ./problem { Problem }
 import ./reinstatement { Reinstatement, after_reinstatement, with_reinstatement }
-import ./routing { Routing, assigned_to }
+import ./routing { Routing, assigned_to, cancelled_in }
 import ./swap { Swap, after_swap, keeps_history, with_swap }
 
 pub type DraftStep = swap(Swap) | cancellation(Cancellation) | reinstatement(Reinstatement)
@@ -94,6 +94,8 @@ pub fn Draft.applied_to(self, live: Plan) -> Plan fails Problem {
       assigned_to(plan.routing, tail) == assigned_after(@tried[..at], live.routing, tail)
     }
 
+    invariant are_up_to_date(@tried[..at], live.routing)
+
     // The whole draft gets no further than this step does.
     proof stays_refused(@tried, live, at + 1)
     plan = step.applied_to(plan)
@@ -139,6 +141,13 @@ fn check_unchanged(plan: Plan, tail: Str, flights: [Text]) fails Problem {
 // Two drafts could also both put back the same flight. The aircraft that got it is what has
 // changed.
 fn check_still_cancelled(plan: Plan, ids: [Text]) fails Problem {
+  claim succeeds == every id in ids { cancelled_in(plan.routing).has(id) }
+  claim if succeeds {
+    every tail: Text {
+      every id in ids { not assigned_to(plan.routing, tail).has(id) }
+    }
+  }
+
   network = plan.routing.network
   for id in ids {
     if plan.routing.slots[network.find_flight(id)] is some(slot) {
@@ -175,9 +184,13 @@ spec fn are_up_to_date(steps: [Tried], live: Routing) -> Bool {
       last.flights == assigned_after(earlier, live, cancellation.aircraft)
     :reinstatement(reinstatement) => last.flights
         == assigned_after(earlier, live, reinstatement.aircraft)
-      and every tail: Text {
-        every id in reinstatement.flights { not assigned_after(earlier, live, tail).has(id) }
-      }
+      and are_unassigned_after(earlier, live, reinstatement.flights)
+  }
+}
+
+spec fn are_unassigned_after(steps: [Tried], live: Routing, ids: [Text]) -> Bool {
+  every tail: Text {
+    every id in ids { not assigned_after(steps, live, tail).has(id) }
   }
 }
 

@@ -38,6 +38,12 @@ pub type Plan {
     follows_its_crews(@routing, @ranks, flight) and @ranks[flight] < @times.size
   }
 
+  // A flight's rank is its position in the routing's order.
+  claim @routing.order.size == @times.size
+    and every flight in 0..@times.size { @routing.order[@ranks[flight]] == flight }
+
+  claim every rank, flight in @routing.order { flight < @ranks.size and @ranks[flight] == rank }
+
 spec fn follows_its_crews(routing: Routing, ranks: [Int], flight: Int) -> Bool {
   require ranks.size == routing.slots.size, 0 <= flight < ranks.size
 
@@ -145,8 +151,14 @@ pub fn Plan.new(take routing: Routing, take progress: Progress) -> Plan {
 
     invariant ranks.size == count and every done in 0..count {
       if is_timed[done] {
-        follows_its_crews(routing, ranks, done) and ranks[done] < rank
+        follows_its_crews(routing, ranks, done)
+          and ranks[done] < rank
+          and routing.order[ranks[done]] == done
       }
+    }
+
+    invariant every at, done in routing.order[..rank] {
+      done < count and is_timed[done] and ranks[done] == at
     }
 
     if is_timed[flight] or not is_ready_to_time(routing, is_timed, flight) {
