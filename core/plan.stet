@@ -24,7 +24,7 @@ pub type Plan {
   pub readonly times: List<Times>,
   // For each aircraft, the position just past its last recorded departure, or 0 if it has none.
   pub readonly first_open: List<Size>,
-  // How many flights were timed before each. Only proofs read it, to follow crews back.
+  // How many flights were timed before each. Only proofs read it, to follow waits back.
   pub readonly ranks: ProofOnly<List<Int>>,
 }
   claim fits(@routing, @progress, @times)
@@ -35,7 +35,7 @@ pub type Plan {
   }
 
   claim @ranks.size == @times.size and every flight in 0..@times.size {
-    follows_its_crews(@routing, @ranks, flight) and @ranks[flight] < @times.size
+    follows_its_waits(@routing, @ranks, flight) and @ranks[flight] < @times.size
   }
 
   // A flight's rank is its position in the routing's order.
@@ -44,10 +44,13 @@ pub type Plan {
 
   claim every rank, flight in @routing.order { flight < @ranks.size and @ranks[flight] == rank }
 
-spec fn follows_its_crews(routing: Routing, ranks: [Int], flight: Int) -> Bool {
+spec fn follows_its_waits(routing: Routing, ranks: [Int], flight: Int) -> Bool {
   require ranks.size == routing.slots.size, 0 <= flight < ranks.size
 
   ranks[flight] >= 0
+    and (if routing.slots[flight] is some(slot) and routing.inbound(slot) is some(inbound) {
+      ranks[inbound] < ranks[flight]
+    })
     and every crew in routing.network.legs[flight].crews { ranks[crew.flight] < ranks[flight] }
 }
 
@@ -151,7 +154,7 @@ pub fn Plan.new(take routing: Routing, take progress: Progress) -> Plan {
 
     invariant ranks.size == count and every done in 0..count {
       if is_timed[done] {
-        follows_its_crews(routing, ranks, done)
+        follows_its_waits(routing, ranks, done)
           and ranks[done] < rank
           and routing.order[ranks[done]] == done
       }

@@ -26,7 +26,7 @@ pub proof fn is_found_by_name(routing: Routing, tail: Str, flight: Text?, slot: 
   claim slot.position == if flight is some(id) { position_of(id, ids) } else { ids.size }
 }
 
-proof fn is_found_by_tail(routing: Routing, aircraft: Int) {
+pub proof fn is_found_by_tail(routing: Routing, aircraft: Int) {
   require 0 <= aircraft < routing.rotations.size
   claim assigned_to(routing, routing.network.airframes[aircraft].tail)
     == routing.rotations[aircraft].map(each => routing.network.legs[each].id)
