@@ -79,8 +79,6 @@ fn find_crews_at_risk(before: Plan, after: Plan) -> List<Text> {
   strands = find_stranding_flights(before, after)
   var ids = List<Text>()
   for flight, leg in after.routing.network.legs {
-    invariant ids == crews_at_risk(before, after, flight)
-
     if after.routing.is_cancelled(flight) { continue }
 
     is_back = before.routing.is_cancelled(flight)

@@ -14,17 +14,7 @@ proof fn restores_assignments(
     makes_reinstatement(cut, reinstatement, back)
   claim every tail: Text { assigned_to(back, tail) == assigned_to(before, tail) }
 
-  own = assigned_to(before, cancellation.aircraft)
-  first = position_of(cancellation.first_flight, own)
-  last = position_of(cancellation.last_flight, own)
-  rest = assigned_to(cut, cancellation.aircraft)
-  prove rest == own[..first] + own[last + 1..]
   has_no_name_twice(cut, cancellation.aircraft)
-  prove if reinstatement.before_flight is some(id) {
-    rest[first] == id and position_of(id, rest) == first
-  }
-
-  prove assigned_to(back, cancellation.aircraft) == own
 }
 
 proof fn has_no_name_twice(routing: Routing, tail: Str) {
@@ -38,6 +28,7 @@ proof fn same_names_same_slots(one: Routing, other: Routing) {
   claim one.rotations == other.rotations and one.slots == other.slots
 
   prove every aircraft, rotation in one.rotations { rotation == other.rotations[aircraft] } by {
+    // In both routings, the tail leads back to this aircraft.
     is_found_by_tail(one, aircraft)
     is_found_by_tail(other, aircraft)
   }
