@@ -1,6 +1,6 @@
 # Aircraft Rotation Board
 
-A library for an airline's C++ console. It carries delays forward through turnarounds and crew connections, and returns revised times, broken curfews, and aircraft swaps and cancellations ranked by minutes saved. Controllers try both in a draft, which changes nothing live until it's accepted.
+A library for an airline's C++ console. It carries delays forward through turnarounds and crew connections, and returns revised times, broken curfews, and aircraft swaps and cancellations ranked by minutes saved. Controllers try both in a draft, where they can also put cancelled flights back. A draft changes nothing live until it's accepted.
 
 ## Build it, and run the demo
 You need Stet, make, and a C++20 compiler. It has been tried with GCC 12.
@@ -56,7 +56,7 @@ It prints that 101 is 60 minutes late, that 102 is 50, and that PH-BOB saves 50.
 - Call `compare` just before `accept`. Reports and the passing of time can make a draft worse than when it was tried, and it's still accepted.
 - A *swap* has two aircraft at one airport exchange the rest of their flights. To exchange just a round trip, add a second swap that changes them back.
 - A call that's refused throws `rotation::Refused`, and changes nothing.
-- To add or reschedule a flight, or bring back a cancelled one, load a new board and send it the reports again, with the latest current minute. Take its assignments from `timeline`, or the swaps that were accepted are lost. Leave out the flights that stay cancelled, with their reports, and join up the crew connections that ran through them.
+- To add or reschedule a flight, load a new board and send it the reports again, with the latest current minute. Take its assignments from `timeline`, or the swaps that were accepted are lost. Leave out the cancelled flights, with their reports, and join up the crew connections that ran through them. They can't then be put back.
 - `changes` leaves out a flight that leaves or lands just when it was estimated to. `timeline` shows which times are actual.
 - Use each board and draft from one thread at a time.
 
@@ -88,7 +88,31 @@ It prints that cancelling saves 330, that 104 may lack its crew, and that 102 an
 - A cancelled flight counts as 180 minutes late, unless the schedule gives it a `cancellation_cost`.
 - `best_cancellations` ranks those that would save minutes or clear a curfew. One that clears a curfew may cost minutes.
 - **Show `may_lack_crew` to the controller.** The board waits for a crew that's still on an earlier flight, but doesn't know whether it can then get to the right airport.
-- `Draft::steps` lists a draft's swaps and cancellations in order.
+
+### Put a round trip back
+A reinstatement names an aircraft, some cancelled flights in the order that they're to be flown, and which of that aircraft's flights they go just before. It's a step in a draft, like the other two. Add this after the cancellation:
+
+```cpp
+  stopped.report({{"PH-ANA", rotation::Event::aircraft_delayed, 600}});  // It's repaired early.
+
+  rotation::Draft repaired;
+  auto back = stopped.try_reinstatement(repaired, {"PH-ANA", {"102", "103"}, "104"});
+  std::cout << "Putting back saves " << back.minutes_saved << "\n";
+  for (const auto &times : back.reinstated) {
+    std::cout << times.flight << " leaves at " << times.departure << "\n";
+  }
+
+  stopped.accept(repaired);
+```
+
+It prints that putting back saves 330, that 102 leaves at 600, and that 103 leaves at 710.
+
+- Any aircraft of their fleet can take them, if it's at the right airport. Leave out the flight to go before, as in `{"PH-CAS", {"102", "103"}}`, for a spare or the end of an aircraft's day.
+- A comparison lists them in `reinstated`, and not in `changes`. But a flight that one draft cancels and then puts back is only a change, if its times or aircraft differ.
+- `may_lack_crew` has a flight that's put back if its crew was to arrive on one that's still cancelled.
+- Keep sending a cancelled flight's delays. The latest one holds it once it's back.
+- Reinstatements aren't ranked.
+- `Draft::steps` lists a draft's swaps, cancellations and reinstatements in order.
 
 ### Speed
 On a bad day with 5,880 flights and five hubs, a report takes under a millisecond, a draft about as long for each of its steps, `best_cancellations` about 15 ms for the best 20, and `best_swaps` about 0.3 s, or 2 s if all those flights share one hub. hosts/cpp/large_day.cpp measures this. A current minute costs what any report does that moves as many flights. If the feeds fall silent and every flight slips, it takes about 5 ms, and `best_swaps` about twice as long as usual.
@@ -104,31 +128,32 @@ These hold on calls that return. The first six hold for every timeline and previ
 - Any other arrival is the latest one expected, or else the flight takes its scheduled length. If that's already past, it arrives at the current minute, unless its aircraft has left on a later flight. Minutes late count from the scheduled arrival.
 - Every flight is either shown or in `cancelled_flights`, and never both. No flight that has left is cancelled.
 - No flight is shown twice. Each is on an aircraft of its own fleet, and departs from where that aircraft's previous flight arrives. An aircraft's actual times are in the order of its flights. But if a flight's landing isn't recorded, its estimates may be later than its aircraft's next actual departure.
-- No report, swap or cancellation moves an actual time.
+- No report or step of a draft moves an actual time.
 - A current minute that's sent alone is accepted if it fits in a signed 32-bit number, and refused if not.
 - `broken_curfews` lists every departure and arrival in the schedule's closing hours, and no other.
-- A new board has the schedule's assignments, with nothing cancelled, and only accepting a draft changes that. Trying a draft can't change the board. A refused report or draft leaves the board as it was, and a refused swap or cancellation leaves the draft as it was.
-- Accepting a draft makes each of its steps, in order, and gives the plan that `preview` shows at that moment. A swap exchanges just the rest of its two aircraft's flights, from those that it names, and never moves one that has left. A cancellation takes away just the run that it names, and a cancelled flight stays cancelled.
-- A draft is refused if an aircraft of a swap or a cancellation has other flights than when that step was tried. `compare`, `preview`, `cancelled_flights`, `accept` and the rankings all refuse the same drafts.
-- The comparison from `report`, `try_swap`, `try_cancellation`, `compare` or `accept` has the true fall in minutes of late arrival, with each cancelled flight counting as its cost. It lists just the uncancelled flights whose times or aircraft differ, the curfews that are newly broken or cleared, the newly cancelled flights, and the uncancelled ones with a crew connection from those. The flights are in the schedule's order, and no list has one twice.
-- Until the board changes, `compare` and `accept` take a draft that `try_swap` or `try_cancellation` has just added to, and give the same comparison.
+- A new board has the schedule's assignments, with nothing cancelled, and only accepting a draft changes that. Trying a draft can't change the board. A refused report or draft leaves the board as it was, and a refused step leaves the draft as it was.
+- Accepting a draft makes each of its steps, in order, and gives the plan that `preview` shows at that moment. A swap exchanges just the rest of its two aircraft's flights, from those that it names, and never moves one that has left. A cancellation takes away just the run that it names. A reinstatement adds just the cancelled flights that it names, in its order and at its place, and nothing else brings a flight back.
+- If a run is cancelled, and a reinstatement that puts it straight back where it was is accepted, every flight has the aircraft, place and times that it had before. That it's accepted is only tested.
+- A draft is refused if an aircraft of one of its steps has other flights than when that step was tried, or a flight that it puts back is no longer cancelled. `compare`, `preview`, `cancelled_flights`, `accept` and the rankings all refuse the same drafts.
+- The comparison from `report`, `try_swap`, `try_cancellation`, `try_reinstatement`, `compare` or `accept` has the true fall in minutes of late arrival, with each cancelled flight counting as its cost. It lists just the flights in both plans whose times or aircraft differ, the curfews that are newly broken or cleared, the newly cancelled flights, and those that are put back, with their aircraft and times. For their crews, it lists just the uncancelled flights whose crew was to come on a newly cancelled one, directly or by way of other cancelled ones, and those put back whose crew was to arrive on a cancelled one. The flights are in the schedule's order, and no list has one twice.
+- Until the board changes, `compare` and `accept` take a draft that one of the `try_` calls has just added to, and give the same comparison.
 - Each ranked swap or cancellation can be made, saves just the minutes that it says, and breaks and clears just the curfews that it lists. Those from `best_swaps` all save minutes, those from `swaps_for` all begin at its flight, and those from `best_cancellations` all save minutes or clear a curfew.
 - A ranking keeps to its limit, and is in order of minutes saved, and then of fewest flights moved or cancelled. Cancellations that still tie go by their first flight's place in the schedule.
 
 ## What's checked on every call
 Some of those proofs rest on a check that the library makes as it runs.
 
-- Each schedule, swap and cancellation is checked for flights that are assigned twice, fleets and airports, and refused if it fails. It's proved that this lets nothing else through.
+- Each schedule and step is checked for flights that are assigned twice, fleets and airports, and refused if it fails. It's proved that this lets nothing else through.
 - Reports are checked for actual times that are out of their aircraft's order. It's proved that this check refuses all of those, and nothing else.
 - Flights are timed in an order that comes from a graph library. If that order were wrong, the call would throw `rotation::Stopped`.
 - Swaps and cancellations are sorted by a quick trial, and those that are listed are then made in full. If the two savings differed, or a cancellation turned out not to help, the call would throw `rotation::Stopped`.
 
 ## What's only tested
 - That a ranking leaves out no better swap or cancellation, and has none twice. The proofs would allow an empty one.
-- That schedules, swaps, cancellations and other reports that should be accepted are, and that reports and the passing of time don't put a draft out of date.
+- That schedules, steps and other reports that should be accepted are, and that reports and the passing of time don't put a draft out of date.
 - That a cancellation makes no flight later.
-- That a schedule or a swap is refused if flights would wait in a circle, and the reason that each refusal gives.
+- That a schedule, a swap or a reinstatement is refused if flights would wait in a circle, and the reason that each refusal gives.
 - That `broken_curfews` is in the schedule's order, and has none twice.
 - That no call panics, and the C++ wrapper.
 
-Beside the examples, tests/ compares the board with a slow, plain model on random days, where it tries every possible swap and cancellation, where time passes and messages are lost, and where three controllers have drafts open at once. test/hosts.sh runs the C++ tests, the demo and the large day, and compares a busy hub's rankings with trying everything, before and after some flights are cancelled. It also checks that cancellations rank no slower than swaps on the large day.
+Beside the examples, tests/ compares the board with a slow, plain model on random days, where it tries every possible swap and cancellation, where cancelled flights are put back, where time passes and messages are lost, and where three controllers have drafts open at once. test/hosts.sh runs the C++ tests, the demo and the large day, and compares a busy hub's rankings with trying everything, before and after some flights are cancelled. It also checks that cancellations rank no slower than swaps on the large day, and cancels and puts back a chain of nearly 200,000 flights.
