@@ -120,30 +120,53 @@ On a bad day with 5,880 flights and five hubs, a report takes under a millisecon
 Keep a board of that size to one day. `best_swaps` pairs each late flight with its airport's others, and follows each pair's delays to the end of the board, so it can grow with the cube of the flights. With three such days and one aircraft grounded overnight, it takes nearly three minutes. `best_cancellations` tries every run of each aircraft's flights, so it can grow with the cube of those. It takes about 10 ms if one aircraft has 100, and 12 s if it has 1,000.
 
 ## What's proved
-These hold on calls that return. The first six hold for every timeline and preview. They're stated in core/rules.stet, against the schedule and the reports that the console gave.
+These hold for every call that returns an answer or a refusal.
 
-- Each estimated departure is the earliest minute that its schedule, latest reported delays, aircraft, crews and the current minute allow. NOTES.md says which flights an aircraft's delay and the current minute hold. A crew that was to arrive on a cancelled flight is free once every flight that was to bring that one a crew has arrived, and so on back. Nothing else about a cancelled flight holds anything.
+### Timelines and previews
+core/rules.stet states these against the schedule and the reports that the console gave.
+
+- Each estimated departure is the earliest minute that its schedule, latest reported delays, aircraft, crews and the current minute allow. NOTES.md says which flights an aircraft's delay and the current minute hold.
+- A flight whose crew was to arrive on a cancelled flight waits instead for those that were to bring the cancelled one its crews, and so on back. A cancelled flight holds nothing else.
 - No estimate is before the latest current minute, except on a flight whose aircraft has left on a later one.
 - An actual time that's accepted is shown, and marked as actual. No other time is.
 - Any other arrival is the latest one expected, or else the flight takes its scheduled length. If that's already past, it arrives at the current minute, unless its aircraft has left on a later flight. Minutes late count from the scheduled arrival.
 - Every flight is either shown or in `cancelled_flights`, and never both. No flight that has left is cancelled.
 - No flight is shown twice. Each is on an aircraft of its own fleet, and departs from where that aircraft's previous flight arrives. An aircraft's actual times are in the order of its flights. But if a flight's landing isn't recorded, its estimates may be later than its aircraft's next actual departure.
+
+### Reports and curfews
 - No report or step of a draft moves an actual time.
 - A current minute that's sent alone is accepted if it fits in a signed 32-bit number, and refused if not.
 - `broken_curfews` lists every departure and arrival in the schedule's closing hours, and no other.
-- A new board has the schedule's assignments, with nothing cancelled, and only accepting a draft changes that. Trying a draft can't change the board. A refused report or draft leaves the board as it was, and a refused step leaves the draft as it was.
-- Accepting a draft makes each of its steps, in order, and gives the plan that `preview` shows at that moment. A swap exchanges just the rest of its two aircraft's flights, from those that it names, and never moves one that has left. A cancellation takes away just the run that it names. A reinstatement adds just the cancelled flights that it names, in its order and at its place, and nothing else brings a flight back.
+
+### Drafts
+- A new board has the schedule's assignments, with nothing cancelled, and only accepting a draft changes that. Trying a draft can't change the board.
+- A refused report or draft leaves the board as it was, and a refused step leaves the draft as it was.
+- Accepting a draft makes each of its steps, in order, and gives the plan that `preview` shows at that moment.
+- A swap exchanges just the rest of its two aircraft's flights, from those that it names, and never moves one that has left.
+- A cancellation takes away just the run that it names.
+- A reinstatement adds just the cancelled flights that it names, in its order and at its place, and nothing else brings a flight back.
 - If a run is cancelled, and a reinstatement that puts it straight back where it was is accepted, every flight has the aircraft, place and times that it had before. That it's accepted is only tested.
 - A draft is refused if an aircraft of one of its steps has other flights than when that step was tried, or a flight that it puts back is no longer cancelled. `compare`, `preview`, `cancelled_flights`, `accept` and the rankings all refuse the same drafts.
-- The comparison from `report`, `try_swap`, `try_cancellation`, `try_reinstatement`, `compare` or `accept` has the true fall in minutes of late arrival, with each cancelled flight counting as its cost. It lists just the flights in both plans whose times or aircraft differ, the curfews that are newly broken or cleared, the newly cancelled flights, and those that are put back, with their aircraft and times. For their crews, it lists just the uncancelled flights whose crew was to come on a newly cancelled one, directly or by way of other cancelled ones, and those put back whose crew was to arrive on a cancelled one. The flights are in the schedule's order, and no list has one twice.
+
+### Comparisons
+`report`, `compare`, `accept` and the three `try_` calls each return one.
+
+- Its saving is the true fall in minutes of late arrival, with each cancelled flight counting as its cost.
+- It lists just the flights that are newly cancelled, those that are put back, and the others whose times or aircraft differ. The times and aircraft that it shows are right.
+- `may_lack_crew` has just two kinds of flight. One is an uncancelled flight whose crew was to come on a newly cancelled one, directly or by way of other cancelled ones. The other is a flight that's put back, whose crew was to arrive on a cancelled one. **A flight can lack its crew and not be listed,** as when a flight that's put back takes that crew to another airport.
+- Those lists are in the schedule's order, and none has a flight twice.
+- It lists just the curfews that are newly broken or cleared, with a flight's departure and arrival counted separately. One that's broken both before and after isn't listed, even if it has got worse.
 - Until the board changes, `compare` and `accept` take a draft that one of the `try_` calls has just added to, and give the same comparison.
-- Each ranked swap or cancellation can be made, saves just the minutes that it says, and breaks and clears just the curfews that it lists. Those from `best_swaps` all save minutes, those from `swaps_for` all begin at its flight, and those from `best_cancellations` all save minutes or clear a curfew.
+
+### Rankings
+- Each ranked swap or cancellation can be added to the draft. Measured against that draft, it saves just the minutes that it says, and breaks and clears just the curfews that it lists.
+- Those from `best_swaps` all save minutes, those from `swaps_for` all begin at its flight, and those from `best_cancellations` all save minutes or clear a curfew.
 - A ranking keeps to its limit, and is in order of minutes saved, and then of fewest flights moved or cancelled. Cancellations that still tie go by their first flight's place in the schedule.
 
 ## What's checked on every call
 Some of those proofs rest on a check that the library makes as it runs.
 
-- Each schedule and step is checked for flights that are assigned twice, fleets and airports, and refused if it fails. It's proved that this lets nothing else through.
+- A schedule or a step is refused if it would assign a flight twice, or give one to an aircraft that's of another fleet or at another airport. It's proved that this check misses none of those.
 - Reports are checked for actual times that are out of their aircraft's order. It's proved that this check refuses all of those, and nothing else.
 - Flights are timed in an order that comes from a graph library. If that order were wrong, the call would throw `rotation::Stopped`.
 - Swaps and cancellations are sorted by a quick trial, and those that are listed are then made in full. If the two savings differed, or a cancellation turned out not to help, the call would throw `rotation::Stopped`.
