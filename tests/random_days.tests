@@ -12,6 +12,7 @@ import /core/schedule {
   Aircraft, Airport, Closure, CrewConnection, FleetGroundTime, Flight, Schedule,
 }
 import /core/swap { Swap }
+import /core/timeline { FlightTimes, TimelineRow }
 import /rotation { Board }
 import ./model { Model, Tried }
 
@@ -445,4 +446,49 @@ test "times and rankings agree with the model as a day goes by with lost message
   }
 
   expect board.timeline() == model.timeline()
+}
+
+// Half of the timeline's takeoffs and landings up to some minute, in any order.
+fn lossy_feed(edit rng: Rng, timeline: [TimelineRow]) -> List<Report> {
+  until = tens(edit rng, 40)
+  var reports = List<Report>()
+  for shown in timeline.flat_map(row => row.flights) {
+    for (event, minute) in [(Event.departed, shown.departure), (Event.landed, shown.arrival)] {
+      if minute <= until and rng.below(2) == 0 {
+        reports.push(Report { subject: shown.flight, event, minute })
+      }
+    }
+  }
+
+  rng.shuffle(edit reports)
+  reports
+}
+
+// Each aircraft's flights, as far as its last with an actual time.
+fn flights_that_left(timeline: [TimelineRow]) -> List<FlightTimes> {
+  timeline.flat_map(row => {
+    last = row.flights.find_last_where(each => each.has_departed or each.has_landed)
+    copy row.flights[..if last is some(position) { position + 1 } else { 0 }]
+  })
+}
+
+test "no true time is refused for a lost one, and no step touches a flight that left" (seed: u64) {
+  var rng = random.new(seed)
+  model = random_day(edit rng)
+  var board = Board(model.schedule)
+  for report in lossy_feed(edit rng, board.timeline()) {
+    expect board.report([report]) succeeds
+    expect flights_that_left(board.timeline()).any(each => each.flight == report.subject)
+  }
+
+  _ = board.report([Report { subject: "", event: :current_minute, minute: tens(edit rng, 60) }])
+  left = flights_that_left(board.timeline())
+  steps = model.all_swaps().map(each => DraftStep.swap(each))
+    + model.all_cancellations().map(each => DraftStep.cancellation(each))
+  for step in steps {
+    var draft = Draft()
+    _ = try_step(board, edit draft, step) catch _ { continue }
+    expect flights_that_left(board.preview(draft)).map(each => (each.flight, each.aircraft))
+      == left.map(each => (each.flight, each.aircraft))
+  }
 }
