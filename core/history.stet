@@ -2,6 +2,7 @@
 // aircraft's times, but those that are recorded have to be in the order of its flights.
 
 import ./minutes { Minute }
+import ./network { FlightIndex }
 import ./problem { Problem }
 import ./progress { Progress, Status }
 import ./routing { Rotation, Routing }
@@ -22,9 +23,13 @@ pub spec fn is_possible_history(routing: Routing, progress: Progress) -> Bool {
 }
 
 spec fn can_follow(earlier: Status, later: Status) -> Bool {
-  left = later.departed else return true
-  (if earlier.departed is some(actual) { actual <= left })
-    and if earlier.landed is some(actual) { actual <= left }
+  (if later.departed is some(actual) { has_no_time_after(earlier, actual) })
+    and if later.landed is some(actual) { has_no_time_after(earlier, actual) }
+}
+
+spec fn has_no_time_after(status: Status, minute: Minute) -> Bool {
+  (if status.departed is some(actual) { actual <= minute })
+    and if status.landed is some(actual) { actual <= minute }
 }
 
 // Of two flights whose times conflict, this blames one that was reported since `before`, so that
@@ -36,12 +41,15 @@ pub fn check_history(routing: Routing, before: Progress, after: Progress) fails 
   for rotation in routing.rotations {
     (i, j) = find_conflict(rotation, after) else continue
     (earlier, later) = (rotation[i], rotation[j])
-    reported = if before.flights[later].departed is none { later } else { earlier }
+    conflicts_with_record = first_actual(before.flights[later]) is some(recorded)
+      and last_actual(after.flights[earlier]) is some(minute)
+      and recorded < minute
+    reported = if conflicts_with_record { earlier } else { later }
     fail Problem(:out_of_order, routing.network.legs[reported].id)
   }
 }
 
-// Returns the positions of a flight, and of a later one that left before one of its actual times.
+// Returns the positions of a flight, and of a later one with an actual time before one of its own.
 fn find_conflict(rotation: Rotation, progress: Progress) -> (Size, Size)? {
   proved require every flight in rotation { flight < progress.flights.size }
   claim match result {
@@ -64,17 +72,18 @@ fn find_conflict(rotation: Rotation, progress: Progress) -> (Size, Size)? {
     }
 
     status = progress.flights[flight]
-    left = status.departed else continue
-    if last is some((minute, at)) and left < minute { return (at, position) }
-    last = (status.landed else left, position)
+    first = first_actual(status) else continue
+    if last is some((minute, at)) and first < minute { return (at, position) }
+    last = (status.landed else first, position)
   }
 
   none
 }
 
-spec fn last_actual(status: Status) -> Minute? { status.landed else status.departed }
+fn first_actual(status: Status) -> Minute? { status.departed else status.landed }
+fn last_actual(status: Status) -> Minute? { status.landed else status.departed }
 
-// None of the first `count` flights left before an actual time of an earlier one.
+// None of the first `count` flights has an actual time before one of an earlier flight's.
 spec fn are_in_order(rotation: Rotation, progress: Progress, count: Int) -> Bool {
   require count <= rotation.size, every flight in rotation { flight < progress.flights.size }
 
@@ -91,29 +100,41 @@ pub spec fn has_later_departure(routing: Routing, progress: Progress, flight: In
 
   slot = routing.slots[flight] else return false
   any position, later in routing.rotations[slot.aircraft] {
-    position > slot.position and progress.flights[later].departed is not none
+    position > slot.position and progress.flights[later].has_actual_time()
   }
 }
 
-// Returns, for each aircraft, the position just past its last recorded departure.
+// The flight, or a later one of its aircraft, has an actual time.
+pub spec fn has_left(routing: Routing, progress: Progress, flight: Int) -> Bool {
+  require progress.flights.size == routing.slots.size, 0 <= flight < routing.slots.size
+
+  progress.flights[flight].has_actual_time() or has_later_departure(routing, progress, flight)
+}
+
+// Returns, for each aircraft, the position just past its last flight with an actual time.
 pub fn first_open_positions(routing: Routing, progress: Progress) -> List<Size> {
   require progress.flights.size == routing.slots.size
   claim are_first_open(routing, progress, result)
 
   routing.rotations.map(rotation => {
-    last = rotation.find_last_where(flight => progress.flights[flight].departed is not none)
+    last = rotation.find_last_where(flight => progress.flights[flight].has_actual_time())
     if last is some(position) { position + 1 } else { 0 }
   })
 }
 
-// The flight before each aircraft's position has left, and none has from there on.
+// Tells whether a flight has left from those positions, with no search of its rotation.
+pub fn is_before_open(routing: Routing, first_open: [Size], flight: FlightIndex) -> Bool {
+  routing.slots[flight] is some(slot) and slot.position < first_open[slot.aircraft]
+}
+
+// The flight before each aircraft's position has an actual time, and none has from there on.
 pub spec fn are_first_open(routing: Routing, progress: Progress, positions: [Size]) -> Bool {
   require progress.flights.size == routing.slots.size
 
   positions.size == routing.rotations.size and every aircraft, rotation in routing.rotations {
     open = positions[aircraft]
     open <= rotation.size
-      and (open == 0 or progress.flights[rotation[open - 1]].departed is not none)
-      and every i in open..rotation.size { progress.flights[rotation[i]].departed is none }
+      and (open == 0 or progress.flights[rotation[open - 1]].has_actual_time())
+      and every i in open..rotation.size { not progress.flights[rotation[i]].has_actual_time() }
   }
 }

@@ -11,11 +11,21 @@ test "of two actual times that conflict, the one that comes second is refused" {
     (report("A1", :landed, 250), report("A2", :departed, 249)),
     (report("A1", :landed, 250), report("A3", :departed, 249)),
     (report("A2", :departed, 250), report("A3", :departed, 249)),
+    (report("A2", :departed, 250), report("A3", :landed, 249)),
+    (report("A2", :landed, 250), report("A3", :departed, 249)),
+    (report("A2", :landed, 250), report("A3", :landed, 249)),
   )
 
   (first, second) = each((a, b), (b, a))
   expect after_both(first, second) fails problem
     and problem == Problem(:out_of_order, second.subject)
+}
+
+test "a departure that comes after its landing is blamed, unless that landing conflicts too" {
+  plan = Plan.of(day()).after([report("A2", :landed, 260)])
+  (minute, blamed) = each((201, "A2"), (260, "A2"), (261, "A1"))
+  expect plan.after([report("A1", :landed, minute), report("A2", :departed, 200)]) fails problem
+    and problem == Problem(:out_of_order, blamed)
 }
 
 test "an actual time doesn't conflict with an equal one, an estimate, or another aircraft's" {

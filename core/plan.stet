@@ -1,7 +1,8 @@
 // Carries delays forward, to give every flight its times.
 
 import ./history {
-  are_first_open, check_history, first_open_positions, has_later_departure, is_possible_history,
+  are_first_open, check_history, first_open_positions, has_later_departure, has_left,
+  is_before_open, is_possible_history,
 }
 import ./network { AircraftIndex, FlightIndex }
 import ./problem { Problem }
@@ -22,7 +23,7 @@ pub type Plan {
   // One for each flight. A cancelled flight has no times of its own, so its entry only passes its
   // crews on (see `crews_passed_on`). To show or count a flight's times, use `times_of`.
   pub readonly times: List<Times>,
-  // For each aircraft, the position just past its last recorded departure, or 0 if it has none.
+  // For each aircraft, the position just past the flights that have left.
   pub readonly first_open: List<Size>,
   // How many flights were timed before each. Only proofs read it, to follow waits back.
   pub readonly ranks: ProofOnly<List<Int>>,
@@ -61,7 +62,8 @@ pub spec fn fits(routing: Routing, progress: Progress, times: [Times]) -> Bool {
 }
 
 // An actual time is shown as it was recorded. An estimated departure is allowed, and the minute
-// before it isn't. An estimated arrival that's overdue is at the current minute.
+// before it isn't, but it's never after the flight's landing. An estimated arrival that's overdue
+// is at the current minute.
 pub spec fn are_right_times(
   routing: Routing,
   progress: Progress,
@@ -76,7 +78,9 @@ pub spec fn are_right_times(
   status = progress.flights[flight]
   departs_right = match status.departed {
     some(actual) => own.departure == actual
-    none => may_depart(routing, progress, times, flight, own.departure)
+    none => own.departure <= own.arrival
+      and (may_depart(routing, progress, times, flight, own.departure)
+        or (status.landed is some(actual) and own.departure == actual))
       and not may_depart(routing, progress, times, flight, own.departure - 1)
   }
 
@@ -118,9 +122,7 @@ pub spec fn may_depart(
   leg = routing.network.legs[flight]
   slot = routing.slots[flight] else return false
   minute >= leg.departure
-    and (if progress.now is some(now) {
-      minute >= now or has_later_departure(routing, progress, flight)
-    })
+    and (if progress.now is some(now) { minute >= now or has_left(routing, progress, flight) })
     and (if progress.flights[flight].not_before is some(delay) { minute >= delay })
     and (if progress.aircraft_ready[slot.aircraft] is some(ready) {
       minute >= ready or was_flown_before(routing, progress, flight, ready)
@@ -265,7 +267,9 @@ pub inline fn times_on(
     }
   }
 
-  var departure = held_until_now(routing, progress, first_open, flight, leg.departure)
+  is_gone = is_before_open(routing, first_open, flight)
+  var departure: Int = leg.departure
+  if progress.now is some(now) and not is_gone { departure = max(departure, now) }
   if status.not_before is some(delay) { departure = max(departure, delay) }
   if inbound is some(previous) {
     departure = max(departure, times[previous].arrival + leg.ground_time)
@@ -288,7 +292,8 @@ pub inline fn times_on(
     departure = ready
   }
 
-  Times { departure, arrival: departure + leg.block_time }
+  landed = status.landed else return Times { departure, arrival: departure + leg.block_time }
+  Times { departure: min(departure, landed), arrival: landed }
 }
 
 // Returns a cancelled flight's entry in `times`. It "arrives" with the last flight that was to

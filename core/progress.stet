@@ -14,7 +14,7 @@ pub type Event =
   | departed
   // A flight that has departed is now expected to arrive at the minute.
   | arrival_expected
-  // The flight's actual arrival.
+  // The flight's actual arrival. Its departure needn't have been reported.
   | landed
   // What time it is.
   | current_minute
@@ -31,6 +31,8 @@ pub data Status {
   landed: Minute? = none,
 }
 
+pub fn Status.has_actual_time(self) -> Bool { @departed is not none or @landed is not none }
+
 pub type Progress {
   // One for each flight.
   pub readonly flights: List<Status>,
@@ -43,7 +45,7 @@ pub type Progress {
 
 pub spec fn arrives_after_departing(status: Status) -> Bool {
   (if status.expected is some(arrival) { status.departed is some(left) and left <= arrival })
-    and if status.landed is some(arrival) { status.departed is some(left) and left <= arrival }
+    and if status.landed is some(arrival) and status.departed is some(left) { left <= arrival }
 }
 
 pub spec fn keeps_actual_times(before: Status, after: Status) -> Bool {
@@ -53,7 +55,7 @@ pub spec fn keeps_actual_times(before: Status, after: Status) -> Bool {
 
 pub spec fn no_cancelled_flight_left(routing: Routing, flights: [Status]) -> Bool {
   flights.size == routing.slots.size and every flight, status in flights {
-    if routing.slots[flight] is none { status.departed is none }
+    if routing.slots[flight] is none { not status.has_actual_time() }
   }
 }
 
@@ -204,7 +206,8 @@ fn Status.after(self, event: Event, minute: Minute) -> Status fails Reason {
   match event {
     :flight_delayed => Status { ..self, not_before: minute }
     :aircraft_delayed | :current_minute => panic("only a flight's own events reach its status")
-    :departed => Status { ..self, departed: recorded_once(@departed, minute) }
+    :departed => Status { ..self, departed: @checked_departure(recorded_once(@departed, minute)) }
+    :arrival_expected if @departed is none => fail :not_departed
     :arrival_expected => Status { ..self, expected: @checked_arrival(minute) }
     :landed => Status { ..self, landed: recorded_once(@landed, @checked_arrival(minute)) }
   }
@@ -215,8 +218,12 @@ fn recorded_once(recorded: Minute?, minute: Minute) -> Minute fails Reason {
   minute
 }
 
+fn Status.checked_departure(self, minute: Minute) -> Minute fails Reason {
+  if @landed is some(landed) and landed < minute { fail :arrives_too_early }
+  minute
+}
+
 fn Status.checked_arrival(self, minute: Minute) -> Minute fails Reason {
-  departed = @departed else fail :not_departed
-  if minute < departed { fail :arrives_too_early }
+  if @departed is some(departed) and minute < departed { fail :arrives_too_early }
   minute
 }

@@ -34,9 +34,21 @@ test "an actual time can be repeated, but not changed" {
   }
 }
 
-test "an arrival needs a departure that isn't after it" {
+test "an expected arrival needs a recorded departure, even once the flight has landed" {
+  expected = report("A1", :arrival_expected, 104)
+  expect after([expected]) fails Problem { reason: :not_departed, .. }
+  expect after([report("A1", :landed, 104), expected]) fails Problem { reason: :not_departed, .. }
+}
+
+test "a departure may be reported after its landing, but not be later than it" {
+  landed = report("A1", :landed, 104)
+  expect after([landed, report("A1", :departed, 104)]) succeeds
+  expect after([landed, report("A1", :departed, 105)]) fails problem
+    and problem == Problem(:arrives_too_early, "A1")
+}
+
+test "an arrival can't be before its departure" {
   arrival = report("A1", each(:arrival_expected, :landed), 104)
-  expect after([arrival]) fails Problem { reason: :not_departed, .. }
   expect after([report("A1", :departed, 105), arrival]) fails Problem {
     reason: :arrives_too_early,
     ..,

@@ -10,7 +10,7 @@ import ./plan { Plan, long_ago, may_depart }
 import ./progress { Report, current_minute, is_progress_of, latest }
 import ./routing { cancelled_in }
 import ./schedule { Aircraft, Flight, Schedule, ground_time_before }
-import ./timeline { TimelineRow, shows_plan }
+import ./timeline { FlightTimes, TimelineRow, shows_plan }
 
 // The timeline is right for this schedule and these reports, given the aircraft that it shows.
 pub spec fn obeys_rules(rows: [TimelineRow], schedule: Schedule, reports: [Report]) -> Bool {
@@ -39,7 +39,8 @@ pub spec fn accounts_for_each_flight(
 ) -> Bool {
   every flight in schedule.flights {
     is_shown(rows, flight.id) != cancelled.has(flight.id)
-      and if latest(reports, flight.id, :departed) is not none { is_shown(rows, flight.id) }
+      and (if latest(reports, flight.id, :departed) is not none { is_shown(rows, flight.id) })
+      and if latest(reports, flight.id, :landed) is not none { is_shown(rows, flight.id) }
   }
 }
 
@@ -79,18 +80,23 @@ spec fn can_fly(aircraft: Aircraft, row: TimelineRow, position: Int, flight: Fli
 }
 
 // `can_fly` goes by the order of a row, and this says that the clock agrees. No aircraft is
-// recorded as leaving on a flight before an actual time of one that it had to fly first.
+// recorded as leaving or landing on a flight before an actual time of one that it had to fly first.
 pub spec fn shows_possible_history(rows: [TimelineRow]) -> Bool {
   every row in rows {
     every j, later in row.flights {
       every i, earlier in row.flights {
-        if i < j and later.has_departed {
-          (if earlier.has_departed { earlier.departure <= later.departure })
-            and if earlier.has_landed { earlier.arrival <= later.departure }
+        if i < j {
+          (if later.has_departed { has_no_actual_time_after(earlier, later.departure) })
+            and if later.has_landed { has_no_actual_time_after(earlier, later.arrival) }
         }
       }
     }
   }
+}
+
+spec fn has_no_actual_time_after(shown: FlightTimes, minute: Int) -> Bool {
+  (if shown.has_departed { shown.departure <= minute })
+    and if shown.has_landed { shown.arrival <= minute }
 }
 
 // Nothing that's still to happen is shown in the past, where no controller could bring it about.
@@ -99,13 +105,14 @@ pub spec fn shows_no_past_estimate(rows: [TimelineRow], reports: [Report]) -> Bo
   every row in rows {
     every position, shown in row.flights {
       has_moved_on(row, position)
-        or ((shown.has_departed or shown.departure >= now)
-          and (shown.has_landed or shown.arrival >= now))
+        or shown.has_landed
+        or ((shown.has_departed or shown.departure >= now) and shown.arrival >= now)
     }
   }
 }
 
-// A departure is the actual one, or else the earliest minute that's allowed.
+// A departure is the actual one, or else the earliest minute that's allowed. If the flight had
+// landed before then, it's the minute of that landing.
 spec fn departs_right(
   rows: [TimelineRow],
   schedule: Schedule,
@@ -120,7 +127,9 @@ spec fn departs_right(
   match latest(reports, flight.id, :departed) {
     some(actual) => shown.has_departed and shown.departure == actual
     none => not shown.has_departed
-      and is_allowed(rows, schedule, reports, row, position, flight, shown.departure)
+      and shown.departure <= shown.arrival
+      and (is_allowed(rows, schedule, reports, row, position, flight, shown.departure)
+        or (shown.has_landed and shown.departure == shown.arrival))
       and not is_allowed(rows, schedule, reports, row, position, flight, shown.departure - 1)
   }
 }
@@ -137,7 +146,7 @@ spec fn is_allowed(
   require 0 <= position < row.flights.size
 
   minute >= flight.departure
-    and (if current_minute(reports) is some(now) { minute >= now or has_moved_on(row, position) })
+    and (if current_minute(reports) is some(now) { minute >= now or has_left(row, position) })
     and (if latest(reports, flight.id, :flight_delayed) is some(delay) { minute >= delay })
     and (if latest(reports, row.aircraft, :aircraft_delayed) is some(ready) {
       minute >= ready or had_moved_on(row, position, ready)
@@ -154,7 +163,15 @@ spec fn is_allowed(
 
 // The aircraft has left on a later flight, whether before the current minute or after it.
 spec fn has_moved_on(row: TimelineRow, position: Int) -> Bool {
-  any j, later in row.flights { j > position and later.has_departed }
+  any j, later in row.flights { j > position and (later.has_departed or later.has_landed) }
+}
+
+// The flight, or a later one of its aircraft, has an actual time.
+spec fn has_left(row: TimelineRow, position: Int) -> Bool {
+  require 0 <= position < row.flights.size
+
+  shown = row.flights[position]
+  shown.has_departed or shown.has_landed or has_moved_on(row, position)
 }
 
 // Before this minute, the aircraft had already left on a later flight.

@@ -2,6 +2,7 @@
 
 part proofs/swap
 
+import ./history { has_left }
 import ./network { FlightIndex }
 import ./plan { Plan, keeps_recorded_times }
 import ./problem { Problem }
@@ -167,7 +168,7 @@ pub spec fn keeps_history(before: Plan, after: Plan) -> Bool {
 
 spec fn keeps_settled_slots(before: Plan, after: Routing) -> Bool {
   after.slots.size == before.times.size and every flight, slot in before.routing.slots {
-    if before.progress.flights[flight].departed is not none { after.slots[flight] == slot }
+    if has_left(before.routing, before.progress, flight) { after.slots[flight] == slot }
   }
 }
 
@@ -175,7 +176,7 @@ pub fn check_none_departed(plan: Plan, from: Slot) fails Problem {
   claim if succeeds { has_none_departed(plan, from) }
 
   for flight in flights_from(plan, from) {
-    if plan.progress.flights[flight].departed is not none {
+    if plan.progress.flights[flight].has_actual_time() {
       fail Problem(:already_departed, plan.routing.network.legs[flight].id)
     }
   }
@@ -184,7 +185,7 @@ pub fn check_none_departed(plan: Plan, from: Slot) fails Problem {
 spec fn has_none_departed(plan: Plan, from: Slot) -> Bool {
   every flight, found in plan.routing.slots {
     if found is some(slot) and slot.aircraft == from.aircraft and slot.position >= from.position {
-      plan.progress.flights[flight].departed is none
+      not plan.progress.flights[flight].has_actual_time()
     }
   }
 }

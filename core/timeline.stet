@@ -70,8 +70,8 @@ pub spec fn shows_flight(shown: FlightTimes, plan: Plan, flight: Int) -> Bool {
 pub fn flight_times(plan: Plan, flight: FlightIndex) -> FlightTimes {
   claim shows_flight(result, plan, flight)
 
-  // No flight is shown as landed without having left, or as arriving before it leaves.
-  claim (result.has_departed or not result.has_landed) and result.departure <= result.arrival
+  // No flight is shown as arriving before it leaves.
+  claim result.departure <= result.arrival
 
   network = plan.routing.network
   leg = network.legs[flight]

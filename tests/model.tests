@@ -37,13 +37,11 @@ pub fn Model.latest(self, subject: Str, event: Event) -> Int? {
 
 pub fn Model.accepts(self, report: Report) -> Bool {
   is_new_or_same = (@latest(report.subject, report.event) else report.minute) == report.minute
-  has_left = @latest(report.subject, :departed) is some(left) and left <= report.minute
   match report.event {
     :flight_delayed | :aircraft_delayed | :current_minute => true
     _ if @cancelled.has(report.subject) => false
-    :departed => is_new_or_same and @stays_in_order(report)
-    :arrival_expected => has_left
-    :landed => has_left and is_new_or_same and @stays_in_order(report)
+    :departed | :landed => is_new_or_same and @stays_in_order(report)
+    :arrival_expected => @latest(report.subject, :departed) is some(left) and left <= report.minute
   }
 }
 
@@ -53,6 +51,18 @@ fn Model.stays_in_order(self, report: Report) -> Bool {
   @aircraft_of(report.subject).flights
     .flat_map(id => [Event.departed, Event.landed].filter_map(event => after.latest(id, event)))
     .is_sorted()
+}
+
+fn Model.has_actual_time(self, id: Str) -> Bool {
+  @reports.any(report => report.event is :departed | :landed and report.subject == id)
+}
+
+// Whether the flight, or a later one of its aircraft, has any actual time.
+fn Model.has_left(self, id: Str) -> Bool {
+  @schedule.aircraft.any(aircraft => {
+    aircraft.flights.find_where(each => each == id) is some(at)
+      and aircraft.flights[at..].any(each => @has_actual_time(each))
+  })
 }
 
 // The flights that a crew may still be on, if it was to arrive on this one.
@@ -96,12 +106,12 @@ fn Model.aircraft_delay(self, id: Str) -> Int? {
   ready
 }
 
-// The current minute, unless a later flight of this one's aircraft has a recorded departure.
+// The current minute, unless a later flight of this one's aircraft has an actual time.
 fn Model.now_for(self, id: Str) -> Int? {
   clock = try @reports.last_where(report => report.event is :current_minute)
   for later in reverse @aircraft_of(id).flights {
     if later == id { break }
-    if @latest(later, :departed) is not none { return none }
+    if @has_actual_time(later) { return none }
   }
 
   clock.minute
@@ -118,12 +128,15 @@ pub fn Model.times(self) -> Map<Text, (Int, Int)>? {
 
     now = @now_for(flight.id)
     var limits: List<Int> = [flight.departure]
-    if now is some(minute) { limits.push(minute) }
+    if now is some(minute) and not @has_left(flight.id) { limits.push(minute) }
     if @latest(flight.id, :flight_delayed) is some(minute) { limits.push(minute) }
     if @aircraft_delay(flight.id) is some(minute) { limits.push(minute) }
     for (inbound, minutes) in @waits(flight.id) { limits.push(times[inbound].1 + minutes) }
 
-    departure = @latest(flight.id, :departed) else try limits.max()
+    var earliest = try limits.max()
+    if @latest(flight.id, :landed) is some(landed) and landed < earliest { earliest = landed }
+
+    departure = @latest(flight.id, :departed) else earliest
     length = flight.arrival - flight.departure
     var estimate = @latest(flight.id, :arrival_expected) else (departure + length)
     if now is some(minute) and estimate < minute { estimate = minute }
@@ -271,9 +284,7 @@ pub fn Model.moved_by(self, swap: Swap) -> List<Text> {
   moved
 }
 
-fn Model.moves_departed(self, swap: Swap) -> Bool {
-  @moved_by(swap).any(id => @latest(id, :departed) is not none)
-}
+fn Model.moves_departed(self, swap: Swap) -> Bool { @moved_by(swap).any(id => @has_left(id)) }
 
 // Returns none if the swap isn't possible.
 pub fn Model.swapped(self, swap: Swap) -> Model? {
@@ -320,7 +331,7 @@ pub fn Model.without(self, cancellation: Cancellation) -> Model? {
   own = @schedule.aircraft[aircraft].flights
   first = try own.find(cancellation.first_flight)
   last = try own.find(cancellation.last_flight)
-  if last < first or own[first..].any(id => @latest(id, :departed) is not none) { return none }
+  if last < first or @has_left(cancellation.first_flight) { return none }
 
   var after = copy self
   after.cancelled.extend(own[first..last + 1])
@@ -353,10 +364,7 @@ fn Model.with_back(self, reinstatement: Reinstatement) -> Model? {
 }
 
 fn Model.goes_before_departed(self, reinstatement: Reinstatement) -> Bool {
-  @schedule.aircraft.any(aircraft => {
-    aircraft.flights.find_where(id => id == reinstatement.before_flight) is some(at)
-      and aircraft.flights[at..].any(id => @latest(id, :departed) is not none)
-  })
+  reinstatement.before_flight is some(id) and @has_left(id)
 }
 
 pub fn Model.after(self, step: DraftStep) -> Model? {

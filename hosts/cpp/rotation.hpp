@@ -71,8 +71,8 @@ enum class Event : rotation_Event {
   flight_delayed = rotation_Event_flight_delayed,      // The flight can't leave before the minute.
   aircraft_delayed = rotation_Event_aircraft_delayed,  // The aircraft can't leave before it.
   departed = rotation_Event_departed,
-  arrival_expected = rotation_Event_arrival_expected,  // For a flight that has departed.
-  landed = rotation_Event_landed,
+  arrival_expected = rotation_Event_arrival_expected,  // This needs a recorded departure.
+  landed = rotation_Event_landed,                      // This doesn't.
   current_minute = rotation_Event_current_minute,  // What time it is. Send it every minute.
 };
 
@@ -81,7 +81,7 @@ enum class Event : rotation_Event {
 // conflicts with one that's recorded, for its own flight or for another of its aircraft's.
 //
 // A current minute also replaces the last one, even if it's earlier. No estimate, live or in a
-// draft, is before it, except on a flight whose aircraft has left on a later one.
+// draft, is before it, except on a flight that has left.
 //
 // A cancelled flight's delay is accepted, and changes nothing until the flight is put back. Its
 // other reports are refused.
