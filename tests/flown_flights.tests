@@ -116,3 +116,20 @@ test "flights can't be put back before one that has only landed" {
   expect board.try_reinstatement(edit draft, back) fails problem
     and problem == Problem(:already_departed, "104")
 }
+
+test "a ranking counts no minutes on a flight that's over, however late its crew seems to be" {
+  var schedule = amsterdam_day(), draft = Draft()
+  schedule.flights.push(flight("202", "CPH", "AMS", 960, 1040))
+  schedule.aircraft[1].flights.push("202")
+
+  var board = flown_on_time(["101", "102"], schedule)
+  _ = board.report([
+    report("PH-ANA", :aircraft_delayed, 1000),
+    report("202", :departed, 960),
+    now(965),
+  ])
+  best = board.best_cancellations(draft, 1)[0]
+  expect (best.cancellation, best.minutes_saved) == (of_ana("103", "104"), 230)
+  expect times(board)[4] == (840, 920)
+  expect board.try_cancellation(edit draft, best.cancellation).changes.is_empty()
+}
