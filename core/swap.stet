@@ -157,18 +157,25 @@ spec fn exchanges_at(before: Routing, cut: Cut, after: Routing) -> Bool {
     }
 }
 
-// Nothing that has already happened differs: not a report, an actual time, or the slot of a flight
-// that has left.
+// Nothing that has already happened differs: not a report, an actual time, or the slot or the
+// times of a flight that has left.
 pub spec fn keeps_history(before: Plan, after: Plan) -> Bool {
   identical(after.routing.network, before.routing.network)
     and identical(after.progress, before.progress)
     and keeps_recorded_times(before, after)
     and keeps_settled_slots(before, after.routing)
+    and keeps_settled_times(before, after)
 }
 
 spec fn keeps_settled_slots(before: Plan, after: Routing) -> Bool {
   after.slots.size == before.times.size and every flight, slot in before.routing.slots {
     if has_left(before.routing, before.progress, flight) { after.slots[flight] == slot }
+  }
+}
+
+spec fn keeps_settled_times(before: Plan, after: Plan) -> Bool {
+  after.times.size == before.times.size and every flight, times in before.times {
+    if has_left(before.routing, before.progress, flight) { after.times[flight] == times }
   }
 }
 

@@ -488,7 +488,6 @@ test "no true time is refused for a lost one, and no step touches a flight that 
   for step in steps {
     var draft = Draft()
     _ = try_step(board, edit draft, step) catch _ { continue }
-    expect flights_that_left(board.preview(draft)).map(each => (each.flight, each.aircraft))
-      == left.map(each => (each.flight, each.aircraft))
+    expect flights_that_left(board.preview(draft)) == left
   }
 }
