@@ -5,8 +5,8 @@
 
 ## Rules that always hold
 1. An aircraft always departs from the airport where it last landed.
-2. Every flight is either cancelled or on exactly one aircraft. No flight that has left is cancelled. No step loses a flight, doubles one, or moves one that has left.
-3. Each estimated departure is the earliest minute that its schedule, aircraft, crew and the current minute allow. A cancelled flight holds nothing by its own times, and never frees a crew that's still on an earlier flight.
+2. Every flight is either cancelled or on exactly one aircraft. No flight that has left is cancelled. No step loses a flight or doubles one, or moves or changes the times of one that has left.
+3. Every flight that hasn't left departs at the earliest minute that its schedule, aircraft, crew and the current minute allow. A cancelled flight holds nothing by its own times, and never frees a crew that's still on an earlier flight.
 4. A recorded actual time never moves.
 5. A draft changes nothing live until it's accepted, and whatever is refused changes nothing at all.
 6. Every takeoff or landing at a closed airport is listed, and no other.
@@ -17,12 +17,13 @@
 ## Flights that have left
 - A flight has left once it, or a later flight of its aircraft, has any actual time. A refusal for that names the first flight, from the step's place on, that has one.
 - A landing needs no recorded departure. The departure may be reported afterwards, and is refused if it's later than the landing. Until then it's an estimate, which is never after the landing.
+- No crew holds a flight that has left. It still holds the flights that wait for it, and counts towards a circle.
 
 ## The current minute
 - It comes as a report, with the range of any other time, and is kept or refused with its batch. Its subject is ignored, so a refusal names "the clock".
 - The latest one replaces the last, even if it's earlier. Until a board has had one, the time holds no flight.
 - A flight that hasn't left departs at the current minute or later. One with a recorded departure, and no recorded landing, arrives at it or later, even if it was expected earlier. These delays carry through turnarounds and crews as any other does.
-- The current minute doesn't hold a flight once it has landed, or a later flight of its aircraft has any actual time, at whatever minute. Such a flight still waits for its crews, whose flights may be slipping.
+- The current minute doesn't hold a flight once it has landed, or a later flight of its aircraft has any actual time, at whatever minute.
 - An actual time may be before or after the current minute, and doesn't set it. The passing of time never makes an estimate actual.
 - Every call that takes a draft uses the board's current minute as it is at that call. The passing of time doesn't put a draft out of date, and an overdue flight can still be swapped.
 
@@ -62,7 +63,7 @@
 - A schedule or a step is refused if flights would wait for each other in a circle, even if some have left.
 - An actual time is refused if it would put its aircraft's actual times out of the order of its flights. Of two that conflict, the one that's already recorded stays.
 - A wrong actual time needs a new board.
-- Otherwise an actual time is accepted even if it's before the aircraft or the crew seems to have arrived, since a feed may have lost a message. The current minute stops holding the aircraft's earlier flights, but nothing else pulls their estimates back, and they still hold their crews.
+- Otherwise an actual time is accepted even if it's before the aircraft or the crew seems to have arrived, since a feed may have lost a message.
 - An expected arrival is refused until the departure is recorded, even if the flight has landed. An expected or actual arrival is refused if it's before a recorded departure. The same actual time may be reported again.
 - A delay for a flight with a recorded departure, or an expected arrival for one with both actual times, is accepted and changes no time.
 - A flight that has left breaks a curfew as an estimated one does. A flight that leaves and arrives in closing hours is listed twice.

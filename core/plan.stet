@@ -4,7 +4,7 @@ import ./history {
   are_first_open, check_history, first_open_positions, has_later_departure, has_left,
   is_before_open, is_possible_history,
 }
-import ./network { AircraftIndex, FlightIndex }
+import ./network { AircraftIndex, FlightIndex, InboundCrew }
 import ./problem { Problem }
 import ./progress { Progress, Report, is_recorded, keeps_actual_times, no_cancelled_flight_left }
 import ./routing { Routing, is_routing_of }
@@ -130,7 +130,8 @@ pub spec fn may_depart(
     and (if routing.inbound(slot) is some(inbound) {
       minute >= times[inbound].arrival + leg.ground_time
     })
-    and every crew in leg.crews { minute >= times[crew.flight].arrival + crew.minutes }
+    and (has_left(routing, progress, flight)
+      or every crew in leg.crews { minute >= times[crew.flight].arrival + crew.minutes })
 }
 
 pub fn Plan.new(take routing: Routing, take progress: Progress) -> Plan {
@@ -267,22 +268,15 @@ pub inline fn times_on(
     }
   }
 
-  is_gone = is_before_open(routing, first_open, flight)
   var departure: Int = leg.departure
-  if progress.now is some(now) and not is_gone { departure = max(departure, now) }
   if status.not_before is some(delay) { departure = max(departure, delay) }
   if inbound is some(previous) {
     departure = max(departure, times[previous].arrival + leg.ground_time)
   }
 
-  spec without_crews = departure
-  for at, crew in leg.crews {
-    invariant departure >= without_crews
-      and every each in leg.crews[..at] { departure >= times[each.flight].arrival + each.minutes }
-    invariant departure == without_crews
-      or any each in leg.crews[..at] { departure == times[each.flight].arrival + each.minutes }
-
-    departure = max(departure, times[crew.flight].arrival + crew.minutes)
+  if not is_before_open(routing, first_open, flight) {
+    if progress.now is some(now) { departure = max(departure, now) }
+    departure = held_for_crews(leg.crews, times, departure)
   }
 
   // This comes last, so that the rotation is only searched for a flight that the delay would move.
@@ -294,6 +288,21 @@ pub inline fn times_on(
 
   landed = status.landed else return Times { departure, arrival: departure + leg.block_time }
   Times { departure: min(departure, landed), arrival: landed }
+}
+
+// Returns the first minute from `earliest` on when all these crews are ready.
+inline fn held_for_crews(crews: [InboundCrew], times: [Times], earliest: Int) -> Int {
+  var departure = earliest
+  for at, crew in crews {
+    invariant departure >= earliest
+      and every each in crews[..at] { departure >= times[each.flight].arrival + each.minutes }
+    invariant departure == earliest
+      or any each in crews[..at] { departure == times[each.flight].arrival + each.minutes }
+
+    departure = max(departure, times[crew.flight].arrival + crew.minutes)
+  }
+
+  departure
 }
 
 // Returns a cancelled flight's entry in `times`. It "arrives" with the last flight that was to

@@ -155,7 +155,7 @@ spec fn is_allowed(
       minute >= row.flights[position - 1].arrival + ground_time_before(flight, schedule.airports)
     })
     and every crew in schedule.crew_connections {
-      if crew.outbound == flight.id {
+      if crew.outbound == flight.id and not has_left(row, position) {
         is_crew_free(rows, schedule, crew.inbound, minute - crew.minutes, schedule.flights.size)
       }
     }

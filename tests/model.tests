@@ -82,16 +82,22 @@ fn Model.waits(self, id: Str) -> List<(Text, Int)> {
     for inbound in @carriers(crew.inbound) { waits.push((inbound, crew.minutes)) }
   }
 
+  if @turnaround(id) is some(wait) { waits.push(wait) }
+  waits
+}
+
+// The one of those waits that's for its aircraft's previous flight.
+fn Model.turnaround(self, id: Str) -> (Text, Int)? {
   flight = @flight(id)
   aircraft = @aircraft_of(id)
   for i in 1..aircraft.flights.size {
     if aircraft.flights[i] != id { continue }
     airport = @schedule.airports.first_where(each => each.code == flight.origin) else panic("known")
     own = airport.fleet_ground_times.first_where(each => each.fleet == aircraft.fleet)
-    waits.push((aircraft.flights[i - 1], own?.minutes else airport.ground_time))
+    return (aircraft.flights[i - 1], own?.minutes else airport.ground_time)
   }
 
-  waits
+  none
 }
 
 // The delay of this flight's aircraft, unless that had already gone on to a later flight by then.
@@ -128,10 +134,14 @@ pub fn Model.times(self) -> Map<Text, (Int, Int)>? {
 
     now = @now_for(flight.id)
     var limits: List<Int> = [flight.departure]
-    if now is some(minute) and not @has_left(flight.id) { limits.push(minute) }
     if @latest(flight.id, :flight_delayed) is some(minute) { limits.push(minute) }
     if @aircraft_delay(flight.id) is some(minute) { limits.push(minute) }
-    for (inbound, minutes) in @waits(flight.id) { limits.push(times[inbound].1 + minutes) }
+    if not @has_left(flight.id) {
+      if now is some(minute) { limits.push(minute) }
+      for (inbound, minutes) in @waits(flight.id) { limits.push(times[inbound].1 + minutes) }
+    } else if @turnaround(flight.id) is some((inbound, minutes)) {
+      limits.push(times[inbound].1 + minutes)
+    }
 
     var earliest = try limits.max()
     if @latest(flight.id, :landed) is some(landed) and landed < earliest { earliest = landed }
