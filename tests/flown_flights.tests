@@ -133,3 +133,20 @@ test "a ranking counts no minutes on a flight that's over, however late its crew
   expect times(board)[4] == (840, 920)
   expect board.try_cancellation(edit draft, best.cancellation).changes.is_empty()
 }
+
+test "a flight that's over is held by its own delay, and not by its aircraft's" {
+  var schedule = amsterdam_day()
+  schedule.flights.push(flight("301", "AMS", "CPH", 620, 700))
+  schedule.aircraft[2].flights.push("301")
+  schedule.crew_connections.push(CrewConnection { inbound: "101", outbound: "301", minutes: 30 })
+
+  var board = Board(schedule)
+  _ = board.report([
+    report("PH-ANA", :aircraft_delayed, 600),
+    report("102", :departed, 600),
+    now(605),
+  ])
+  expect times(board)[0] == (420, 530) and times(board)[5] == (620, 700)
+  _ = board.report([report("101", :flight_delayed, 490)])
+  expect times(board)[0] == (490, 600) and times(board)[5] == (630, 710)
+}
