@@ -491,3 +491,21 @@ test "no true time is refused for a lost one, and no step touches a flight that 
     expect flights_that_left(board.preview(draft)) == left
   }
 }
+
+test "only its own aircraft's flights decide when a flight that has left departed" (seed: u64) {
+  var rng = random.new(seed)
+  model = random_day(edit rng)
+  var board = Board(model.schedule)
+  _ = board.report(lossy_feed(edit rng, board.timeline()))
+
+  for _ in 0..20 {
+    before = flights_that_left(board.timeline())
+    report = random_report(edit rng, model)
+    revised = board.report([report]) catch _ { continue }
+    for change in revised.changes.filter(each => before.has(each.before)) {
+      if change.after.departure == change.before.departure { continue }
+      expect report.event is not :aircraft_delayed | :current_minute
+      expect model.aircraft_of(report.subject).tail == change.after.aircraft
+    }
+  }
+}
