@@ -16,8 +16,9 @@
 
 ## Flights that have left
 - A flight has left once it, or a later flight of its aircraft, has any actual time. A refusal for that names the first flight, from the step's place on, that has one.
-- A landing needs no recorded departure. The departure may be reported afterwards, and is refused if it's later than the landing. Until then it's an estimate, which is never after the landing.
-- No crew holds a flight that has left. It still holds the flights that wait for it, and counts towards a circle.
+- A landing needs no recorded departure. The departure may be reported afterwards, and is refused if it's later than the landing.
+- If such a flight's departure is unreported, it's estimated as early as its schedule, its own delay and its aircraft's previous flight allow, but never after its recorded landing. No aircraft's delay, crew or current minute holds it.
+- It still holds the flights that wait for it, and counts towards a circle.
 
 ## The current minute
 - It comes as a report, with the range of any other time, and is kept or refused with its batch. Its subject is ignored, so a refusal names "the clock".
@@ -56,7 +57,7 @@
 - A delay is a report that a flight or an aircraft can't leave before some minute. A flight's delay counts as part of its schedule, and stays with it in a swap. An aircraft's delay stays with the aircraft.
 - An aircraft's delay doesn't end at takeoff. The console reports its release, as a delay until an earlier minute.
 - An aircraft needs no ground time before its first flight on the board. To hold it, report it as delayed.
-- An aircraft's delay holds each of its flights that has no recorded departure, unless a later one of them left before the delay's minute. Such a flight was flown, and the feed lost its message.
+- An aircraft's delay holds each of its flights that hasn't left.
 - A crew connection may join two airports, as when a crew travels by road. Its minutes have to cover that.
 - An aircraft flies only flights of its own fleet, so swaps stay within a fleet. A console that doesn't care leaves every fleet's name empty.
 - Crews stay with their flights in a swap.

@@ -4,7 +4,7 @@ import ./history {
   are_first_open, check_history, first_open_positions, has_later_departure, has_left,
   is_before_open, is_possible_history,
 }
-import ./network { AircraftIndex, FlightIndex, InboundCrew }
+import ./network { AircraftIndex, FlightIndex }
 import ./problem { Problem }
 import ./progress { Progress, Report, is_recorded, keeps_actual_times, no_cancelled_flight_left }
 import ./routing { Routing, is_routing_of }
@@ -109,7 +109,7 @@ spec fn is_last_crew(routing: Routing, times: [Times], flight: Int, minute: Int)
 }
 
 // Whether the flight's schedule, aircraft and crews, and the current minute, all allow it to depart
-// at this minute.
+// at this minute. Once it has left, only its schedule, own delay and previous flight count.
 pub spec fn may_depart(
   routing: Routing,
   progress: Progress,
@@ -122,16 +122,15 @@ pub spec fn may_depart(
   leg = routing.network.legs[flight]
   slot = routing.slots[flight] else return false
   minute >= leg.departure
-    and (if progress.now is some(now) { minute >= now or has_left(routing, progress, flight) })
     and (if progress.flights[flight].not_before is some(delay) { minute >= delay })
-    and (if progress.aircraft_ready[slot.aircraft] is some(ready) {
-      minute >= ready or was_flown_before(routing, progress, flight, ready)
-    })
     and (if routing.inbound(slot) is some(inbound) {
       minute >= times[inbound].arrival + leg.ground_time
     })
-    and (has_left(routing, progress, flight)
-      or every crew in leg.crews { minute >= times[crew.flight].arrival + crew.minutes })
+    and if not has_left(routing, progress, flight) {
+      (if progress.now is some(now) { minute >= now })
+        and (if progress.aircraft_ready[slot.aircraft] is some(ready) { minute >= ready })
+        and every crew in leg.crews { minute >= times[crew.flight].arrival + crew.minutes }
+    }
 }
 
 pub fn Plan.new(take routing: Routing, take progress: Progress) -> Plan {
@@ -274,35 +273,26 @@ pub inline fn times_on(
     departure = max(departure, times[previous].arrival + leg.ground_time)
   }
 
-  if not is_before_open(routing, first_open, flight) {
-    if progress.now is some(now) { departure = max(departure, now) }
-    departure = held_for_crews(leg.crews, times, departure)
+  // The feed lost this flight's departure, so it's only a guess, and nothing else holds it.
+  if is_before_open(routing, first_open, flight) {
+    landed = status.landed else return Times { departure, arrival: departure + leg.block_time }
+    return Times { departure: min(departure, landed), arrival: landed }
   }
 
-  // This comes last, so that the rotation is only searched for a flight that the delay would move.
-  if progress.aircraft_ready[aircraft] is some(ready)
-      and ready > departure
-      and not was_flown_before(routing, progress, flight, ready) {
-    departure = ready
-  }
+  if progress.now is some(now) { departure = max(departure, now) }
+  if progress.aircraft_ready[aircraft] is some(ready) { departure = max(departure, ready) }
 
-  landed = status.landed else return Times { departure, arrival: departure + leg.block_time }
-  Times { departure: min(departure, landed), arrival: landed }
-}
-
-// Returns the first minute from `earliest` on when all these crews are ready.
-inline fn held_for_crews(crews: [InboundCrew], times: [Times], earliest: Int) -> Int {
-  var departure = earliest
-  for at, crew in crews {
-    invariant departure >= earliest
-      and every each in crews[..at] { departure >= times[each.flight].arrival + each.minutes }
-    invariant departure == earliest
-      or any each in crews[..at] { departure == times[each.flight].arrival + each.minutes }
+  spec without_crews = departure
+  for at, crew in leg.crews {
+    invariant departure >= without_crews
+      and every each in leg.crews[..at] { departure >= times[each.flight].arrival + each.minutes }
+    invariant departure == without_crews
+      or any each in leg.crews[..at] { departure == times[each.flight].arrival + each.minutes }
 
     departure = max(departure, times[crew.flight].arrival + crew.minutes)
   }
 
-  departure
+  Times { departure, arrival: departure + leg.block_time }
 }
 
 // Returns a cancelled flight's entry in `times`. It "arrives" with the last flight that was to
@@ -329,22 +319,6 @@ fn held_until_now(
 
   was_flown = routing.slots[flight] is some(slot) and slot.position + 1 < first_open[slot.aircraft]
   if was_flown { estimate } else { now }
-}
-
-// Whether its aircraft had left on a later flight before this minute. If so, the flight was flown,
-// even if the feed lost its departure.
-fn was_flown_before(
-  routing: Routing,
-  progress: Progress,
-  flight: FlightIndex,
-  minute: Int,
-) -> Bool {
-  require progress.flights.size == routing.slots.size, flight < routing.slots.size
-
-  slot = routing.slots[flight] else return false
-  routing.rotations[slot.aircraft][slot.position + 1..].any(
-    later => progress.flights[later].departed is some(left) and left < minute
-  )
 }
 
 fn is_ready_to_time(routing: Routing, is_timed: [Bool], flight: FlightIndex) -> Bool {

@@ -34,9 +34,9 @@ test "an aircraft's delay doesn't hold a flight that it had already flown" {
   expect departures(reports) == [100, 200, 300, 100, 190, 400]
 }
 
-test "a delay from before an aircraft's next recorded departure still holds the flights between" {
+test "a delay from before an aircraft's next recorded departure doesn't hold the flights between" {
   reports = [report("A", :aircraft_delayed, 150), report("A3", :departed, 330)]
-  expect departures(reports)[..3] == [150, 240, 330]
+  expect departures(reports)[..3] == [100, 200, 330]
 }
 
 test "an arrival is as expected until the flight lands" {

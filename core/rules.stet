@@ -146,18 +146,18 @@ spec fn is_allowed(
   require 0 <= position < row.flights.size
 
   minute >= flight.departure
-    and (if current_minute(reports) is some(now) { minute >= now or has_left(row, position) })
     and (if latest(reports, flight.id, :flight_delayed) is some(delay) { minute >= delay })
-    and (if latest(reports, row.aircraft, :aircraft_delayed) is some(ready) {
-      minute >= ready or had_moved_on(row, position, ready)
-    })
     and (if position > 0 {
       minute >= row.flights[position - 1].arrival + ground_time_before(flight, schedule.airports)
     })
-    and every crew in schedule.crew_connections {
-      if crew.outbound == flight.id and not has_left(row, position) {
-        is_crew_free(rows, schedule, crew.inbound, minute - crew.minutes, schedule.flights.size)
-      }
+    and if not has_left(row, position) {
+      (if current_minute(reports) is some(now) { minute >= now })
+        and (if latest(reports, row.aircraft, :aircraft_delayed) is some(ready) { minute >= ready })
+        and every crew in schedule.crew_connections {
+          if crew.outbound == flight.id {
+            is_crew_free(rows, schedule, crew.inbound, minute - crew.minutes, schedule.flights.size)
+          }
+        }
     }
 }
 
@@ -172,13 +172,6 @@ spec fn has_left(row: TimelineRow, position: Int) -> Bool {
 
   shown = row.flights[position]
   shown.has_departed or shown.has_landed or has_moved_on(row, position)
-}
-
-// Before this minute, the aircraft had already left on a later flight.
-spec fn had_moved_on(row: TimelineRow, position: Int, minute: Int) -> Bool {
-  any j, later in row.flights {
-    j > position and later.has_departed and later.departure < minute
-  }
 }
 
 // By this minute, the flight has arrived. If it's cancelled, so have all those that were to bring

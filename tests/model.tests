@@ -100,18 +100,6 @@ fn Model.turnaround(self, id: Str) -> (Text, Int)? {
   none
 }
 
-// The delay of this flight's aircraft, unless that had already gone on to a later flight by then.
-fn Model.aircraft_delay(self, id: Str) -> Int? {
-  aircraft = @aircraft_of(id)
-  ready = try @latest(aircraft.tail, :aircraft_delayed)
-  for later in reverse aircraft.flights {
-    if later == id { break }
-    if @latest(later, :departed) is some(left) and left < ready { return none }
-  }
-
-  ready
-}
-
 // The current minute, unless a later flight of this one's aircraft has an actual time.
 fn Model.now_for(self, id: Str) -> Int? {
   clock = try @reports.last_where(report => report.event is :current_minute)
@@ -135,8 +123,9 @@ pub fn Model.times(self) -> Map<Text, (Int, Int)>? {
     now = @now_for(flight.id)
     var limits: List<Int> = [flight.departure]
     if @latest(flight.id, :flight_delayed) is some(minute) { limits.push(minute) }
-    if @aircraft_delay(flight.id) is some(minute) { limits.push(minute) }
     if not @has_left(flight.id) {
+      tail = @aircraft_of(flight.id).tail
+      if @latest(tail, :aircraft_delayed) is some(minute) { limits.push(minute) }
       if now is some(minute) { limits.push(minute) }
       for (inbound, minutes) in @waits(flight.id) { limits.push(times[inbound].1 + minutes) }
     } else if @turnaround(flight.id) is some((inbound, minutes)) {
