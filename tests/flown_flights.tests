@@ -11,7 +11,7 @@ import /core/schedule { Aircraft, Airport, Closure, CrewConnection, Schedule }
 import /core/timeline { FlightTimes }
 import /rotation { Board }
 
-fn amsterdam_day() -> Schedule {
+pub fn amsterdam_day() -> Schedule {
   night = Closure { from: 1020, until: 1400, is_daily: false }
   Schedule {
     airports: [
@@ -40,7 +40,7 @@ fn amsterdam_day() -> Schedule {
 }
 
 // A new board, with both scheduled times of each of these flights reported as actual.
-fn flown_on_time(ids: [Text], schedule: Schedule = amsterdam_day()) -> Board {
+pub fn flown_on_time(ids: [Text], schedule: Schedule = amsterdam_day()) -> Board {
   var board = Board(schedule)
   for flown in schedule.flights.filter(each => ids.has(each.id)) {
     _ = board.report([
