@@ -7,8 +7,21 @@ import ./timeline { FlightTimes, flight_times, minutes_counted, shows_flight }
 
 pub data Change { before: FlightTimes, after: FlightTimes }
 
-// A curfew that's broken both before and after, even at another minute, is in neither list.
-pub data CurfewChanges { broken: List<BrokenCurfew> = [], cleared: List<BrokenCurfew> = [] }
+// A takeoff or landing that's at a closed airport both before and after, but at another minute.
+pub data MovedCurfew {
+  flight: Text,
+  airport: Text,
+  movement: Movement,
+  minute_before: Int,
+  minute_after: Int,
+}
+
+// Each list is in the schedule's order, and no takeoff or landing is in two of them.
+pub data CurfewChanges {
+  broken: List<BrokenCurfew> = [],
+  cleared: List<BrokenCurfew> = [],
+  moved: List<MovedCurfew> = [],
+}
 
 pub data Comparison {
   // How far the total of all flights' `minutes_late` falls, with a cancelled flight's cost in place
@@ -295,6 +308,25 @@ pub proof fn no_curfew_comes_unannounced(curfews: CurfewChanges, before: Plan, a
 
   if curfews.broken.is_empty() { no_flight_has_new_curfews(before, after, before.times.size) }
   if broken_curfews(after).first() is some(broken) { prove is_real(broken, after) }
+}
+
+// Whatever the plan broke before, a controller ends up with no takeoff or landing at a closed
+// minute that they neither knew of nor were warned of.
+pub proof fn no_closed_minute_comes_unannounced(curfews: CurfewChanges, before: Plan, after: Plan) {
+  require identical(before.routing.network, after.routing.network)
+  require are_curfew_changes(curfews, before, after)
+  claim every broken: BrokenCurfew {
+    if is_real(broken, after) { is_real(broken, before) or warns_of(curfews, broken) }
+  }
+}
+
+spec fn warns_of(curfews: CurfewChanges, broken: BrokenCurfew) -> Bool {
+  curfews.broken.has(broken) or any moved in curfews.moved {
+    moved.flight == broken.flight
+      and moved.airport == broken.airport
+      and moved.movement == broken.movement
+      and moved.minute_after == broken.minute
+  }
 }
 
 proof fn no_flight_has_new_curfews(before: Plan, after: Plan, count: Int) {
