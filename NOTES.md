@@ -9,7 +9,7 @@
 3. Every flight that hasn't left departs at the earliest minute that its schedule, aircraft, crew and the current minute allow. A cancelled flight holds nothing by its own times, and never frees a crew that's still on an earlier flight.
 4. A recorded actual time never moves.
 5. A draft changes nothing live until it's accepted, and whatever is refused changes nothing at all.
-6. Every takeoff or landing at a closed airport is listed, and no other.
+6. Every takeoff or landing at a closed airport is listed, and no other. A comparison or ranked step lists every one that it moves to a closed minute.
 7. A swap or a cancellation saves the minutes that its ranking says, and no better one is left out.
 8. No estimate, live or in a draft, is before the current minute, except on a flight that has landed, or whose aircraft has left on a later one.
 9. Cancelling a run, and putting it straight back where it was, gives the plan that there was before.
@@ -54,6 +54,7 @@
 - A time has to fit in a signed 32-bit number. A flight's length, a ground time and a crew connection are each from 0 to 65,535 minutes. Estimates may run past the last such time.
 - A flight takes its scheduled length, unless an expected or actual arrival says otherwise. No estimate is earlier than the scheduled departure.
 - A closed airport holds no flight. The flight keeps its time, and the curfew is listed as broken.
+- A takeoff or landing that's at a closed airport both before and after, but at another minute, earlier or later, is listed as moved, with both minutes. That's so even if they're in different closures, and it doesn't change what's ranked, or in what order.
 - A delay is a report that a flight or an aircraft can't leave before some minute. A flight's delay counts as part of its schedule, and stays with it in a swap. An aircraft's delay stays with the aircraft.
 - An aircraft's delay doesn't end at takeoff. The console reports its release, as a delay until an earlier minute.
 - An aircraft needs no ground time before its first flight on the board. To hold it, report it as delayed.

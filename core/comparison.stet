@@ -59,6 +59,7 @@ pub fn compare(before: Plan, after: Plan) -> Comparison {
 
     invariant curfews.broken == new_curfews(before, after, flight)
     invariant curfews.cleared == new_curfews(after, before, flight)
+    invariant curfews.moved == moved_curfews(before, after, flight)
 
     leg = network.legs[flight]
     (old_times, new_times) = (before.times_of(flight), after.times_of(flight))
@@ -257,6 +258,7 @@ spec fn shows_flights(shown: [FlightTimes], plan: Plan, flights: [Int]) -> Bool 
 pub spec fn are_curfew_changes(curfews: CurfewChanges, before: Plan, after: Plan) -> Bool {
   curfews.broken == new_curfews(before, after, before.times.size)
     and curfews.cleared == new_curfews(after, before, before.times.size)
+    and curfews.moved == moved_curfews(before, after, before.times.size)
 }
 
 // The curfews that the first `count` flights break in `after`, and didn't in `before`.
@@ -296,6 +298,49 @@ spec fn new_curfews_of(
 spec fn if_new(network: Network, curfew: BrokenCurfew, old_minute: Int?) -> [BrokenCurfew] {
   was_open = not (old_minute is some(minute) and is_closed(network, curfew.airport, minute))
   if was_open and is_closed(network, curfew.airport, curfew.minute) { [curfew] } else { [] }
+}
+
+// The curfews that the first `count` flights break in both plans, at different minutes.
+spec fn moved_curfews(before: Plan, after: Plan, count: Int) -> [MovedCurfew] {
+  if not 0 < count <= min(before.times.size, after.times.size) { return [] }
+
+  flight = count - 1
+  network = after.routing.network
+  moved_curfews(before, after, flight)
+    + moved_curfews_of(network, flight, before.times_of(flight), after.times_of(flight))
+}
+
+spec fn moved_curfews_of(
+  network: Network,
+  flight: Int,
+  before: Times?,
+  after: Times?,
+) -> [MovedCurfew] {
+  (some(from), some(to)) = (before, after) else return []
+  leg = network.legs.get(flight) else return []
+  takeoff = MovedCurfew {
+    flight: leg.id,
+    airport: leg.origin,
+    movement: :departure,
+    minute_before: from.departure,
+    minute_after: to.departure,
+  }
+
+  landing = MovedCurfew {
+    flight: leg.id,
+    airport: leg.destination,
+    movement: :arrival,
+    minute_before: from.arrival,
+    minute_after: to.arrival,
+  }
+
+  if_moved(network, takeoff) + if_moved(network, landing)
+}
+
+spec fn if_moved(network: Network, curfew: MovedCurfew) -> [MovedCurfew] {
+  stays_closed = is_closed(network, curfew.airport, curfew.minute_before)
+    and is_closed(network, curfew.airport, curfew.minute_after)
+  if stays_closed and curfew.minute_before != curfew.minute_after { [curfew] } else { [] }
 }
 
 // A controller whose plan breaks no curfew, and who is warned of none, ends up breaking none.
@@ -341,8 +386,8 @@ proof fn no_flight_has_new_curfews(before: Plan, after: Plan, count: Int) {
   if count > 0 { no_flight_has_new_curfews(before, after, count - 1) }
 }
 
-// Adds the curfews that a flight breaks or clears when its times change, or it's cancelled or put
-// back.
+// Adds the curfews that a flight breaks, clears or moves when its times change, or it's cancelled
+// or put back.
 pub fn CurfewChanges.add(
   edit self,
   network: Network,
@@ -352,6 +397,7 @@ pub fn CurfewChanges.add(
 ) {
   claim @broken == old @broken + new_curfews_of(network, flight, before, after)
   claim @cleared == old @cleared + new_curfews_of(network, flight, after, before)
+  claim @moved == old @moved + moved_curfews_of(network, flight, before, after)
 
   for movement in Movement.all {
     match (
@@ -360,6 +406,13 @@ pub fn CurfewChanges.add(
     ) {
       (none, some(broken)) => @broken.push(broken)
       (some(cleared), none) => @cleared.push(cleared)
+      (some(from), some(to)) if from.minute != to.minute => @moved.push(MovedCurfew {
+        flight: to.flight,
+        airport: to.airport,
+        movement,
+        minute_before: from.minute,
+        minute_after: to.minute,
+      })
       (none, none) | (some(_), some(_)) => {}
     }
   }

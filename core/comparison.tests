@@ -11,6 +11,10 @@ fn plan_after(reports: [Report]) -> Plan {
 
 fn delayed_until(minute: Int) -> Plan { plan_after([report("A1", :flight_delayed, minute)]) }
 
+fn moved_at_east(flight: Str, movement: Movement, from: Int, to: Int) -> MovedCurfew {
+  MovedCurfew { flight, airport: "EAST", movement, minute_before: from, minute_after: to }
+}
+
 test "only the flights that moved are listed" {
   comparison = compare(plan_after([]), delayed_until(125))
   expect comparison.minutes_saved == -(25 + 15 + 5)
@@ -25,10 +29,12 @@ test "an early arrival saves no minutes" {
   expect comparison.minutes_saved == 0 and comparison.changes.size == 1
 }
 
-test "a curfew is listed when it's first broken, and when it's cleared" {
+test "a curfew is listed when it's first broken, when it moves, and when it's cleared" {
   broken = BrokenCurfew { flight: "A3", airport: "EAST", movement: :arrival, minute: 390 }
   expect compare(plan_after([]), delayed_until(150)).curfews == CurfewChanges { broken: [broken] }
-  expect compare(delayed_until(150), delayed_until(160)).curfews == CurfewChanges {}
+  expect compare(delayed_until(150), delayed_until(150)).curfews == CurfewChanges {}
+  expect compare(delayed_until(150), delayed_until(160)).curfews
+    == CurfewChanges { moved: [moved_at_east("A3", :arrival, 390, 400)] }
   expect compare(delayed_until(150), plan_after([])).curfews == CurfewChanges { cleared: [broken] }
 }
 
@@ -41,6 +47,15 @@ test "a departure breaks and clears a curfew as an arrival does" {
 
   expect compare(plan_after([]), held).curfews == CurfewChanges { broken }
   expect compare(held, plan_after([])).curfews == CurfewChanges { cleared: broken }
+}
+
+test "a curfew is listed as moved only if its own minute changes" {
+  held = plan_after([report("A2", :flight_delayed, 390)])
+  left = held.after([report("A2", :departed, 380)])
+  expect compare(held, left).curfews.moved
+    == [moved_at_east("A2", :departure, 390, 380), moved_at_east("A3", :arrival, 540, 530)]
+  expect compare(left, left.after([report("A2", :landed, 445)])).curfews.moved
+    == [moved_at_east("A3", :arrival, 530, 535)]
 }
 
 test "a flight that leaves late and makes up the time is listed, with its curfew" {

@@ -70,7 +70,7 @@ pub fn swaps_for(plan: Plan, flight: FlightIndex, limit: Size) -> List<RankedSwa
 }
 
 // The swap can be made, and then the day's total delay falls by just the minutes that it's listed
-// with. It breaks and clears just the curfews that it's listed with.
+// with. It breaks, clears and moves just the curfews that it's listed with.
 pub spec fn does_what_it_says(plan: Plan, listed: RankedSwap) -> Bool {
   after = with_swap(plan, listed.swap) catch _ { return false }
   listed.minutes_saved == minutes_saved_by(plan, after)

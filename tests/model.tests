@@ -2,7 +2,7 @@
 // library.
 
 import /core/cancellation { Cancellation }
-import /core/comparison { Change, Comparison, CurfewChanges }
+import /core/comparison { Change, Comparison, CurfewChanges, MovedCurfew }
 import /core/curfew { BrokenCurfew }
 import /core/draft { DraftStep }
 import /core/problem { Reason }
@@ -195,6 +195,7 @@ pub fn Model.compared_with(self, other: Model) -> Comparison {
     curfews: CurfewChanges {
       broken: not_in(our_curfews, their_curfews),
       cleared: not_in(their_curfews, our_curfews),
+      moved: at_other_minutes(our_curfews, their_curfews),
     },
     cancelled,
     may_lack_crew: theirs
@@ -224,6 +225,23 @@ fn not_in(known: [BrokenCurfew], curfews: [BrokenCurfew]) -> List<BrokenCurfew> 
   curfews.filter(
     each => not known.any(k => k.flight == each.flight and k.movement == each.movement)
   )
+}
+
+// The curfews that `known` has too, but at another minute.
+fn at_other_minutes(known: [BrokenCurfew], curfews: [BrokenCurfew]) -> List<MovedCurfew> {
+  curfews.filter_map(each => {
+    earlier = try known.first_where(
+      k => k.flight == each.flight and k.movement == each.movement and k.minute != each.minute
+    )
+
+    MovedCurfew {
+      flight: each.flight,
+      airport: each.airport,
+      movement: each.movement,
+      minute_before: earlier.minute,
+      minute_after: each.minute,
+    }
+  })
 }
 
 fn Model.curfews_in(self, shown: [FlightTimes]) -> List<BrokenCurfew> {
