@@ -183,6 +183,16 @@ BrokenCurfew copy(const rotation_BrokenCurfew &broken) {
   };
 }
 
+MovedCurfew copy(const rotation_MovedCurfew &moved) {
+  return {
+      .flight = copy(moved.flight),
+      .airport = copy(moved.airport),
+      .movement = static_cast<Movement>(moved.movement),
+      .minute_before = moved.minute_before,
+      .minute_after = moved.minute_after,
+  };
+}
+
 Swap copy(const rotation_Swap &swap) {
   return {
       .aircraft = copy(swap.aircraft),
@@ -232,7 +242,11 @@ TimelineRow copy(const rotation_TimelineRow &row) {
 }
 
 CurfewChanges copy(const rotation_CurfewChanges &curfews) {
-  return {.broken = copy_all(curfews.broken), .cleared = copy_all(curfews.cleared)};
+  return {
+      .broken = copy_all(curfews.broken),
+      .cleared = copy_all(curfews.cleared),
+      .moved = copy_all(curfews.moved),
+  };
 }
 
 Comparison copy(const rotation_Comparison &comparison) {

@@ -4,11 +4,13 @@
 // each object from one thread at a time.
 #pragma once
 
+#include <concepts>
 #include <cstdint>
 #include <memory>
 #include <optional>
 #include <stdexcept>
 #include <string>
+#include <utility>
 #include <variant>
 #include <vector>
 
@@ -119,9 +121,23 @@ struct Change {
   FlightTimes before, after;
 };
 
-// A curfew that's broken both before and after, even at another minute, is in neither list.
+// A takeoff or landing that's at a closed airport both before and after, but at another minute.
+struct MovedCurfew {
+  std::string flight, airport;
+  Movement movement;
+  Minutes minute_before, minute_after;
+};
+
+// Each list is in the schedule's order, and no takeoff or landing is in two of them.
 struct CurfewChanges {
   std::vector<BrokenCurfew> broken, cleared;
+  std::vector<MovedCurfew> moved = {};
+
+  // A console may write `auto [broken, cleared] = curfews`, so `moved` is only reached by name.
+  template <std::size_t index>
+  friend auto &get(std::convertible_to<CurfewChanges> auto &&curfews) {
+    return index == 0 ? curfews.broken : curfews.cleared;
+  }
 };
 
 struct Comparison {
@@ -274,3 +290,12 @@ class Board {
 };
 
 }  // namespace rotation
+
+// These go with CurfewChanges's `get`.
+template <>
+struct std::tuple_size<rotation::CurfewChanges> : std::integral_constant<std::size_t, 2> {};
+
+template <std::size_t index>
+struct std::tuple_element<index, rotation::CurfewChanges> {
+  using type = std::vector<rotation::BrokenCurfew>;
+};

@@ -129,6 +129,25 @@ void a_swap_warns_of_a_departure_in_closing_hours() {
   }
 }
 
+void a_curfew_that_moves_has_both_minutes() {
+  Board board(day());
+  board.report({{"A1", Event::flight_delayed, 220}});
+
+  auto moved = board.report({{"A1", Event::landed, 290}}).curfews.moved;
+  CHECK(moved.size() == 1 && moved[0].flight == "A3" && moved[0].airport == "ÖST");
+  CHECK(moved[0].movement == Movement::arrival);
+  CHECK(moved[0].minute_before == 460 && moved[0].minute_after == 470);
+}
+
+void a_console_may_know_only_two_lists_of_curfews() {
+  auto [broken, cleared] = Board(day()).report({{"A1", Event::flight_delayed, 220}}).curfews;
+  CHECK(broken.size() == 1 && cleared.empty());
+
+  const CurfewChanges undone{cleared, broken};
+  const auto &[first, second] = undone;
+  CHECK(&first == &undone.broken && &second == &undone.cleared);
+}
+
 void the_best_cancellation_is_tried_and_accepted() {
   using Ids = std::vector<std::string>;
   Board board(day());
@@ -305,6 +324,8 @@ int main() {
   a_report_returns_what_it_changed();
   the_best_swap_is_tried_and_accepted();
   a_swap_warns_of_a_departure_in_closing_hours();
+  a_curfew_that_moves_has_both_minutes();
+  a_console_may_know_only_two_lists_of_curfews();
   the_best_cancellation_is_tried_and_accepted();
   cancelled_flights_are_put_back();
   a_flight_has_its_own_cost_or_the_usual_one();
