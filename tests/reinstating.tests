@@ -201,3 +201,16 @@ test "a reinstatement follows the feeds, until the flight that it goes before ha
   _ = board.report([report("104", :departed, 830)])
   expect board.accept(draft) fails Problem { reason: :already_departed, subject: "104" }
 }
+
+test "a flight that's put back may lack a crew that has gone on without it" {
+  var board = without_round_trip(), draft = Draft()
+  _ = board.report([report("104", :departed, 830), report("", :current_minute, 835)])
+  waiting = board.try_reinstatement(edit draft, on_cas)
+  expect waiting.minutes_saved == -370 and waiting.may_lack_crew.is_empty()
+
+  _ = board.report([report("201", :departed, 840), report("", :current_minute, 845)])
+  gone = board.compare(draft)
+  expect gone.minutes_saved == -160 and gone.may_lack_crew == ["102", "103"]
+  expect board.compare(reinstating(board, reinstatement_of("PH-CAS", ["102"]))).may_lack_crew
+    == ["102"]
+}
