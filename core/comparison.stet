@@ -1,6 +1,7 @@
 // What differs between two plans for the same flights.
 
 import ./curfew { BrokenCurfew, Movement, broken_curfew, broken_curfews, is_closed, is_real }
+import ./history { has_left }
 import ./network { FlightIndex, Network }
 import ./plan { Plan, Times }
 import ./timeline { FlightTimes, flight_times, minutes_counted, shows_flight }
@@ -212,18 +213,34 @@ spec fn strands_crew(before: Plan, after: Plan, flight: Int) -> Bool {
       })
 }
 
-// The ids of those of the first `count` flights that fly with a crew from one of those, or are put
-// back with a crew from any cancelled flight.
+// A crew connects from the flight to one that has left, directly or by way of flights that are
+// cancelled or put back.
+spec fn has_crew_gone_on(before: Plan, after: Plan, flight: Int) -> Bool {
+  require 0 <= flight < after.times.size
+  decreases after.times.size - after.ranks[flight]
+
+  any next, leg in after.routing.network.legs {
+    (any crew in leg.crews { crew.flight == flight })
+      and (has_left(after.routing, after.progress, next)
+        or ((after.routing.slots[next] is none or is_reinstated(before, after, next))
+          and has_crew_gone_on(before, after, next)))
+  }
+}
+
+// The ids of those of the first `count` flights that fly with a stranded crew, or are put back with
+// a crew that was to come on any cancelled flight, or has gone on.
 spec fn crews_at_risk(before: Plan, after: Plan, count: Int) -> [Text] {
   if not 0 < count <= after.times.size { return [] }
 
   earlier = crews_at_risk(before, after, count - 1)
   leg = after.routing.network.legs[count - 1]
-  is_at_risk = after.routing.slots[count - 1] is not none and any crew in leg.crews {
+  is_back = is_reinstated(before, after, count - 1)
+  loses_inbound = after.routing.slots[count - 1] is not none and any crew in leg.crews {
     strands_crew(before, after, crew.flight)
-      or (is_reinstated(before, after, count - 1) and after.routing.slots[crew.flight] is none)
+      or (is_back and after.routing.slots[crew.flight] is none)
   }
 
+  is_at_risk = loses_inbound or (is_back and has_crew_gone_on(before, after, count - 1))
   if is_at_risk { earlier + [leg.id] } else { earlier }
 }
 

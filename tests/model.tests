@@ -198,9 +198,10 @@ pub fn Model.compared_with(self, other: Model) -> Comparison {
       moved: at_other_minutes(our_curfews, their_curfews),
     },
     cancelled,
-    may_lack_crew: theirs
-      .map(each => each.flight)
-      .filter(id => lost_crews.any(crew => crew.outbound == id)),
+    may_lack_crew: theirs.map(each => each.flight).filter(id => {
+      lost_crews.any(crew => crew.outbound == id)
+        or (@cancelled.has(id) and other.has_crew_gone(id, @cancelled + other.cancelled))
+    }),
     reinstated: theirs.filter(each => @cancelled.has(each.flight)),
   }
 }
@@ -213,6 +214,15 @@ fn Model.comes_on(self, lost: [Text], id: Str) -> Bool {
     and @schedule.crew_connections.any(
       crew => crew.outbound == id and @comes_on(lost, crew.inbound)
     )
+}
+
+// Whether this flight's crew connects onward to one that has left, directly or through some of
+// `by_way_of`.
+fn Model.has_crew_gone(self, id: Str, by_way_of: [Text]) -> Bool {
+  @schedule.crew_connections.filter(crew => crew.inbound == id).any(crew => {
+    @has_left(crew.outbound)
+      or (by_way_of.has(crew.outbound) and @has_crew_gone(crew.outbound, by_way_of))
+  })
 }
 
 fn Model.total_with(self, shown: [FlightTimes]) -> Int {

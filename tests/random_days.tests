@@ -509,3 +509,26 @@ test "only its own aircraft's flights decide when a flight that has left departe
     }
   }
 }
+
+test "crew warnings agree with the model when flights are put back later in the day" (seed: u64) {
+  var rng = random.new(seed)
+  var live = random_day(edit rng)
+  var board = Board(live.schedule), cuts = Draft(), draft = Draft()
+  for _ in 0..3 {
+    possible = live.all_cancellations().filter_map(each => (each, try live.without(each)))
+    (cancellation, after) = rng.choice(possible) else break
+    _ = board.try_cancellation(edit cuts, cancellation)
+    live = after
+  }
+
+  _ = board.accept(cuts)
+  live.reports = lossy_feed(edit rng, board.timeline())
+  _ = board.report(live.reports)
+
+  var drafted = copy live
+  for _ in 0..12 {
+    step = random_step(edit rng, drafted) else continue
+    drafted = drafted.after(step) else panic("a possible step")
+    expect try_step(board, edit draft, step) == live.compared_with(drafted)
+  }
+}
