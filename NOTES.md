@@ -1,7 +1,7 @@
 # Notes
 
 ## Open questions
-1. What if a crew has gone on without the flight that's put back? Say it connects from 103 to 201, 103 was cancelled, and 201 has left. Putting 103 back doesn't list it for its crew, since the ticket only looks at the flights that were to bring one. And putting 103 on 201's aircraft, after 201, is refused as a circle, as a swap would be, though 201 no longer waits for anything.
+None.
 
 ## Rules that always hold
 1. An aircraft always departs from the airport where it last landed.
@@ -46,7 +46,7 @@
 - A flight that's put back is an ordinary flight again, and counts its minutes late in place of its cost. Its latest delay holds it, even one reported while it was cancelled. Its crew connections hold as the schedule gave them.
 - A flight that's only put back in a draft is still cancelled live, so its departure is refused.
 - A draft is out of date while a flight that it puts back is no longer cancelled. The refusal names the aircraft that has it.
-- A comparison lists these flights apart from changed ones, with their aircraft and times, in the schedule's order, and the curfews that they break as broken. It lists one for its crew too, if that crew was to arrive on a flight that's still cancelled.
+- A comparison lists these flights apart from changed ones, with their aircraft and times, in the schedule's order, and the curfews that they break as broken. It lists one for its crew too, if that crew was to arrive on a flight that's still cancelled, or connects onward to one that has left, directly or by way of flights that are cancelled or put back.
 - A comparison goes by where the whole draft ends up. A flight that it cancels and then puts back is only a change, and only if its times or aircraft differ. One that it puts back and then cancels isn't listed.
 - Reinstatements aren't ranked.
 

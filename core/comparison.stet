@@ -1,7 +1,7 @@
 // What differs between two plans for the same flights.
 
 import ./curfew { BrokenCurfew, Movement, broken_curfew, broken_curfews, is_closed, is_real }
-import ./history { has_left }
+import ./history { has_left, is_before_open }
 import ./network { FlightIndex, Network }
 import ./plan { Plan, Times }
 import ./timeline { FlightTimes, flight_times, minutes_counted, shows_flight }
@@ -36,7 +36,8 @@ pub data Comparison {
   cancelled: List<Text> = [],
   // Those of the uncancelled flights whose crew was to come on one of them, directly or by way of
   // other cancelled ones, in the same order. It also has each flight that's put back, if its crew
-  // was to arrive on one that's still cancelled.
+  // was to arrive on one that's still cancelled, or connects onward to one that has left, directly
+  // or by way of flights that are cancelled or put back.
   may_lack_crew: List<Text> = [],
   // The flights that are put back, in the same order.
   reinstated: List<FlightTimes> = [],
@@ -92,6 +93,7 @@ fn find_crews_at_risk(before: Plan, after: Plan) -> List<Text> {
   claim result == crews_at_risk(before, after, before.times.size)
 
   strands = find_stranding_flights(before, after)
+  gone_on = find_crews_gone_on(before, after)
   var ids = List<Text>()
   for flight, leg in after.routing.network.legs {
     if after.routing.is_cancelled(flight) { continue }
@@ -101,7 +103,7 @@ fn find_crews_at_risk(before: Plan, after: Plan) -> List<Text> {
       strands[crew.flight] or (is_back and after.routing.is_cancelled(crew.flight))
     })
 
-    if loses_inbound { ids.push(leg.id) }
+    if loses_inbound or (is_back and gone_on[flight]) { ids.push(leg.id) }
   }
 
   ids
@@ -125,6 +127,24 @@ fn find_stranding_flights(before: Plan, after: Plan) -> List<Bool> {
   }
 
   strands
+}
+
+// This follows crews the other way, so it goes through that order backward.
+fn find_crews_gone_on(before: Plan, after: Plan) -> List<Bool> {
+  require before.times.size == after.times.size
+  claim result.size == after.times.size
+    and every flight in 0..result.size { result[flight] == has_crew_gone_on(before, after, flight) }
+
+  routing = after.routing
+  var gone_on = List.filled(after.times.size, false)
+  for next in reverse routing.order {
+    is_passed_through = before.routing.is_cancelled(next) or routing.is_cancelled(next)
+    if is_before_open(routing, after.first_open, next) or (is_passed_through and gone_on[next]) {
+      for crew in routing.network.legs[next].crews { gone_on[crew.flight] = true }
+    }
+  }
+
+  gone_on
 }
 
 // The comparison has all that differs between the plans, once each, and nothing else.

@@ -214,3 +214,10 @@ test "a flight that's put back may lack a crew that has gone on without it" {
   expect board.compare(reinstating(board, reinstatement_of("PH-CAS", ["102"]))).may_lack_crew
     == ["102"]
 }
+
+test "a flight can't be put back behind its crew's next one, even once that has left" {
+  var board = without_round_trip()
+  _ = board.report([report("201", each(:departed, :landed), 840)])
+  expect reinstating(board, reinstatement_of("PH-BOB", ["103"])) fails problem
+    and problem.reason is :circular_wait
+}

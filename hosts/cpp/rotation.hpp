@@ -148,8 +148,9 @@ struct Comparison {
   CurfewChanges curfews;
   // The newly cancelled flights, and the uncancelled ones whose crew was to come on one of those,
   // directly or by way of other cancelled ones. `may_lack_crew` also has each flight that's put
-  // back, if its crew was to arrive on one that's still cancelled. Both are in the schedule's
-  // order.
+  // back, if its crew was to arrive on one that's still cancelled, or connects onward to one that
+  // has left, directly or by way of flights that are cancelled or put back. Both are in the
+  // schedule's order.
   std::vector<std::string> cancelled = {}, may_lack_crew = {};
   std::vector<FlightTimes> reinstated = {};  // The flights that are put back, in the same order.
 };
