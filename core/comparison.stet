@@ -137,10 +137,30 @@ fn find_crews_gone_on(before: Plan, after: Plan) -> List<Bool> {
 
   routing = after.routing
   var gone_on = List.filled(after.times.size, false)
-  for next in reverse routing.order {
+  for rank, next in reverse routing.order {
+    invariant every flight in 0..gone_on.size {
+      gone_on[flight] == any each in 0..gone_on.size {
+        after.ranks[each] >= rank
+          and connects(routing.network, flight, each)
+          and takes_crew_away(before, after, each)
+      }
+    }
+
     is_passed_through = before.routing.is_cancelled(next) or routing.is_cancelled(next)
-    if is_before_open(routing, after.first_open, next) or (is_passed_through and gone_on[next]) {
-      for crew in routing.network.legs[next].crews { gone_on[crew.flight] = true }
+    is_gone =
+      is_before_open(routing, after.first_open, next) or (is_passed_through and gone_on[next])
+    prove gone_on[next] == has_crew_gone_on(before, after, next)
+    prove is_gone == takes_crew_away(before, after, next)
+    if not is_gone { continue }
+
+    spec known = gone_on
+    crews = routing.network.legs[next].crews
+    for at, crew in crews {
+      invariant gone_on.size == known.size and every flight in 0..known.size {
+        gone_on[flight] == (known[flight] or any each in crews[..at] { each.flight == flight })
+      }
+
+      gone_on[crew.flight] = true
     }
   }
 
@@ -236,15 +256,27 @@ spec fn strands_crew(before: Plan, after: Plan, flight: Int) -> Bool {
 // A crew connects from the flight to one that has left, directly or by way of flights that are
 // cancelled or put back.
 spec fn has_crew_gone_on(before: Plan, after: Plan, flight: Int) -> Bool {
+  any next in 0..after.times.size {
+    connects(after.routing.network, flight, next) and takes_crew_away(before, after, next)
+  }
+}
+
+// The flight has left, or it's cancelled or put back and its crew connects to such a flight.
+spec fn takes_crew_away(before: Plan, after: Plan, flight: Int) -> Bool {
   require 0 <= flight < after.times.size
   decreases after.times.size - after.ranks[flight]
 
-  any next, leg in after.routing.network.legs {
-    (any crew in leg.crews { crew.flight == flight })
-      and (has_left(after.routing, after.progress, next)
-        or ((after.routing.slots[next] is none or is_reinstated(before, after, next))
-          and has_crew_gone_on(before, after, next)))
-  }
+  has_left(after.routing, after.progress, flight)
+    or ((after.routing.slots[flight] is none or is_reinstated(before, after, flight))
+      and any next in 0..after.times.size {
+        connects(after.routing.network, flight, next) and takes_crew_away(before, after, next)
+      })
+}
+
+spec fn connects(network: Network, inbound: Int, outbound: Int) -> Bool {
+  require 0 <= outbound < network.legs.size
+
+  any crew in network.legs[outbound].crews { crew.flight == inbound }
 }
 
 // The ids of those of the first `count` flights that fly with a stranded crew, or are put back with
@@ -400,6 +432,8 @@ pub proof fn no_closed_minute_comes_unannounced(curfews: CurfewChanges, before: 
   claim every broken: BrokenCurfew {
     if is_real(broken, after) { is_real(broken, before) or warns_of(curfews, broken) }
   }
+
+  lists_each_flights_curfews(before, after, before.times.size)
 }
 
 spec fn warns_of(curfews: CurfewChanges, broken: BrokenCurfew) -> Bool {
@@ -409,6 +443,24 @@ spec fn warns_of(curfews: CurfewChanges, broken: BrokenCurfew) -> Bool {
       and moved.movement == broken.movement
       and moved.minute_after == broken.minute
   }
+}
+
+proof fn lists_each_flights_curfews(before: Plan, after: Plan, count: Int) {
+  require 0 <= count <= min(before.times.size, after.times.size)
+  decreases count
+
+  spec network = after.routing.network
+  claim every flight in 0..count {
+    (from, to) = (before.times_of(flight), after.times_of(flight))
+    (every broken in new_curfews_of(network, flight, from, to) {
+      new_curfews(before, after, count).has(broken)
+    })
+      and every moved in moved_curfews_of(network, flight, from, to) {
+        moved_curfews(before, after, count).has(moved)
+      }
+  }
+
+  if count > 0 { lists_each_flights_curfews(before, after, count - 1) }
 }
 
 proof fn no_flight_has_new_curfews(before: Plan, after: Plan, count: Int) {

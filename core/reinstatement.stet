@@ -9,6 +9,7 @@ import ./problem { Problem }
 import ./routing { Routing, Slot, assigned_to, cancelled_in }
 import ./swap {
   check_none_departed, find_slot_or_end, is_found_by_tail, keeps_history, position_of,
+  same_start_keeps_history,
 }
 
 // The aircraft flies `flights`, in this order, just before its own `before_flight`. If that's none,
@@ -56,7 +57,9 @@ pub fn with_reinstatement(plan: Plan, reinstatement: Reinstatement) -> Plan fail
   own = plan.routing.rotations[slot.aircraft]
   var rotations = copy plan.routing.rotations
   rotations[slot.aircraft] = own[..slot.position] + flights + own[slot.position..]
-  Plan(Routing(plan.routing.network, rotations), copy plan.progress)
+  after = Plan(Routing(plan.routing.network, rotations), copy plan.progress)
+  proof same_start_keeps_history(plan, after)
+  after
 }
 
 fn find_cancelled(routing: Routing, id: Str) -> FlightIndex fails Problem {

@@ -2,7 +2,7 @@
 
 part proofs/swap
 
-import ./history { has_left }
+import ./history { has_later_departure, has_left }
 import ./network { FlightIndex }
 import ./plan { Plan, keeps_recorded_times }
 import ./problem { Problem }
@@ -133,7 +133,9 @@ pub fn swapped(plan: Plan, cut: Cut) -> Plan fails Problem {
   var rotations = copy routing.rotations
   rotations[cut.first.aircraft] = spliced(plan, cut.first, cut.second)
   rotations[cut.second.aircraft] = spliced(plan, cut.second, cut.first)
-  Plan(Routing(routing.network, rotations), copy plan.progress)
+  after = Plan(Routing(routing.network, rotations), copy plan.progress)
+  proof same_start_keeps_history(plan, after)
+  after
 }
 
 // Each aircraft keeps its flights before the cut, and gets the other's from there on.
@@ -163,24 +165,24 @@ pub spec fn keeps_history(before: Plan, after: Plan) -> Bool {
   identical(after.routing.network, before.routing.network)
     and identical(after.progress, before.progress)
     and keeps_recorded_times(before, after)
-    and keeps_settled_slots(before, after.routing)
-    and keeps_settled_times(before, after)
+    and every flight in 0..before.times.size {
+      if has_left(before.routing, before.progress, flight) { is_settled(before, after, flight) }
+    }
 }
 
-spec fn keeps_settled_slots(before: Plan, after: Routing) -> Bool {
-  after.slots.size == before.times.size and every flight, slot in before.routing.slots {
-    if has_left(before.routing, before.progress, flight) { after.slots[flight] == slot }
-  }
-}
+// It has still left afterwards, in the same slot and at the same times.
+spec fn is_settled(before: Plan, after: Plan, flight: Int) -> Bool {
+  require 0 <= flight < before.times.size, after.times.size == before.times.size
 
-spec fn keeps_settled_times(before: Plan, after: Plan) -> Bool {
-  after.times.size == before.times.size and every flight, times in before.times {
-    if has_left(before.routing, before.progress, flight) { after.times[flight] == times }
-  }
+  has_left(after.routing, after.progress, flight)
+    and after.routing.slots[flight] == before.routing.slots[flight]
+    and after.times[flight] == before.times[flight]
 }
 
 pub fn check_none_departed(plan: Plan, from: Slot) fails Problem {
-  claim if succeeds { has_none_departed(plan, from) }
+  claim if succeeds {
+    has_none_departed(plan, from) and plan.first_open[from.aircraft] <= from.position
+  }
 
   for flight in flights_from(plan, from) {
     if plan.progress.flights[flight].has_actual_time() {
