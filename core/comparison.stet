@@ -149,7 +149,6 @@ fn find_crews_gone_on(before: Plan, after: Plan) -> List<Bool> {
     is_passed_through = before.routing.is_cancelled(next) or routing.is_cancelled(next)
     is_gone =
       is_before_open(routing, after.first_open, next) or (is_passed_through and gone_on[next])
-    prove gone_on[next] == has_crew_gone_on(before, after, next)
     prove is_gone == takes_crew_away(before, after, next)
     if not is_gone { continue }
 

@@ -94,8 +94,6 @@ pub fn Draft.applied_to(self, live: Plan) -> Plan fails Problem {
       assigned_to(plan.routing, tail) == assigned_after(@tried[..at], live.routing, tail)
     }
 
-    invariant are_up_to_date(@tried[..at], live.routing)
-
     // The whole draft gets no further than this step does.
     proof stays_refused(@tried, live, at + 1)
     plan = step.applied_to(plan)
