@@ -81,8 +81,8 @@ std::vector<Report> feed_until(const Board &board, Minutes now) {
   std::vector<Report> reports{{"", Event::current_minute, now}};
   for (const TimelineRow &row : board.timeline()) {
     for (const FlightTimes &times : row.flights) {
-      if (times.departure > now || below(10) == 0) continue;
-      reports.push_back({times.flight, Event::departed, times.departure});
+      if (times.departure > now) continue;
+      if (below(10) != 0) reports.push_back({times.flight, Event::departed, times.departure});
       if (times.arrival > now || below(10) == 0) continue;
       reports.push_back({times.flight, Event::landed, times.arrival});
     }
@@ -257,6 +257,7 @@ void check_long_chain() {
     instant.crew_connections.push_back({std::to_string(i - 1), std::to_string(i), longest});
   }
 
+  instant.aircraft.push_back({"SPARE", "P", {}});
   Board crewed(instant);
   Draft draft;
   Cancellation all_between{"T", "1", std::to_string(count - 2)};
@@ -277,6 +278,15 @@ void check_long_chain() {
   auto whole = timed("a chain put back", [&] { return crewed.try_reinstatement(back, all_back); });
   CHECK(std::ssize(whole.reinstated) == count - 2 && whole.minutes_saved == -cut.minutes_saved);
   CHECK(crewed.accept(back).may_lack_crew.empty() && crewed.cancelled_flights().empty());
+
+  // If the last has landed by then, each of them is warned that its crew has gone.
+  crewed.accept(draft);
+  crewed.report({{std::to_string(count - 1), Event::landed, INT32_MAX}});
+  Draft too_late;
+  auto crewless = timed("a chain too late", [&] {
+    return crewed.try_reinstatement(too_late, {"SPARE", all_back.flights});
+  });
+  CHECK(std::ssize(crewless.may_lack_crew) == count - 2);
 }
 
 }  // namespace
