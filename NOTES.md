@@ -17,8 +17,8 @@ None.
 ## Flights that have left
 - A flight has left once it, or a later flight of its aircraft, has any actual time. A refusal for that names the first flight, from the step's place on, that has one.
 - A landing needs no recorded departure. The departure may be reported afterwards, and is refused if it's later than the landing.
-- If such a flight's departure is unreported, it's estimated as early as its schedule, its own delay and its aircraft's previous flight allow, but never after its recorded landing. No aircraft's delay, crew or current minute holds it.
-- It still holds the flights that wait for it, and counts towards a circle.
+- If a flight has left and its departure is unreported, that's estimated as early as its schedule, its own delay and its aircraft's previous flight allow, but never after its recorded landing. No aircraft's delay, crew or current minute holds it.
+- Such a flight still holds those that wait for it, even if it's estimated to land after its aircraft's next actual time, and it counts towards a circle.
 
 ## The current minute
 - It comes as a report, with the range of any other time, and is kept or refused with its batch. Its subject is ignored, so a refusal names "the clock".
@@ -44,7 +44,7 @@ None.
 - A reinstatement names any aircraft, some cancelled flights in the order that they're to be flown, and which of that aircraft's flights they go just before. Without that one, they go at the end of its day. They needn't have been cancelled together.
 - It's refused if it has no flights, has one twice or one that isn't cancelled, if the flight to go before isn't that aircraft's, or if the aircraft has left on that flight or a later one. It's also refused for another fleet's flight, if any flight would leave from an airport where the aircraft isn't, or if flights would wait in a circle.
 - A flight that's put back is an ordinary flight again, and counts its minutes late in place of its cost. Its latest delay holds it, even one reported while it was cancelled. Its crew connections hold as the schedule gave them.
-- A flight that's only put back in a draft is still cancelled live, so its departure is refused.
+- A flight that's only put back in a draft is still cancelled live, so its departure or landing is refused.
 - A draft is out of date while a flight that it puts back is no longer cancelled. The refusal names the aircraft that has it.
 - A comparison lists these flights apart from changed ones, with their aircraft and times, in the schedule's order, and the curfews that they break as broken. It lists one for its crew too, if that crew was to arrive on a flight that's still cancelled, or connects onward to one that has left, directly or by way of flights that are cancelled or put back.
 - A comparison goes by where the whole draft ends up. A flight that it cancels and then puts back is only a change, and only if its times or aircraft differ. One that it puts back and then cancels isn't listed.
@@ -52,7 +52,7 @@ None.
 
 ## Other rules
 - A time has to fit in a signed 32-bit number. A flight's length, a ground time and a crew connection are each from 0 to 65,535 minutes. Estimates may run past the last such time.
-- A flight takes its scheduled length, unless an expected or actual arrival says otherwise. No estimate is earlier than the scheduled departure.
+- A flight takes its scheduled length, unless an expected or actual arrival says otherwise. No estimate is earlier than the scheduled departure, unless the flight's recorded landing is.
 - A closed airport holds no flight. The flight keeps its time, and the curfew is listed as broken.
 - A takeoff or landing that's at a closed airport both before and after, but at another minute, earlier or later, is listed as moved, with both minutes. That's so even if they're in different closures, and it doesn't change what's ranked, or in what order.
 - A delay is a report that a flight or an aircraft can't leave before some minute. A flight's delay counts as part of its schedule, and stays with it in a swap. An aircraft's delay stays with the aircraft.
@@ -68,7 +68,7 @@ None.
 - Otherwise an actual time is accepted even if it's before the aircraft or the crew seems to have arrived, since a feed may have lost a message.
 - An expected arrival is refused until the departure is recorded, even if the flight has landed. An expected or actual arrival is refused if it's before a recorded departure. The same actual time may be reported again.
 - A delay for a flight with a recorded departure, or an expected arrival for one with both actual times, is accepted and changes no time.
-- A flight that has left breaks a curfew as an estimated one does. A flight that leaves and arrives in closing hours is listed twice.
+- A flight that has left breaks a curfew as any other does, even at a time that's only a guess. A flight that leaves and arrives in closing hours is listed twice.
 - A swap is refused if any flight that it would move has left.
 - A draft is refused while one of its aircraft has other flights than when that step was tried. So it can't be accepted twice in a row, unless its steps undo each other. But an accepted cancellation can be accepted again once its flights are back where they were. Reports of delays don't make it out of date.
 - A draft that has got worse may be accepted. `accept` returns what it saved or cost in the end.

@@ -52,13 +52,20 @@ It prints that 101 is 60 minutes late, that 102 is 50, and that PH-BOB saves 50.
 
 - [hosts/cpp/rotation.hpp](hosts/cpp/rotation.hpp) documents every call, and [NOTES.md](NOTES.md) has the finer rules.
 - **Send `current_minute` every minute,** alone or with other reports. The board has no clock of its own, so without it a swap's saving can count on a departure that's already past. To take back a wrong one, send the right one.
-- A flight whose message is lost slips with the clock until it's reported, or a later flight of its aircraft leaves. Meanwhile it delays the flights that wait for it, and can break a curfew.
+- A flight whose message is lost slips with the clock until it, or a later flight of its aircraft, has any actual time. Meanwhile it delays the flights that wait for it, and can break a curfew.
 - Call `compare` just before `accept`. Reports and the passing of time can make a draft worse than when it was tried, and it's still accepted.
 - A *swap* has two aircraft at one airport exchange the rest of their flights. To exchange just a round trip, add a second swap that changes them back.
 - A call that's refused throws `rotation::Refused`, and changes nothing.
 - To add or reschedule a flight, load a new board and send it the reports again, with the latest current minute. Take its assignments from `timeline`, or the swaps that were accepted are lost. Leave out the cancelled flights, with their reports, and join up the crew connections that ran through them. They can't then be put back.
 - `changes` leaves out a flight that leaves or lands just when it was estimated to. `timeline` shows which times are actual.
+- **Show `curfews.moved` beside `curfews.broken` and `curfews.cleared`.** Every comparison and ranked step has all three. `moved` has each takeoff or landing that's at a closed airport both before and after, with its two minutes. It doesn't change a ranking.
 - Use each board and draft from one thread at a time.
+
+### Flights that have left
+A flight has left once it, or a later flight of its aircraft, has any actual time. No step then moves it, cancels it or changes its times.
+
+- Send a landing even if its departure was lost. That flight has `has_landed` without `has_departed`. Its departure may follow, if it isn't later than the landing. An expected arrival does need a recorded departure.
+- **Such a flight's unreported times are a guess.** It departs as early as its schedule, its own delay and its aircraft's previous flight allow, but never after its recorded landing. No aircraft's delay, crew or current minute holds it. It still holds the flights that wait for it, so send its real times if you learn them.
 
 ### Cancel a round trip
 A cancellation names an aircraft, and the first and last of a run of its flights. It goes in a draft as a swap does, and the two can be mixed. Add this to the end of the example's `main`:
@@ -109,10 +116,16 @@ It prints that putting back saves 330, that 102 leaves at 600, and that 103 leav
 
 - Any aircraft of their fleet can take them, if it's at the right airport. Leave out the flight to go before, as in `{"PH-CAS", {"102", "103"}}`, for a spare or the end of an aircraft's day.
 - A comparison lists them in `reinstated`, and not in `changes`. But a flight that one draft cancels and then puts back is only a change, if its times or aircraft differ.
-- `may_lack_crew` has a flight that's put back if its crew was to arrive on one that's still cancelled.
+- `may_lack_crew` has a flight that's put back if its crew was to arrive on one that's still cancelled, or has gone on to one that has left.
 - Keep sending a cancelled flight's delays. The latest one holds it once it's back.
 - Reinstatements aren't ranked.
 - `Draft::steps` lists a draft's swaps, cancellations and reinstatements in order.
+
+### Limits
+- A departure that's reported after a swap goes on the flight's new aircraft, even if the old one flew it. So does a landing. Only a new board mends that.
+- A ranked cancellation shows who may lack a crew only once it's tried.
+- A call that runs out of memory may have made its change.
+- Ranking swaps on a busy shuttle can take seconds. With 1,960 flights between two airports and one aircraft grounded, it has taken from 1 to 13 s.
 
 ### Speed
 On a bad day with 5,880 flights and five hubs, a report takes under a millisecond, a draft about as long for each of its steps, `best_cancellations` about 15 ms for the best 20, and `best_swaps` about 0.3 s, or 2 s if all those flights share one hub. hosts/cpp/large_day.cpp measures this. A current minute costs what any report does that moves as many flights. If the feeds fall silent and every flight slips, it takes about 5 ms, and `best_swaps` about twice as long as usual.
@@ -125,13 +138,14 @@ These hold for every call that returns an answer or a refusal.
 ### Timelines and previews
 core/rules.stet states these against the schedule and the reports that the console gave.
 
-- Each estimated departure is the earliest minute that its schedule, latest reported delays, aircraft, crews and the current minute allow. NOTES.md says which flights an aircraft's delay and the current minute hold.
-- A flight whose crew was to arrive on a cancelled flight waits instead for those that were to bring the cancelled one its crews, and so on back. A cancelled flight holds nothing else.
-- No estimate is before the latest current minute, except on a flight whose aircraft has left on a later one.
+- A flight that hasn't left departs at the earliest minute that its schedule, latest reported delays, aircraft, crews and the current minute allow.
+- One that has left, with no recorded departure, departs at the earliest minute that its schedule, its own delay and its aircraft's previous flight allow, or at its recorded landing if that's earlier.
+- A flight that hasn't left, and whose crew was to arrive on a cancelled flight, waits instead for those that were to bring the cancelled one its crews, and so on back. A cancelled flight holds nothing else.
+- No estimate is before the latest current minute, except on a flight that has landed, or whose aircraft has left on a later one.
 - An actual time that's accepted is shown, and marked as actual. No other time is.
 - Any other arrival is the latest one expected, or else the flight takes its scheduled length. If that's already past, it arrives at the current minute, unless its aircraft has left on a later flight. Minutes late count from the scheduled arrival.
 - Every flight is either shown or in `cancelled_flights`, and never both. No flight that has left is cancelled.
-- No flight is shown twice. Each is on an aircraft of its own fleet, and departs from where that aircraft's previous flight arrives. An aircraft's actual times are in the order of its flights. But if a flight's landing isn't recorded, its estimates may be later than its aircraft's next actual departure.
+- No flight is shown twice. Each is on an aircraft of its own fleet, and departs from where that aircraft's previous flight arrives. An aircraft's actual times are in the order of its flights. But if a flight's landing isn't recorded, its estimates may be later than its aircraft's next actual time.
 
 ### Reports and curfews
 - No report or step of a draft moves an actual time.
@@ -142,7 +156,8 @@ core/rules.stet states these against the schedule and the reports that the conso
 - A new board has the schedule's assignments, with nothing cancelled, and only accepting a draft changes that. Trying a draft can't change the board.
 - A refused report or draft leaves the board as it was, and a refused step leaves the draft as it was.
 - Accepting a draft makes each of its steps, in order, and gives the plan that `preview` shows at that moment.
-- A swap exchanges just the rest of its two aircraft's flights, from those that it names, and never moves one that has left.
+- No step moves, cancels or changes the times of a flight that has left.
+- A swap exchanges just the rest of its two aircraft's flights, from those that it names.
 - A cancellation takes away just the run that it names.
 - A reinstatement adds just the cancelled flights that it names, in its order and at its place, and nothing else brings a flight back.
 - If a run is cancelled, and a reinstatement that puts it straight back where it was is accepted, every flight has the aircraft, place and times that it had before. That it's accepted is only tested.
@@ -153,13 +168,13 @@ core/rules.stet states these against the schedule and the reports that the conso
 
 - Its saving is the true fall in minutes of late arrival, with each cancelled flight counting as its cost.
 - It lists just the flights that are newly cancelled, those that are put back, and the others whose times or aircraft differ. The times and aircraft that it shows are right.
-- `may_lack_crew` has just two kinds of flight. One is an uncancelled flight whose crew was to come on a newly cancelled one, directly or by way of other cancelled ones. The other is a flight that's put back, whose crew was to arrive on a cancelled one. **A flight can lack its crew and not be listed,** as when a flight that's put back takes that crew to another airport.
+- `may_lack_crew` has just two kinds of flight. One is an uncancelled flight whose crew was to come on a newly cancelled one, directly or by way of other cancelled ones. The other is a flight that's put back, whose crew was to arrive on a cancelled one, or connects onward to one that has left, directly or by way of flights that are cancelled or put back. **A flight can lack its crew and not be listed,** as when a flight that's put back takes that crew to another airport.
 - Those lists are in the schedule's order, and none has a flight twice.
-- It lists just the curfews that are newly broken or cleared, with a flight's departure and arrival counted separately. One that's broken both before and after isn't listed, even if it has got worse.
+- It lists just the curfews that are newly broken, cleared, or moved to another closed minute, with a flight's departure and arrival counted separately. So it lists every takeoff or landing that it moves to a closed minute.
 - Until the board changes, `compare` and `accept` take a draft that one of the `try_` calls has just added to, and give the same comparison.
 
 ### Rankings
-- Each ranked swap or cancellation can be added to the draft. Measured against that draft, it saves just the minutes that it says, and breaks and clears just the curfews that it lists.
+- Each ranked swap or cancellation can be added to the draft. Measured against that draft, it saves just the minutes that it says, and breaks, clears and moves just the curfews that it lists.
 - Those from `best_swaps` all save minutes, those from `swaps_for` all begin at its flight, and those from `best_cancellations` all save minutes or clear a curfew.
 - A ranking keeps to its limit, and is in order of minutes saved, and then of fewest flights moved or cancelled. Cancellations that still tie go by their first flight's place in the schedule.
 
@@ -173,7 +188,7 @@ Some of those proofs rest on a check that the library makes as it runs.
 
 ## What's only tested
 - That a ranking leaves out no better swap or cancellation, and has none twice. The proofs would allow an empty one.
-- That schedules, steps and other reports that should be accepted are, and that reports and the passing of time don't put a draft out of date.
+- That schedules, steps and other reports that should be accepted are, such as a landing with no departure, and that reports and the passing of time don't put a draft out of date.
 - That a cancellation makes no flight later.
 - That a schedule, a swap or a reinstatement is refused if flights would wait in a circle, and the reason that each refusal gives.
 - That `broken_curfews` is in the schedule's order, and has none twice.

@@ -12,7 +12,7 @@ pub type Event =
   | aircraft_delayed
   // The flight's actual departure.
   | departed
-  // A flight that has departed is now expected to arrive at the minute.
+  // A flight with a recorded departure is now expected to arrive at the minute.
   | arrival_expected
   // The flight's actual arrival. Its departure needn't have been reported.
   | landed

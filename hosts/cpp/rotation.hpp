@@ -82,6 +82,9 @@ enum class Event : rotation_Event {
 // Nothing else ends an aircraft's delay, not even its departure. An actual time is refused if it
 // conflicts with one that's recorded, for its own flight or for another of its aircraft's.
 //
+// A flight has left once it, or a later flight of its aircraft, has any actual time. No step then
+// changes it. Its unreported times are a guess, which no aircraft's delay or crew holds.
+//
 // A current minute also replaces the last one, even if it's earlier. No estimate, live or in a
 // draft, is before it, except on a flight that has left.
 //
@@ -209,7 +212,8 @@ struct Refused : std::runtime_error {
 };
 
 // The library ran out of memory, or met a bug. An object that the call was changing is lost, and
-// throws std::logic_error from then on, as one does after it has been moved from.
+// throws std::logic_error from then on, as one does after it has been moved from. A call that
+// throws std::bad_alloc may have made its change.
 struct Stopped : std::runtime_error {
   using std::runtime_error::runtime_error;
 };
