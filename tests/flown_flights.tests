@@ -150,3 +150,35 @@ test "a flight that's over is held by its own delay, and not by its aircraft's" 
   _ = board.report([report("101", :flight_delayed, 490)])
   expect times(board)[0] == (490, 600) and times(board)[5] == (630, 710)
 }
+
+test "a guessed departure follows its flight's delay, as far as its landing" {
+  var board = flown_on_time(["101", "102", "103"])
+  _ = board.report([report("104", :landed, 945)])
+  delayed = board.report([report("104", :flight_delayed, 850)])
+  expect delayed.minutes_saved == 0
+  expect delayed.changes.map(each => each.after)
+    is [FlightTimes { flight: "104", departure: 850, arrival: 945, .. }]
+
+  _ = board.report([report("104", :flight_delayed, 1000)])
+  expect times(board)[3] == (945, 945)
+  _ = board.report([report("104", :departed, 835)])
+  expect times(board)[3] == (835, 945)
+}
+
+test "a guessed landing breaks a curfew, until the real one is reported" {
+  var schedule = amsterdam_day()
+  schedule.airports[0].closures.push(Closure { from: 520, until: 540, is_daily: false })
+
+  var board = Board(schedule)
+  _ = board.report([now(560)])
+  expect times(board)[0] == (560, 670)
+
+  left = board.report([report("102", :departed, 580)])
+  guessed = BrokenCurfew { flight: "101", airport: "AMS", movement: :arrival, minute: 530 }
+  at_oslo = BrokenCurfew { flight: "104", airport: "OSL", movement: :arrival, minute: 1050 }
+  expect left.minutes_saved == 605 and times(board) == times(flown_on_time([]))
+  expect left.curfews == CurfewChanges { broken: [guessed], cleared: [at_oslo] }
+
+  landed = board.report([report("101", :landed, 540)])
+  expect landed.minutes_saved == -10 and landed.curfews == CurfewChanges { cleared: [guessed] }
+}

@@ -1,9 +1,11 @@
 // A landing that's after closing both before and after a change, but at another minute.
 
 import /core/comparison { CurfewChanges, MovedCurfew }
+import /core/curfew { BrokenCurfew }
 import /core/draft { Draft }
-import /core/sample { report, swap_of }
-import ./flown_flights { flown_on_time }
+import /core/sample { cancellation_of, report, swap_of }
+import /rotation { Board }
+import ./flown_flights { amsterdam_day, flown_on_time }
 
 fn moved_landing(minute_before: Int, minute_after: Int) -> CurfewChanges {
   CurfewChanges {
@@ -33,4 +35,36 @@ test "a curfew that gets worse or better is listed, and doesn't change the ranki
   expect best[1].curfews == moved_landing(1022, 1210)
   expect board.try_swap(edit draft, best[1].swap).curfews == best[1].curfews
   expect board.report([report("104", :flight_delayed, 911)]).curfews == moved_landing(1022, 1021)
+}
+
+test "a landing that goes from one night's closure to the next is only listed as moved" {
+  var schedule = amsterdam_day()
+  schedule.airports[1].closures[0].is_daily = true
+
+  var board = Board(schedule)
+  at_oslo = BrokenCurfew { flight: "104", airport: "OSL", movement: :arrival, minute: 1030 }
+  expect board.report([report("104", :flight_delayed, 920)]).curfews
+    == CurfewChanges { broken: [at_oslo] }
+
+  next_night = board.report([report("104", :flight_delayed, 2360)])
+  expect next_night.minutes_saved == -1440 and next_night.curfews == moved_landing(1030, 2470)
+
+  morning = board.report([report("104", :flight_delayed, 1290)])
+  expect morning.minutes_saved == 1070
+  expect morning.curfews == CurfewChanges { cleared: [BrokenCurfew { ..at_oslo, minute: 2470 }] }
+}
+
+test "a ranked cancellation lists a curfew as moved if it only brings the landing forward" {
+  var board = flown_on_time(["101"])
+  _ = board.report([report("PH-ANA", :aircraft_delayed, 920)])
+
+  best = board.best_cancellations(Draft(), 2)
+  expect best.map(each => (each.cancellation, each.minutes_saved)) == [
+    (cancellation_of("PH-ANA", "102", "103"), 855),
+    (cancellation_of("PH-ANA", "102", "104"), 765),
+  ]
+
+  at_oslo = BrokenCurfew { flight: "104", airport: "OSL", movement: :arrival, minute: 1260 }
+  expect best[0].curfews == moved_landing(1260, 1030)
+  expect best[1].curfews == CurfewChanges { cleared: [at_oslo] }
 }
