@@ -7,7 +7,7 @@ import ./plan { Plan }
 import ./problem { Problem }
 import ./routing { Routing, Slot, assigned_to }
 import ./swap {
-  check_none_departed, find_slot, is_found_by_name, is_slot_of, keeps_history, position_of,
+  check_not_left, find_slot, is_found_by_name, is_slot_of, keeps_history, position_of,
   same_start_keeps_history,
 }
 
@@ -61,7 +61,7 @@ pub fn with_cancellation(plan: Plan, cancellation: Cancellation) -> Plan fails P
   }
 
   run = find_run(plan, cancellation)
-  check_none_departed(plan, Slot { aircraft: run.aircraft, position: run.first })
+  check_not_left(plan, Slot { aircraft: run.aircraft, position: run.first })
 
   var rotations = copy plan.routing.rotations
   rotations[run.aircraft].remove_range(run.first, run.last + 1)

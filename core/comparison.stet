@@ -1,7 +1,7 @@
 // What differs between two plans for the same flights.
 
 import ./curfew { BrokenCurfew, Movement, broken_curfew, broken_curfews, is_closed, is_real }
-import ./history { has_left, is_before_open }
+import ./history { has_left }
 import ./network { FlightIndex, Network }
 import ./plan { Plan, Times }
 import ./timeline { FlightTimes, flight_times, minutes_counted, shows_flight }
@@ -147,8 +147,7 @@ fn find_crews_gone_on(before: Plan, after: Plan) -> List<Bool> {
     }
 
     is_passed_through = before.routing.is_cancelled(next) or routing.is_cancelled(next)
-    is_gone =
-      is_before_open(routing, after.first_open, next) or (is_passed_through and gone_on[next])
+    is_gone = after.has_left(next) or (is_passed_through and gone_on[next])
     prove is_gone == takes_crew_away(before, after, next)
     if not is_gone { continue }
 

@@ -1,12 +1,61 @@
-// Keeps out actual times that no aircraft could have flown. A feed may have lost some of an
-// aircraft's times, but those that are recorded have to be in the order of its flights.
+// What an aircraft's actual times show: which of its flights have left, and whether it could have
+// flown them at those times.
+//
+// A feed may lose messages, so a flight has *left* once it, or a later flight of its aircraft, has
+// any actual time, whether a departure or a landing. A rotation therefore starts with the flights
+// that have left. The rest of it is *open*, and only that part can change.
 
 import ./minutes { Minute }
-import ./network { FlightIndex }
 import ./problem { Problem }
 import ./progress { Progress, Status }
-import ./routing { Rotation, Routing }
+import ./routing { Rotation, Routing, Slot }
 
+pub spec fn has_left(routing: Routing, progress: Progress, flight: Int) -> Bool {
+  require progress.flights.size == routing.slots.size, 0 <= flight < routing.slots.size
+
+  progress.flights[flight].has_actual_time() or has_later_actual_time(routing, progress, flight)
+}
+
+// Its aircraft has left on a later flight, so this one was flown, even if its messages were lost.
+pub spec fn has_later_actual_time(routing: Routing, progress: Progress, flight: Int) -> Bool {
+  require progress.flights.size == routing.slots.size, 0 <= flight < routing.slots.size
+
+  slot = routing.slots[flight] else return false
+  any position, later in routing.rotations[slot.aircraft] {
+    position > slot.position and progress.flights[later].has_actual_time()
+  }
+}
+
+// Returns each aircraft's first open position, which is just past its last flight with an actual
+// time. A plan keeps these, so that it needn't search a rotation to tell what has left.
+pub fn first_open_positions(routing: Routing, progress: Progress) -> List<Size> {
+  require progress.flights.size == routing.slots.size
+  claim are_first_open(routing, progress, result)
+
+  routing.rotations.map(rotation => {
+    last = rotation.find_last_where(flight => progress.flights[flight].has_actual_time())
+    if last is some(position) { position + 1 } else { 0 }
+  })
+}
+
+// The flight before each aircraft's position has an actual time, and none has from there on.
+pub spec fn are_first_open(routing: Routing, progress: Progress, positions: [Size]) -> Bool {
+  require progress.flights.size == routing.slots.size
+
+  positions.size == routing.rotations.size and every aircraft, rotation in routing.rotations {
+    open = positions[aircraft]
+    open <= rotation.size
+      and (open == 0 or progress.flights[rotation[open - 1]].has_actual_time())
+      and every i in open..rotation.size { not progress.flights[rotation[i]].has_actual_time() }
+  }
+}
+
+// Whether the slot has a flight that has left. Code asks this, where a claim asks `has_left`.
+pub fn has_left_at(first_open: [Size], slot: Slot) -> Bool {
+  slot.position < first_open[slot.aircraft]
+}
+
+// Whichever of an aircraft's actual times are recorded, they're in the order of its flights.
 pub spec fn is_possible_history(routing: Routing, progress: Progress) -> Bool {
   require progress.flights.size == routing.slots.size
 
@@ -91,50 +140,5 @@ spec fn are_in_order(rotation: Rotation, progress: Progress, count: Int) -> Bool
     every i in 0..j {
       can_follow(progress.flights[rotation[i]], progress.flights[rotation[j]])
     }
-  }
-}
-
-// Its aircraft has left on a later flight, so this one was flown, even if its messages were lost.
-pub spec fn has_later_departure(routing: Routing, progress: Progress, flight: Int) -> Bool {
-  require progress.flights.size == routing.slots.size, 0 <= flight < routing.slots.size
-
-  slot = routing.slots[flight] else return false
-  any position, later in routing.rotations[slot.aircraft] {
-    position > slot.position and progress.flights[later].has_actual_time()
-  }
-}
-
-// The flight, or a later one of its aircraft, has an actual time.
-pub spec fn has_left(routing: Routing, progress: Progress, flight: Int) -> Bool {
-  require progress.flights.size == routing.slots.size, 0 <= flight < routing.slots.size
-
-  progress.flights[flight].has_actual_time() or has_later_departure(routing, progress, flight)
-}
-
-// Returns, for each aircraft, the position just past its last flight with an actual time.
-pub fn first_open_positions(routing: Routing, progress: Progress) -> List<Size> {
-  require progress.flights.size == routing.slots.size
-  claim are_first_open(routing, progress, result)
-
-  routing.rotations.map(rotation => {
-    last = rotation.find_last_where(flight => progress.flights[flight].has_actual_time())
-    if last is some(position) { position + 1 } else { 0 }
-  })
-}
-
-// Tells whether a flight has left from those positions, with no search of its rotation.
-pub fn is_before_open(routing: Routing, first_open: [Size], flight: FlightIndex) -> Bool {
-  routing.slots[flight] is some(slot) and slot.position < first_open[slot.aircraft]
-}
-
-// The flight before each aircraft's position has an actual time, and none has from there on.
-pub spec fn are_first_open(routing: Routing, progress: Progress, positions: [Size]) -> Bool {
-  require progress.flights.size == routing.slots.size
-
-  positions.size == routing.rotations.size and every aircraft, rotation in routing.rotations {
-    open = positions[aircraft]
-    open <= rotation.size
-      and (open == 0 or progress.flights[rotation[open - 1]].has_actual_time())
-      and every i in open..rotation.size { not progress.flights[rotation[i]].has_actual_time() }
   }
 }

@@ -38,8 +38,8 @@ test "an actual time doesn't conflict with an equal one, an estimate, or another
   expect after_both(other, report("A2", :departed, 249)) succeeds
 }
 
-test "a rotation is open after its last recorded departure, even if earlier ones were lost" {
+test "a rotation is open after its last actual time, even if earlier ones were lost" {
   plan = Plan.of(day()).after([report("A1", :departed, 100), report("A3", :departed, 300)])
   expect plan.first_open == [3, 0, 0]
-  expect plan.after([report("B2", :departed, 190)]).first_open == [3, 2, 0]
+  expect plan.after([report("B2", each(:departed, :landed), 190)]).first_open == [3, 2, 0]
 }

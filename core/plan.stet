@@ -1,8 +1,8 @@
 // Carries delays forward, to give every flight its times.
 
 import ./history {
-  are_first_open, check_history, first_open_positions, has_later_departure, has_left,
-  is_before_open, is_possible_history,
+  are_first_open, check_history, first_open_positions, has_later_actual_time, has_left, has_left_at,
+  is_possible_history,
 }
 import ./network { AircraftIndex, FlightIndex }
 import ./problem { Problem }
@@ -92,7 +92,7 @@ pub spec fn are_right_times(
   departs_right
     and own.arrival == match (status.landed, progress.now) {
       (some(actual), _) => Int(actual)
-      (none, some(now)) if due < now and not has_later_departure(routing, progress, flight) =>
+      (none, some(now)) if due < now and not has_later_actual_time(routing, progress, flight) =>
         Int(now)
       else => due
     }
@@ -205,6 +205,12 @@ pub fn Plan.times_of(self, flight: FlightIndex) -> Times? {
   if @routing.is_cancelled(flight) { none } else { @times[flight] }
 }
 
+pub fn Plan.has_left(self, flight: FlightIndex) -> Bool {
+  claim result == has_left(@routing, @progress, flight)
+
+  @routing.slots[flight] is some(slot) and has_left_at(@first_open, slot)
+}
+
 // Returns the plan as it is after these reports.
 pub fn Plan.after(self, reports: [Report]) -> Plan fails Problem {
   claim if succeeds {
@@ -274,7 +280,7 @@ pub inline fn times_on(
   }
 
   // The feed lost this flight's departure, so it's only a guess, and nothing else holds it.
-  if is_before_open(routing, first_open, flight) {
+  if routing.slots[flight] is some(slot) and has_left_at(first_open, slot) {
     landed = status.landed else return Times { departure, arrival: departure + leg.block_time }
     return Times { departure: min(departure, landed), arrival: landed }
   }
@@ -305,8 +311,9 @@ pub fn crews_passed_on(routing: Routing, times: [Times], flight: FlightIndex) ->
   Times { departure: last, arrival: last }
 }
 
-// Moves an overdue estimate to the current minute, unless the flight's aircraft has left on a later
-// one. That's the same after any draft, which only touches flights from `first_open` on.
+// Moves an overdue landing to the current minute, since the flight is still in the air. But once
+// its aircraft's next flight has left, this one is over, and its landing was lost. That's the same
+// after any step, since a step only touches open flights.
 fn held_until_now(
   routing: Routing,
   progress: Progress,
@@ -317,8 +324,8 @@ fn held_until_now(
   now = progress.now else return estimate
   if estimate >= now { return estimate }
 
-  was_flown = routing.slots[flight] is some(slot) and slot.position + 1 < first_open[slot.aircraft]
-  if was_flown { estimate } else { now }
+  is_over = routing.slots[flight] is some(slot) and has_left_at(first_open, slot.next())
+  if is_over { estimate } else { now }
 }
 
 fn is_ready_to_time(routing: Routing, is_timed: [Bool], flight: FlightIndex) -> Bool {

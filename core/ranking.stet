@@ -55,7 +55,7 @@ pub fn swaps_for(plan: Plan, flight: FlightIndex, limit: Size) -> List<RankedSwa
 
   first =
     plan.routing.slots[flight] else fail Problem(:cancelled, plan.routing.network.legs[flight].id)
-  if first.position < plan.first_open[first.aircraft] { return [] }
+  if plan.has_left(flight) { return [] }
 
   var trial = Trial(plan), candidates = List<Candidate>()
   for second in open_slots(plan)[stand_of(plan, first)] {

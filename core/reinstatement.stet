@@ -8,7 +8,7 @@ import ./plan { Plan }
 import ./problem { Problem }
 import ./routing { Routing, Slot, assigned_to, cancelled_in }
 import ./swap {
-  check_none_departed, find_slot_or_end, is_found_by_tail, keeps_history, position_of,
+  check_not_left, find_slot_or_end, is_found_by_tail, keeps_history, position_of,
   same_start_keeps_history,
 }
 
@@ -51,7 +51,7 @@ pub fn with_reinstatement(plan: Plan, reinstatement: Reinstatement) -> Plan fail
   slot = find_slot_or_end(plan, reinstatement.aircraft, reinstatement.before_flight)
   if reinstatement.flights.is_empty() { fail Problem(:no_flights, reinstatement.aircraft) }
   flights = reinstatement.flights.map(id => find_cancelled(plan.routing, id))
-  check_none_departed(plan, slot)
+  check_not_left(plan, slot)
 
   // A new routing refuses a flight that's there twice, as it does one that can't be flown.
   own = plan.routing.rotations[slot.aircraft]

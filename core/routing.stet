@@ -11,6 +11,8 @@ pub type Rotation = List<FlightIndex>
 // A place in an aircraft's rotation.
 pub data Slot { aircraft: AircraftIndex, position: Size }
 
+pub fn Slot.next(self) -> Slot { Slot { ..self, position: @position + 1 } }
+
 pub type Routing {
   pub readonly network: Frozen<Network>,
   // One for each aircraft.

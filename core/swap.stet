@@ -2,7 +2,7 @@
 
 part proofs/swap
 
-import ./history { has_later_departure, has_left }
+import ./history { has_later_actual_time, has_left, has_left_at }
 import ./network { FlightIndex }
 import ./plan { Plan, keeps_recorded_times }
 import ./problem { Problem }
@@ -127,8 +127,8 @@ pub fn swapped(plan: Plan, cut: Cut) -> Plan fails Problem {
     fail Problem(:same_aircraft, routing.network.airframes[cut.first.aircraft].tail)
   }
 
-  check_none_departed(plan, cut.first)
-  check_none_departed(plan, cut.second)
+  check_not_left(plan, cut.first)
+  check_not_left(plan, cut.second)
 
   var rotations = copy routing.rotations
   rotations[cut.first.aircraft] = spliced(plan, cut.first, cut.second)
@@ -179,10 +179,10 @@ spec fn is_settled(before: Plan, after: Plan, flight: Int) -> Bool {
     and after.times[flight] == before.times[flight]
 }
 
-pub fn check_none_departed(plan: Plan, from: Slot) fails Problem {
-  claim if succeeds {
-    has_none_departed(plan, from) and plan.first_open[from.aircraft] <= from.position
-  }
+// Refuses a slot whose flight has left, and names the first flight whose actual time shows that.
+pub fn check_not_left(plan: Plan, from: Slot) fails Problem {
+  claim fails == has_left_at(plan.first_open, from)
+  claim if succeeds { none_has_left(plan, from) }
 
   for flight in flights_from(plan, from) {
     if plan.progress.flights[flight].has_actual_time() {
@@ -191,10 +191,10 @@ pub fn check_none_departed(plan: Plan, from: Slot) fails Problem {
   }
 }
 
-spec fn has_none_departed(plan: Plan, from: Slot) -> Bool {
+spec fn none_has_left(plan: Plan, from: Slot) -> Bool {
   every flight, found in plan.routing.slots {
     if found is some(slot) and slot.aircraft == from.aircraft and slot.position >= from.position {
-      not plan.progress.flights[flight].has_actual_time()
+      not has_left(plan.routing, plan.progress, flight)
     }
   }
 }

@@ -311,7 +311,9 @@ pub fn Model.moved_by(self, swap: Swap) -> List<Text> {
   moved
 }
 
-fn Model.moves_departed(self, swap: Swap) -> Bool { @moved_by(swap).any(id => @has_left(id)) }
+fn Model.moves_flight_that_left(self, swap: Swap) -> Bool {
+  @moved_by(swap).any(id => @has_left(id))
+}
 
 // Returns none if the swap isn't possible.
 pub fn Model.swapped(self, swap: Swap) -> Model? {
@@ -321,7 +323,7 @@ pub fn Model.swapped(self, swap: Swap) -> Model? {
   theirs = @schedule.aircraft[second].flights
   i = try ours.find(swap.flight)
   j = if swap.other_flight is some(id) { try theirs.find(id) } else { theirs.size }
-  if @moves_departed(swap) { return none }
+  if @moves_flight_that_left(swap) { return none }
 
   var after = copy self
   after.schedule.aircraft[first].flights = ours[..i] + theirs[j..]
@@ -382,7 +384,9 @@ fn Model.with_back(self, reinstatement: Reinstatement) -> Model? {
   aircraft = try @schedule.aircraft.find_where(each => each.tail == reinstatement.aircraft)
   own = @schedule.aircraft[aircraft].flights
   at = if reinstatement.before_flight is some(id) { try own.find(id) } else { own.size }
-  if reinstatement.flights.is_empty() or @goes_before_departed(reinstatement) { return none }
+  if reinstatement.flights.is_empty() or @goes_before_flight_that_left(reinstatement) {
+    return none
+  }
 
   var after = copy self
   for id in reinstatement.flights { _ = after.cancelled.remove(try after.cancelled.find(id)) }
@@ -390,7 +394,7 @@ fn Model.with_back(self, reinstatement: Reinstatement) -> Model? {
   if after.can_be_flown() { after } else { none }
 }
 
-fn Model.goes_before_departed(self, reinstatement: Reinstatement) -> Bool {
+fn Model.goes_before_flight_that_left(self, reinstatement: Reinstatement) -> Bool {
   reinstatement.before_flight is some(id) and @has_left(id)
 }
 
@@ -424,9 +428,9 @@ pub fn Model.with_draft(self, draft: [Tried]) -> Model fails Reason {
     }
 
     is_too_late = match tried.step {
-      :swap(swap) => model.moves_departed(swap)
+      :swap(swap) => model.moves_flight_that_left(swap)
       :cancellation(_) => true
-      :reinstatement(reinstatement) => model.goes_before_departed(reinstatement)
+      :reinstatement(reinstatement) => model.goes_before_flight_that_left(reinstatement)
     }
 
     model = model.after(tried.step)

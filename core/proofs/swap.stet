@@ -76,8 +76,8 @@ proof fn stays_settled(before: Plan, after: Plan, flight: Int) {
   claim is_settled(before, after, flight)
 
   prove after.routing.slots[flight] == before.routing.slots[flight]
-  prove has_later_departure(after.routing, after.progress, flight)
-    == has_later_departure(before.routing, before.progress, flight)
+  prove has_later_actual_time(after.routing, after.progress, flight)
+    == has_later_actual_time(before.routing, before.progress, flight)
 
   if before.routing.slots[flight] is some(slot) and before.routing.inbound(slot) is some(inbound) {
     stays_settled(before, after, inbound)
