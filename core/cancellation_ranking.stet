@@ -3,7 +3,8 @@
 import ./cancellation {
   Cancellation, Run, count_cancelled, flights_in, has_size_of_run, is_run_of, with_cancellation,
 }
-import ./comparison { CurfewChanges, are_curfew_changes, compare, minutes_saved_by }
+import ./comparison { compare, minutes_saved_by }
+import ./curfew_changes { CurfewChanges, are_curfew_changes }
 import ./plan { Plan }
 import ./trial { Trial }
 

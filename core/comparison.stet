@@ -1,28 +1,12 @@
 // What differs between two plans for the same flights.
 
-import ./curfew { BrokenCurfew, Movement, broken_curfew, broken_curfews, is_closed, is_real }
+import ./curfew_changes { CurfewChanges, are_curfew_changes, moved_curfews, new_curfews }
 import ./history { has_left }
 import ./network { FlightIndex, Network }
 import ./plan { Plan, Times }
 import ./timeline { FlightTimes, flight_times, minutes_counted, shows_flight }
 
 pub data Change { before: FlightTimes, after: FlightTimes }
-
-// A takeoff or landing that's at a closed airport both before and after, but at another minute.
-pub data MovedCurfew {
-  flight: Text,
-  airport: Text,
-  movement: Movement,
-  minute_before: Int,
-  minute_after: Int,
-}
-
-// Each list is in the schedule's order, and no takeoff or landing is in two of them.
-pub data CurfewChanges {
-  broken: List<BrokenCurfew> = [],
-  cleared: List<BrokenCurfew> = [],
-  moved: List<MovedCurfew> = [],
-}
 
 pub data Comparison {
   // How far the total of all flights' `minutes_late` falls, with a cancelled flight's cost in place
@@ -66,8 +50,8 @@ pub fn compare(before: Plan, after: Plan) -> Comparison {
     leg = network.legs[flight]
     (old_times, new_times) = (before.times_of(flight), after.times_of(flight))
     minutes_saved += minutes_counted(leg, old_times) - minutes_counted(leg, new_times)
-    is_moved = before.routing.slots[flight]?.aircraft != after.routing.slots[flight]?.aircraft
-    if not is_moved and old_times == new_times { continue }
+    keeps_aircraft = before.routing.slots[flight]?.aircraft == after.routing.slots[flight]?.aircraft
+    if keeps_aircraft and old_times == new_times { continue }
 
     curfews.add(network, flight, old_times, new_times)
     if new_times is none {
@@ -319,188 +303,4 @@ spec fn shows_changes(changes: [Change], before: Plan, after: Plan, flights: [In
 
 spec fn shows_flights(shown: [FlightTimes], plan: Plan, flights: [Int]) -> Bool {
   shown.size == flights.size and every i, each in shown { shows_flight(each, plan, flights[i]) }
-}
-
-// A curfew is cleared if going back to `before` would break it.
-pub spec fn are_curfew_changes(curfews: CurfewChanges, before: Plan, after: Plan) -> Bool {
-  curfews.broken == new_curfews(before, after, before.times.size)
-    and curfews.cleared == new_curfews(after, before, before.times.size)
-    and curfews.moved == moved_curfews(before, after, before.times.size)
-}
-
-// The curfews that the first `count` flights break in `after`, and didn't in `before`.
-spec fn new_curfews(before: Plan, after: Plan, count: Int) -> [BrokenCurfew] {
-  if not 0 < count <= min(before.times.size, after.times.size) { return [] }
-
-  flight = count - 1
-  new_curfews(before, after, flight)
-    + new_curfews_of(after.routing.network, flight, before.times_of(flight), after.times_of(flight))
-}
-
-spec fn new_curfews_of(
-  network: Network,
-  flight: Int,
-  before: Times?,
-  flown: Times?,
-) -> [BrokenCurfew] {
-  after = flown else return []
-  leg = network.legs.get(flight) else return []
-  takeoff = BrokenCurfew {
-    flight: leg.id,
-    airport: leg.origin,
-    movement: :departure,
-    minute: after.departure,
-  }
-
-  landing = BrokenCurfew {
-    flight: leg.id,
-    airport: leg.destination,
-    movement: :arrival,
-    minute: after.arrival,
-  }
-
-  if_new(network, takeoff, before?.departure) + if_new(network, landing, before?.arrival)
-}
-
-spec fn if_new(network: Network, curfew: BrokenCurfew, old_minute: Int?) -> [BrokenCurfew] {
-  was_open = not (old_minute is some(minute) and is_closed(network, curfew.airport, minute))
-  if was_open and is_closed(network, curfew.airport, curfew.minute) { [curfew] } else { [] }
-}
-
-// The curfews that the first `count` flights break in both plans, at different minutes.
-spec fn moved_curfews(before: Plan, after: Plan, count: Int) -> [MovedCurfew] {
-  if not 0 < count <= min(before.times.size, after.times.size) { return [] }
-
-  flight = count - 1
-  network = after.routing.network
-  moved_curfews(before, after, flight)
-    + moved_curfews_of(network, flight, before.times_of(flight), after.times_of(flight))
-}
-
-spec fn moved_curfews_of(
-  network: Network,
-  flight: Int,
-  before: Times?,
-  after: Times?,
-) -> [MovedCurfew] {
-  (some(from), some(to)) = (before, after) else return []
-  leg = network.legs.get(flight) else return []
-  takeoff = MovedCurfew {
-    flight: leg.id,
-    airport: leg.origin,
-    movement: :departure,
-    minute_before: from.departure,
-    minute_after: to.departure,
-  }
-
-  landing = MovedCurfew {
-    flight: leg.id,
-    airport: leg.destination,
-    movement: :arrival,
-    minute_before: from.arrival,
-    minute_after: to.arrival,
-  }
-
-  if_moved(network, takeoff) + if_moved(network, landing)
-}
-
-spec fn if_moved(network: Network, curfew: MovedCurfew) -> [MovedCurfew] {
-  stays_closed = is_closed(network, curfew.airport, curfew.minute_before)
-    and is_closed(network, curfew.airport, curfew.minute_after)
-  if stays_closed and curfew.minute_before != curfew.minute_after { [curfew] } else { [] }
-}
-
-// A controller whose plan breaks no curfew, and who is warned of none, ends up breaking none.
-pub proof fn no_curfew_comes_unannounced(curfews: CurfewChanges, before: Plan, after: Plan) {
-  require identical(before.routing.network, after.routing.network)
-  require are_curfew_changes(curfews, before, after)
-  claim if broken_curfews(before).is_empty() and curfews.broken.is_empty() {
-    broken_curfews(after).is_empty()
-  }
-
-  if curfews.broken.is_empty() { no_flight_has_new_curfews(before, after, before.times.size) }
-  if broken_curfews(after).first() is some(broken) { prove is_real(broken, after) }
-}
-
-// Whatever the plan broke before, a controller ends up with no takeoff or landing at a closed
-// minute that they neither knew of nor were warned of.
-pub proof fn no_closed_minute_comes_unannounced(curfews: CurfewChanges, before: Plan, after: Plan) {
-  require identical(before.routing.network, after.routing.network)
-  require are_curfew_changes(curfews, before, after)
-  claim every broken: BrokenCurfew {
-    if is_real(broken, after) { is_real(broken, before) or warns_of(curfews, broken) }
-  }
-
-  lists_each_flights_curfews(before, after, before.times.size)
-}
-
-spec fn warns_of(curfews: CurfewChanges, broken: BrokenCurfew) -> Bool {
-  curfews.broken.has(broken) or any moved in curfews.moved {
-    moved.flight == broken.flight
-      and moved.airport == broken.airport
-      and moved.movement == broken.movement
-      and moved.minute_after == broken.minute
-  }
-}
-
-proof fn lists_each_flights_curfews(before: Plan, after: Plan, count: Int) {
-  require 0 <= count <= min(before.times.size, after.times.size)
-  decreases count
-
-  spec network = after.routing.network
-  claim every flight in 0..count {
-    (from, to) = (before.times_of(flight), after.times_of(flight))
-    (every broken in new_curfews_of(network, flight, from, to) {
-      new_curfews(before, after, count).has(broken)
-    })
-      and every moved in moved_curfews_of(network, flight, from, to) {
-        moved_curfews(before, after, count).has(moved)
-      }
-  }
-
-  if count > 0 { lists_each_flights_curfews(before, after, count - 1) }
-}
-
-proof fn no_flight_has_new_curfews(before: Plan, after: Plan, count: Int) {
-  require 0 <= count <= min(before.times.size, after.times.size)
-  require new_curfews(before, after, count).is_empty()
-  decreases count
-  claim every flight in 0..count {
-    new_curfews_of(after.routing.network, flight, before.times_of(flight), after.times_of(flight))
-      .is_empty()
-  }
-
-  if count > 0 { no_flight_has_new_curfews(before, after, count - 1) }
-}
-
-// Adds the curfews that a flight breaks, clears or moves when its times change, or it's cancelled
-// or put back.
-pub fn CurfewChanges.add(
-  edit self,
-  network: Network,
-  flight: FlightIndex,
-  before: Times?,
-  after: Times?,
-) {
-  claim @broken == old @broken + new_curfews_of(network, flight, before, after)
-  claim @cleared == old @cleared + new_curfews_of(network, flight, after, before)
-  claim @moved == old @moved + moved_curfews_of(network, flight, before, after)
-
-  for movement in Movement.all {
-    match (
-      broken_curfew(network, flight, before, movement),
-      broken_curfew(network, flight, after, movement),
-    ) {
-      (none, some(broken)) => @broken.push(broken)
-      (some(cleared), none) => @cleared.push(cleared)
-      (some(from), some(to)) if from.minute != to.minute => @moved.push(MovedCurfew {
-        flight: to.flight,
-        airport: to.airport,
-        movement,
-        minute_before: from.minute,
-        minute_after: to.minute,
-      })
-      (none, none) | (some(_), some(_)) => {}
-    }
-  }
 }

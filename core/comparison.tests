@@ -1,22 +1,13 @@
 import ./cancellation { with_cancellation }
-import ./progress { Report }
+import ./curfew { BrokenCurfew, broken_curfews }
 import ./reinstatement { with_reinstatement }
-import ./sample { cancellation_of, day_with, reinstatement_of, report }
+import ./sample {
+  cancellation_of, curfew_plan, day_with, late_curfew_plan, reinstatement_of, report,
+}
 import ./schedule { Closure, CrewConnection }
 
-fn plan_after(reports: [Report]) -> Plan {
-  night = Closure { from: 380, until: 900, is_daily: true }
-  Plan.of(day_with((edit s) => s.airports[1].closures.push(night))).after(reports)
-}
-
-fn delayed_until(minute: Int) -> Plan { plan_after([report("A1", :flight_delayed, minute)]) }
-
-fn moved_at_east(flight: Str, movement: Movement, from: Int, to: Int) -> MovedCurfew {
-  MovedCurfew { flight, airport: "EAST", movement, minute_before: from, minute_after: to }
-}
-
 test "only the flights that moved are listed" {
-  comparison = compare(plan_after([]), delayed_until(125))
+  comparison = compare(curfew_plan(), late_curfew_plan(125))
   expect comparison.minutes_saved == -(25 + 15 + 5)
   expect comparison.changes.map(
     each => (each.after.flight, each.before.departure, each.after.departure)
@@ -24,43 +15,14 @@ test "only the flights that moved are listed" {
 }
 
 test "an early arrival saves no minutes" {
-  early = plan_after([report("A1", :departed, 100), report("A1", :landed, 140)])
-  comparison = compare(plan_after([]), early)
+  early = curfew_plan([report("A1", :departed, 100), report("A1", :landed, 140)])
+  comparison = compare(curfew_plan(), early)
   expect comparison.minutes_saved == 0 and comparison.changes.size == 1
 }
 
-test "a curfew is listed when it's first broken, when it moves, and when it's cleared" {
-  broken = BrokenCurfew { flight: "A3", airport: "EAST", movement: :arrival, minute: 390 }
-  expect compare(plan_after([]), delayed_until(150)).curfews == CurfewChanges { broken: [broken] }
-  expect compare(delayed_until(150), delayed_until(150)).curfews == CurfewChanges {}
-  expect compare(delayed_until(150), delayed_until(160)).curfews
-    == CurfewChanges { moved: [moved_at_east("A3", :arrival, 390, 400)] }
-  expect compare(delayed_until(150), plan_after([])).curfews == CurfewChanges { cleared: [broken] }
-}
-
-test "a departure breaks and clears a curfew as an arrival does" {
-  held = plan_after([report("A2", :flight_delayed, 380)])
-  broken: List<BrokenCurfew> = [
-    BrokenCurfew { flight: "A2", airport: "EAST", movement: :departure, minute: 380 },
-    BrokenCurfew { flight: "A3", airport: "EAST", movement: :arrival, minute: 530 },
-  ]
-
-  expect compare(plan_after([]), held).curfews == CurfewChanges { broken }
-  expect compare(held, plan_after([])).curfews == CurfewChanges { cleared: broken }
-}
-
-test "a curfew is listed as moved only if its own minute changes" {
-  held = plan_after([report("A2", :flight_delayed, 390)])
-  left = held.after([report("A2", :departed, 380)])
-  expect compare(held, left).curfews.moved
-    == [moved_at_east("A2", :departure, 390, 380), moved_at_east("A3", :arrival, 540, 530)]
-  expect compare(left, left.after([report("A2", :landed, 445)])).curfews.moved
-    == [moved_at_east("A3", :arrival, 530, 535)]
-}
-
 test "a flight that leaves late and makes up the time is listed, with its curfew" {
-  before = plan_after([report("A2", :flight_delayed, 370)])
-  after = plan_after([report("A2", :departed, 385), report("A2", :arrival_expected, 430)])
+  before = curfew_plan([report("A2", :flight_delayed, 370)])
+  after = curfew_plan([report("A2", :departed, 385), report("A2", :arrival_expected, 430)])
   comparison = compare(before, after)
   expect comparison.changes.map(each => (each.before.departure, each.after.departure))
     == [(370, 385)]
@@ -68,7 +30,7 @@ test "a flight that leaves late and makes up the time is listed, with its curfew
 }
 
 test "a cancelled flight counts its cost in place of its delay, and its curfew is cleared" {
-  before = delayed_until(150)
+  before = late_curfew_plan(150)
   after = with_cancellation(before, cancellation_of("A", "A3", "A3"))
   cleared = BrokenCurfew { flight: "A3", airport: "EAST", movement: :arrival, minute: 390 }
   expect broken_curfews(after).is_empty()
@@ -81,7 +43,7 @@ test "a cancelled flight counts its cost in place of its delay, and its curfew i
 }
 
 test "a flight that's already cancelled isn't listed or counted, whatever its crew does" {
-  before = with_cancellation(plan_after([]), cancellation_of("B", "B3", "B3"))
+  before = with_cancellation(curfew_plan(), cancellation_of("B", "B3", "B3"))
   after = before.after([report("A2", :flight_delayed, 500)])
   comparison = compare(before, after)
   expect comparison.minutes_saved == -(300 + 290) and comparison.cancelled.is_empty()
@@ -120,7 +82,7 @@ test "a crew is followed through cancelled flights, but not through one that's f
 }
 
 test "a flight that's put back counts its delay in place of its cost, and breaks its curfew" {
-  before = with_cancellation(delayed_until(150), cancellation_of("A", "A3", "A3"))
+  before = with_cancellation(late_curfew_plan(150), cancellation_of("A", "A3", "A3"))
   after = with_reinstatement(before, reinstatement_of("A", ["A3"]))
   comparison = compare(before, after)
   expect comparison.minutes_saved == 180 - 30 and comparison.changes.is_empty()

@@ -1,6 +1,7 @@
 // Finds the swaps that could be made, and ranks them by the minutes that they'd save.
 
-import ./comparison { CurfewChanges, are_curfew_changes, compare, minutes_saved_by }
+import ./comparison { compare, minutes_saved_by }
+import ./curfew_changes { CurfewChanges, are_curfew_changes }
 import ./network { AircraftIndex, FlightIndex }
 import ./plan { Plan, times_on }
 import ./problem { Problem }

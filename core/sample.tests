@@ -1,9 +1,10 @@
 // A small day that many tests share.
 
 import ./cancellation { Cancellation }
+import ./plan { Plan }
 import ./progress { Event, Report }
 import ./reinstatement { Reinstatement }
-import ./schedule { Aircraft, Airport, CrewConnection, Flight, Schedule }
+import ./schedule { Aircraft, Airport, Closure, CrewConnection, Flight, Schedule }
 import ./swap { Swap }
 import ./timeline { TimelineRow }
 
@@ -66,4 +67,15 @@ pub fn day_with(change: fn(edit Schedule)) -> Schedule {
   var changed = day()
   change(edit changed)
   changed
+}
+
+// The sample day after these reports, with EAST closed each day from 380 until 900.
+pub fn curfew_plan(reports: [Report] = []) -> Plan {
+  night = Closure { from: 380, until: 900, is_daily: true }
+  Plan.of(day_with((edit s) => s.airports[1].closures.push(night))).after(reports)
+}
+
+// The same, with A1 delayed until this minute.
+pub fn late_curfew_plan(minute: Int) -> Plan {
+  curfew_plan([report("A1", :flight_delayed, minute)])
 }

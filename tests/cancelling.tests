@@ -1,8 +1,9 @@
 // Cancelling flights in a draft, on a day when the first flight has left three hours late.
 
 import /core/cancellation { Cancellation }
-import /core/comparison { Comparison, CurfewChanges }
+import /core/comparison { Comparison }
 import /core/curfew { BrokenCurfew }
+import /core/curfew_changes { CurfewChanges }
 import /core/draft { Draft }
 import /core/problem { Problem }
 import /core/sample { cancellation_of, flight, report, rows, swap_of }

@@ -1,8 +1,8 @@
 // Flights that have left, though the feed lost some of their messages.
 
 import /core/cancellation { Cancellation }
-import /core/comparison { CurfewChanges }
 import /core/curfew { BrokenCurfew }
+import /core/curfew_changes { CurfewChanges }
 import /core/draft { Draft }
 import /core/problem { Problem }
 import /core/progress { Report }

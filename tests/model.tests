@@ -2,8 +2,9 @@
 // library.
 
 import /core/cancellation { Cancellation }
-import /core/comparison { Change, Comparison, CurfewChanges, MovedCurfew }
+import /core/comparison { Change, Comparison }
 import /core/curfew { BrokenCurfew }
+import /core/curfew_changes { CurfewChanges, MovedCurfew }
 import /core/draft { DraftStep }
 import /core/problem { Reason }
 import /core/progress { Event, Report }

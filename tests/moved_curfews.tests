@@ -1,7 +1,7 @@
 // A landing that's after closing both before and after a change, but at another minute.
 
-import /core/comparison { CurfewChanges, MovedCurfew }
 import /core/curfew { BrokenCurfew }
+import /core/curfew_changes { CurfewChanges, MovedCurfew }
 import /core/draft { Draft }
 import /core/sample { cancellation_of, report, swap_of }
 import /rotation { Board }

@@ -1,8 +1,9 @@
 // Putting a round trip back, on a day when it was cancelled because its aircraft broke down.
 
 import /core/cancellation { Cancellation }
-import /core/comparison { Comparison, CurfewChanges }
+import /core/comparison { Comparison }
 import /core/curfew { BrokenCurfew }
+import /core/curfew_changes { CurfewChanges }
 import /core/draft { Draft }
 import /core/problem { Problem }
 import /core/reinstatement { Reinstatement }
