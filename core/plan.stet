@@ -241,6 +241,17 @@ pub spec fn keeps_recorded_times(before: Plan, after: Plan) -> Bool {
   }
 }
 
+pub spec fn is_newly_cancelled(before: Plan, after: Plan, flight: Int) -> Bool {
+  0 <= flight < min(before.times.size, after.times.size)
+    and before.routing.slots[flight] is not none
+    and after.routing.slots[flight] is none
+}
+
+// A flight is put back if going back to `before` would cancel it.
+pub spec fn is_reinstated(before: Plan, after: Plan, flight: Int) -> Bool {
+  is_newly_cancelled(after, before, flight)
+}
+
 // Returns the times that a flight would have on this aircraft, if `inbound` brought it. `times` has
 // those of the flights that it waits for. It's inline because a ranking spends its time here.
 pub inline fn times_on(
