@@ -20,7 +20,8 @@ import ./core/rules {
   timeline_shows_no_past,
 }
 import ./core/schedule { Schedule }
-import ./core/swap { Swap, keeps_history }
+import ./core/step { keeps_history }
+import ./core/swap { Swap }
 import ./core/timeline { TimelineRow, shows_plan, timeline_of }
 
 // The live plan. Use a board from one thread at a time.

@@ -6,9 +6,9 @@ import ./network { AircraftIndex, FlightIndex }
 import ./plan { Plan }
 import ./problem { Problem }
 import ./routing { Routing, Slot, assigned_to }
-import ./swap {
+import ./step {
   check_not_left, find_slot, is_found_by_name, is_slot_of, keeps_history, position_of,
-  same_start_keeps_history,
+  with_rotations,
 }
 
 // The aircraft's flights from `first_flight` to `last_flight`, which may be the same.
@@ -65,8 +65,7 @@ pub fn with_cancellation(plan: Plan, cancellation: Cancellation) -> Plan fails P
 
   var rotations = copy plan.routing.rotations
   rotations[run.aircraft].remove_range(run.first, run.last + 1)
-  after = Plan(Routing(plan.routing.network, rotations), copy plan.progress)
-  proof same_start_keeps_history(plan, after)
+  after = with_rotations(plan, rotations)
   proof removal_makes_cancellation(plan.routing, cancellation, run, after.routing)
   after
 }

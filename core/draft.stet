@@ -6,7 +6,8 @@ import ./plan { Plan }
 import ./problem { Problem }
 import ./reinstatement { Reinstatement, after_reinstatement, with_reinstatement }
 import ./routing { Routing, assigned_to, cancelled_in }
-import ./swap { Swap, after_swap, keeps_history, with_swap }
+import ./step { keeps_history }
+import ./swap { Swap, after_swap, with_swap }
 
 pub type DraftStep = swap(Swap) | cancellation(Cancellation) | reinstatement(Reinstatement)
 

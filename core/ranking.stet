@@ -6,7 +6,8 @@ import ./network { AircraftIndex, FlightIndex }
 import ./plan { Plan, times_on }
 import ./problem { Problem }
 import ./routing { Slot }
-import ./swap { Cut, Swap, count_moved, flights_from, is_cut_of, moves_flights_from_cut, with_swap }
+import ./step { flights_from }
+import ./swap { Cut, Swap, count_moved, is_cut_of, moves_flights_from_cut, with_swap }
 import ./timeline { minutes_late }
 import ./trial { Trial }
 

@@ -7,9 +7,8 @@ import ./network { FlightIndex }
 import ./plan { Plan }
 import ./problem { Problem }
 import ./routing { Routing, Slot, assigned_to, cancelled_in }
-import ./swap {
-  check_not_left, find_slot_or_end, is_found_by_tail, keeps_history, position_of,
-  same_start_keeps_history,
+import ./step {
+  check_not_left, find_slot_or_end, is_found_by_tail, keeps_history, position_of, with_rotations,
 }
 
 // The aircraft flies `flights`, in this order, just before its own `before_flight`. If that's none,
@@ -57,9 +56,7 @@ pub fn with_reinstatement(plan: Plan, reinstatement: Reinstatement) -> Plan fail
   own = plan.routing.rotations[slot.aircraft]
   var rotations = copy plan.routing.rotations
   rotations[slot.aircraft] = own[..slot.position] + flights + own[slot.position..]
-  after = Plan(Routing(plan.routing.network, rotations), copy plan.progress)
-  proof same_start_keeps_history(plan, after)
-  after
+  with_rotations(plan, rotations)
 }
 
 fn find_cancelled(routing: Routing, id: Str) -> FlightIndex fails Problem {

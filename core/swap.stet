@@ -2,11 +2,13 @@
 
 part proofs/swap
 
-import ./history { has_later_actual_time, has_left, has_left_at }
-import ./network { FlightIndex }
-import ./plan { Plan, keeps_recorded_times }
+import ./plan { Plan }
 import ./problem { Problem }
 import ./routing { Rotation, Routing, Slot, assigned_to }
+import ./step {
+  check_not_left, find_slot, find_slot_or_end, flights_from, is_found_by_name, is_found_by_tail,
+  is_slot_of, keeps_history, position_of, with_rotations,
+}
 
 // `other_aircraft` takes over `flight` and all that `aircraft` had after it. In return, `aircraft`
 // takes over from `other_flight` on. If that's none, it gets nothing, and `other_aircraft` flies
@@ -38,10 +40,6 @@ pub spec fn count_moved(routing: Routing, swap: Swap) -> Int {
   first.size
     - position_of(swap.flight, first)
     + if swap.other_flight is some(id) { second.size - position_of(id, second) } else { 0 }
-}
-
-pub spec fn position_of(id: Str, ids: [Text]) -> Int {
-  ids.find_where(each => each == id) else ids.size
 }
 
 // Returns the plan as it would be after the swap.
@@ -86,37 +84,6 @@ pub spec fn is_cut_of(routing: Routing, swap: Swap, cut: Cut) -> Bool {
     and is_slot_of(routing, swap.other_aircraft, swap.other_flight, cut.second)
 }
 
-// The slot is this aircraft's, and has this flight. Without one, it's just past the last flight.
-pub spec fn is_slot_of(routing: Routing, tail: Str, flight: Text?, slot: Slot) -> Bool {
-  rotation = routing.rotations.get(slot.aircraft) else return false
-  routing.network.airframes[slot.aircraft].tail == tail and match flight {
-    some(id) =>
-      slot.position < rotation.size and routing.network.legs[rotation[slot.position]].id == id
-    none => slot.position == rotation.size
-  }
-}
-
-pub fn find_slot(plan: Plan, tail: Str, flight: Str) -> Slot fails Problem {
-  aircraft = plan.routing.network.find_aircraft(tail)
-  found = plan.routing.slots[plan.routing.network.find_flight(flight)]
-  if found is some(slot) and slot.aircraft == aircraft { return slot }
-  fail Problem(:not_on_aircraft, flight)
-}
-
-// Without a flight, returns the slot just past the aircraft's last.
-pub fn find_slot_or_end(plan: Plan, tail: Str, flight: Text?) -> Slot fails Problem {
-  claim if succeeds { is_slot_of(plan.routing, tail, flight, result) }
-
-  if flight is some(id) { return find_slot(plan, tail, id) }
-  aircraft = plan.routing.network.find_aircraft(tail)
-  Slot { aircraft, position: plan.routing.rotations[aircraft].size }
-}
-
-// Returns the flights in this slot and all those after it.
-pub fn flights_from(plan: Plan, slot: Slot) -> [FlightIndex] {
-  plan.routing.rotations[slot.aircraft][slot.position..]
-}
-
 // Returns the plan as it would be if the rotations were exchanged at this cut.
 pub fn swapped(plan: Plan, cut: Cut) -> Plan fails Problem {
   claim if succeeds { keeps_history(plan, result) }
@@ -133,9 +100,7 @@ pub fn swapped(plan: Plan, cut: Cut) -> Plan fails Problem {
   var rotations = copy routing.rotations
   rotations[cut.first.aircraft] = spliced(plan, cut.first, cut.second)
   rotations[cut.second.aircraft] = spliced(plan, cut.second, cut.first)
-  after = Plan(Routing(routing.network, rotations), copy plan.progress)
-  proof same_start_keeps_history(plan, after)
-  after
+  with_rotations(plan, rotations)
 }
 
 // Each aircraft keeps its flights before the cut, and gets the other's from there on.
@@ -157,46 +122,6 @@ spec fn exchanges_at(before: Routing, cut: Cut, after: Routing) -> Bool {
           before.rotations[aircraft]
         }
     }
-}
-
-// Nothing that has already happened differs: not a report, an actual time, or the slot or the
-// times of a flight that has left.
-pub spec fn keeps_history(before: Plan, after: Plan) -> Bool {
-  identical(after.routing.network, before.routing.network)
-    and identical(after.progress, before.progress)
-    and keeps_recorded_times(before, after)
-    and every flight in 0..before.times.size {
-      if has_left(before.routing, before.progress, flight) { is_settled(before, after, flight) }
-    }
-}
-
-// It has still left afterwards, in the same slot and at the same times.
-spec fn is_settled(before: Plan, after: Plan, flight: Int) -> Bool {
-  require 0 <= flight < before.times.size, after.times.size == before.times.size
-
-  has_left(after.routing, after.progress, flight)
-    and after.routing.slots[flight] == before.routing.slots[flight]
-    and after.times[flight] == before.times[flight]
-}
-
-// Refuses a slot whose flight has left, and names the first flight whose actual time shows that.
-pub fn check_not_left(plan: Plan, from: Slot) fails Problem {
-  claim fails == has_left_at(plan.first_open, from)
-  claim if succeeds { none_has_left(plan, from) }
-
-  for flight in flights_from(plan, from) {
-    if plan.progress.flights[flight].has_actual_time() {
-      fail Problem(:already_departed, plan.routing.network.legs[flight].id)
-    }
-  }
-}
-
-spec fn none_has_left(plan: Plan, from: Slot) -> Bool {
-  every flight, found in plan.routing.slots {
-    if found is some(slot) and slot.aircraft == from.aircraft and slot.position >= from.position {
-      not has_left(plan.routing, plan.progress, flight)
-    }
-  }
 }
 
 fn spliced(plan: Plan, until: Slot, from: Slot) -> Rotation {

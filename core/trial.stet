@@ -8,7 +8,8 @@ import ./curfew { clears_curfew }
 import ./network { AircraftIndex, FlightIndex }
 import ./plan { Plan, Times, crews_passed_on, times_on }
 import ./routing { Slot }
-import ./swap { Cut, flights_from }
+import ./step { flights_from }
+import ./swap { Cut }
 import ./timeline { minutes_late }
 
 pub type Trial {
