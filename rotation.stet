@@ -2,7 +2,9 @@
 // connections, and compares trial swaps, cancellations and reinstatements with the live plan.
 
 import ./core/cancellation { Cancellation }
-import ./core/cancellation_ranking { RankedCancellation, helps_as_it_says, is_most_saved_first }
+import ./core/cancellation_ranking {
+  RankedCancellation, are_cancellations_best_first, cancellation_helps_as_it_says,
+}
 import ./core/comparison { Comparison, is_comparison }
 import ./core/curfew { BrokenCurfew, is_real, lists_curfews_of }
 import ./core/draft { Draft }
@@ -11,7 +13,6 @@ import ./core/network { is_network_of }
 import ./core/plan { Plan, keeps_recorded_times }
 import ./core/problem { Problem }
 import ./core/progress { Report, is_progress_of, is_recorded }
-import ./core/ranking { RankedSwap, does_what_it_says, is_best_first }
 import ./core/reinstatement { Reinstatement }
 import ./core/routing { cancelled_in, is_routing_of }
 import ./core/rules {
@@ -22,6 +23,7 @@ import ./core/rules {
 import ./core/schedule { Schedule }
 import ./core/step { keeps_history }
 import ./core/swap { Swap }
+import ./core/swap_ranking { RankedSwap, are_swaps_best_first, swap_does_what_it_says }
 import ./core/timeline { TimelineRow, shows_plan, timeline_of }
 
 // The live plan. Use a board from one thread at a time.
@@ -202,12 +204,12 @@ export fn Board.best_swaps(self, draft: Draft, limit: u32) -> List<RankedSwap> f
   claim succeeds == (draft.replayed_on(@live) is not none)
   claim if succeeds {
     drafted = draft.applied_to(@live)
-    result.size <= limit
-      and is_best_first(drafted, result)
-      and every each in result { does_what_it_says(drafted, each) and each.minutes_saved > 0 }
+    result.size <= limit and are_swaps_best_first(drafted, result) and every each in result {
+      swap_does_what_it_says(drafted, each) and each.minutes_saved > 0
+    }
   }
 
-  ranking.best_swaps(draft.applied_to(@live), limit)
+  swap_ranking.best_swaps(draft.applied_to(@live), limit)
 }
 
 // Like `best_swaps`, for the swaps that begin at one flight. It includes those that save nothing or
@@ -220,12 +222,12 @@ export fn Board.swaps_for(self, draft: Draft, flight: Str, limit: u32) -> List<R
       and not cancelled_in(plan.routing).has(flight))
   claim if succeeds {
     drafted = draft.applied_to(@live)
-    result.size <= limit and is_best_first(drafted, result) and every each in result {
-      does_what_it_says(drafted, each) and each.swap.flight == flight
+    result.size <= limit and are_swaps_best_first(drafted, result) and every each in result {
+      swap_does_what_it_says(drafted, each) and each.swap.flight == flight
     }
   }
 
-  ranking.swaps_for(draft.applied_to(@live), @live.routing.network.find_flight(flight), limit)
+  swap_ranking.swaps_for(draft.applied_to(@live), @live.routing.network.find_flight(flight), limit)
 }
 
 // Returns up to `limit` cancellations that would save minutes or clear a curfew if they were added
@@ -236,8 +238,8 @@ export fn Board.best_cancellations(self, draft: Draft, limit: u32) -> List<Ranke
   claim if succeeds {
     drafted = draft.applied_to(@live)
     result.size <= limit
-      and is_most_saved_first(drafted, result)
-      and every each in result { helps_as_it_says(drafted, each) }
+      and are_cancellations_best_first(drafted, result)
+      and every each in result { cancellation_helps_as_it_says(drafted, each) }
   }
 
   cancellation_ranking.best_cancellations(draft.applied_to(@live), limit)

@@ -18,8 +18,8 @@ data Candidate { run: Run, minutes_saved: Int }
 
 // Returns the best of all the cancellations that save any minutes or clear a curfew.
 pub fn best_cancellations(plan: Plan, limit: Size) -> List<RankedCancellation> {
-  claim every each in result { helps_as_it_says(plan, each) }
-  claim result.size <= limit and is_most_saved_first(plan, result)
+  claim every each in result { cancellation_helps_as_it_says(plan, each) }
+  claim result.size <= limit and are_cancellations_best_first(plan, result)
 
   var trial = Trial(plan), candidates = List<Candidate>()
   for aircraft, rotation in plan.routing.rotations {
@@ -28,7 +28,7 @@ pub fn best_cancellations(plan: Plan, limit: Size) -> List<RankedCancellation> {
         run = Run { aircraft, first, last }
         if strands_aircraft(plan, run) { continue }
 
-        minutes_saved = trial.minutes_saved_if_it_helps(run) else continue
+        minutes_saved = trial.saving_of_helpful_cancellation(run) else continue
         candidates.push(Candidate { run, minutes_saved })
       }
     }
@@ -39,7 +39,7 @@ pub fn best_cancellations(plan: Plan, limit: Size) -> List<RankedCancellation> {
 
 // The cancellation can be made, and has just the saving and the curfews that it's listed with. It
 // saves minutes, or else it clears a curfew.
-pub spec fn helps_as_it_says(plan: Plan, listed: RankedCancellation) -> Bool {
+pub spec fn cancellation_helps_as_it_says(plan: Plan, listed: RankedCancellation) -> Bool {
   after = with_cancellation(plan, listed.cancellation) catch _ { return false }
   listed.minutes_saved == minutes_saved_by(plan, after)
     and are_curfew_changes(listed.curfews, plan, after)
@@ -48,7 +48,7 @@ pub spec fn helps_as_it_says(plan: Plan, listed: RankedCancellation) -> Bool {
 
 // Of two that save the same, the one that cancels fewer flights comes first, and then the one whose
 // first flight the schedule lists first.
-pub spec fn is_most_saved_first(plan: Plan, ranking: [RankedCancellation]) -> Bool {
+pub spec fn are_cancellations_best_first(plan: Plan, ranking: [RankedCancellation]) -> Bool {
   every i in 1..ranking.size {
     (earlier, later) = (ranking[i - 1], ranking[i])
     more_flights = count_cancelled(plan.routing, later.cancellation)
@@ -74,8 +74,8 @@ fn strands_aircraft(plan: Plan, run: Run) -> Bool {
 }
 
 fn ranked(plan: Plan, take candidates: List<Candidate>, limit: Size) -> List<RankedCancellation> {
-  claim every each in result { helps_as_it_says(plan, each) }
-  claim result.size <= limit and is_most_saved_first(plan, result)
+  claim every each in result { cancellation_helps_as_it_says(plan, each) }
+  claim result.size <= limit and are_cancellations_best_first(plan, result)
 
   candidates.sort_by(each => {
     flights = flights_in(plan, each.run)
@@ -84,7 +84,7 @@ fn ranked(plan: Plan, take candidates: List<Candidate>, limit: Size) -> List<Ran
 
   var best = List<RankedCancellation>()
   for at, candidate in candidates.first_items(limit) {
-    invariant best.size == at and is_most_saved_first(plan, best)
+    invariant best.size == at and are_cancellations_best_first(plan, best)
     invariant every i, each in best { is_listed_as(plan, candidates[i], each) }
 
     listed = tried(plan, named(plan, candidate.run))

@@ -44,7 +44,7 @@ pub fn Trial.new(plan: read Plan) -> Trial {
 // In any other swap, the two flights that bring the aircraft to the cut keep their times, or one of
 // them would be waiting for a flight that now waits for it. Those are the only links that change,
 // so the old order still serves for the flights that have to be timed again.
-pub fn Trial.minutes_saved(edit self, cut: Cut) -> Int {
+pub fn Trial.saving_of_swap(edit self, cut: Cut) -> Int {
   plan = @plan
   for slot in [cut.first, cut.second] {
     if flights_from(plan, slot).first() is some(flight) { @enqueue(flight) }
@@ -56,7 +56,7 @@ pub fn Trial.minutes_saved(edit self, cut: Cut) -> Int {
 
 // Returns none unless cancelling the run would save minutes or clear a curfew. The old order serves
 // here too, since every flight that's waited for afterwards was waited for before, if not directly.
-pub fn Trial.minutes_saved_if_it_helps(edit self, run: Run) -> Int? {
+pub fn Trial.saving_of_helpful_cancellation(edit self, run: Run) -> Int? {
   plan = @plan
   network = plan.routing.network
   for flight in flights_in(plan, run) { @enqueue(flight) }

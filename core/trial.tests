@@ -19,7 +19,7 @@ test "a trial saves what the full swap does, however many came before it" (delay
   for first in at_hub {
     for second in at_hub.filter(slot => slot.aircraft != first.aircraft) {
       cut = Cut { first, second }
-      expect trial.minutes_saved(cut) == compare(plan, swapped(plan, cut)).minutes_saved
+      expect trial.saving_of_swap(cut) == compare(plan, swapped(plan, cut)).minutes_saved
     }
   }
 }

@@ -6,12 +6,12 @@ import /core/comparison { Comparison }
 import /core/draft { Draft, DraftStep }
 import /core/problem { Problem, Reason }
 import /core/progress { Event, Report }
-import /core/ranking { RankedSwap }
 import /core/sample { cancellation_of, reinstatement_of, swap_of }
 import /core/schedule {
   Aircraft, Airport, Closure, CrewConnection, FleetGroundTime, Flight, Schedule,
 }
 import /core/swap { Swap }
+import /core/swap_ranking { RankedSwap }
 import /core/timeline { FlightTimes, TimelineRow }
 import /rotation { Board }
 import ./model { Model, Tried }

@@ -20,8 +20,11 @@ type Stand = (Str, Str)
 
 // Returns the best of all the swaps that save any minutes.
 pub fn best_swaps(plan: Plan, limit: Size) -> List<RankedSwap> {
-  claim every each in result { does_what_it_says(plan, each) and each.minutes_saved > 0 }
-  claim result.size <= limit and is_best_first(plan, result)
+  claim every each in result {
+    swap_does_what_it_says(plan, each) and each.minutes_saved > 0
+  }
+
+  claim result.size <= limit and are_swaps_best_first(plan, result)
 
   var trial = Trial(plan), candidates = List<Candidate>()
   for _, slots in open_slots(plan) {
@@ -37,7 +40,7 @@ pub fn best_swaps(plan: Plan, limit: Size) -> List<RankedSwap> {
         }
 
         cut = Cut { first, second }
-        minutes_saved = trial.minutes_saved(cut)
+        minutes_saved = trial.saving_of_swap(cut)
         if minutes_saved > 0 { candidates.push(Candidate { cut, minutes_saved }) }
       }
     }
@@ -50,8 +53,9 @@ pub fn best_swaps(plan: Plan, limit: Size) -> List<RankedSwap> {
 pub fn swaps_for(plan: Plan, flight: FlightIndex, limit: Size) -> List<RankedSwap> fails Problem {
   claim fails == plan.routing.is_cancelled(flight)
   claim if succeeds {
-    result.size <= limit and is_best_first(plan, result) and every each in result {
-      does_what_it_says(plan, each) and each.swap.flight == plan.routing.network.legs[flight].id
+    result.size <= limit and are_swaps_best_first(plan, result) and every each in result {
+      swap_does_what_it_says(plan, each)
+        and each.swap.flight == plan.routing.network.legs[flight].id
     }
   }
 
@@ -65,7 +69,7 @@ pub fn swaps_for(plan: Plan, flight: FlightIndex, limit: Size) -> List<RankedSwa
 
     if second.aircraft == first.aircraft { continue }
     cut = Cut { first, second }
-    candidates.push(Candidate { cut, minutes_saved: trial.minutes_saved(cut) })
+    candidates.push(Candidate { cut, minutes_saved: trial.saving_of_swap(cut) })
   }
 
   ranked(plan, candidates, limit)
@@ -73,14 +77,14 @@ pub fn swaps_for(plan: Plan, flight: FlightIndex, limit: Size) -> List<RankedSwa
 
 // The swap can be made, and then the day's total delay falls by just the minutes that it's listed
 // with. It breaks, clears and moves just the curfews that it's listed with.
-pub spec fn does_what_it_says(plan: Plan, listed: RankedSwap) -> Bool {
+pub spec fn swap_does_what_it_says(plan: Plan, listed: RankedSwap) -> Bool {
   after = with_swap(plan, listed.swap) catch _ { return false }
   listed.minutes_saved == minutes_saved_by(plan, after)
     and are_curfew_changes(listed.curfews, plan, after)
 }
 
 // Of two swaps that save the same, the one that moves fewer flights comes first.
-pub spec fn is_best_first(plan: Plan, ranking: [RankedSwap]) -> Bool {
+pub spec fn are_swaps_best_first(plan: Plan, ranking: [RankedSwap]) -> Bool {
   every i in 1..ranking.size {
     (earlier, later) = (ranking[i - 1], ranking[i])
     earlier.minutes_saved > later.minutes_saved
@@ -118,9 +122,9 @@ fn leaves_earlier(plan: Plan, flight: FlightIndex, slot: Slot) -> Bool {
 }
 
 fn ranked(plan: Plan, take candidates: List<Candidate>, limit: Size) -> List<RankedSwap> {
-  claim result.size <= limit and is_best_first(plan, result)
+  claim result.size <= limit and are_swaps_best_first(plan, result)
   claim every each in result {
-    does_what_it_says(plan, each)
+    swap_does_what_it_says(plan, each)
       and any candidate in old candidates { is_listed_as(plan, candidate, each) }
   }
 
@@ -128,7 +132,7 @@ fn ranked(plan: Plan, take candidates: List<Candidate>, limit: Size) -> List<Ran
 
   var best = List<RankedSwap>()
   for at, candidate in candidates {
-    invariant is_best_first(plan, best)
+    invariant are_swaps_best_first(plan, best)
     invariant every each in best {
       any i in 0..at { is_listed_as(plan, candidates[i], each) }
     }
