@@ -11,8 +11,12 @@ import ./swap { Swap, after_swap, with_swap }
 
 pub type DraftStep = swap(Swap) | cancellation(Cancellation) | reinstatement(Reinstatement)
 
-// A step, and the flights that its two aircraft had when it was tried.
-type Tried { step: DraftStep, flights: List<Text>, other_flights: List<Text> }
+type Tried {
+  step: DraftStep,
+  // For each of `step.tails()`, the ids of the flights that it had when the step was tried.
+  assignments: List<List<Text>>,
+}
+  claim @assignments.size == @step.tails().size
 
 // Swaps, cancellations and reinstatements that a controller is trying, in order.
 pub type Draft { tried: List<Tried> }
@@ -66,11 +70,7 @@ pub fn Draft.add(edit self, live: Plan, step: DraftStep) -> Plan fails Problem {
 
   before = @applied_to(live)
   after = with_step(before, step)
-  @tried.push(Tried {
-    step,
-    flights: flights_of(before, step.aircraft()),
-    other_flights: flights_of(before, step.other_aircraft()),
-  })
+  @tried.push(Tried { step, assignments: step.tails().map(tail => flights_of(before, tail)) })
 
   // Applying the new step afresh gives the same plan.
   spec added = @tried[@tried.size - 1]
@@ -104,8 +104,7 @@ pub fn Draft.applied_to(self, live: Plan) -> Plan fails Problem {
 }
 
 fn Tried.applied_to(self, plan: Plan) -> Plan fails Problem {
-  check_unchanged(plan, @step.aircraft(), @flights)
-  check_unchanged(plan, @step.other_aircraft(), @other_flights)
+  for i, tail in @step.tails() { check_unchanged(plan, tail, @assignments[i]) }
   if @step is :reinstatement(reinstatement) { check_still_cancelled(plan, reinstatement.flights) }
   with_step(plan, @step)
 }
@@ -118,17 +117,13 @@ fn with_step(plan: Plan, step: DraftStep) -> Plan fails Problem {
   }
 }
 
-fn DraftStep.aircraft(self) -> Str {
+// Returns the aircraft whose flights the step changes.
+fn DraftStep.tails(self) -> List<Str> {
   match self {
-    :swap(swap) => swap.aircraft
-    :cancellation(cancellation) => cancellation.aircraft
-    :reinstatement(reinstatement) => reinstatement.aircraft
+    :swap(swap) => [swap.aircraft, swap.other_aircraft]
+    :cancellation(cancellation) => [cancellation.aircraft]
+    :reinstatement(reinstatement) => [reinstatement.aircraft]
   }
-}
-
-// Any step but a swap has only one aircraft, which serves as both.
-fn DraftStep.other_aircraft(self) -> Str {
-  if self is :swap(swap) { swap.other_aircraft } else { @aircraft() }
 }
 
 // Once another draft has changed an aircraft's flights, a step with it may still be possible, but
@@ -177,11 +172,11 @@ spec fn are_up_to_date(steps: [Tried], live: Routing) -> Bool {
   last = steps.last() else return true
   earlier = steps[..steps.size - 1]
   are_up_to_date(earlier, live) and match last.step {
-    :swap(swap) => last.flights == assigned_after(earlier, live, swap.aircraft)
-      and last.other_flights == assigned_after(earlier, live, swap.other_aircraft)
+    :swap(swap) => last.assignments[0] == assigned_after(earlier, live, swap.aircraft)
+      and last.assignments[1] == assigned_after(earlier, live, swap.other_aircraft)
     :cancellation(cancellation) =>
-      last.flights == assigned_after(earlier, live, cancellation.aircraft)
-    :reinstatement(reinstatement) => last.flights
+      last.assignments[0] == assigned_after(earlier, live, cancellation.aircraft)
+    :reinstatement(reinstatement) => last.assignments[0]
         == assigned_after(earlier, live, reinstatement.aircraft)
       and are_unassigned_after(earlier, live, reinstatement.flights)
   }
