@@ -1,6 +1,6 @@
 import ./progress { Report }
-import ./sample { cancellation_of, day, day_with, report, rows, swap_of }
-import ./schedule { CrewConnection }
+import ./sample { cancellation_of, day, day_with, report, rows, swap_of, without_a1_and_a2 }
+import ./schedule { CrewConnection, Schedule }
 import ./swap { with_swap }
 import ./timeline { timeline_of }
 
@@ -14,10 +14,8 @@ fn crew(inbound: Str, outbound: Str, minutes: Int) -> CrewConnection {
   CrewConnection { inbound, outbound, minutes }
 }
 
-// The sample day with these crews, once A's first round trip is cancelled.
-fn without_round_trip(crews: [CrewConnection]) -> Plan {
-  schedule = day_with((edit s) => { s.crew_connections = crews })
-  with_cancellation(Plan.of(schedule), cancellation_of("A", "A1", "A2"))
+fn day_with_crews(crews: [CrewConnection]) -> Schedule {
+  day_with((edit s) => { s.crew_connections = crews })
 }
 
 test "a cancelled round trip holds neither its aircraft nor a crew that began with it" {
@@ -51,7 +49,7 @@ test "a run can't be cancelled once its aircraft has left on it, or on a later f
 }
 
 test "whatever names a cancelled flight is refused for that" {
-  plan = without_round_trip([])
+  plan = without_a1_and_a2(day_with_crews([]))
   (first, second) = each(("A2", "A3"), ("A3", "A2"), ("B1", "A2"))
   expect with_cancellation(plan, cancellation_of("A", first, second)) fails problem
     and problem == Problem(:cancelled, "A2")
@@ -60,12 +58,12 @@ test "whatever names a cancelled flight is refused for that" {
 }
 
 test "a flight waits, by its own minutes, for all that were to bring a cancelled one a crew" {
-  plan = without_round_trip([
+  plan = without_a1_and_a2(day_with_crews([
     crew("B1", "A1", 500),
     crew("A1", "A2", 500),
     crew("B2", "A2", 500),
     crew("A2", "A3", 70),
-  ])
+  ]))
 
   expect rows_of(plan)[0] == "A: A3@{240 + 70}"
 
@@ -102,7 +100,7 @@ test "a wait for a crew through a cancelled flight counts towards a circle, and 
 }
 
 test "a cancelled flight's delay changes nothing, and its other reports are refused" {
-  plan = without_round_trip([crew("A2", "B3", 45)])
+  plan = without_a1_and_a2(day_with_crews([crew("A2", "B3", 45)]))
   expect plan.after([report("A2", :flight_delayed, 2000)]).times == plan.times
   expect plan.after([report("A2", each(:departed, :arrival_expected, :landed), 200)]) fails problem
     and problem.message() == "A2 is cancelled"

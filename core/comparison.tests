@@ -4,7 +4,7 @@ import ./reinstatement { with_reinstatement }
 import ./sample {
   cancellation_of, curfew_plan, day_with, late_curfew_plan, reinstatement_of, report,
 }
-import ./schedule { Closure, CrewConnection }
+import ./schedule { CrewConnection }
 
 test "only the flights that moved are listed" {
   comparison = compare(curfew_plan(), late_curfew_plan(125))

@@ -1,13 +1,6 @@
-import ./cancellation { with_cancellation }
-import ./progress { Report }
-import ./sample { cancellation_of, day, day_with, reinstatement_of, report, rows }
-import ./schedule { CrewConnection, Schedule }
+import ./sample { day_with, now, reinstatement_of, report, rows, without_a1_and_a2 }
+import ./schedule { CrewConnection }
 import ./timeline { timeline_of }
-
-// The day once A's first round trip is cancelled, and these reports have come.
-fn without_round_trip(reports: [Report] = [], schedule: Schedule = day()) -> Plan {
-  with_cancellation(Plan.of(schedule), cancellation_of("A", "A1", "A2")).after(reports)
-}
 
 fn rows_after(plan: Plan, reinstatement: Reinstatement) -> List<Text> {
   rows(timeline_of(with_reinstatement(plan, reinstatement)))
@@ -16,7 +9,7 @@ fn rows_after(plan: Plan, reinstatement: Reinstatement) -> List<Text> {
 const on_spare: Reinstatement = reinstatement_of("SPARE", ["A1", "A2"])
 
 test "flights go just before the one that's named, or else at the end of the day" {
-  plan = without_round_trip()
+  plan = without_a1_and_a2()
   expect rows_after(plan, on_spare)
     == ["A: A3@300", "B: B1@100 B2@190 B3@400", "SPARE: A1@100 A2@200"]
   expect rows_after(plan, reinstatement_of("B", ["A1", "A2"], "B3"))[1]
@@ -38,24 +31,24 @@ test "a reinstatement has to name an aircraft, cancelled flights and a place tha
     (reinstatement_of("A", ["A1"], "A2"), Problem(:cancelled, "A2")),
   )
 
-  expect with_reinstatement(without_round_trip(), reinstatement) fails problem
+  expect with_reinstatement(without_a1_and_a2(), reinstatement) fails problem
     and problem == expected
 }
 
 test "a flight can't be put back on another fleet" {
-  plan = without_round_trip(schedule: day_with((edit s) => { s.aircraft[2].fleet = "wide" }))
+  plan = without_a1_and_a2(day_with((edit s) => { s.aircraft[2].fleet = "wide" }))
   expect with_reinstatement(plan, on_spare) fails problem and problem == Problem(:wrong_fleet, "A1")
 }
 
 test "flights can go after one that has left, but not anywhere before it" {
-  plan = without_round_trip([report("B2", :departed, 190)])
+  plan = without_a1_and_a2().after([report("B2", :departed, 190)])
   expect with_reinstatement(plan, reinstatement_of("B", ["A1", "A2"], "B3")) succeeds
   expect with_reinstatement(plan, reinstatement_of("B", ["A1", "A2"], "B1")) fails problem
     and problem == Problem(:already_departed, "B2")
 }
 
 test "a flight can't go before one that brings its crew" {
-  plan = without_round_trip(schedule: day_with((edit s) => {
+  plan = without_a1_and_a2(day_with((edit s) => {
     s.crew_connections = [CrewConnection { inbound: "B2", outbound: "A1", minutes: 0 }]
   }))
 
@@ -66,14 +59,10 @@ test "a flight can't go before one that brings its crew" {
 }
 
 test "a flight that's put back is held by its latest delay, its new aircraft and the clock" {
-  hold = each(
-    report("A1", :flight_delayed, 250),
-    report("SPARE", :aircraft_delayed, 250),
-    report("", :current_minute, 250),
-  )
+  hold = each(report("A1", :flight_delayed, 250), report("SPARE", :aircraft_delayed, 250), now(250))
 
-  plan =
-    without_round_trip([report("A1", :flight_delayed, 900), report("A1", :flight_delayed, 0), hold])
+  plan = without_a1_and_a2()
+    .after([report("A1", :flight_delayed, 900), report("A1", :flight_delayed, 0), hold])
   after = rows_after(plan, on_spare)
   expect after[2] == "SPARE: A1@250 A2@340" and after[1].ends_with("B3@445")
 }

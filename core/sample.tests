@@ -1,6 +1,6 @@
 // A small day that many tests share.
 
-import ./cancellation { Cancellation }
+import ./cancellation { Cancellation, with_cancellation }
 import ./plan { Plan }
 import ./progress { Event, Report }
 import ./reinstatement { Reinstatement }
@@ -15,6 +15,8 @@ pub fn flight(id: Str, origin: Str, destination: Str, departure: Int, arrival: I
 pub fn report(subject: Str, event: Event, minute: Int) -> Report {
   Report { subject, event, minute }
 }
+
+pub fn now(minute: Int) -> Report { report("", :current_minute, minute) }
 
 pub fn swap_of(aircraft: Str, flight: Str, other_aircraft: Str, other_flight: Str?) -> Swap {
   Swap { aircraft, flight, other_aircraft, other_flight }
@@ -67,6 +69,11 @@ pub fn day_with(change: fn(edit Schedule)) -> Schedule {
   var changed = day()
   change(edit changed)
   changed
+}
+
+// The plan once A's first round trip is cancelled.
+pub fn without_a1_and_a2(schedule: Schedule = day()) -> Plan {
+  with_cancellation(Plan.of(schedule), cancellation_of("A", "A1", "A2"))
 }
 
 // The sample day after these reports, with EAST closed each day from 380 until 900.

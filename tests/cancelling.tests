@@ -2,80 +2,41 @@
 
 import /core/cancellation { Cancellation }
 import /core/comparison { Comparison }
-import /core/curfew { BrokenCurfew }
 import /core/curfew_changes { CurfewChanges }
 import /core/draft { Draft }
 import /core/problem { Problem }
-import /core/sample { cancellation_of, flight, report, rows, swap_of }
-import /core/schedule { Aircraft, Airport, Closure, CrewConnection, Flight, Schedule }
+import /core/sample { cancellation_of, now, report, rows, swap_of }
 import /core/swap { Swap }
 import /rotation { Board }
+import ./amsterdam { amsterdam_day, at_oslo, of_ana, round_trip }
+import ./helpers { cancelling, revised }
 
+// There's no spare to swap with.
 fn late_board(cost_of_102: Int? = none) -> Board {
-  night = Closure { from: 1020, until: 1400, is_daily: false }
-  var board = Board(Schedule {
-    airports: [
-      Airport { code: "AMS", ground_time: 40 },
-      Airport { code: "OSL", ground_time: 35, closures: [night] },
-      Airport { code: "CPH", ground_time: 30 },
-    ],
-    flights: [
-      flight("101", "OSL", "AMS", 420, 530),
-      Flight { ..flight("102", "AMS", "CPH", 580, 660), cancellation_cost: cost_of_102 },
-      flight("103", "CPH", "AMS", 700, 780),
-      flight("104", "AMS", "OSL", 830, 940),
-      flight("201", "AMS", "CPH", 840, 920),
-    ],
-    aircraft: [
-      Aircraft { tail: "PH-ANA", airport: "OSL", flights: ["101", "102", "103", "104"] },
-      Aircraft { tail: "PH-BOB", airport: "AMS", flights: ["201"] },
-    ],
-    crew_connections: [
-      CrewConnection { inbound: "101", outbound: "102", minutes: 30 },
-      CrewConnection { inbound: "102", outbound: "103", minutes: 20 },
-      CrewConnection { inbound: "103", outbound: "201", minutes: 45 },
-    ],
-  })
+  var schedule = amsterdam_day()
+  schedule.aircraft.retain(each => each.tail != "PH-CAS")
+  schedule.flights[1].cancellation_cost = cost_of_102
 
+  var board = Board(schedule)
   _ = board.report([report("101", :departed, 600)])
   board
 }
 
-fn of_ana(first: Str, last: Str) -> Cancellation { cancellation_of("PH-ANA", first, last) }
-
-const round_trip: Cancellation = of_ana("102", "103")
 const evening_swap: Swap = swap_of("PH-ANA", "104", "PH-BOB", "201")
 
-const at_oslo: BrokenCurfew = BrokenCurfew {
-  flight: "104",
-  airport: "OSL",
-  movement: :arrival,
-  minute: 1090,
-}
-
-fn cancelling(board: Board, cancellation: Cancellation) -> Draft {
-  var draft = Draft()
-  _ = board.try_cancellation(edit draft, cancellation)
-  draft
-}
-
-fn without_round_trip() -> Board {
+fn cancelled_for_late_start() -> Board {
   var board = late_board()
   _ = board.accept(cancelling(board, round_trip))
   board
 }
 
-// Each changed flight, with its new departure and arrival.
-fn revised(comparison: Comparison) -> List<Text> {
-  comparison.changes.map(each => "{each.after.flight}: {each.after.departure}-{each.after.arrival}")
-}
-
 test "a cancellation is compared with the live plan, and changes it only when it's accepted" {
   var board = late_board(), draft = Draft()
   tried = board.try_cancellation(edit draft, round_trip)
-  expect tried.minutes_saved == 265 and revised(tried) == ["104: 830-940", "201: 840-920"]
+  expect tried.minutes_saved == 265
+    and revised(tried) == ["104 on PH-ANA: 830-940", "201 on PH-BOB: 840-920"]
   expect tried.cancelled == ["102", "103"] and tried.may_lack_crew == ["201"]
-  expect tried.curfews == CurfewChanges { cleared: [at_oslo] }
+  expect tried.curfews == CurfewChanges { cleared: [at_oslo(1090)] }
   expect board.cancelled_flights(draft) == ["102", "103"]
   expect board.timeline() == late_board().timeline() and board.cancelled_flights(Draft()).is_empty()
 
@@ -108,23 +69,24 @@ test "flights whose messages were lost can't be cancelled, even by a draft that'
 }
 
 test "a crew that's still on an earlier flight holds its next one" {
-  var board = without_round_trip()
+  var board = cancelled_for_late_start()
   later = board.report([report("101", :arrival_expected, 830)])
   expect later.minutes_saved == -195
-  expect revised(later) == ["101: 600-830", "104: 870-980", "201: 875-955"]
+  expect revised(later)
+    == ["101 on PH-ANA: 600-830", "104 on PH-ANA: 870-980", "201 on PH-BOB: 875-955"]
   expect board.best_swaps(Draft(), 9).map(each => (each.swap, each.minutes_saved))
     == [(evening_swap, 40)]
 }
 
 test "neither a delay nor the clock holds anything through a cancelled flight" {
-  var board = without_round_trip()
+  var board = cancelled_for_late_start()
   expect board.report([report("103", :flight_delayed, 2000)])
     == Comparison { minutes_saved: 0, changes: [], curfews: CurfewChanges {} }
   expect board.report([report("102", :departed, 750)]) fails problem
     and problem == Problem(:cancelled, "102")
 
-  later = board.report([report("101", :landed, 710), report("", :current_minute, 835)])
-  expect revised(later) == ["104: 835-945"] and later.minutes_saved == -5
+  later = board.report([report("101", :landed, 710), now(835)])
+  expect revised(later) == ["104 on PH-ANA: 835-945"] and later.minutes_saved == -5
 }
 
 test "swaps and cancellations build on each other, and either can be undone" {
@@ -154,7 +116,7 @@ test "a flight's swaps aren't ranked once it's cancelled, live or in the draft" 
   board = late_board()
   expect board.swaps_for(cancelling(board, round_trip), "102", 9) fails problem
     and problem == Problem(:cancelled, "102")
-  expect without_round_trip().swaps_for(Draft(), "103", 9) fails problem
+  expect cancelled_for_late_start().swaps_for(Draft(), "103", 9) fails problem
     and problem == Problem(:cancelled, "103")
 }
 
@@ -172,7 +134,7 @@ test "the ranking has the cancellations that save minutes or clear a curfew, eve
   ]
 
   for each in board.best_cancellations(Draft(), 9) {
-    expect each.curfews == CurfewChanges { cleared: [at_oslo] }
+    expect each.curfews == CurfewChanges { cleared: [at_oslo(1090)] }
   }
 
   expect board.compare(cancelling(board, cancellation_of("PH-BOB", "201", "201"))).minutes_saved

@@ -3,12 +3,11 @@
 import /core/curfew { BrokenCurfew }
 import /core/draft { Draft }
 import /core/problem { Problem }
-import /core/progress { Report }
-import /core/sample { day, flight, report, rows, swap_of }
+import /core/sample { day, flight, now, report, rows, swap_of }
 import /core/schedule { Aircraft, Airport, Closure, Schedule }
 import /core/swap { Swap }
-import /core/timeline { TimelineRow }
 import /rotation { Board }
+import ./helpers { times }
 
 fn example(oslo_closures: [Closure] = []) -> Board {
   Board(Schedule {
@@ -25,13 +24,6 @@ fn example(oslo_closures: [Closure] = []) -> Board {
 }
 
 const to_spare: Swap = swap_of("PH-ANA", "102", "PH-BOB", none)
-
-fn now(minute: Int) -> Report { report("", :current_minute, minute) }
-
-// Each flight's departure and arrival.
-fn times(timeline: [TimelineRow]) -> List<(Int, Int)> {
-  timeline.flat_map(row => row.flights.map(each => (each.departure, each.arrival)))
-}
 
 test "a swap doesn't count on a departure that's already past" {
   var board = example(), draft = Draft()

@@ -1,11 +1,12 @@
 // Drafts that have several steps, or stay open while the board changes.
 
-import /core/curfew { BrokenCurfew }
 import /core/draft { Draft }
 import /core/problem { Problem }
-import /core/sample { cancellation_of, reinstatement_of, report, rows, swap_of }
+import /core/sample { reinstatement_of, report, rows, swap_of }
 import /core/timeline { FlightTimes }
-import ./flown_flights { flown_on_time }
+import /rotation { Board }
+import ./amsterdam { amsterdam_day, at_oslo, flown_on_time, round_trip }
+import ./helpers { cancelling, reinstating }
 
 test "two swaps lend a round trip to the spare, and its landing is then recorded there" {
   var board = flown_on_time(["101"]), draft = Draft()
@@ -22,12 +23,12 @@ test "two swaps lend a round trip to the spare, and its landing is then recorded
 }
 
 test "a cancellation can be accepted again once its flights are back where they were" {
-  var board = flown_on_time([]), cuts = Draft(), back = Draft()
-  _ = board.try_cancellation(edit cuts, cancellation_of("PH-ANA", "102", "103"))
+  var board = Board(amsterdam_day())
+  cuts = cancelling(board, round_trip)
   expect board.accept(cuts).minutes_saved == -360
   expect board.accept(cuts) fails Problem { reason: :draft_out_of_date, subject: "PH-ANA" }
 
-  _ = board.try_reinstatement(edit back, reinstatement_of("PH-ANA", ["102", "103"], "104"))
+  back = reinstating(board, reinstatement_of("PH-ANA", ["102", "103"], "104"))
   expect board.accept(back).minutes_saved == 360
 
   again = board.accept(cuts)
@@ -41,7 +42,6 @@ test "a draft is still accepted after a report that makes only the draft worse" 
   expect board.report([report("PH-CAS", :aircraft_delayed, 700)]).changes.is_empty()
 
   accepted = board.accept(draft)
-  at_oslo = BrokenCurfew { flight: "104", airport: "OSL", movement: :arrival, minute: 1040 }
-  expect accepted.minutes_saved == -395 and accepted.curfews.broken == [at_oslo]
+  expect accepted.minutes_saved == -395 and accepted.curfews.broken == [at_oslo(1040)]
   expect rows(board.timeline())[1] == "PH-BOB: 201@935"
 }

@@ -1,11 +1,10 @@
 // A landing that's after closing both before and after a change, but at another minute.
 
-import /core/curfew { BrokenCurfew }
 import /core/curfew_changes { CurfewChanges, MovedCurfew }
 import /core/draft { Draft }
-import /core/sample { cancellation_of, report, swap_of }
+import /core/sample { report, swap_of }
 import /rotation { Board }
-import ./flown_flights { amsterdam_day, flown_on_time }
+import ./amsterdam { amsterdam_day, at_oslo, flown_on_time, of_ana, round_trip }
 
 fn moved_landing(minute_before: Int, minute_after: Int) -> CurfewChanges {
   CurfewChanges {
@@ -42,16 +41,15 @@ test "a landing that goes from one night's closure to the next is only listed as
   schedule.airports[1].closures[0].is_daily = true
 
   var board = Board(schedule)
-  at_oslo = BrokenCurfew { flight: "104", airport: "OSL", movement: :arrival, minute: 1030 }
   expect board.report([report("104", :flight_delayed, 920)]).curfews
-    == CurfewChanges { broken: [at_oslo] }
+    == CurfewChanges { broken: [at_oslo(1030)] }
 
   next_night = board.report([report("104", :flight_delayed, 2360)])
   expect next_night.minutes_saved == -1440 and next_night.curfews == moved_landing(1030, 2470)
 
   morning = board.report([report("104", :flight_delayed, 1290)])
   expect morning.minutes_saved == 1070
-  expect morning.curfews == CurfewChanges { cleared: [BrokenCurfew { ..at_oslo, minute: 2470 }] }
+  expect morning.curfews == CurfewChanges { cleared: [at_oslo(2470)] }
 }
 
 test "a ranked cancellation lists a curfew as moved if it only brings the landing forward" {
@@ -59,12 +57,9 @@ test "a ranked cancellation lists a curfew as moved if it only brings the landin
   _ = board.report([report("PH-ANA", :aircraft_delayed, 920)])
 
   best = board.best_cancellations(Draft(), 2)
-  expect best.map(each => (each.cancellation, each.minutes_saved)) == [
-    (cancellation_of("PH-ANA", "102", "103"), 855),
-    (cancellation_of("PH-ANA", "102", "104"), 765),
-  ]
+  expect best.map(each => (each.cancellation, each.minutes_saved))
+    == [(round_trip, 855), (of_ana("102", "104"), 765)]
 
-  at_oslo = BrokenCurfew { flight: "104", airport: "OSL", movement: :arrival, minute: 1260 }
   expect best[0].curfews == moved_landing(1260, 1030)
-  expect best[1].curfews == CurfewChanges { cleared: [at_oslo] }
+  expect best[1].curfews == CurfewChanges { cleared: [at_oslo(1260)] }
 }

@@ -1,47 +1,24 @@
 // Putting a round trip back, on a day when it was cancelled because its aircraft broke down.
 
-import /core/cancellation { Cancellation }
 import /core/comparison { Comparison }
-import /core/curfew { BrokenCurfew }
 import /core/curfew_changes { CurfewChanges }
 import /core/draft { Draft }
 import /core/problem { Problem }
 import /core/reinstatement { Reinstatement }
-import /core/sample { cancellation_of, flight, reinstatement_of, report, rows, swap_of }
-import /core/schedule { Aircraft, Airport, Closure, CrewConnection, Schedule }
+import /core/sample { cancellation_of, now, reinstatement_of, report, rows, swap_of }
+import /core/schedule { Aircraft }
 import /core/timeline { FlightTimes }
 import /rotation { Board }
+import ./amsterdam { amsterdam_day, at_oslo, of_ana, round_trip }
+import ./helpers { cancelling, put_back, reinstating, revised }
 
+// There's a second spare, at CPH.
 fn new_board() -> Board {
-  night = Closure { from: 1020, until: 1400, is_daily: false }
-  Board(Schedule {
-    airports: [
-      Airport { code: "AMS", ground_time: 40 },
-      Airport { code: "OSL", ground_time: 35, closures: [night] },
-      Airport { code: "CPH", ground_time: 30 },
-    ],
-    flights: [
-      flight("101", "OSL", "AMS", 420, 530),
-      flight("102", "AMS", "CPH", 580, 660),
-      flight("103", "CPH", "AMS", 700, 780),
-      flight("104", "AMS", "OSL", 830, 940),
-      flight("201", "AMS", "CPH", 840, 920),
-    ],
-    aircraft: [
-      Aircraft { tail: "PH-ANA", airport: "OSL", flights: ["101", "102", "103", "104"] },
-      Aircraft { tail: "PH-BOB", airport: "AMS", flights: ["201"] },
-      Aircraft { tail: "PH-CAS", airport: "AMS", flights: [] },
-      Aircraft { tail: "PH-DAN", airport: "CPH", flights: [] },
-    ],
-    crew_connections: [
-      CrewConnection { inbound: "101", outbound: "102", minutes: 30 },
-      CrewConnection { inbound: "102", outbound: "103", minutes: 20 },
-      CrewConnection { inbound: "103", outbound: "201", minutes: 45 },
-    ],
-  })
+  var schedule = amsterdam_day()
+  schedule.aircraft.push(Aircraft { tail: "PH-DAN", airport: "CPH", flights: [] })
+  Board(schedule)
 }
 
-const round_trip: Cancellation = cancellation_of("PH-ANA", "102", "103")
 const on_ana: Reinstatement = reinstatement_of("PH-ANA", ["102", "103"], "104")
 const on_cas: Reinstatement = reinstatement_of("PH-CAS", ["102", "103"])
 
@@ -51,43 +28,21 @@ const no_change: Comparison = Comparison {
   curfews: CurfewChanges {},
 }
 
-fn cancelling(board: Board, cancellation: Cancellation) -> Draft {
-  var draft = Draft()
-  _ = board.try_cancellation(edit draft, cancellation)
-  draft
-}
-
-fn reinstating(board: Board, reinstatement: Reinstatement) -> Draft {
-  var draft = Draft()
-  _ = board.try_reinstatement(edit draft, reinstatement)
-  draft
-}
-
-fn without_round_trip() -> Board {
+fn cancelled_for_breakdown() -> Board {
   var board = new_board()
   _ = board.report([
     report("101", :departed, 420),
     report("101", :landed, 530),
     report("PH-ANA", :aircraft_delayed, 820),
-    report("", :current_minute, 560),
+    now(560),
   ])
 
   _ = board.accept(cancelling(board, round_trip))
   board
 }
 
-fn shown(times: FlightTimes) -> Text {
-  "{times.flight} on {times.aircraft}: {times.departure}-{times.arrival}"
-}
-
-fn put_back(comparison: Comparison) -> List<Text> { comparison.reinstated.map(shown) }
-
-fn revised(comparison: Comparison) -> List<Text> {
-  comparison.changes.map(each => shown(each.after))
-}
-
 test "a reinstatement is compared with the live plan, and changes it only when it's accepted" {
-  var board = without_round_trip(), draft = Draft()
+  var board = cancelled_for_breakdown(), draft = Draft()
   _ = board.report([report("PH-ANA", :aircraft_delayed, 600)])
   tried = board.try_reinstatement(edit draft, on_ana)
   expect tried.minutes_saved == 330 and tried.changes.is_empty() and tried.may_lack_crew.is_empty()
@@ -100,22 +55,20 @@ test "a reinstatement is compared with the live plan, and changes it only when i
 }
 
 test "a reinstatement that costs minutes and breaks a curfew can be undone" {
-  board = without_round_trip()
+  board = cancelled_for_breakdown()
   var draft = Draft()
   tried = board.try_reinstatement(edit draft, on_ana)
   expect tried.minutes_saved == -545
   expect put_back(tried) == ["102 on PH-ANA: 820-900", "103 on PH-ANA: 930-1010"]
   expect revised(tried) == ["104 on PH-ANA: 1050-1160", "201 on PH-BOB: 1055-1135"]
-  expect tried.curfews == CurfewChanges {
-    broken: [BrokenCurfew { flight: "104", airport: "OSL", movement: :arrival, minute: 1160 }],
-  }
+  expect tried.curfews == CurfewChanges { broken: [at_oslo(1160)] }
 
   expect draft.undo() and board.try_reinstatement(edit draft, on_cas).minutes_saved == 360
   expect draft.steps() == [:reinstatement(on_cas)] and draft.swaps().is_empty()
 }
 
 test "a delay that was reported while a flight was cancelled holds it once it's back" {
-  var board = without_round_trip()
+  var board = cancelled_for_breakdown()
   expect board.report([report("103", :flight_delayed, 800)]) == no_change
 
   tried = board.compare(reinstating(board, on_cas))
@@ -132,13 +85,13 @@ test "a refused reinstatement leaves the draft as it was" {
   )
 
   var draft = Draft()
-  expect without_round_trip().try_reinstatement(edit draft, reinstatement) fails problem
+  expect cancelled_for_breakdown().try_reinstatement(edit draft, reinstatement) fails problem
     and problem.message() == message
   expect draft.steps().is_empty()
 }
 
 test "a flight that's put back may lack the crew of one that stays cancelled" {
-  board = without_round_trip()
+  board = cancelled_for_breakdown()
   draft = reinstating(board, reinstatement_of("PH-DAN", ["103"]))
   tried = board.compare(draft)
   expect tried.minutes_saved == 180 and put_back(tried) == ["103 on PH-DAN: 700-780"]
@@ -147,7 +100,7 @@ test "a flight that's put back may lack the crew of one that stays cancelled" {
 
 test "once one of two drafts has put a flight back, both are out of date" {
   (first, second) = each((on_cas, on_ana), (on_ana, on_cas))
-  var board = without_round_trip()
+  var board = cancelled_for_breakdown()
   drafts = [reinstating(board, first), reinstating(board, second)]
   _ = board.accept(drafts[0])
   for draft in drafts {
@@ -172,7 +125,7 @@ test "a flight that one draft cancels and puts back is only a change, if that" {
 test "a crew is warned of again when an earlier flight of its day is cancelled too" {
   var board = new_board()
   _ = board.accept(cancelling(board, round_trip))
-  expect board.compare(cancelling(board, cancellation_of("PH-ANA", "101", "104"))) == Comparison {
+  expect board.compare(cancelling(board, of_ana("101", "104"))) == Comparison {
     ..no_change,
     minutes_saved: -360,
     cancelled: ["101", "104"],
@@ -181,7 +134,7 @@ test "a crew is warned of again when an earlier flight of its day is cancelled t
 }
 
 test "a flight that a draft puts back can be ranked, swapped and cancelled again in it" {
-  board = without_round_trip()
+  board = cancelled_for_breakdown()
   var draft = reinstating(board, on_ana)
   to_spare = swap_of("PH-ANA", "102", "PH-CAS", none)
   expect board.swaps_for(draft, "102", 1)[0].swap == to_spare
@@ -194,7 +147,7 @@ test "a flight that a draft puts back can be ranked, swapped and cancelled again
 }
 
 test "a reinstatement follows the feeds, until the flight that it goes before has left" {
-  var board = without_round_trip()
+  var board = cancelled_for_breakdown()
   draft = reinstating(board, on_ana)
   _ = board.report([report("PH-ANA", :aircraft_delayed, 600)])
   expect board.compare(draft).minutes_saved == 330
@@ -204,12 +157,12 @@ test "a reinstatement follows the feeds, until the flight that it goes before ha
 }
 
 test "a flight that's put back may lack a crew that has gone on without it" {
-  var board = without_round_trip(), draft = Draft()
-  _ = board.report([report("104", :departed, 830), report("", :current_minute, 835)])
+  var board = cancelled_for_breakdown(), draft = Draft()
+  _ = board.report([report("104", :departed, 830), now(835)])
   waiting = board.try_reinstatement(edit draft, on_cas)
   expect waiting.minutes_saved == -370 and waiting.may_lack_crew.is_empty()
 
-  _ = board.report([report("201", :departed, 840), report("", :current_minute, 845)])
+  _ = board.report([report("201", :departed, 840), now(845)])
   gone = board.compare(draft)
   expect gone.minutes_saved == -160 and gone.may_lack_crew == ["102", "103"]
   expect board.compare(reinstating(board, reinstatement_of("PH-CAS", ["102"]))).may_lack_crew
@@ -217,7 +170,7 @@ test "a flight that's put back may lack a crew that has gone on without it" {
 }
 
 test "a flight can't be put back behind its crew's next one, even once that has left" {
-  var board = without_round_trip()
+  var board = cancelled_for_breakdown()
   _ = board.report([report("201", each(:departed, :landed), 840)])
   expect reinstating(board, reinstatement_of("PH-BOB", ["103"])) fails problem
     and problem.reason is :circular_wait
