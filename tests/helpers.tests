@@ -2,7 +2,7 @@
 
 import /core/cancellation { Cancellation }
 import /core/comparison { Comparison }
-import /core/draft { Draft }
+import /core/draft { Draft, DraftStep }
 import /core/reinstatement { Reinstatement }
 import /core/timeline { FlightTimes, TimelineRow }
 import /rotation { Board }
@@ -17,6 +17,14 @@ pub fn reinstating(board: Board, reinstatement: Reinstatement) -> Draft {
   var draft = Draft()
   _ = board.try_reinstatement(edit draft, reinstatement)
   draft
+}
+
+pub fn try_step(board: Board, edit draft: Draft, step: DraftStep) -> Comparison {
+  match step {
+    :swap(swap) => board.try_swap(edit draft, swap)
+    :cancellation(cancellation) => board.try_cancellation(edit draft, cancellation)
+    :reinstatement(reinstatement) => board.try_reinstatement(edit draft, reinstatement)
+  }
 }
 
 // Each flight's departure and arrival, an aircraft at a time.

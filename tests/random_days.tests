@@ -1,107 +1,16 @@
 // Runs random days through both the library and the model.
 
 import random { Rng }
-import /core/cancellation_ranking { RankedCancellation }
-import /core/comparison { Comparison }
 import /core/draft { Draft, DraftStep }
-import /core/problem { Problem, Reason }
+import /core/problem { Problem }
 import /core/progress { Event, Report }
-import /core/sample { cancellation_of, reinstatement_of, swap_of }
-import /core/schedule {
-  Aircraft, Airport, Closure, CrewConnection, FleetGroundTime, Flight, Schedule,
-}
-import /core/swap { Swap }
-import /core/swap_ranking { RankedSwap }
+import /core/sample { reinstatement_of }
 import /core/timeline { FlightTimes, TimelineRow }
 import /rotation { Board }
+import ./checks { expect_rankings, expect_refused }
+import ./drawing { lossy_feed, random_day, random_report, random_step, tens }
+import ./helpers { try_step }
 import ./model { Model, Tried }
-
-const codes: List<Text> = ["HUB", "HUB", "EAST", "WEST"]
-
-fn pick<T: Copy + Owned>(edit rng: Rng, items: [T]) -> T { items[rng.below(items.size)] }
-
-// Times are in tens, so that there are many ties, and a length of time may be 0.
-fn tens(edit rng: Rng, count: Size) -> Int { 10 * rng.below(count) }
-
-fn random_airport(edit rng: Rng, code: Str) -> Airport {
-  from = tens(edit rng, 200) - 1440
-  Airport {
-    code,
-    ground_time: tens(edit rng, 5),
-    fleet_ground_times: [FleetGroundTime { fleet: "wide", minutes: tens(edit rng, 7) }],
-    closures: [
-      Closure { from, until: from + 10 + tens(edit rng, 50), is_daily: true },
-      Closure { from: 200, until: 210 + tens(edit rng, 10), is_daily: false },
-    ],
-  }
-}
-
-fn random_day(edit rng: Rng) -> Model {
-  var schedule = Schedule {
-    airports: codes[1..].map(code => random_airport(edit rng, code)),
-    flights: [],
-    aircraft: [],
-  }
-
-  for number in 0..4 {
-    fleet = if rng.below(6) == 0 { "wide" } else { "" }
-    var aircraft = Aircraft {
-      tail: "T{number}",
-      airport: pick(edit rng, codes),
-      flights: [],
-      fleet,
-    }
-
-    var origin = copy aircraft.airport, departure = tens(edit rng, 10)
-    for _ in 0..rng.below(5) + Int(number == 0) {
-      id = "F{schedule.flights.size}"
-      destination = pick(edit rng, codes)
-      arrival = departure + tens(edit rng, 8)
-      cancellation_cost = if rng.below(4) == 0 { none } else { some(tens(edit rng, 8)) }
-      schedule.flights.push(Flight {
-        id,
-        origin,
-        destination,
-        departure,
-        arrival,
-        fleet,
-        cancellation_cost,
-      })
-
-      aircraft.flights.push(id)
-      (origin, departure) = (destination, arrival + tens(edit rng, 10))
-    }
-
-    schedule.aircraft.push(aircraft)
-  }
-
-  rng.shuffle(edit schedule.flights)
-  var model = Model { schedule }
-  for _ in 0..rng.below(8) {
-    inbound = pick(edit rng, model.schedule.flights).id
-    outbound = pick(edit rng, model.schedule.flights).id
-    model.schedule.crew_connections.push(CrewConnection {
-      inbound,
-      outbound,
-      minutes: tens(edit rng, 5),
-    })
-
-    if model.times() is none {
-      expect Board(model.schedule) fails Problem { reason: :circular_wait, .. }
-      _ = model.schedule.crew_connections.pop()
-    }
-  }
-
-  model
-}
-
-fn random_report(edit rng: Rng, model: Model) -> Report {
-  event = pick(edit rng, Event.all)
-  flight = pick(edit rng, model.schedule.flights)
-  tail = pick(edit rng, model.schedule.aircraft).tail
-  subject = if event is :aircraft_delayed { tail } else { flight.id }
-  Report { subject, event, minute: flight.departure - 20 + tens(edit rng, 20) }
-}
 
 // Draws this many reports, and sends those that should be accepted in one call.
 fn send_reports(edit rng: Rng, edit board: Board, edit model: Model, count: Size) {
@@ -112,70 +21,6 @@ fn send_reports(edit rng: Rng, edit board: Board, edit model: Model, count: Size
   }
 
   expect board.report(model.reports[before.reports.size..]) == before.compared_with(model)
-}
-
-// Every possible swap, with the minutes that it saves.
-fn savings(model: Model) -> List<(Swap, Int)> {
-  model.all_swaps().filter_map(swap => {
-    (swap, model.compared_with(try model.swapped(swap)).minutes_saved)
-  })
-}
-
-// Usually a stretch of the cancelled flights in the order that they were cancelled, which one
-// aircraft may well be able to fly. Now and then it's shuffled, has any other flight, or is empty.
-fn flights_to_put_back(edit rng: Rng, model: Model) -> List<Text> {
-  first = rng.below(model.cancelled.size)
-  var ids = copy model.cancelled[first..].first_items(1 + rng.below(3))
-  match rng.below(10) {
-    0 | 1 => rng.shuffle(edit ids)
-    2 => ids.push(pick(edit rng, model.schedule.flights).id)
-    3 => _ = ids.pop()
-    else => {}
-  }
-
-  ids
-}
-
-// Draws from all the swaps, or one time in four from the cancellations. Once a flight is cancelled,
-// one step in three is a reinstatement. Most that aren't possible are left out, or all of them.
-fn random_step(edit rng: Rng, model: Model, may_be_refused: Bool = false) -> DraftStep? {
-  steps = if not model.cancelled.is_empty() and rng.below(3) == 0 {
-    model.all_reinstatements(flights_to_put_back(edit rng, model))
-      .map(each => DraftStep.reinstatement(each))
-  } else if rng.below(4) == 0 {
-    model.all_cancellations().map(each => DraftStep.cancellation(each))
-  } else {
-    model.all_swaps().map(each => DraftStep.swap(each))
-  }
-
-  kept =
-    steps.filter(step => (may_be_refused and rng.below(8) == 0) or model.after(step) is not none)
-  rng.choice(kept)
-}
-
-fn try_step(board: Board, edit draft: Draft, step: DraftStep) -> Comparison {
-  match step {
-    :swap(swap) => board.try_swap(edit draft, swap)
-    :cancellation(cancellation) => board.try_cancellation(edit draft, cancellation)
-    :reinstatement(reinstatement) => board.try_reinstatement(edit draft, reinstatement)
-  }
-}
-
-// A swap of two flights can be named from either side.
-fn either_way(swap: Swap) -> (Text, Text) {
-  other = swap.other_flight else return (swap.flight, swap.other_aircraft)
-  if swap.flight < other { (swap.flight, other) } else { (other, swap.flight) }
-}
-
-fn expect_ranking(ranking: [RankedSwap], model: Model, expected: [(Swap, Int)]) {
-  expect ranking.map(each => (-each.minutes_saved, model.moved_by(each.swap).size)).is_sorted()
-  for each in ranking {
-    expect model.swapped(each.swap) is some(after)
-      and each.curfews == model.compared_with(after).curfews
-  }
-
-  expect ranking.map(each => (either_way(each.swap), each.minutes_saved)).sorted()
-    == Set.of(expected.map(((swap, saved)) => (either_way(swap), saved))).keys().sorted()
 }
 
 test "reports, drafts and curfews agree with the model" (seed: u64) {
@@ -232,22 +77,6 @@ fn with_steps(live: Model, steps: [DraftStep]) -> Model? {
 // One controller's draft, and the model's.
 data Desk { draft: Draft = Draft(), tried: List<Tried> = [] }
 
-fn expect_refused(edit board: Board, edit draft: Draft, reason: Reason) {
-  swap = swap_of("T0", "F0", "T1", none)
-  cancellation = cancellation_of("T0", "F0", "F0")
-  expect board.try_swap(edit draft, swap) fails problem and problem.reason == reason
-  expect board.try_cancellation(edit draft, cancellation) fails problem and problem.reason == reason
-  expect board.try_reinstatement(edit draft, reinstatement_of("T0", ["F0"])) fails problem
-    and problem.reason == reason
-  expect board.cancelled_flights(draft) fails problem and problem.reason == reason
-  expect board.compare(draft) fails problem and problem.reason == reason
-  expect board.preview(draft) fails problem and problem.reason == reason
-  expect board.best_swaps(draft, 1) fails problem and problem.reason == reason
-  expect board.swaps_for(draft, swap.flight, 1) fails problem and problem.reason == reason
-  expect board.best_cancellations(draft, 1) fails problem and problem.reason == reason
-  expect board.accept(draft) fails problem and problem.reason == reason
-}
-
 test "three controllers' drafts agree with the model while all are open" (seed: u64) {
   var rng = random.new(seed)
   var live = random_day(edit rng)
@@ -294,43 +123,6 @@ test "the rankings have just the steps that trying them all would find" (seed: u
   }
 
   expect_rankings(board, draft, model)
-}
-
-// Every possible cancellation that helps, in the order that they should be ranked.
-fn helpful_cancellations(model: Model) -> List<RankedCancellation> {
-  model.all_cancellations()
-    .filter_map(each => (each, model.compared_with(try model.without(each))))
-    .filter(((_, made)) => made.minutes_saved > 0 or not made.curfews.cleared.is_empty())
-    .sorted_by(((each, made)) => {
-      place = model.schedule.flights.find_where(flight => flight.id == each.first_flight)
-      (-made.minutes_saved, made.cancelled.size, place else panic("a known flight"))
-    })
-    .map(((cancellation, made)) => RankedCancellation {
-      cancellation,
-      minutes_saved: made.minutes_saved,
-      curfews: made.curfews,
-    })
-}
-
-fn expect_rankings(board: Board, draft: Draft, model: Model) {
-  helpful = helpful_cancellations(model)
-  expect board.best_cancellations(draft, 1000) == helpful
-  expect board.best_cancellations(draft, 2) == helpful.first_items(2)
-
-  possible = savings(model)
-  best = board.best_swaps(draft, 1000)
-  expect_ranking(best, model, possible.filter(((_, saved)) => saved > 0))
-  expect board.best_swaps(draft, 2) == best.first_items(2)
-  for flight in model.schedule.flights {
-    if model.cancelled.has(flight.id) {
-      expect board.swaps_for(draft, flight.id, 1) fails Problem { reason: :cancelled, .. }
-      continue
-    }
-
-    own = board.swaps_for(draft, flight.id, 1000)
-    expect_ranking(own, model, possible.filter(((swap, _)) => swap.flight == flight.id))
-    expect board.swaps_for(draft, flight.id, 2) == own.first_items(2)
-  }
 }
 
 test "a breakdown makes none of the flights that the aircraft has behind it later" (seed: u64) {
@@ -446,22 +238,6 @@ test "times and rankings agree with the model as a day goes by with lost message
   }
 
   expect board.timeline() == model.timeline()
-}
-
-// Half of the timeline's takeoffs and landings up to some minute, in any order.
-fn lossy_feed(edit rng: Rng, timeline: [TimelineRow]) -> List<Report> {
-  until = tens(edit rng, 40)
-  var reports = List<Report>()
-  for shown in timeline.flat_map(row => row.flights) {
-    for (event, minute) in [(Event.departed, shown.departure), (Event.landed, shown.arrival)] {
-      if minute <= until and rng.below(2) == 0 {
-        reports.push(Report { subject: shown.flight, event, minute })
-      }
-    }
-  }
-
-  rng.shuffle(edit reports)
-  reports
 }
 
 // Each aircraft's flights, as far as its last with an actual time.
