@@ -355,6 +355,10 @@ pub fn Model.all_cancellations(self) -> List<Cancellation> {
   }))
 }
 
+pub fn Model.possible_cancellations(self) -> List<Cancellation> {
+  @all_cancellations().filter(each => @without(each) is not none)
+}
+
 // Returns none if the cancellation isn't possible.
 pub fn Model.without(self, cancellation: Cancellation) -> Model? {
   aircraft = try @schedule.aircraft.find_where(each => each.tail == cancellation.aircraft)
