@@ -98,18 +98,29 @@ pub fn random_report(edit rng: Rng, model: Model) -> Report {
   Report { subject, event, minute: flight.departure - 20 + tens(edit rng, 20) }
 }
 
-// Half of the timeline's takeoffs and landings up to some minute, in any order.
-pub fn lossy_feed(edit rng: Rng, timeline: [TimelineRow]) -> List<Report> {
-  until = tens(edit rng, 40)
+// Reports of the timeline's takeoffs and landings up to a minute, apart from those that are lost.
+pub fn lossy_feed(
+  edit rng: Rng,
+  timeline: [TimelineRow],
+  until: Int,
+  loses_one_in: Size,
+) -> List<Report> {
   var reports = List<Report>()
   for shown in timeline.flat_map(row => row.flights) {
     for (event, minute) in [(Event.departed, shown.departure), (Event.landed, shown.arrival)] {
-      if minute <= until and rng.below(2) == 0 {
+      if minute <= until and rng.below(loses_one_in) != 0 {
         reports.push(Report { subject: shown.flight, event, minute })
       }
     }
   }
 
+  reports
+}
+
+// Half of those up to some minute, in any order.
+pub fn shuffled_feed(edit rng: Rng, timeline: [TimelineRow]) -> List<Report> {
+  until = tens(edit rng, 40)
+  var reports = lossy_feed(edit rng, timeline, until, 2)
   rng.shuffle(edit reports)
   reports
 }

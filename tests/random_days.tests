@@ -2,11 +2,11 @@
 
 import /core/draft { Draft, DraftStep }
 import /core/problem { Problem }
-import /core/progress { Event, Report }
+import /core/progress { Report }
 import /core/sample { now, reinstatement_of }
 import /core/timeline { FlightTimes, TimelineRow }
 import ./checks { expect_rankings, expect_refused }
-import ./drawing { lossy_feed, random_report, random_step, tens }
+import ./drawing { lossy_feed, random_report, random_step, shuffled_feed, tens }
 import ./helpers { cancelling, reinstating, try_step }
 import ./paired_day { Desk, PairedDay }
 
@@ -89,20 +89,6 @@ test "the rankings have just the steps that trying them all would find" (seed: u
   expect_rankings(day.board, desk.draft, day.drafted(desk))
 }
 
-test "a breakdown makes none of the flights that the aircraft has behind it later" (seed: u64) {
-  var day = PairedDay(seed)
-  day.send_random(15)
-  for aircraft in 0..day.model.schedule.aircraft.size {
-    row = day.board.timeline()[aircraft]
-    last = row.flights.find_last_where(each => each.has_departed) else continue
-    minute = row.flights[last].departure + 1 + tens(edit day.rng, 30)
-    day.send([Report { subject: row.aircraft, event: :aircraft_delayed, minute }])
-    for i, after in day.board.timeline()[aircraft].flights[..last] {
-      expect after.departure <= row.flights[i].departure
-    }
-  }
-}
-
 test "a cancellation makes no flight later, and moves none to another aircraft" (seed: u64) {
   var day = PairedDay(seed)
   day.send_random(5)
@@ -142,28 +128,14 @@ test "a run that's cancelled and put straight back gives the plan that there was
   }
 }
 
-// Reports the time, with the takeoffs and landings that were due by then. A third of those are
-// lost.
-fn pass_time(edit day: PairedDay, until: Int) {
-  var reports = List<Report>()
-  for shown in day.model.timeline().flat_map(row => row.flights) {
-    for (event, minute) in [(Event.departed, shown.departure), (Event.landed, shown.arrival)] {
-      is_due = minute <= until and day.model.latest(shown.flight, event) is none
-      if is_due and day.rng.below(3) != 0 {
-        reports.push(Report { subject: shown.flight, event, minute })
-      }
-    }
-  }
-
-  day.send_acceptable(reports + [now(until)])
-}
-
 test "times and rankings agree with the model as a day goes by with lost messages" (seed: u64) {
   var day = PairedDay(seed), minute = 0
   for _ in 0..4 {
     minute += tens(edit day.rng, 15)
     day.send_random(1)
-    pass_time(edit day, minute)
+    feed = lossy_feed(edit day.rng, day.model.timeline(), minute, 3)
+    news = feed.filter(each => day.model.latest(each.subject, each.event) is none)
+    day.send_acceptable(news + [now(minute)])
     expect_rankings(day.board, Draft(), day.model)
 
     best = if day.rng.below(4) == 0 {
@@ -190,7 +162,7 @@ fn flights_that_left(timeline: [TimelineRow]) -> List<FlightTimes> {
 
 test "no true time is refused for a lost one, and no step touches a flight that left" (seed: u64) {
   var day = PairedDay(seed)
-  for report in lossy_feed(edit day.rng, day.board.timeline()) {
+  for report in shuffled_feed(edit day.rng, day.board.timeline()) {
     day.send([report])
     expect flights_that_left(day.board.timeline()).any(each => each.flight == report.subject)
   }
@@ -207,20 +179,35 @@ test "no true time is refused for a lost one, and no step touches a flight that 
   }
 }
 
+// If the report changes the departure of a flight that has left, it's about a flight of the same
+// aircraft. Only the board gets it, since this asks the model nothing but who flies what.
+fn send_and_watch_departures(edit day: PairedDay, report: Report) {
+  before = Map.of(flights_that_left(day.board.timeline()), each => (each.flight, each.departure))
+  _ = day.board.report([report]) catch _ { return }
+  for after in day.board.timeline().flat_map(row => row.flights) {
+    if before.get(after.flight) is some(departure) and departure != after.departure {
+      expect report.event is not :aircraft_delayed | :current_minute
+      expect day.model.aircraft_of(report.subject).tail == after.aircraft
+    }
+  }
+}
+
 test "only its own aircraft's flights decide when a flight that has left departed" (seed: u64) {
   var day = PairedDay(seed)
-  feed = lossy_feed(edit day.rng, day.board.timeline())
+  feed = shuffled_feed(edit day.rng, day.board.timeline())
   day.send(feed)
-
   for _ in 0..20 {
-    before = flights_that_left(day.board.timeline())
     report = random_report(edit day.rng, day.model)
-    revised = day.board.report([report]) catch _ { continue }
-    for change in revised.changes.filter(each => before.has(each.before)) {
-      if change.after.departure == change.before.departure { continue }
-      expect report.event is not :aircraft_delayed | :current_minute
-      expect day.model.aircraft_of(report.subject).tail == change.after.aircraft
-    }
+    send_and_watch_departures(edit day, report)
+  }
+
+  // Each aircraft then breaks down, some time after its last recorded departure.
+  timeline = day.board.timeline()
+  for row in timeline {
+    last = row.flights.last_where(each => each.has_departed) else continue
+    minute = last.departure + 1 + tens(edit day.rng, 30)
+    breakdown = Report { subject: row.aircraft, event: :aircraft_delayed, minute }
+    send_and_watch_departures(edit day, breakdown)
   }
 }
 
@@ -233,7 +220,7 @@ test "crew warnings agree with the model when flights are put back later in the 
   }
 
   _ = day.accept(cuts)
-  feed = lossy_feed(edit day.rng, day.board.timeline())
+  feed = shuffled_feed(edit day.rng, day.board.timeline())
   day.send(feed)
 
   for _ in 0..12 {
