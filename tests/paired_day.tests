@@ -7,7 +7,7 @@ import /core/draft { Draft, DraftStep }
 import /core/problem { Reason }
 import /core/progress { Report }
 import /rotation { Board }
-import ./drawing { random_day, random_report }
+import ./drawing { random_day, random_report, random_step }
 import ./helpers { try_step }
 import ./model { Model, Tried }
 
@@ -50,10 +50,24 @@ pub fn PairedDay.drafted(self, desk: Desk) -> Model fails Reason { @model.with_d
 
 // Adds a step that's possible to the desk's draft.
 pub fn PairedDay.add(self, edit desk: Desk, step: DraftStep) {
-  desk.tried.push(Tried { step, seen: @drafted(desk).schedule.aircraft })
-  expected = @model.compared_with(@drafted(desk))
-  expect try_step(@board, edit desk.draft, step) == expected
-  expect @board.compare(desk.draft) == expected
+  _ = @add_after(edit desk, @drafted(desk), step)
+}
+
+// Draws this many times, and adds each step that's found.
+pub fn PairedDay.add_random(edit self, edit desk: Desk, count: Size) {
+  var drafted = @drafted(desk)
+  for _ in 0..count {
+    step = random_step(edit @rng, drafted) else continue
+    drafted = @add_after(edit desk, drafted, step)
+  }
+}
+
+// This takes and returns the drafted model, since a test that replays less gets through more seeds.
+fn PairedDay.add_after(self, edit desk: Desk, drafted: Model, step: DraftStep) -> Model {
+  after = drafted.after(step) else panic("a possible step")
+  expect try_step(@board, edit desk.draft, step) == @model.compared_with(after)
+  desk.tried.push(Tried { step, seen: drafted.schedule.aircraft })
+  after
 }
 
 pub fn PairedDay.accept(edit self, desk: Desk) -> Comparison {

@@ -27,6 +27,7 @@ test "reports, drafts and curfews agree with the model" (seed: u64) {
         step = random_step(edit day.rng, drafted, may_be_refused: true) else continue
         if drafted.after(step) is some(after) {
           day.add(edit desk, step)
+          expect day.board.compare(desk.draft) == day.model.compared_with(after)
           expect day.board.preview(desk.draft) == after.timeline()
           expect day.board.cancelled_flights(desk.draft) == after.cancelled_flights()
         } else {
@@ -69,8 +70,8 @@ test "three controllers' drafts agree with the model while all are open" (seed: 
     if day.rng.below(3) == 0 {
       // The draft stays open, so it may be offered again.
       _ = day.accept(desk)
-    } else if random_step(edit day.rng, drafted) is some(step) {
-      day.add(edit desk, step)
+    } else {
+      day.add_random(edit desk, 1)
     }
   }
 
@@ -79,13 +80,9 @@ test "three controllers' drafts agree with the model while all are open" (seed: 
 
 test "the rankings have just the steps that trying them all would find" (seed: u64) {
   var day = PairedDay(seed), desk = Desk {}
-  count = day.rng.below(10)
-  day.send_random(count)
-  for _ in 0..day.rng.below(5) {
-    drafted = day.drafted(desk)
-    if random_step(edit day.rng, drafted) is some(step) { day.add(edit desk, step) }
-  }
-
+  (report_count, step_count) = (day.rng.below(10), day.rng.below(5))
+  day.send_random(report_count)
+  day.add_random(edit desk, step_count)
   expect_rankings(day.board, desk.draft, day.drafted(desk))
 }
 
@@ -222,9 +219,5 @@ test "crew warnings agree with the model when flights are put back later in the 
   _ = day.accept(cuts)
   feed = shuffled_feed(edit day.rng, day.board.timeline())
   day.send(feed)
-
-  for _ in 0..12 {
-    drafted = day.drafted(desk)
-    if random_step(edit day.rng, drafted) is some(step) { day.add(edit desk, step) }
-  }
+  day.add_random(edit desk, 12)
 }
