@@ -3,8 +3,9 @@
 set -e
 
 stet build --lib c rotation.stet -o dist/c
-make -s -j4 -f hosts/cpp/Makefile dist/tests dist/console dist/large_day
+make -s -j4 -f hosts/cpp/Makefile dist/tests dist/console dist/busy_hub dist/large_day
 dist/tests
 dist/console > dist/console.out
 diff hosts/cpp/console.expected dist/console.out
+dist/busy_hub
 dist/large_day
