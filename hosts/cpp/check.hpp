@@ -1,6 +1,7 @@
 // All the test framework that the C++ tests need.
 #pragma once
 
+#include <chrono>
 #include <cstdio>
 #include <cstdlib>
 #include <optional>
@@ -23,4 +24,14 @@ std::optional<Error> thrown(Call call) {
   }
 
   return std::nullopt;
+}
+
+// Prints how long the call takes, and returns its result.
+template <class Call>
+auto timed(const char *name, Call call) {
+  auto start = std::chrono::steady_clock::now();
+  auto result = call();
+  std::chrono::duration<double, std::milli> taken = std::chrono::steady_clock::now() - start;
+  std::printf("%-16s %9.1f ms\n", name, taken.count());
+  return result;
 }
