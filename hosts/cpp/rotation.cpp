@@ -9,9 +9,13 @@ namespace {
 
 // Lends C++ values to one call. It keeps the arrays that their lists need, and the strings are read
 // where they lie.
+//
+// A value with no list, such as a swap, points only into the caller's strings, so its `lend` is
+// static. One with a list, such as a reinstatement, also points into the Lender, which has to
+// outlive the call. Those methods are marked `&`, so that a temporary Lender doesn't compile.
 class Lender {
  public:
-  rotation_Text lend(const std::string &name) {
+  static rotation_Text lend(const std::string &name) {
     if (!rotation_is_valid_name({reinterpret_cast<const uint8_t *>(name.data()), name.size()})) {
       throw std::invalid_argument("a name isn't UTF-8");
     }
@@ -19,20 +23,20 @@ class Lender {
     return {name.data(), name.size(), 0};
   }
 
-  rotation_TextOrNone lend(const std::optional<std::string> &name) {
+  static rotation_TextOrNone lend(const std::optional<std::string> &name) {
     if (!name) return {};
     return {.is_some = true, .value = lend(*name)};
   }
 
-  rotation_FleetGroundTime lend(const FleetGroundTime &ground_time) {
+  static rotation_FleetGroundTime lend(const FleetGroundTime &ground_time) {
     return {.fleet = lend(ground_time.fleet), .minutes = ground_time.minutes};
   }
 
-  rotation_Closure lend(const Closure &closure) {
+  static rotation_Closure lend(const Closure &closure) {
     return {.from = closure.from, .until = closure.until, .is_daily = closure.is_daily};
   }
 
-  rotation_Airport lend(const Airport &airport) {
+  rotation_Airport lend(const Airport &airport) & {
     return {
         .code = lend(airport.code),
         .ground_time = airport.ground_time,
@@ -41,7 +45,7 @@ class Lender {
     };
   }
 
-  rotation_Flight lend(const Flight &flight) {
+  static rotation_Flight lend(const Flight &flight) {
     return {
         .id = lend(flight.id),
         .origin = lend(flight.origin),
@@ -54,7 +58,7 @@ class Lender {
     };
   }
 
-  rotation_Aircraft lend(const Aircraft &aircraft) {
+  rotation_Aircraft lend(const Aircraft &aircraft) & {
     return {
         .tail = lend(aircraft.tail),
         .airport = lend(aircraft.airport),
@@ -63,7 +67,7 @@ class Lender {
     };
   }
 
-  rotation_CrewConnection lend(const CrewConnection &crew) {
+  static rotation_CrewConnection lend(const CrewConnection &crew) {
     return {
         .inbound = lend(crew.inbound),
         .outbound = lend(crew.outbound),
@@ -71,7 +75,7 @@ class Lender {
     };
   }
 
-  rotation_Schedule lend(const Schedule &schedule) {
+  rotation_Schedule lend(const Schedule &schedule) & {
     return {
         .airports = list<rotation_AirportList>(schedule.airports),
         .flights = list<rotation_FlightList>(schedule.flights),
@@ -81,7 +85,7 @@ class Lender {
   }
 
   // The library would stop at any other number, and that would lose the board.
-  rotation_Event lend(Event event) {
+  static rotation_Event lend(Event event) {
     switch (event) {
       case Event::flight_delayed:
       case Event::aircraft_delayed:
@@ -95,7 +99,7 @@ class Lender {
     throw std::invalid_argument("a report's event isn't an Event");
   }
 
-  rotation_Report lend(const Report &report) {
+  static rotation_Report lend(const Report &report) {
     // A subject that's ignored needn't be UTF-8.
     bool has_subject = report.event != Event::current_minute;
     return {
@@ -105,7 +109,7 @@ class Lender {
     };
   }
 
-  rotation_Swap lend(const Swap &swap) {
+  static rotation_Swap lend(const Swap &swap) {
     return {
         .aircraft = lend(swap.aircraft),
         .flight = lend(swap.flight),
@@ -114,7 +118,7 @@ class Lender {
     };
   }
 
-  rotation_Cancellation lend(const Cancellation &cancellation) {
+  static rotation_Cancellation lend(const Cancellation &cancellation) {
     return {
         .aircraft = lend(cancellation.aircraft),
         .first_flight = lend(cancellation.first_flight),
@@ -122,7 +126,7 @@ class Lender {
     };
   }
 
-  rotation_Reinstatement lend(const Reinstatement &reinstatement) {
+  rotation_Reinstatement lend(const Reinstatement &reinstatement) & {
     return {
         .aircraft = lend(reinstatement.aircraft),
         .flights = list<rotation_TextList>(reinstatement.flights),
@@ -132,7 +136,7 @@ class Lender {
 
   // The list's capacity is left at 0, which tells the library that it's only lent.
   template <class List, class Item>
-  List list(const std::vector<Item> &items) {
+  List list(const std::vector<Item> &items) & {
     auto array = std::make_shared<std::vector<decltype(lend(items[0]))>>();
     for (const Item &item : items) array->push_back(lend(item));
     arrays_.push_back(array);
@@ -389,7 +393,7 @@ Comparison Board::report(const std::vector<Report> &reports) {
 }
 
 Comparison Board::try_swap(Draft &draft, const Swap &swap) const {
-  rotation_Swap lent = Lender().lend(swap);
+  rotation_Swap lent = Lender::lend(swap);
   rotation_ComparisonOrProblem result;
   check_returned(
       rotation_try_Board_try_swap(nullptr, usable(handle_), usable(draft.handle_), &lent, &result),
@@ -398,7 +402,7 @@ Comparison Board::try_swap(Draft &draft, const Swap &swap) const {
 }
 
 Comparison Board::try_cancellation(Draft &draft, const Cancellation &cancellation) const {
-  rotation_Cancellation lent = Lender().lend(cancellation);
+  rotation_Cancellation lent = Lender::lend(cancellation);
   rotation_ComparisonOrProblem result;
   check_returned(rotation_try_Board_try_cancellation(nullptr, usable(handle_),
                                                      usable(draft.handle_), &lent, &result),
@@ -446,7 +450,7 @@ std::vector<RankedSwap> Board::best_swaps(const Draft &draft, std::uint32_t limi
 
 std::vector<RankedSwap> Board::swaps_for(const Draft &draft, const std::string &flight,
                                          std::uint32_t limit) const {
-  rotation_Text id = Lender().lend(flight);
+  rotation_Text id = Lender::lend(flight);
   rotation_RankedSwapListOrProblem result;
   check_returned(rotation_try_Board_swaps_for(nullptr, usable(handle_), usable(draft.handle_),
                                               {id.data, id.size}, limit, &result));
