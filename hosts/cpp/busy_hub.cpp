@@ -79,7 +79,7 @@ void check_cancellation_ranking(const Board &board) {
 
 int main() {
   RandomDay random_day;
-  Schedule schedule = random_day.schedule(120, 1);
+  Schedule schedule = random_day.schedule(105, 1);
   Board board(schedule);
   board.report(random_day.bad_morning(schedule));
   check_swap_ranking(board);
