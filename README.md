@@ -1,6 +1,14 @@
 # Aircraft Rotation Board
 
-A library for an airline's C++ console. It carries delays forward through turnarounds and crew connections, and returns revised times, broken curfews, and aircraft swaps and cancellations ranked by minutes saved. Controllers try both in a draft, where they can also put cancelled flights back. A draft changes nothing live until it's accepted.
+When one morning flight runs late, an airline's controllers need to see what it does to the evening, and what they could do about it. This library works that out for their C++ console. The console loads the day's schedule into a *board*, and sends it *reports* of delays, takeoffs and landings. The board carries each delay forward to the flights that need the same aircraft or crew, and returns their revised times. It also lists each *broken curfew*, which is a takeoff or landing at an airport that's closed.
+
+A controller can change the plan by three kinds of *step*:
+
+- In a *swap*, two aircraft at one airport exchange the rest of their flights.
+- In a *cancellation*, an aircraft gives up a run of its flights.
+- In a *reinstatement*, an aircraft takes on flights that were cancelled.
+
+Steps are tried in a *draft*, which is a list of them that changes nothing live until it's accepted. The board shows what a draft would do, and ranks the possible swaps and cancellations by the minutes of delay that they'd save.
 
 ## Build it, and run the demo
 You need Stet, make, and a C++20 compiler. It has been tried with GCC 12.
@@ -12,7 +20,7 @@ dist/console
 ```
 
 ## Use it
-Times are minutes from any start that you choose, on one clock for all airports.
+In this example, PH-ANA leaves an hour late on flight 101, so the best swap gives its next flight to a spare aircraft. Times are minutes from any start that you choose, on one clock for all airports.
 
 ```cpp
 #include <iostream>
@@ -40,7 +48,7 @@ int main() {
 }
 ```
 
-Save that as example.cpp. After the build above:
+Save that as example.cpp in the project's top folder. After the build above, these commands compile and run it:
 
 ```sh
 c++ -std=c++20 -Ihosts/cpp -Idist/c example.cpp hosts/cpp/rotation.cpp \
@@ -48,24 +56,39 @@ c++ -std=c++20 -Ihosts/cpp -Idist/c example.cpp hosts/cpp/rotation.cpp \
 dist/example
 ```
 
-It prints that 101 is 60 minutes late, that 102 is 50, and that PH-BOB saves 50.
+It prints this:
 
-- [hosts/cpp/rotation.hpp](hosts/cpp/rotation.hpp) documents every call, and [NOTES.md](NOTES.md) has the finer rules.
-- **Send `current_minute` every minute,** alone or with other reports. The board has no clock of its own, so without it a swap's saving can count on a departure that's already past. To take back a wrong one, send the right one.
-- A flight whose message is lost slips with the clock until it, or a later flight of its aircraft, has any actual time. Meanwhile it delays the flights that wait for it, and can break a curfew.
-- Call `compare` just before `accept`. Reports and the passing of time can make a draft worse than when it was tried, and it's still accepted.
-- A *swap* has two aircraft at one airport exchange the rest of their flights. To exchange just a round trip, add a second swap that changes them back.
-- A call that's refused throws `rotation::Refused`, and changes nothing.
-- To add or reschedule a flight, load a new board and send it the reports again, with the latest current minute. Take its assignments from `timeline`, or the swaps that were accepted are lost. Leave out the cancelled flights, with their reports, and join up the crew connections that ran through them. They can't then be put back.
-- `changes` leaves out a flight that leaves or lands just when it was estimated to. `timeline` shows which times are actual.
-- **Show `curfews.moved` beside `curfews.broken` and `curfews.cleared`.** Every comparison and ranked step has all three. `moved` has each takeoff or landing that's at a closed airport both before and after, with its two minutes. It doesn't change a ranking.
-- Use each board and draft from one thread at a time.
+```text
+101 is 60 minutes late
+102 is 50 minutes late
+PH-BOB saves 50
+```
+
+A call that's refused throws `rotation::Refused`, and changes nothing. Use each board and draft from one thread at a time. [hosts/cpp/rotation.hpp](hosts/cpp/rotation.hpp) documents every call, and [NOTES.md](NOTES.md) has the finer rules.
+
+### Keep the board up to date
+`report` takes a batch of reports, and keeps all of them or none. A report gives an actual takeoff or landing, an expected arrival, the current minute or a delay. A delay says that a flight or an aircraft can't leave before some minute.
+
+**Send `current_minute` every minute,** alone or with other reports. The board has no clock of its own, so without it a swap's saving can count on a departure that's already past. To take back a wrong one, send the right one, even if it's earlier.
+
+An estimate that's overdue slips with the clock. A departure slips until that flight, or a later flight of its aircraft, has any actual time. A flight in the air keeps its departure, but its estimated landing still slips, until that landing is reported or a later flight of its aircraft has any actual time. So a lost message delays the flights that wait for that one, and can break a curfew.
 
 ### Flights that have left
-A flight has left once it, or a later flight of its aircraft, has any actual time. No step then moves it, cancels it or changes its times.
+A flight has *left* once it, or a later flight of its aircraft, has any actual time. No step then moves it, cancels it or changes its times.
 
-- Send a landing even if its departure was lost. That flight has `has_landed` without `has_departed`. Its departure may follow, if it isn't later than the landing. An expected arrival does need a recorded departure.
-- **Such a flight's unreported times are a guess.** It departs as early as its schedule, its own delay and its aircraft's previous flight allow, but never after its recorded landing. No aircraft's delay, crew or current minute holds it. It still holds the flights that wait for it, so send its real times if you learn them.
+Send a landing even if its departure was lost. That flight has `has_landed` without `has_departed`. Its departure may follow, if it isn't later than the landing. An expected arrival does need a recorded departure.
+
+**If a flight has left and its departure wasn't reported, that time is a guess.** It's as early as the flight's schedule, its own delay and its aircraft's previous flight allow, but never after its recorded landing. No aircraft's delay, crew or current minute holds that departure. An unreported landing is a guess too, once the aircraft has left on a later flight. Such a flight still holds those that wait for it, so send its real times if you learn them.
+
+### Show what changed
+Reports and drafts give a *comparison* of the plan before and after. Its `changes` has the flights whose times or aircraft differ, so it leaves out one that leaves or lands just when it was estimated to. `timeline` shows which times are actual.
+
+**Show `curfews.moved` beside `curfews.broken` and `curfews.cleared`.** Every comparison and ranked step has all three. `moved` has each takeoff or landing that's at a closed airport both before and after, but at another minute. It gives both minutes, and doesn't change a ranking.
+
+### Work in a draft
+A draft's steps mix in any order, and each applies to what the earlier ones left. So to exchange just a round trip, add a second swap that changes the aircraft back. `Draft::steps` lists the steps in order, and `Draft::undo` removes the latest.
+
+Call `compare` just before `accept`. A draft always goes by the board's latest reports and current minute, so it can be worse than when it was tried, and it's still accepted.
 
 ### Cancel a round trip
 A cancellation names an aircraft, and the first and last of a run of its flights. It goes in a draft as a swap does, and the two can be mixed. Add this to the end of the example's `main`:
@@ -117,9 +140,11 @@ It prints that putting back saves 330, that 102 leaves at 600, and that 103 leav
 - Any aircraft of their fleet can take them, if it's at the right airport. Leave out the flight to go before, as in `{"PH-CAS", {"102", "103"}}`, for a spare or the end of an aircraft's day.
 - A comparison lists them in `reinstated`, and not in `changes`. But a flight that one draft cancels and then puts back is only a change, if its times or aircraft differ.
 - `may_lack_crew` has a flight that's put back if its crew was to arrive on one that's still cancelled, or has gone on to one that has left.
-- Keep sending a cancelled flight's delays. The latest one holds it once it's back.
+- A flight that's put back is an ordinary flight again. Keep sending its delays while it's cancelled, since the latest one holds it once it's back.
 - Reinstatements aren't ranked.
-- `Draft::steps` lists a draft's swaps, cancellations and reinstatements in order.
+
+### Change the schedule
+To add or reschedule a flight, load a new board and send it the reports again, with the latest current minute. Take its assignments from `timeline`, or the swaps that were accepted are lost. Leave out the cancelled flights, with their reports, and join up the crew connections that ran through them. They can't then be put back.
 
 ### Limits
 - A departure that's reported after a swap goes on the flight's new aircraft, even if the old one flew it. So does a landing. Only a new board mends that.
@@ -133,7 +158,7 @@ On a bad day with 5,880 flights and five hubs, a report takes under a millisecon
 Keep a board of that size to one day. `best_swaps` pairs each late flight with its airport's others, and follows each pair's delays to the end of the board, so it can grow with the cube of the flights. With three such days and one aircraft grounded overnight, it takes nearly three minutes. `best_cancellations` tries every run of each aircraft's flights, so it can grow with the cube of those. It takes about 10 ms if one aircraft has 100, and 12 s if it has 1,000.
 
 ## What's proved
-These hold for every call that returns an answer or a refusal.
+The Stet compiler proves these rules for every input. They hold for every call that returns an answer or a refusal.
 
 ### Timelines and previews
 core/rules.stet states these against the schedule and the reports that the console gave.
@@ -187,11 +212,17 @@ Some of those proofs rest on a check that the library makes as it runs.
 - Swaps and cancellations are sorted by a quick trial, and those that are listed are then made in full. If the two savings differed, or a cancellation turned out not to help, the call would throw `rotation::Stopped`.
 
 ## What's only tested
-- That a ranking leaves out no better swap or cancellation, and has none twice. The proofs would allow an empty one.
-- That schedules, steps and other reports that should be accepted are, such as a landing with no departure, and that reports and the passing of time don't put a draft out of date.
-- That a cancellation makes no flight later.
-- That a schedule, a swap or a reinstatement is refused if flights would wait in a circle, and the reason that each refusal gives.
-- That `broken_curfews` is in the schedule's order, and has none twice.
-- That no call panics, and the C++ wrapper.
+Tests check these rules, but no proof covers them.
 
-Beside the examples, tests/ compares the board with a slow, plain model on random days, where it tries every possible swap and cancellation, where cancelled flights are put back, where time passes and messages are lost, and where three controllers have drafts open at once. test/hosts.sh runs the C++ tests, the demo and the large day, and compares a busy hub's rankings with trying everything, before and after some flights are cancelled. It also checks that cancellations rank no slower than swaps on the large day, and cancels and puts back a chain of nearly 200,000 flights.
+- A ranking leaves out no better swap or cancellation, and has none twice. The proofs would allow an empty one.
+- Schedules, steps and other reports that should be accepted are, such as a landing with no departure. Reports and the passing of time don't put a draft out of date.
+- A cancellation makes no flight later.
+- A schedule, a swap or a reinstatement is refused if flights would wait in a circle. Each refusal gives the right reason.
+- `broken_curfews` is in the schedule's order, and has none twice.
+- No call panics, and the C++ wrapper passes every value and error across.
+
+Beside the examples, tests/ compares the board with a slow, plain model on random days, where it tries every possible swap and cancellation, where cancelled flights are put back, where time passes and messages are lost, and where three controllers have drafts open at once.
+
+test/hosts.sh runs the C++ tests and the demo, and three larger programs in hosts/cpp. large_day.cpp times each call, and checks that cancellations rank no slower than swaps. busy_hub.cpp compares a hub's rankings with trying everything, before and after some flights are cancelled. long_chain.cpp cancels and puts back a chain of nearly 200,000 flights.
+
+To check a change, run `stet prove --thorough`, and then `stet test --thorough --scripts`.

@@ -86,7 +86,8 @@ enum class Event : rotation_Event {
 // changes it. Its unreported times are a guess, which no aircraft's delay or crew holds.
 //
 // A current minute also replaces the last one, even if it's earlier. No estimate, live or in a
-// draft, is before it, except on a flight that has left.
+// draft, is before it, except on a flight that has landed, or whose aircraft has left on a later
+// one. So the overdue landing of a flight in the air slips with it.
 //
 // A cancelled flight's delay is accepted, and changes nothing until the flight is put back. Its
 // other reports are refused.
