@@ -90,6 +90,7 @@ pub fn Draft.applied_to(self, live: Plan) -> Plan fails Problem {
 
   var plan = copy live
   for at, step in @tried {
+    // The plan so far is the one that the earlier steps give.
     invariant replayed(@tried[..at], live) is some(so_far) and identical(plan, so_far)
     invariant every tail: Text {
       assigned_to(plan.routing, tail) == assigned_after(@tried[..at], live.routing, tail)
